@@ -1,4 +1,5 @@
 // Positions and directions on the ground. Lengths are in meters, x runs east and y runs south.
+import json { Json }
 
 pub const max_coordinate = 2000
 
@@ -12,6 +13,7 @@ pub data Spot { x: F64, y: F64 }
 
 // A position in whole meters. Everything in a plan stands on one.
 pub data Peg { x: Coordinate, y: Coordinate }
+pub Peg is Json
 
 pub fn Peg.spot(self) -> Spot { Spot { x: F64(@x), y: F64(@y) } }
 

@@ -1,0 +1,114 @@
+// The paths of a site: straight links between nodes, some of which are places.
+import json { Json }
+import ./geometry { Bearing, Peg, Segment, Spot }
+import ./place { Place, is_same_name }
+
+pub type NodeId = Int
+
+pub type Surface = level | stairs
+
+// The two ends of a path. They're kept in order, so that two nodes can't be joined twice.
+pub data Link { low: NodeId, high: NodeId }
+
+pub fn Link.new(a: NodeId, b: NodeId) -> Link { Link { low: min(a, b), high: max(a, b) } }
+
+pub fn Link.touches(self, node: NodeId) -> Bool { @low == node or @high == node }
+
+pub type Network {
+  pub readonly nodes: Map<NodeId, Peg> = Map(),
+  pub readonly paths: Map<Link, Surface> = Map(),
+  pub readonly places: Map<NodeId, Place> = Map(),
+}
+  claim every link, _ in @paths {
+    link.low < link.high and @nodes.has(link.low) and @nodes.has(link.high)
+  }
+  claim every node, _ in @places { @nodes.has(node) }
+  // Two places with one name would read as one destination that's on a sign twice.
+  // allow(slow-guard): a site has a few dozen places at most.
+  claim every a, first in @places {
+    every b, second in @places { a == b or not is_same_name(first.name, second.name) }
+  }
+
+pub Network is Json
+
+pub fn Network.new() -> Network { Network {} }
+
+pub fn Network.spot(self, node: NodeId) -> Spot { @nodes[node].spot() }
+
+pub fn Network.segment(self, from: NodeId, to: NodeId) -> Segment {
+  Segment { from: @spot(from), to: @spot(to) }
+}
+
+pub fn Network.bearing(self, from: NodeId, to: NodeId) -> Bearing { @segment(from, to).bearing() }
+
+// This is none if no path joins the two.
+pub fn Network.surface(self, a: NodeId, b: NodeId) -> Surface? { @paths.get(Link(a, b)) }
+
+pub fn Network.neighbors(self, node: NodeId) -> List<NodeId> {
+  claim every other: NodeId { result.has(other) == (@surface(node, other) is not none) }
+
+  var found = List<NodeId>()
+  for link, _ in @paths {
+    invariant every other: NodeId {
+      found.has(other) == (@paths.has(Link(node, other)) and not _rest.has(Link(node, other)))
+    }
+
+    if link.low == node { found.push(link.high) }
+    if link.high == node { found.push(link.low) }
+  }
+
+  found
+}
+
+// Whether anyone has a choice here. Two paths are enough at a place, since trips start there.
+pub fn Network.is_fork(self, node: NodeId) -> Bool {
+  @neighbors(node).size >= if @places.has(node) { 2 } else { 3 }
+}
+
+pub fn Network.forks(self) -> List<NodeId> { @nodes.keys().filter(node => @is_fork(node)) }
+
+pub fn Network.node_at(self, peg: Peg) -> NodeId? {
+  @nodes.keys().first_where(node => @nodes[node] == peg)
+}
+
+// Returns the node that's on this peg, which is a new one unless one was there already.
+pub fn Network.add_node(edit self, peg: Peg) -> NodeId {
+  if @node_at(peg) is some(existing) { return existing }
+  var node = @nodes.size + 1
+  while @nodes.has(node) { node += 1 }
+  @nodes[node] = peg
+  node
+}
+
+// A node stays where it is if the peg is taken, since a path with no length has no direction.
+pub fn Network.move_node(edit self, node: NodeId, peg: Peg) {
+  if @nodes.has(node) and @node_at(peg) is none { @nodes[node] = peg }
+}
+
+pub fn Network.remove_node(edit self, node: NodeId) {
+  @paths.retain((link, _) => not link.touches(node))
+  @places.retain((other, _) => other != node)
+  @nodes.retain((other, _) => other != node)
+}
+
+// Adds a path, or changes the surface of the one that's there.
+pub fn Network.join(edit self, a: NodeId, b: NodeId, surface: Surface) {
+  if a != b and @nodes.has(a) and @nodes.has(b) { @paths[Link(a, b)] = surface }
+}
+
+pub fn Network.remove_path(edit self, link: Link) { @paths.retain((other, _) => other != link) }
+
+pub fn Network.place_named(self, name: Str) -> NodeId? {
+  @places.keys().first_where(node => is_same_name(@places[node].name, name))
+}
+
+// Returns false, and changes nothing, if another place has the name.
+pub fn Network.set_place(edit self, node: NodeId, place: Place) -> Bool {
+  claim if result { @places.get(node) == place } else { identical(self, old self) }
+
+  if not @nodes.has(node) or (@place_named(place.name) else node) != node { return false }
+  @places[node] = place
+  true
+}
+
+pub fn Network.remove_place(edit self, node: NodeId) { @places.retain((other, _) => other != node) }

@@ -1,0 +1,51 @@
+// Small sites that the tests share.
+import ./geometry { Peg }
+import ./network { Network, Surface }
+import ./place { Place }
+
+pub const middle = 1
+pub const buses = 2
+pub const falls = 3
+pub const cafe = 4
+
+//   Falls
+//     |
+//   middle -- Café      Each arm is 40 m long.
+//     |
+//   Buses
+pub fn three_ways() -> Network {
+  var network = Network()
+  _ = network.add_node(Peg { x: 0, y: 0 })
+  for (name, x, y) in [("Buses", 0, 40), ("Falls", 0, -40), ("Café", 40, 0)] {
+    node = network.add_node(Peg { x, y })
+    network.join(middle, node, :level)
+    _ = network.set_place(node, Place { name })
+  }
+
+  network
+}
+
+// One of twelve pegs. There are few enough that generated paths often meet.
+pub type Corner = Int where 0 <= it < 12
+
+pub fn corner_peg(corner: Corner) -> Peg {
+  Peg { x: corner % 4 * 30 + corner * 7 % 11, y: corner / 4 * 30 + corner * 5 % 13 }
+}
+
+pub data Sketch { paths: List<(Corner, Corner, Surface)>, places: List<(Corner, Bool)> }
+
+pub fn Sketch.network(self) -> Network {
+  var network = Network()
+  for (a, b, surface) in @paths {
+    from = network.add_node(corner_peg(a))
+    to = network.add_node(corner_peg(b))
+    network.join(from, to, surface)
+  }
+
+  for (corner, is_step_free) in @places {
+    node = network.add_node(corner_peg(corner))
+    _ = network.set_place(node, Place { name: "Place {corner}", is_step_free })
+  }
+
+  network
+}
