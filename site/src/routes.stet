@@ -1,0 +1,86 @@
+// The shortest way to one goal, from everywhere. Each node has a single next step, and every sign
+// takes its arrows from those, so two signs can't disagree.
+import ./network { Network, NodeId }
+
+// A node's next step. `steps` counts the paths that are left to the goal, including this one.
+pub data Hop { to: NodeId, steps: Int, meters: F64 }
+
+pub type Routes { pub readonly goal: NodeId, pub readonly hops: Map<NodeId, Hop> }
+  claim not @hops.has(@goal)
+  // Each hop ends one step nearer the goal, which leaves no room for a circle.
+  claim every _, hop in @hops {
+    hop.steps >= 1 and steps_left(@goal, @hops, hop.to) == hop.steps - 1
+  }
+
+fn steps_left(goal: NodeId, hops: Map<NodeId, Hop>, node: NodeId) -> Int? {
+  if node == goal { 0 } else { hops.get(node)?.steps }
+}
+
+pub fn Routes.steps_from(self, node: NodeId) -> Int? { steps_left(@goal, @hops, node) }
+
+pub fn Routes.next(self, node: NodeId) -> NodeId? { @hops.get(node)?.to }
+
+pub fn can_walk(network: Network, from: NodeId, to: NodeId, avoids_stairs: Bool) -> Bool {
+  surface = network.surface(from, to) else return false
+  surface == :level or not avoids_stairs
+}
+
+data Offer { from: NodeId, hop: Hop }
+
+// This is Dijkstra's search, outward from the goal.
+pub fn routes_to(network: Network, goal: NodeId, avoids_stairs: Bool) -> Routes {
+  claim result.goal == goal
+  claim every from, hop in result.hops { can_walk(network, from, hop.to, avoids_stairs) }
+
+  var hops = Map<NodeId, Hop>()
+  var offers = offers_toward(network, goal, 0, 0.0, avoids_stairs)
+  while offers.min_by(offer => offer.hop.meters) is some(shortest) {
+    invariant not hops.has(goal)
+    invariant every from, hop in hops { leads_on(network, goal, hops, from, hop, avoids_stairs) }
+    invariant every offer in offers {
+      offer.from != goal
+        and not hops.has(offer.from)
+        and leads_on(network, goal, hops, offer.from, offer.hop, avoids_stairs)
+    }
+
+    Offer { from, hop } = shortest
+    hops[from] = hop
+    offers += offers_toward(network, from, hop.steps, hop.meters, avoids_stairs)
+    offers.retain(offer => offer.from != goal and not hops.has(offer.from))
+  }
+
+  Routes { goal, hops }
+}
+
+// The ways into a node that's `steps` and `meters` from the goal.
+fn offers_toward(
+  network: Network,
+  to: NodeId,
+  steps: Int,
+  meters: F64,
+  avoids_stairs: Bool,
+) -> List<Offer> {
+  claim every offer in result {
+    offer.hop.to == to
+      and offer.hop.steps == steps + 1
+      and can_walk(network, offer.from, to, avoids_stairs)
+  }
+
+  network.neighbors(to).filter(from => can_walk(network, from, to, avoids_stairs)).map(from => {
+    hop = Hop { to, steps: steps + 1, meters: meters + network.segment(from, to).length() }
+    Offer { from, hop }
+  })
+}
+
+spec fn leads_on(
+  network: Network,
+  goal: NodeId,
+  hops: Map<NodeId, Hop>,
+  from: NodeId,
+  hop: Hop,
+  avoids_stairs: Bool,
+) -> Bool {
+  can_walk(network, from, hop.to, avoids_stairs)
+    and hop.steps >= 1
+    and steps_left(goal, hops, hop.to) == hop.steps - 1
+}
