@@ -60,6 +60,19 @@ pub fn Network.neighbors(self, node: NodeId) -> List<NodeId> {
   found
 }
 
+// Where a walker at `node` goes next, if there's just one path apart from the one they came by.
+pub fn Network.only_way_on(self, from: NodeId?, node: NodeId) -> NodeId? {
+  claim if result is some(next) {
+    every other: NodeId {
+      (other == next) == (other != from and @surface(node, other) is not none)
+    }
+  }
+
+  neighbors = @neighbors(node)
+  way = try neighbors.first_where(other => other != from)
+  if neighbors.all(other => other == from or other == way) { way } else { none }
+}
+
 // Whether anyone has a choice here. Two paths are enough at a place, since trips start there.
 pub fn Network.is_fork(self, node: NodeId) -> Bool {
   @neighbors(node).size >= if @places.has(node) { 2 } else { 3 }

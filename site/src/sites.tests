@@ -1,7 +1,9 @@
 // Small sites that the tests share.
-import ./geometry { Peg }
+import ./geometry { Bearing, Peg }
 import ./network { Network, Surface }
 import ./place { Place }
+import ./plan { Plan }
+import ./sign { Sign }
 
 pub const middle = 1
 pub const buses = 2
@@ -23,6 +25,14 @@ pub fn three_ways() -> Network {
   }
 
   network
+}
+
+pub fn post(x: Int, y: Int, facing: Bearing) -> Sign { Sign { at: Peg { x, y }, facing } }
+
+pub fn with_signs(network: Network, signs: [Sign]) -> Plan {
+  var plan = Plan { network }
+  for sign in signs { _ = plan.add_sign(sign) }
+  plan
 }
 
 // One of twelve pegs. There are few enough that generated paths often meet.

@@ -1,0 +1,26 @@
+// Everything that the officer draws. All else is worked out from this.
+import json { Json }
+import ./area { Area }
+import ./network { Network }
+import ./sign { Sign }
+
+pub type SignId = Int
+
+pub data Plan {
+  title: Text = "Untitled site",
+  network: Network,
+  signs: Map<SignId, Sign> = Map(),
+  areas: List<Area> = [],
+}
+
+pub Plan is Json
+
+// A new sign takes the lowest free number, and the others keep theirs.
+pub fn Plan.add_sign(edit self, sign: Sign) -> SignId {
+  claim not (old @signs).has(result) and @signs.get(result) == sign
+
+  var id = 1
+  while @signs.has(id) { id += 1 }
+  @signs[id] = sign
+  id
+}
