@@ -20,6 +20,9 @@ pub fn Routes.steps_from(self, node: NodeId) -> Int? { steps_left(@goal, @hops, 
 
 pub fn Routes.next(self, node: NodeId) -> NodeId? { @hops.get(node)?.to }
 
+// The distance to the nearest meter, from a node that has a hop.
+pub fn Routes.meters_from(self, node: NodeId) -> Int { @hops[node].meters.round().to_int_clamped() }
+
 pub fn can_walk(network: Network, from: NodeId, to: NodeId, avoids_stairs: Bool) -> Bool {
   surface = network.surface(from, to) else return false
   surface == :level or not avoids_stairs

@@ -27,6 +27,27 @@ pub fn three_ways() -> Network {
   network
 }
 
+pub const upper_fork = falls
+pub const top = 5
+pub const pool = 6
+
+//   Top -- upper_fork -- Pool
+//              |
+//            middle -- Café
+//              |
+//            Buses
+pub fn two_forks() -> Network {
+  var network = three_ways()
+  network.remove_place(falls)
+  for (name, x) in [("Top", -30), ("Pool", 20)] {
+    node = network.add_node(Peg { x, y: -40 })
+    network.join(upper_fork, node, :level)
+    _ = network.set_place(node, Place { name })
+  }
+
+  network
+}
+
 pub fn post(x: Int, y: Int, facing: Bearing) -> Sign { Sign { at: Peg { x, y }, facing } }
 
 pub fn with_signs(network: Network, signs: [Sign]) -> Plan {

@@ -1,0 +1,94 @@
+// The wording of every face in a plan.
+import ./arrow { Arrow }
+import ./face { Face, all_faces, is_never_read_from_behind }
+import ./network { Network, NodeId }
+import ./plan { Plan }
+import ./routes { Routes, can_walk, routes_to }
+import ./trail { final_arrow }
+
+// One line on a face.
+pub data Line { place: NodeId, arrow: Arrow }
+
+// A face, with what's written on it.
+pub data Board { face: Face, lines: List<Line> }
+
+pub type Signage {
+  pub readonly network: Network,
+  pub readonly routes: Map<NodeId, Routes>,
+  pub readonly faces: List<Face>,
+  pub readonly boards: List<Board>,
+}
+  claim every place, routes in @routes { is_route_to(@network, place, routes) }
+  claim @boards.size == @faces.size
+  claim every i in 0..@boards.size {
+    identical(@boards[i].face, @faces[i])
+      and is_wording(@network, @routes, @faces, @faces[i], @boards[i].lines)
+  }
+
+pub spec fn is_route_to(network: Network, place: NodeId, routes: Routes) -> Bool {
+  routes.goal == place and network.places.has(place) and every from, hop in routes.hops {
+    can_walk(network, from, hop.to, network.places[place].is_step_free)
+  }
+}
+
+// The lines are the face's final arrows, once each.
+pub spec fn is_wording(
+  network: Network,
+  routes: Map<NodeId, Routes>,
+  faces: [Face],
+  face: Face,
+  lines: [Line],
+) -> Bool {
+  (every line in lines {
+    routes.has(line.place) and final_arrow(network, routes[line.place], faces, face) == line.arrow
+  })
+    and (every place, toward in routes {
+      if final_arrow(network, toward, faces, face) is some(arrow) {
+        lines.has(Line { place, arrow })
+      }
+    })
+    and (every place: NodeId { lines.count(line => line.place == place) <= 1 })
+}
+
+pub fn Signage.new(plan: Plan) -> Signage {
+  claim identical(result.network, plan.network)
+  claim every face in result.faces {
+    plan.signs.get(face.sign) is some(sign) and is_never_read_from_behind(face, sign)
+  }
+
+  routes = routes_to_places(plan.network)
+  faces = all_faces(plan)
+  boards = faces.map(face => Board { face, lines: wording(plan.network, routes, faces, face) })
+  Signage { network: plan.network, routes, faces, boards }
+}
+
+fn routes_to_places(network: Network) -> Map<NodeId, Routes> {
+  claim every place, routes in result { is_route_to(network, place, routes) }
+
+  var all = Map<NodeId, Routes>()
+  for node, place in network.places { all[node] = routes_to(network, node, place.is_step_free) }
+  all
+}
+
+fn wording(network: Network, routes: Map<NodeId, Routes>, faces: [Face], face: Face) -> List<Line> {
+  claim is_wording(network, routes, faces, face, result)
+
+  var lines = List<Line>()
+  for place, toward in routes {
+    invariant every line in lines {
+      routes.has(line.place) and final_arrow(network, routes[line.place], faces, face) == line.arrow
+    }
+
+    invariant every other: NodeId {
+      lines.count(line => line.place == other) <= if _rest.has(other) { 0 } else { 1 }
+    }
+
+    if final_arrow(network, toward, faces, face) is some(arrow) {
+      lines.push(Line { place, arrow })
+    }
+  }
+
+  // Lines that share an arrow stay together, with the nearest place first.
+  lines.sort_by(line => (Int(line.arrow), routes[line.place].meters_from(face.fork)))
+  lines
+}
