@@ -23,20 +23,21 @@ pub fn has_draft(network: Network, routes: Routes, faces: [Face], approach: Appr
   faces.any(face => face.is_read_on(approach) and draft_arrow(network, routes, face) is not none)
 }
 
-// The first fork at which someone who leaves `from` for the goal would have to guess.
-pub fn first_break(network: Network, routes: Routes, faces: [Face], from: NodeId) -> NodeId? {
+// How far someone who leaves `from` for the goal gets without guessing. That's the goal itself if
+// the trail is unbroken, and none if there's no route.
+pub fn trail_end(network: Network, routes: Routes, faces: [Face], from: NodeId) -> NodeId? {
   claim terminates
   decreases routes.hops.get(from)?.steps else 0
 
   at = try routes.next(from)
-  if at == routes.goal { return none }
+  if at == routes.goal { return at }
   has_choice = network.only_way_on(from, at) is none
   if has_choice and not has_draft(network, routes, faces, Approach { from, at }) { return at }
-  first_break(network, routes, faces, at)
+  trail_end(network, routes, faces, at)
 }
 
 // The arrow that's really painted.
 pub fn final_arrow(network: Network, routes: Routes, faces: [Face], face: Face) -> Arrow? {
   arrow = try draft_arrow(network, routes, face)
-  if first_break(network, routes, faces, face.fork) is none { arrow } else { none }
+  if trail_end(network, routes, faces, face.fork) == routes.goal { arrow } else { none }
 }
