@@ -1,0 +1,124 @@
+// Finds a sign that closes a gap. A face that someone can already read is never changed, so closing
+// one gap doesn't open another.
+import ./face { Approach, faces_of }
+import ./gap { Gap }
+import ./geometry { Peg, turned }
+import ./plan { Plan, SignId }
+import ./sign { LetterHeight, Sign }
+import ./signage { Signage }
+import ./survey { Survey }
+import ./trail { has_draft }
+
+const stock_letters: List<LetterHeight> = [50, 75, 100]
+
+// Where to try a new post, best first, in meters beyond the fork and to the walker's right.
+const offsets = [
+  (0.0, 4.0), (0.0, -4.0), (4.0, 0.0), (3.0, 4.0), (3.0, -4.0), (-3.0, 3.0), (-3.0, -3.0),
+  (6.0, 3.0), (6.0, -3.0), (-6.0, 3.0), (-6.0, -3.0), (2.0, 2.0), (2.0, -2.0), (8.0, 0.0),
+]
+
+// How far a new post keeps from the middle of a path, and from other posts, in meters.
+const path_clearance = 2.0
+const post_clearance = 4.0
+
+pub type Remedy = write_on_back(SignId) | alter(SignId, Sign) | add(Sign)
+
+// Returns the sign that was changed or added.
+pub fn Remedy.apply(self, edit plan: Plan) -> SignId {
+  match self {
+    :write_on_back(id) => {
+      plan.signs[id].is_two_sided = true
+      id
+    }
+    :alter(id, sign) => {
+      plan.signs[id] = sign
+      id
+    }
+    :add(sign) => plan.add_sign(sign)
+  }
+}
+
+// The cheapest of the remedies that give arrows to the most of the gap's places.
+pub fn remedy_for(plan: Plan, signage: Signage, gap: Gap) -> Remedy? {
+  if gap.fault == :only_by_stairs { return none }
+  var best: Remedy? = none, most = 0
+  for remedy in candidates(plan, signage, gap.approach) {
+    var mended = copy plan
+    id = remedy.apply(edit mended)
+    faces = faces_of(mended, id, mended.signs[id])
+    count =
+      gap.places.count(place => has_draft(plan.network, signage.routes[place], faces, gap.approach))
+    if count == gap.places.size { return remedy }
+    if count > most { (best, most) = (remedy, count) }
+  }
+
+  best
+}
+
+// Closes every gap that has a remedy. Each round takes one gap at each fork, since a new sign may
+// close the others there too.
+pub fn close_all_gaps(edit plan: Plan) {
+  loop {
+    survey = Survey(plan)
+    var mended_forks = Set<Int>()
+    for gap in survey.gaps {
+      if mended_forks.has(gap.approach.at) { continue }
+      remedy = remedy_for(plan, survey.signage, gap) else continue
+      _ = remedy.apply(edit plan)
+      mended_forks.add(gap.approach.at)
+    }
+
+    if mended_forks.is_empty() { return }
+  }
+}
+
+fn candidates(plan: Plan, signage: Signage, approach: Approach) -> List<Remedy> {
+  faces = signage.faces.filter(face => face.fork == approach.at)
+  here = faces.filter(face => face.side == :front).map(face => face.sign)
+  posts = new_posts(plan, approach).filter(sign => is_clear(plan, sign.at))
+  var remedies = List<Remedy>()
+  for id in here {
+    if faces.any(face => face.sign == id and not face.readings.is_empty()) {
+      if not plan.signs[id].is_two_sided { remedies.push(:write_on_back(id)) }
+    } else {
+      for sign in refitted(plan, plan.signs[id], approach) + posts {
+        remedies.push(:alter(id, sign))
+      }
+    }
+  }
+
+  remedies + posts.map(sign => Remedy.add(sign))
+}
+
+// The same post, turned to face an approach, with each size of letter that's no smaller.
+fn refitted(plan: Plan, sign: Sign, approach: Approach) -> List<Sign> {
+  facing = match approach.from {
+    some(from) => plan.network.bearing(approach.at, from)
+    none => sign.at.spot().bearing_to(plan.network.spot(approach.at))
+  }
+
+  stock_letters.map(height => Sign { ..sign, facing, letter_mm: max(height, sign.letter_mm) })
+}
+
+fn new_posts(plan: Plan, approach: Approach) -> List<Sign> {
+  fork = plan.network.spot(approach.at)
+  from = approach.from else return List.filled_by(12, i => Sign {
+    at: fork.moved(i * 30, 6.0).peg(),
+    facing: turned(i * 30, 180),
+  })
+
+  heading = plan.network.bearing(from, approach.at)
+  offsets.map(((beyond, right)) => {
+    at = fork.moved(heading, beyond).moved(turned(heading, 90), right).peg()
+    Sign { at, facing: turned(heading, 180) }
+  })
+}
+
+fn is_clear(plan: Plan, peg: Peg) -> Bool {
+  (spot, network) = (peg.spot(), plan.network)
+  not plan.areas.any(area => area.covers(spot))
+    and plan.signs.all((_, sign) => sign.at.spot().distance_to(spot) >= post_clearance)
+    and network.paths.all(
+      (link, _) => network.segment(link.low, link.high).distance_to(spot) >= path_clearance
+    )
+}

@@ -1,0 +1,37 @@
+import ./sites { Sketch, buses, falls, middle, post, three_ways, two_forks, with_signs }
+
+fn remedy_from(from: Int, signs: [Sign]) -> Remedy? {
+  plan = with_signs(three_ways(), signs)
+  survey = Survey(plan)
+  remedy_for(
+    plan,
+    survey.signage,
+    try survey.gaps.first_where(gap => gap.approach == Approach { from, at: middle }),
+  )
+}
+
+test "the cheapest remedy is chosen" {
+  expect remedy_from(falls, [post(-3, 0, 180)]) == :write_on_back(1)
+  expect remedy_from(buses, [post(-3, 0, 270)]) == :alter(1, post(-3, 0, 180))
+
+  // The right-hand side would be on the path to the café.
+  expect remedy_from(buses, []) == :add(post(-4, 0, 180))
+}
+
+test "closing every gap signs every trip" {
+  var plan = with_signs(two_forks(), [])
+  close_all_gaps(edit plan)
+  expect Survey(plan).trips.count(trip => trip.is_signed()) == 12
+}
+
+test "a remedy always helps, and makes no trip worse" (sketch: Sketch) {
+  var plan = with_signs(sketch.network(), [])
+  for _ in 0..3 {
+    before = Survey(plan)
+    remedy = remedy_for(plan, before.signage, before.gaps.first() else return) else return
+    _ = remedy.apply(edit plan)
+    after = Survey(plan)
+    expect after.gaps.sum(gap => gap.trips) < before.gaps.sum(gap => gap.trips)
+    for i, trip in after.trips { expect trip.guesses() <= before.trips[i].guesses() }
+  }
+}
