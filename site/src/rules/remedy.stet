@@ -81,7 +81,7 @@ fn candidates(plan: Plan, signage: Signage, approach: Approach) -> List<Remedy> 
     if faces.any(face => face.sign == id and not face.readings.is_empty()) {
       if not plan.signs[id].is_two_sided { remedies.push(:write_on_back(id)) }
     } else {
-      for sign in refitted(plan, plan.signs[id], approach) + posts {
+      for sign in refitted(plan, plan.signs[id], approach) + copy posts {
         remedies.push(:alter(id, sign))
       }
     }

@@ -1,0 +1,67 @@
+// How the page talks about forks, signs and gaps.
+import ./face { Approach }
+import ./gap { Fault }
+import ./geometry { Bearing }
+import ./network { Network, NodeId }
+import ./sign { Sight }
+
+const winds: List<Text> = [
+  "north", "northeast", "east", "southeast", "south", "southwest", "west", "northwest",
+]
+
+pub fn compass(bearing: Bearing) -> Text { winds[(bearing + 22) / 45 % 8] }
+
+// A to Z, and then AA, AB and so on.
+fn letters(position: Size) -> Text {
+  last = "{Char(u8(65 + position % 26))}"
+  if position < 26 { last } else { letters(position / 26 - 1) + last }
+}
+
+// A fork that's a place goes by its name, and the others have letters.
+pub fn fork_letters(network: Network) -> Map<NodeId, Text> {
+  var lettered = Map<NodeId, Text>()
+  for fork in network.forks() {
+    if not network.places.has(fork) { lettered[fork] = letters(lettered.size) }
+  }
+
+  lettered
+}
+
+pub fn node_name(network: Network, node: NodeId) -> Text {
+  if network.places.get(node) is some(place) { return place.name }
+  if fork_letters(network).get(node) is some(letter) { return "Fork {letter}" }
+  if network.neighbors(node).size == 2 { "Bend" } else { "Path end" }
+}
+
+pub fn approach_name(network: Network, approach: Approach) -> Text {
+  fork = node_name(network, approach.at)
+  from = approach.from else return "{fork}, setting out"
+  "{fork}, from the {compass(network.bearing(approach.at, from))}"
+}
+
+pub fn place_names(network: Network, places: [NodeId]) -> Text {
+  places.map(place => node_name(network, place)).join(", ")
+}
+
+table complaint(sight: Sight) -> Str {
+  :behind    => "is seen from behind"
+  :slanted   => "is turned too far away to read"
+  :aside     => "is too far to one side to notice"
+  :too_small => "has letters too small to read in time"
+  :hidden    => "is hidden from view"
+  :readable  => "can be read for less than 3 m"
+}
+
+pub fn explain(fault: Fault) -> Text {
+  match fault {
+    :no_sign => "There's no sign here."
+    :unread(sign, sight) => "Sign {sign} {complaint(sight)}."
+    :no_clear_arrow(sign) => "No arrow on sign {sign} would mean the same path to everyone."
+    :only_by_stairs => "Every way on has stairs, so a step-free place can't be signed."
+  }
+}
+
+expect [0, 25, 26, 27].map(position => letters(position)) == ["A", "Z", "AA", "AB"]
+
+expect [22, 23, 180, 337, 338].map(bearing => compass(bearing))
+  == ["north", "northeast", "south", "northwest", "north"]

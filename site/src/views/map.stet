@@ -1,0 +1,33 @@
+// The site plan, layer by layer.
+import page
+import ../state/camera
+import ../state/document
+import ./markers { GapMarker, Nodes, Signpost }
+import ./terrain { BuildingsAndTrees, Paths, Patterns, RockAndWater }
+
+pub view SiteMap() {
+  task follow_size {
+    camera.fit()
+    await page.watch_rect("#map", found => if found is some(rect) {
+      camera.resize(rect.width, rect.height)
+    })
+  }
+
+  <svg id="map" role="img" aria-label="Site plan">
+    <Patterns/>
+    <g
+      id="site"
+      transform="translate({camera.placement.x} {camera.placement.y}) scale({camera.placement.scale})"
+    >
+      <rect class="survey-grid" x="-2000" y="-2000" width="4000" height="4000"/>
+      <RockAndWater areas={document.current.areas}/>
+      <Paths network={document.current.network}/>
+      <BuildingsAndTrees areas={document.current.areas}/>
+      for i, gap in document.findings.gaps key i { <GapMarker approach={gap.approach}/> }
+      <Nodes/>
+      for id, sign in document.current.signs {
+        <Signpost id={id} sign={sign} is_idle={not document.findings.is_read(id)}/>
+      }
+    </g>
+  </svg>
+}

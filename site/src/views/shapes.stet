@@ -1,0 +1,38 @@
+// Small pieces that several views draw.
+import icons { Icon }
+import ../rules/geometry { Segment, Spot }
+import ../rules/place { Symbol }
+import ../state/camera
+
+// A line on the ground that's `width` meters wide.
+pub view Stroke(along: Segment, width: F64, ...line) {
+  <line
+    x1={along.from.x}
+    y1={along.from.y}
+    x2={along.to.x}
+    y2={along.to.y}
+    stroke-width={width}
+    ...
+  />
+}
+
+// Its children are drawn in pixels, so they keep their size as the map zooms.
+pub view Pin(at: Spot, children: view(), ...g) {
+  <g transform="translate({at.x} {at.y}) scale({camera.pixel})" ...>children()</g>
+}
+
+fn drawing_of(symbol: Symbol) -> icons.Drawing {
+  match symbol {
+    :landmark => icons.flag
+    :bus => icons.bus
+    :car => icons.square_parking
+    :waterfall => icons.waves
+    :viewpoint => icons.binoculars
+    :cafe => icons.coffee
+    :toilets => icons.toilet
+    :info => icons.info
+    :camp => icons.tent
+  }
+}
+
+pub view SymbolIcon(symbol: Symbol) { <Icon name={drawing_of(symbol)}/> }

@@ -1,0 +1,22 @@
+/* The bar, the map and the panel fill the window. On a phone, the panel goes under the map. */
+.app {
+  display: grid;
+  grid-template: "bar bar" auto "stage panel" minmax(0, 1fr) / minmax(0, 1fr) 25rem;
+  height: 100dvh;
+}
+
+.top-bar {
+  grid-area: bar;
+  display: flex;
+  align-items: center;
+  gap: 0.5rem;
+  padding: 0.5rem 0.9rem;
+  border-bottom: 1px solid var(--border);
+}
+
+.top-bar h1 { margin: 0; font-size: 1.05rem; white-space: nowrap }
+.stage { grid-area: stage; position: relative; overflow: hidden; background: var(--moss) }
+
+@media screen and (max-width: 820px) {
+  .app { grid-template: "bar" auto "stage" 62dvh "panel" auto / minmax(0, 1fr); height: auto }
+}
