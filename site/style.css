@@ -1,6 +1,7 @@
 @import "stet/look";
 @import "./styles/frame.css";
 @import "./styles/map.css";
+@import "./styles/findings.css";
 
 @palette { color: #1d6459; gray: warm }
 

@@ -1,8 +1,17 @@
+import widgets/toasts
+import widgets/tooltips
 import ./views/map { SiteMap }
+import ./views/panel { Findings }
+import ./views/top_bar { TopBar }
 
 view Page() {
   <div class="app">
-    <header class="top-bar"><h1>"Visitor Sign Placer"</h1></header>
-    <main class="stage"><SiteMap/></main>
+    <TopBar/>
+    <main class="stage">
+      <SiteMap/>
+    </main>
+    <Findings/>
+    <toasts.ToastList/>
+    <tooltips.Tooltips/>
   </div>
 }

@@ -3,6 +3,8 @@ import ./face { Approach }
 import ./gap { Fault }
 import ./geometry { Bearing }
 import ./network { Network, NodeId }
+import ./plan { Plan }
+import ./remedy { Remedy }
 import ./sign { Sight }
 
 const winds: List<Text> = [
@@ -65,3 +67,14 @@ expect [0, 25, 26, 27].map(position => letters(position)) == ["A", "Z", "AA", "A
 
 expect [22, 23, 180, 337, 338].map(bearing => compass(bearing))
   == ["north", "northeast", "south", "northwest", "north"]
+
+// What a remedy does to a plan, as a report once it's done.
+pub fn report(plan: Plan, remedy: Remedy) -> Text {
+  match remedy {
+    :add(_) => "Added a sign."
+    :write_on_back(id) => "Sign {id} now has writing on both sides."
+    :alter(id, sign) if sign.at != plan.signs[id].at => "Moved sign {id} to where it can be read."
+    :alter(id, sign) =>
+      "Sign {id} now faces {compass(sign.facing)}, with {sign.letter_mm} mm letters."
+  }
+}

@@ -33,12 +33,12 @@ pub view Nodes() {
 view PlaceMarker(at: Spot, place: Place, has_gap: Bool) {
   <Pin at={at} class="place" class.has-gap={has_gap}>
     <rect x="-13" y="-13" width="26" height="26" rx="7"/>
-    <g transform="translate(-8 -8)"><SymbolIcon symbol={place.symbol}/></g>
+    <g transform="scale(0.7) translate(-12 -12)"><SymbolIcon symbol={place.symbol}/></g>
     <text y="-23">{place.name}</text>
     if place.is_step_free {
       <g class="step-free" transform="translate(14 11) scale(0.7)">
         <circle r="11"/>
-        <g transform="translate(-8 -8)"><Icon name={icons.accessibility}/></g>
+        <g transform="scale(0.7) translate(-12 -12)"><Icon name={icons.accessibility}/></g>
       </g>
     }
   </Pin>

@@ -36,3 +36,7 @@ fn drawing_of(symbol: Symbol) -> icons.Drawing {
 }
 
 pub view SymbolIcon(symbol: Symbol) { <Icon name={drawing_of(symbol)}/> }
+
+pub view IconButton(label: Str, icon: icons.Drawing, ...button) {
+  <button class="ghost icon" aria-label={label} data-tip={label} ...><Icon name={icon}/></button>
+}

@@ -1,0 +1,77 @@
+// The list of unsigned decisions, and the trips that no sign could help.
+import icons { Icon }
+import widgets/toasts
+import ../rules/gap { Gap }
+import ../rules/remedy { close_all_gaps, remedy_for }
+import ../rules/trip { Trip }
+import ../rules/words { approach_name, explain, place_names, report }
+import ../state/camera
+import ../state/document
+
+fn fix(gap: Gap) {
+  remedy = remedy_for(document.current, document.findings.signage, gap) else return toasts.show(
+    "No sign was found that works here. Try spreading the paths, or clearing some room beside them."
+  )
+
+  toasts.show(report(document.current, remedy), kind: :success)
+  camera.bring_into_view(document.current.network.spot(gap.approach.at))
+  document.change(plan => _ = remedy.apply(edit plan))
+}
+
+fn fix_all() {
+  document.change(plan => close_all_gaps(edit plan))
+  left = document.findings.gaps.size
+  if left > 0 {
+    toasts.show("No sign was found for {left.with_noun("decision", "decisions")}.")
+  }
+}
+
+pub view GapList() {
+  live trips = document.findings.trips
+
+  if @trips.is_empty() {
+    <p class="empty">
+      "Draw some paths and mark at least two places. Every trip between them is then checked here."
+    </p>
+  } else if document.findings.gaps.is_empty() {
+    <p class="all-clear"><Icon name={icons.circle_check}/>"Nobody is left guessing at a fork."</p>
+  } else {
+    <div class="row">
+      <h2>"Where visitors have to guess"</h2>
+      <button class="primary small end" on.click={fix_all()}>
+        <Icon name={icons.wand_sparkles}/>"Fix all"
+      </button>
+    </div>
+    <ul class="gaps" tabindex="-1">
+      for i, gap in document.findings.gaps key i { <GapCard gap={gap}/> }
+    </ul>
+  }
+  <Stranded trips={@trips.filter(trip => trip.nodes.is_empty())} lack="No path"/>
+  <Stranded trips={@trips.filter(trip => trip.lacks_step_free_way)} lack="No step-free way"/>
+}
+
+view GapCard(gap: Gap) {
+  live title = approach_name(document.current.network, gap.approach)
+
+  <li>
+    <h3>{@title}</h3>
+    <p class="fault">{explain(gap.fault)}</p>
+    <p class="muted lost">"No arrow for {place_names(document.current.network, gap.places)}"</p>
+    <div class="row">
+      <span class="badge danger">{gap.trips.with_noun("trip", "trips")}</span>
+      if gap.fault != :only_by_stairs {
+        <button class="small" aria-label="Fix {@title}" on.click={fix(gap)}>"Fix"</button>
+      }
+    </div>
+  </li>
+}
+
+view Stranded(trips: List<Trip>, lack: Str) {
+  for node, place in document.current.network.places {
+    starts = trips.filter(trip => trip.to == node).map(trip => trip.from)
+    if starts.is_empty() { continue }
+    <p class="alert warning">
+      "{lack} to {place.name} from {place_names(document.current.network, starts)}."
+    </p>
+  }
+}

@@ -1,0 +1,43 @@
+import test_tabs { css, open_tab }
+import ../driving { faults, score }
+
+with test_tabs
+
+// Sign 7 fails the 5 trips from the waterfall that don't take the stairs to the café. Sign 4 fails
+// 3 of those too, and 4 each from the clifftop and the campsite. Sign 1 fails the trips to the
+// buses and the car park from 5 places, of which only the café's and the toilets' are new.
+test "each gap is listed with its cause, its places and its trips" {
+  tab = open_tab("/")
+  expect score(tab) == "{42 - 5 - 8 - 4} of 42"
+  expect tab.texts(css(".gaps h3"))
+    == ["Fork B, from the northeast", "Fork A, from the northeast", "Fork C, from the north"]
+  expect tab.texts(css(".gaps .badge")) == ["11 trips", "10 trips", "5 trips"]
+  expect faults(tab)[1] == "Sign 1 is seen from behind."
+  expect tab.texts(css(".gaps .lost"))[1] == "No arrow for Buses, Car park"
+}
+
+test "a fix closes its gap, and can be undone, redone and reloaded" {
+  tab = open_tab("/")
+  tab.click("Fix Fork A, from the northeast")
+  expect tab.is_visible("Added a sign.") and score(tab) == "29 of 42"
+  tab.click("Undo")
+  expect score(tab) == "25 of 42" and tab.is_disabled("Undo")
+  tab.click("Redo")
+  tab.reload()
+  expect score(tab) == "29 of 42" and faults(tab).size == 2
+}
+
+test "fixing everything is one step" {
+  tab = open_tab("/")
+  tab.click("Fix all")
+  expect score(tab) == "42 of 42" and tab.is_visible("Nobody is left guessing at a fork.")
+  tab.click("Undo")
+  expect faults(tab).size == 3
+}
+
+test "Undo never erases another tab's work" {
+  (first, second) = (open_tab("/"), open_tab("/"))
+  first.click("Fix Fork A, from the northeast")
+  second.click("Fix all")
+  expect score(first) == "42 of 42" and first.is_disabled("Undo")
+}

@@ -1,0 +1,29 @@
+import icons { Icon }
+import ../state/document
+import ./shapes { IconButton }
+
+pub view TopBar() {
+  <header class="top-bar">
+    <span class="logo"><Icon name={icons.signpost}/></span>
+    <h1 class="wide-only">"Visitor Sign Placer"</h1>
+    <input
+      class="site-name"
+      aria-label="Site name"
+      maxlength="60"
+      value={document.current.title}
+      on.change={document.change(plan => plan.title = value.trim())}
+    />
+    <IconButton
+      label="Undo"
+      icon={icons.undo_2}
+      disabled={not document.can_undo}
+      on.click={document.step_back()}
+    />
+    <IconButton
+      label="Redo"
+      icon={icons.redo_2}
+      disabled={not document.can_redo}
+      on.click={document.step_forward()}
+    />
+  </header>
+}

@@ -1,0 +1,25 @@
+.findings {
+  grid-area: panel;
+  display: flex;
+  flex-direction: column;
+  min-height: 0;
+  border-inline-start: 1px solid var(--border);
+}
+
+.findings :is(h2, h3, p) { margin: 0 }
+.findings :is(h2, h3) { font-size: 0.95rem }
+.findings-body { display: grid; flex: 1; gap: 0.8rem; align-content: start; grid-template-columns: minmax(0, 1fr); grid-auto-rows: max-content; margin: 0; padding: 1rem; overflow-y: auto }
+
+.score { display: grid; gap: 0.5rem; padding: 1rem 1rem 0.6rem }
+.score strong { font-size: 1.6rem; letter-spacing: -0.02em }
+.score-bar { height: 0.5rem; overflow: hidden; border-radius: 1rem; background: var(--gap-red) }
+.score-bar div { height: 100%; background: var(--signed-green); transition: width 0.3s }
+
+.gaps { display: grid; gap: 0.7rem; margin: 0; padding: 0; list-style: none; outline: none }
+.gaps li { display: grid; gap: 0.2rem; padding: 0.8rem; border: 1px solid var(--border); border-radius: 0.7rem; background: var(--card) }
+.gaps .row { --gap: 0.4rem; margin-top: 0.4rem }
+.gaps .badge { margin-inline-end: auto }
+.lost { font-size: 0.85rem }
+
+.all-clear { display: grid; justify-items: center; gap: 0.6rem; padding: 2rem 1rem; font-weight: 600 }
+.all-clear svg { width: 2.5rem; height: 2.5rem; color: var(--signed-green) }
