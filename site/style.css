@@ -2,6 +2,8 @@
 @import "./styles/frame.css";
 @import "./styles/map.css";
 @import "./styles/findings.css";
+@import "./styles/boards.css";
+@import "./styles/print.css";
 
 @palette { color: #1d6459; gray: warm }
 

@@ -23,3 +23,5 @@
 
 .all-clear { display: grid; justify-items: center; gap: 0.6rem; padding: 2rem 1rem; font-weight: 600 }
 .all-clear svg { width: 2.5rem; height: 2.5rem; color: var(--signed-green) }
+
+.findings [role="tablist"] { flex: none; margin: 0; padding-inline: 1rem }

@@ -4,7 +4,7 @@ import ./face { Face, all_faces, is_never_read_from_behind }
 import ./network { Network, NodeId }
 import ./plan { Plan }
 import ./routes { Routes, can_walk, routes_to }
-import ./trail { final_arrow }
+import ./trail { draft_arrow, final_arrow, trail_end }
 
 // One line on a face.
 pub data Line { place: NodeId, arrow: Arrow }
@@ -91,4 +91,20 @@ fn wording(network: Network, routes: Map<NodeId, Routes>, faces: [Face], face: F
   // Lines that share an arrow stay together, with the nearest place first.
   lines.sort_by(line => (Int(line.arrow), routes[line.place].meters_from(face.fork)))
   lines
+}
+
+// The places that are being held back from a face, under the fork that each is waiting for.
+pub fn Signage.held_back(self, face: Face) -> Map<NodeId, List<NodeId>> {
+  var held = Map<NodeId, List<NodeId>>()
+  for place, toward in @routes {
+    if draft_arrow(@network, toward, face) is none { continue }
+    end = trail_end(@network, toward, @faces, face.fork) else continue
+    if end != place { held.get_or_insert(end, []).push(place) }
+  }
+
+  held
+}
+
+pub fn Signage.meters(self, board: Board, line: Line) -> Int {
+  @routes[line.place].meters_from(board.face.fork)
 }

@@ -12,8 +12,8 @@ const max_fitted_scale = 9.0
 const side_margin = 60.0
 const top_margin = 85.0
 
-var width = 1000.0
-var height = 700.0
+pub var width = 1000.0
+pub var height = 700.0
 
 // The map goes on fitting the plan to the window until someone moves it.
 var is_fitted = true

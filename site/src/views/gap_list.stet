@@ -7,6 +7,7 @@ import ../rules/trip { Trip }
 import ../rules/words { approach_name, explain, place_names, report }
 import ../state/camera
 import ../state/document
+import ../state/files
 
 fn fix(gap: Gap) {
   remedy = remedy_for(document.current, document.findings.signage, gap) else return toasts.show(
@@ -45,6 +46,9 @@ pub view GapList() {
     <ul class="gaps" tabindex="-1">
       for i, gap in document.findings.gaps key i { <GapCard gap={gap}/> }
     </ul>
+    <button class="ghost small" on.click={files.download_gaps()}>
+      <Icon name={icons.download}/>"Download this list"
+    </button>
   }
   <Stranded trips={@trips.filter(trip => trip.nodes.is_empty())} lack="No path"/>
   <Stranded trips={@trips.filter(trip => trip.lacks_step_free_way)} lack="No step-free way"/>

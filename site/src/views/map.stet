@@ -13,7 +13,7 @@ pub view SiteMap() {
     })
   }
 
-  <svg id="map" role="img" aria-label="Site plan">
+  <svg id="map" viewBox="0 0 {camera.width} {camera.height}" role="img" aria-label="Site plan">
     <Patterns/>
     <g
       id="site"
