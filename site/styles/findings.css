@@ -25,3 +25,17 @@
 .all-clear svg { width: 2.5rem; height: 2.5rem; color: var(--signed-green) }
 
 .findings [role="tablist"] { flex: none; margin: 0; padding-inline: 1rem }
+.findings:focus { outline: none }
+.findings-body :is(td, th) { padding-inline: 0.4rem }
+
+.detail-heading, .player { display: flex; align-items: center; gap: 0.5rem }
+.detail-heading h2 { flex: 1; font-size: 1.15rem; overflow-wrap: anywhere }
+.player input { flex: 1; min-width: 0 }
+.player span { font-size: 0.85rem; white-space: nowrap }
+
+.story { display: grid; gap: 0.4rem; margin: 0; padding: 0; list-style: none }
+.story > li { display: grid; gap: 0.25rem; margin: 0; padding: 0.55rem 0.8rem; border-inline-start: 4px solid var(--gap-red) }
+.story > .signed { border-color: var(--signed-green) }
+.story > .held-up { border-color: var(--sign-yellow) }
+.story > .current { background: var(--muted) }
+.story button { justify-self: start; font-weight: 600 }

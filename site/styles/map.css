@@ -52,3 +52,8 @@
 .signpost.idle :is(path, circle) { fill: #e4e2dc }
 .signpost rect { fill: var(--ink) }
 .signpost text { fill: var(--ink); font-size: 9px }
+
+.route { stroke: var(--access-blue) }
+.gaze { fill: #1763c62e; stroke: #1763c680; stroke-width: 0.2 }
+.walker ellipse { fill: #f0701e; stroke: #fff; stroke-width: 2 }
+.walker circle { fill: var(--ink) }

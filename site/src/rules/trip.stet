@@ -1,9 +1,10 @@
 // Walks a visitor from each place to every other, and notes what they find at each fork.
 import ./arrow { Arrow }
 import ./face { Approach }
-import ./network { NodeId }
+import ./network { Network, NodeId }
 import ./plan { SignId }
 import ./routes { Routes, routes_to }
+import ./sign { Walker }
 import ./signage { Signage }
 import ./trail { has_draft, trail_end }
 
@@ -96,4 +97,25 @@ fn why_unsigned(signage: Signage, approach: Approach, routes: Routes) -> Verdict
   }
 
   :held(trail_end(signage.network, routes, signage.faces, approach.at) else panic("it has a route"))
+}
+
+// How far along a trip its node at position `step` is.
+pub fn Trip.meters_to(self, network: Network, step: Int) -> F64 {
+  var meters = 0.0
+  for i in 0..step { meters += network.segment(@nodes[i], @nodes[i + 1]).length() }
+  meters
+}
+
+pub fn Trip.walker_at(self, network: Network, meters: F64) -> Walker? {
+  var left = meters
+  for i in 1..@nodes.size {
+    leg = network.segment(@nodes[i - 1], @nodes[i])
+    if left <= leg.length() or i == @nodes.size - 1 {
+      return Walker { at: leg.at(min(left / max(leg.length(), 1.0), 1.0)), heading: leg.bearing() }
+    }
+
+    left -= leg.length()
+  }
+
+  none
 }

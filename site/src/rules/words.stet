@@ -6,6 +6,8 @@ import ./network { Network, NodeId }
 import ./plan { Plan }
 import ./remedy { Remedy }
 import ./sign { Sight }
+import ./signage { Signage }
+import ./trip { Verdict }
 
 const winds: List<Text> = [
   "north", "northeast", "east", "southeast", "south", "southwest", "west", "northwest",
@@ -76,5 +78,15 @@ pub fn report(plan: Plan, remedy: Remedy) -> Text {
     :alter(id, sign) if sign.at != plan.signs[id].at => "Moved sign {id} to where it can be read."
     :alter(id, sign) =>
       "Sign {id} now faces {compass(sign.facing)}, with {sign.letter_mm} mm letters."
+  }
+}
+
+pub fn narrate(signage: Signage, verdict: Verdict) -> Text {
+  match verdict {
+    :signed(board, arrow) => "Sign {signage.boards[board].face.sign} says {arrow.label}."
+    :held(fork) => "The arrow is left off until {node_name(signage.network, fork)} is signed."
+    :nothing_to_read => "No sign can be read, so they have to guess."
+    :no_clear_arrow(sign) => explain(:no_clear_arrow(sign))
+    :only_by_stairs => explain(:only_by_stairs)
   }
 }

@@ -8,6 +8,7 @@ import ../rules/words { approach_name, explain, place_names, report }
 import ../state/camera
 import ../state/document
 import ../state/files
+import ../state/tour
 
 fn fix(gap: Gap) {
   remedy = remedy_for(document.current, document.findings.signage, gap) else return toasts.show(
@@ -17,6 +18,14 @@ fn fix(gap: Gap) {
   toasts.show(report(document.current, remedy), kind: :success)
   camera.bring_into_view(document.current.network.spot(gap.approach.at))
   document.change(plan => _ = remedy.apply(edit plan))
+}
+
+fn walk_into(gap: Gap) {
+  found = document.findings.trips.first_where(trip => {
+    gap.places.has(trip.to) and trip.decisions.any(decision => decision.approach == gap.approach)
+  })
+
+  if found is some(trip) { tour.start(trip.from, trip.to) }
 }
 
 fn fix_all() {
@@ -63,6 +72,9 @@ view GapCard(gap: Gap) {
     <p class="muted lost">"No arrow for {place_names(document.current.network, gap.places)}"</p>
     <div class="row">
       <span class="badge danger">{gap.trips.with_noun("trip", "trips")}</span>
+      <button class="ghost small" aria-label="Walk into {@title}" on.click={walk_into(gap)}>
+        <Icon name={icons.footprints}/>"Walk it"
+      </button>
       if gap.fault != :only_by_stairs {
         <button class="small" aria-label="Fix {@title}" on.click={fix(gap)}>"Fix"</button>
       }

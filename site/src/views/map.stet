@@ -2,8 +2,10 @@
 import page
 import ../state/camera
 import ../state/document
+import ../state/tour
 import ./markers { GapMarker, Nodes, Signpost }
 import ./terrain { BuildingsAndTrees, Paths, Patterns, RockAndWater }
+import ./walk { WalkRoute, WalkerMarker }
 
 pub view SiteMap() {
   task follow_size {
@@ -23,11 +25,13 @@ pub view SiteMap() {
       <RockAndWater areas={document.current.areas}/>
       <Paths network={document.current.network}/>
       <BuildingsAndTrees areas={document.current.areas}/>
+      if tour.trip is some(trip) { <WalkRoute trip={trip}/> }
       for i, gap in document.findings.gaps key i { <GapMarker approach={gap.approach}/> }
       <Nodes/>
       for id, sign in document.current.signs {
         <Signpost id={id} sign={sign} is_idle={not document.findings.is_read(id)}/>
       }
+      <WalkerMarker/>
     </g>
   </svg>
 }

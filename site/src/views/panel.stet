@@ -1,42 +1,56 @@
 // The findings, beside the map.
 import widgets/tabs
 import ../state/document
+import ../state/tour
 import ./boards { SignList }
 import ./gap_list { GapList }
+import ./trips { TripTable }
+import ./walk { WalkStory }
 
 table Topic | label: Str {
   gaps      | "Unsigned"
   signs     | "Signs"
+  trips     | "Trips"
 }
 
 fn count_of(topic: Topic) -> Int {
   match topic {
     :gaps => document.findings.gaps.size
     :signs => document.current.signs.size
+    :trips => document.findings.trips.size
   }
 }
 
-pub view Findings() {
-  var topic = Topic.gaps
+var topic = Topic.gaps
 
-  <aside class="findings" aria-label="Findings">
+pub view Findings() {
+  <aside class="findings" aria-label="Findings" tabindex="-1">
     <Score/>
-    <tabs.Tabs
-      id="topics"
-      aria-label="Topics"
-      items={Topic.all}
-      selected={@topic}
-      on.select={@topic = value}
-    >
-      view label(each) { "{each.label} ({count_of(each)})" }
-    </tabs.Tabs>
-    <tabs.Panel id="topics" class="findings-body" key={@topic}>
-      match @topic {
-        :gaps => <GapList/>
-        :signs => <SignList/>
-      }
-    </tabs.Panel>
+    if tour.trip is some(trip) {
+      <div class="findings-body"><WalkStory trip={trip}/></div>
+    } else {
+      <Topics/>
+    }
   </aside>
+}
+
+view Topics() {
+  <tabs.Tabs
+    id="topics"
+    aria-label="Topics"
+    items={Topic.all}
+    selected={@topic}
+    on.select={@topic = value}
+  >
+    view label(each) { "{each.label} ({count_of(each)})" }
+  </tabs.Tabs>
+  <tabs.Panel id="topics" class="findings-body" key={@topic}>
+    match @topic {
+      :gaps => <GapList/>
+      :signs => <SignList/>
+      :trips => <TripTable/>
+    }
+  </tabs.Panel>
 }
 
 view Score() {

@@ -1,6 +1,6 @@
 // Small pieces that several views draw.
 import icons { Icon }
-import ../rules/geometry { Segment, Spot }
+import ../rules/geometry { Bearing, Segment, Spot, turned }
 import ../rules/place { Symbol }
 import ../state/camera
 
@@ -39,4 +39,11 @@ pub view SymbolIcon(symbol: Symbol) { <Icon name={drawing_of(symbol)}/> }
 
 pub view IconButton(label: Str, icon: icons.Drawing, ...button) {
   <button class="ghost icon" aria-label={label} data-tip={label} ...><Icon name={icon}/></button>
+}
+
+// A slice of a circle, which opens by `spread` degrees to either side of `toward`.
+pub view Wedge(at: Spot, toward: Bearing, spread: Int, radius: F64, ...path) {
+  (left, right) =
+    (at.moved(turned(toward, -spread), radius), at.moved(turned(toward, spread), radius))
+  <path d="M{at.x} {at.y}L{left.x} {left.y}A{radius} {radius} 0 0 1 {right.x} {right.y}Z" .../>
 }

@@ -1,0 +1,34 @@
+import test_tabs { css, open_tab, wait }
+
+with test_tabs
+
+test "a walk into a gap tells where the trail breaks" {
+  tab = open_tab("/")
+  tab.click("Walk into Fork C, from the north")
+  expect tab.is_visible("Waterfall to Buses") and tab.count(css(".route line")) == 5
+  expect tab.texts(css(".story button"))
+    == ["Waterfall, at 0 m", "Fork C, at 29 m", "Fork B, at 63 m", "Fork A, at 93 m"]
+  expect tab.texts(css(".story p"))[..2] == [
+    "The arrow is left off until Fork C is signed.",
+    "No sign can be read, so they have to guess.",
+  ]
+  tab.click("End the walk")
+  expect tab.count(css(".walker")) == 0 and tab.is_visible("Fix all")
+}
+
+test "a trip is listed, and its walker reads each sign and arrives" {
+  tab = open_tab("/")
+  tab.set_frame_rate(10)
+  tab.click("Trips (42)")
+  expect tab.texts(css(`tr:has([aria-label="Walk from Waterfall to Buses"]) td`))
+    == ["Waterfall", "Buses", "127", "4"]
+  tab.click("Walk from Buses to Waterfall")
+  tab.click("Fork A, at 34 m")
+  expect tab.texts(css(".sought b")) == ["Waterfall"]
+    and tab.texts(css(".current p")) == ["Sign 1 says bear left."]
+  expect (tab.attribute(css(".walker"), "transform") else "").starts_with("translate(52 104)")
+  tab.type("Distance walked", "110")
+  tab.click("Play")
+  wait(2s)
+  expect tab.is_visible("127 of 127 m") and tab.is_visible("Play")
+}
