@@ -1,0 +1,84 @@
+// Paths that meet on the ground have to meet in the network too, or a fork would go unchecked.
+import ./geometry { Peg }
+import ./network { Link, Network, NodeId, Surface }
+
+// A node that's this near a path is on it. That's just over what rounding to a peg can move one by.
+const touching = 0.75
+
+// Puts a junction wherever two paths cross, or a node lies on a path. Rounding to a peg bends a
+// path a little, which can make new crossings. The rounds end because each split leaves shorter
+// paths.
+pub fn knit(edit network: Network) {
+  loop {
+    for peg in crossings(network) { _ = network.add_node(peg) }
+    if not split_at_nodes(edit network) { return }
+    while split_at_nodes(edit network) {}
+  }
+}
+
+fn crossings(network: Network) -> List<Peg> {
+  paths = network.paths.keys().map(link => network.segment(link.low, link.high))
+  var pegs = List<Peg>()
+  for i, path in paths {
+    pegs += paths[..i].filter_map(other => path.crossing(other)?.peg())
+  }
+
+  pegs
+}
+
+// Returns whether any path was split.
+fn split_at_nodes(edit network: Network) -> Bool {
+  var has_split = false
+  for link in network.paths.keys() {
+    node = node_on(network, link) else continue
+    split(edit network, link, node)
+    has_split = true
+  }
+
+  has_split
+}
+
+fn node_on(network: Network, link: Link) -> NodeId? {
+  path = network.segment(link.low, link.high)
+  for node, peg in network.nodes {
+    spot = peg.spot()
+    if path.distance_to(spot) > touching { continue }
+    if max(spot.distance_to(path.from), spot.distance_to(path.to)) < path.length() { return node }
+  }
+
+  none
+}
+
+fn split(edit network: Network, link: Link, node: NodeId) {
+  surface = network.paths[link]
+  network.remove_path(link)
+  overlay(edit network, link.low, node, surface)
+  overlay(edit network, node, link.high, surface)
+}
+
+// Where two paths become one, it keeps any stairs, so that it's never wrongly taken as step-free.
+fn overlay(edit network: Network, a: NodeId, b: NodeId, surface: Surface) {
+  if network.surface(a, b) != :stairs { network.join(a, b, surface) }
+}
+
+// Gives a node's paths and its place to another node. Two places are never merged.
+pub fn merge(edit network: Network, node: NodeId, into: NodeId) -> Bool {
+  if network.places.has(node) and network.places.has(into) { return false }
+  for other in network.neighbors(node) {
+    overlay(edit network, into, other, network.paths[Link(node, other)])
+  }
+
+  place = copy network.places.get(node)
+  network.remove_node(node)
+  if place is some(kept) { _ = network.set_place(into, kept) }
+  true
+}
+
+// Removes the nodes that have neither a path nor a place.
+pub fn sweep(edit network: Network) {
+  for node in network.nodes.keys() {
+    if network.neighbors(node).is_empty() and not network.places.has(node) {
+      network.remove_node(node)
+    }
+  }
+}
