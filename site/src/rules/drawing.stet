@@ -1,0 +1,79 @@
+// What each drawing tool adds to a plan.
+import ./area { Area, Ground, max_width, min_width }
+import ./face { Approach, faces_of, fork_served }
+import ./geometry { Peg, Spot }
+import ./item { node_near, path_near }
+import ./junctions { knit }
+import ./network { Network, NodeId, Surface }
+import ./place { Place }
+import ./plan { Plan }
+import ./sign { Sign }
+
+// The peg that a press means: a nearby node's, or one on a nearby path, or else the nearest.
+pub fn snap(network: Network, spot: Spot, slack: F64) -> Peg {
+  if node_near(network, spot, slack) is some(node) { return network.nodes[node] }
+  link = path_near(network, spot, slack) else return spot.peg()
+  network.segment(link.low, link.high).nearest_to(spot).peg()
+}
+
+pub fn draw_path(edit network: Network, from: Peg, to: Peg, surface: Surface) {
+  if from == to { return }
+  start = network.add_node(from)
+  end = network.add_node(to)
+  network.join(start, end, surface)
+  knit(edit network)
+}
+
+// A place that's already on the peg is left as it is.
+pub fn mark_place(edit network: Network, at: Peg) -> NodeId {
+  node = network.add_node(at)
+  var number = network.places.size + 1
+  while not network.places.has(node) {
+    _ = network.set_place(node, Place { name: "Place {number}" })
+    number += 1
+  }
+
+  knit(edit network)
+  node
+}
+
+// A new sign faces down whichever of its fork's paths reads it best, preferring an unsigned one.
+pub fn aimed_sign(plan: Plan, unsigned: [Approach], at: Peg) -> Sign {
+  unaimed = Sign { at, facing: 180 }
+  fork = fork_served(plan.network, unaimed) else return unaimed
+  var facings = plan.network.neighbors(fork).map(other => plan.network.bearing(fork, other))
+  if plan.network.places.has(fork) { facings.push(at.spot().bearing_to(plan.network.spot(fork))) }
+  facings.map(facing => Sign { at, facing }).max_by(sign => worth(plan, unsigned, sign))
+    else unaimed
+}
+
+// How many unsigned approaches can read a sign, and then for how many paces it's read in all.
+fn worth(plan: Plan, unsigned: [Approach], sign: Sign) -> (Int, Int) {
+  [face] = faces_of(plan, 0, sign) else return (0, 0)
+  (
+    unsigned.count(approach => face.is_read_on(approach)),
+    face.readings.sum(reading => reading.spots.size),
+  )
+}
+
+// A building is dragged from corner to corner, and anything else along its length.
+pub fn dragged_area(ground: Ground, from: Peg, to: Peg) -> Area {
+  if ground != :building { return Area { ground, from, to, width: ground.usual_width } }
+  if from == to {
+    return Area {
+      ground,
+      from: from.shifted(-7, 0),
+      to: to.shifted(7, 0),
+      width: ground.usual_width,
+    }
+  }
+
+  (across, down) = ((to.x - from.x).abs(), (to.y - from.y).abs())
+  (x, y) = ((from.x + to.x) / 2, (from.y + to.y) / 2)
+  width = min(across, down).clamp(min_width, max_width)
+  if across >= down {
+    return Area { ground, from: Peg { ..from, y }, to: Peg { ..to, y }, width }
+  }
+
+  Area { ground, from: Peg { ..from, x }, to: Peg { ..to, x }, width }
+}

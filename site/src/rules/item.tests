@@ -1,0 +1,24 @@
+import ./sites { buses, cafe, middle, post, three_ways, with_signs }
+
+test "the nearer of a sign and a node is picked, and either comes before a path" {
+  plan = with_signs(three_ways(), [post(-3, 0, 180)])
+  expect item_at(plan, Spot { x: -2.0, y: 0.0 }, 3.0) == :sign(1)
+  expect item_at(plan, Spot { x: -1.0, y: 0.0 }, 3.0) == :node(middle)
+  expect item_at(plan, Spot { x: 1.0, y: 20.0 }, 3.0) == :path(Link(middle, buses))
+  expect item_at(plan, Spot { x: 20.0, y: 20.0 }, 3.0) is none
+}
+
+test "removing a path removes a bare end, but not a place" {
+  var plan = with_signs(three_ways(), [])
+  plan.network.remove_place(cafe)
+  for end in [buses, cafe] { Item.path(Link(middle, end)).remove_from(edit plan) }
+  expect Item.node(buses).is_in(plan) and not Item.node(cafe).is_in(plan)
+}
+
+test "a node that's moved onto a path or a node joins it" {
+  var plan = with_signs(three_ways(), [])
+  Item.node(buses).shift(edit plan, 20, -40)
+  expect plan.network.neighbors(buses).sorted() == [middle, cafe]
+  Item.node(buses).shift(edit plan, -19, 0)
+  expect plan.network.place_named("Buses") == middle
+}
