@@ -1,6 +1,7 @@
 @import "stet/look";
 @import "./styles/frame.css";
 @import "./styles/map.css";
+@import "./styles/toolbars.css";
 @import "./styles/findings.css";
 @import "./styles/boards.css";
 @import "./styles/print.css";

@@ -57,3 +57,13 @@
 .gaze { fill: #1763c62e; stroke: #1763c680; stroke-width: 0.2 }
 .walker ellipse { fill: #f0701e; stroke: #fff; stroke-width: 2 }
 .walker circle { fill: var(--ink) }
+
+#map { outline: none }
+#map.drawing { cursor: crosshair }
+#map.can-grab { cursor: move }
+.halo circle { fill: #1763c622; stroke: var(--access-blue); stroke-width: 2 }
+.glow { stroke: var(--access-blue); opacity: 0.35 }
+#map .glow.square { stroke-linecap: butt }
+.tether { stroke: var(--access-blue) }
+.handle circle { fill: #fff; stroke: var(--access-blue); stroke-width: 2.5 }
+.faint { opacity: 0.7 }

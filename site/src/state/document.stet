@@ -7,12 +7,28 @@ import ../rules/survey { Survey }
 
 var history = History<Plan>.new(max_steps: 200)
 
-live saved = storage.slot("plan", huldufoss(), on.outside_change: @history.clear())
+// The plan as it would be if the drag that's under way ended now.
+var draft: Plan? = none
 
-pub live current = @saved.value
+live saved = storage.slot("plan", huldufoss(), on.outside_change: forget_own_changes())
+
+pub live committed = @saved.value
+pub live current = @draft else @saved.value
 pub live findings = Survey(@current)
 pub live can_undo = @history.can_undo()
 pub live can_redo = @history.can_redo()
+
+// Another tab has changed the plan, and neither Undo nor a drag may erase its work.
+fn forget_own_changes() {
+  @history.clear()
+  @draft = none
+}
+
+pub fn preview(plan: Plan) { @draft = plan }
+
+pub fn drop_preview() { @draft = none }
+
+pub fn keep_preview() { commit(@draft.take() else return) }
 
 // Saves a new version of the plan, as one step for Undo.
 pub fn commit(plan: Plan) {

@@ -1,8 +1,12 @@
 // The site plan, layer by layer.
 import page
+import extra/gestures
 import ../state/camera
 import ../state/document
+import ../state/editor
+import ../state/pointer
 import ../state/tour
+import ./highlights { Handles, NextClick, Selection }
 import ./markers { GapMarker, Nodes, Signpost }
 import ./terrain { BuildingsAndTrees, Paths, Patterns, RockAndWater }
 import ./walk { WalkRoute, WalkerMarker }
@@ -15,7 +19,21 @@ pub view SiteMap() {
     })
   }
 
-  <svg id="map" viewBox="0 0 {camera.width} {camera.height}" role="img" aria-label="Site plan">
+  <svg
+    id="map"
+    viewBox="0 0 {camera.width} {camera.height}"
+    role="img"
+    aria-label="Site plan"
+    tabindex="-1"
+    class.drawing={editor.tool != :select}
+    class.can-grab={pointer.can_grab}
+    on.pointerdown={pointer.press(event)}
+    on.pointermove={pointer.move(event)}
+    on.pointerup={pointer.lift(event)}
+    on.pointercancel={pointer.cancel(event)}
+    on.pointerleave={pointer.leave()}
+    on.wheel.prevent={camera.follow(gestures.wheel(event, always_zooms: true))}
+  >
     <Patterns/>
     <g
       id="site"
@@ -27,11 +45,14 @@ pub view SiteMap() {
       <BuildingsAndTrees areas={document.current.areas}/>
       if tour.trip is some(trip) { <WalkRoute trip={trip}/> }
       for i, gap in document.findings.gaps key i { <GapMarker approach={gap.approach}/> }
+      <Selection/>
       <Nodes/>
       for id, sign in document.current.signs {
         <Signpost id={id} sign={sign} is_idle={not document.findings.is_read(id)}/>
       }
       <WalkerMarker/>
+      <Handles/>
+      <NextClick/>
     </g>
   </svg>
 }

@@ -1,4 +1,5 @@
 import icons { Icon }
+import ../state/commands
 import ../state/document
 import ./shapes { IconButton }
 
@@ -17,13 +18,13 @@ pub view TopBar() {
       label="Undo"
       icon={icons.undo_2}
       disabled={not document.can_undo}
-      on.click={document.step_back()}
+      on.click={commands.run(:undo)}
     />
     <IconButton
       label="Redo"
       icon={icons.redo_2}
       disabled={not document.can_redo}
-      on.click={document.step_forward()}
+      on.click={commands.run(:redo)}
     />
   </header>
 }

@@ -1,0 +1,62 @@
+// What the map shows of the selection, and of what the next click would add.
+import ../rules/geometry { Segment }
+import ../state/camera
+import ../state/document
+import ../state/editor
+import ../state/pointer
+import ./markers { Signpost }
+import ./shapes { Pin, Stroke }
+
+pub view Selection() {
+  plan = document.current
+  item = editor.selected else return
+
+  match item {
+    :node(node) => <Pin at={plan.network.spot(node)} class="halo"><circle r="21"/></Pin>
+    :path(link) => <Stroke
+      along={plan.network.segment(link.low, link.high)}
+      width={4.5}
+      class="glow"
+    />
+    :sign(id) => <Pin at={plan.signs[id].at.spot()} class="halo"><circle r="19"/></Pin>
+    :area(position) => {
+      area = plan.areas[position]
+      <Stroke
+        along={area.spine()}
+        width={F64(area.width) + 1.0}
+        class="glow"
+        class.square={area.ground == :building}
+      />
+    }
+  }
+}
+
+pub view Handles() {
+  for i, (_, at) in pointer.handles key i {
+    if editor.selected is some(:sign(id)) and document.current.signs.get(id) is some(sign) {
+      <Stroke
+        along={Segment { from: sign.at.spot().moved(sign.facing, 15.0 * camera.pixel), to: at }}
+        width={camera.pixel * 1.5}
+        class="tether"
+      />
+    }
+    <Pin at={at} class="handle"><circle r="6.5"/></Pin>
+  }
+}
+
+pub view NextClick() {
+  if editor.pen is some(pen) { <Pin at={pen.spot()} class="handle"><circle r="5"/></Pin> }
+
+  spot = pointer.hover else return
+
+  if editor.tool == :sign {
+    sign = editor.sign_for(spot.peg())
+    <g class="faint"><Signpost id={none} sign={sign}/></g>
+  } else if editor.tool is :path | :stairs | :place {
+    to = pointer.snapped(spot).spot()
+    if editor.pen is some(pen) {
+      <Stroke along={Segment { from: pen.spot(), to }} width={2.4} class="glow"/>
+    }
+    <Pin at={to} class="handle faint"><circle r="5"/></Pin>
+  }
+}

@@ -1,0 +1,99 @@
+import json
+import test_tabs { BrowserTab, css }
+import ../driving {
+  begin_drag, click_map, drag_map, faults, on_screen, open_plan, point, saved_plan, score,
+}
+import ../rules/sites { post, three_ways, with_signs }
+
+with test_tabs
+
+// Its one sign serves the two trips from the buses.
+fn open_small_site() -> BrowserTab { open_plan(with_signs(three_ways(), [post(-4, 0, 180)])) }
+
+test "a path that's drawn across another makes a fork" {
+  tab = open_small_site()
+  tab.click("Stairs")
+  for (x, y) in [(-20, 25), (20, 25), (20, 25), (30, 30)] { click_map(tab, x, y) }
+  tab.press("escape")
+  expect tab.texts(css(".fork text")) == ["A", "B"] and tab.count(css(".treads line")) == 2
+  tab.press("d")
+  click_map(tab, 20, 25)
+  expect tab.texts(css(".place text")).has("Place 4") and score(tab) == "0 of 12"
+}
+
+test "a new sign aims itself, or faces the way that it's dragged" {
+  tab = open_small_site()
+  tab.click("Sign")
+  click_map(tab, 4, -4)
+  expect score(tab) == "4 of 6"
+  tab.click("Sign")
+  drag_map(tab, (3, 4), (30, 4))
+  expect saved_plan(tab).signs[3] == post(3, 4, 90)
+}
+
+test "a sign that's turned round by its handle is seen from behind" {
+  tab = open_small_site()
+  click_map(tab, -4, 0)
+  drag_map(tab, (-4, 5), (-4, -20))
+  tab.press("escape")
+  expect saved_plan(tab).signs[1].facing == 0 and faults(tab).has("Sign 1 is seen from behind.")
+}
+
+test "a building hides a sign until it's deleted" {
+  tab = open_small_site()
+  tab.click("Building")
+  drag_map(tab, (-12, 1), (-1, 7))
+  expect score(tab) == "0 of 6"
+  tab.press("delete")
+  expect score(tab) == "2 of 6"
+}
+
+test "the findings follow a drag, and Escape puts it back" {
+  tab = open_small_site()
+  begin_drag(tab, (-4, 0), (-30, 0))
+  expect score(tab) == "0 of 6"
+  tab.press("escape")
+  tab.pointer_up()
+  expect score(tab) == "2 of 6" and tab.is_disabled("Undo")
+}
+
+test "a drag and a nudge are one step each" {
+  tab = open_small_site()
+  begin_drag(tab, (-4, 0), (-10, 0))
+  point(tab, -20, 5)
+  tab.pointer_up()
+  tab.press("up")
+  expect saved_plan(tab).signs[1] == post(-20, 4, 180)
+  for _ in 0..2 { tab.press("ctrl+z") }
+  expect saved_plan(tab).signs[1] == post(-4, 0, 180)
+}
+
+test "what's deleted during a drag stays deleted, here or in another tab" {
+  tab = open_small_site()
+  begin_drag(tab, (-4, 0), (-10, 0))
+  tab.press("delete")
+  tab.pointer_up()
+  expect saved_plan(tab).signs.is_empty()
+  tab.click("Undo")
+  begin_drag(tab, (-4, 0), (-10, 0))
+  tab.store(:local, "plan", json.encode(with_signs(three_ways(), [])))
+  point(tab, -20, 0)
+  tab.pointer_up()
+  expect saved_plan(tab).signs.is_empty() and tab.count(css(".signpost")) == 0
+}
+
+test "dragging the grass pans the map, and changes nothing" {
+  tab = open_small_site()
+  (before, _) = on_screen(tab, 10.0, 0.0)
+  drag_map(tab, (20, 20), (30, 20))
+  expect on_screen(tab, 0.0, 0.0).0.is_near(before, 1.0) and tab.is_disabled("Undo")
+  tab.click("Show the whole site")
+  expect on_screen(tab, 10.0, 0.0).0 == before
+}
+
+test "the scale bar is as long as it says" {
+  tab = open_small_site()
+  expect tab.texts(css(".scale-bar")) == ["10 m"]
+  ten_meters = on_screen(tab, 10.0, 0.0).0 - on_screen(tab, 0.0, 0.0).0
+  expect tab.bounding_box(css(".scale-bar")).width.is_near(ten_meters, 0.5)
+}
