@@ -39,3 +39,12 @@
 .story > .held-up { border-color: var(--sign-yellow) }
 .story > .current { background: var(--muted) }
 .story button { justify-self: start; font-weight: 600 }
+
+.slider { grid-template-columns: auto 1fr }
+.slider output { justify-self: end; font-weight: 400; color: var(--muted-foreground) }
+.slider input { grid-column: 1 / -1 }
+.symbols { display: flex; flex-wrap: wrap; gap: 0.15rem }
+:is(.symbols, .zoom) [aria-pressed="true"] { background: var(--sign-yellow); color: var(--ink) }
+
+/* It keeps its height when it's empty, so that the buttons below don't jump from under a click. */
+.name-problem { display: block; min-height: 1lh; margin-block: -0.6rem }

@@ -62,3 +62,27 @@ pub fn Sign.sight(self, side: Side, walker: Walker, areas: [Area]) -> Sight {
   if not is_in_reach { return :too_small }
   if areas.any(area => area.hides(sight_line)) { :hidden } else { :readable }
 }
+
+// The outline of the ground from which a face can be read, by someone who's looking at it.
+pub fn Sign.readable_ground(self, side: Side, areas: [Area]) -> List<Spot> {
+  post = @at.spot()
+  var outline: List<Spot> = [post]
+  for slant in -max_slant..=max_slant {
+    bearing = turned(@facing_of(side), slant)
+    outline.push(post.moved(bearing, clear_distance(post, bearing, @reach(), areas)))
+  }
+
+  outline
+}
+
+// How far one can see along a bearing, up to a limit. It's found by halving.
+fn clear_distance(from: Spot, bearing: Bearing, limit: F64, areas: [Area]) -> F64 {
+  var seen = 0.0, unseen = limit
+  for _ in 0..9 {
+    middle = (seen + unseen) / 2.0
+    sight_line = Segment { from, to: from.moved(bearing, middle) }
+    if areas.any(area => area.hides(sight_line)) { unseen = middle } else { seen = middle }
+  }
+
+  seen
+}

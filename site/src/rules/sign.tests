@@ -26,3 +26,10 @@ test "a hut in the way hides it" {
   expect post.sight(:front, walker(0.0, 10.0, 0), [hut]) == :hidden
   expect post.sight(:front, walker(0.0, 3.0, 0), [hut]) == :readable
 }
+
+test "the readable ground stops at a wall, and elsewhere at the letters' reach" {
+  hut = Area { ground: :building, from: Peg { x: -2, y: 5 }, to: Peg { x: 2, y: 5 }, width: 2 }
+  outline = post.readable_ground(:front, [hut]).map(spot => spot.peg())
+  expect [outline[1], outline[46], outline[91]]
+    == [Peg { x: 11, y: 11 }, Peg { x: 0, y: 4 }, Peg { x: -11, y: 11 }]
+}

@@ -10,6 +10,9 @@ var history = History<Plan>.new(max_steps: 200)
 // The plan as it would be if the drag that's under way ended now.
 var draft: Plan? = none
 
+// Whether the latest step came from a field or a slider that's still in use.
+var is_adjusting = false
+
 live saved = storage.slot("plan", huldufoss(), on.outside_change: forget_own_changes())
 
 pub live committed = @saved.value
@@ -21,6 +24,7 @@ pub live can_redo = @history.can_redo()
 // Another tab has changed the plan, and neither Undo nor a drag may erase its work.
 fn forget_own_changes() {
   @history.clear()
+  finish_adjusting()
   @draft = none
 }
 
@@ -32,6 +36,7 @@ pub fn keep_preview() { commit(@draft.take() else return) }
 
 // Saves a new version of the plan, as one step for Undo.
 pub fn commit(plan: Plan) {
+  finish_adjusting()
   if plan == @saved.value { return }
   @history.record(@saved.value)
   @saved.set(plan)
@@ -43,7 +48,19 @@ pub fn change(make_change: fn(edit Plan)) {
   commit(plan)
 }
 
+// A change that joins the one before it, so that a word or a slide is undone all at once.
+pub fn adjust(make_change: fn(edit Plan)) {
+  var plan = copy @saved.value
+  make_change(edit plan)
+  if plan == @saved.value { return }
+  if @is_adjusting { @saved.set(plan) } else { commit(plan) }
+  @is_adjusting = true
+}
+
+pub fn finish_adjusting() { @is_adjusting = false }
+
 pub fn step_back() {
+  finish_adjusting()
   var plan = copy @saved.value
   if @history.undo(edit plan) { @saved.set(plan) }
 }

@@ -4,7 +4,9 @@ import ../rules/drawing { aimed_sign, draw_path, mark_place }
 import ../rules/geometry { Peg }
 import ../rules/item { Item }
 import ../rules/network { Surface }
+import ../rules/plan { SignId }
 import ../rules/sign { Sign }
+import ./camera
 import ./document
 import ./tour
 
@@ -25,6 +27,8 @@ pub var tool = Tool.select
 // Where the path that's being drawn has got to.
 pub var pen: Peg? = none
 
+pub var shows_sightlines = true
+
 var chosen: Item? = none
 
 pub live selected = if @chosen is some(item) and item.is_in(document.current) {
@@ -33,9 +37,16 @@ pub live selected = if @chosen is some(item) and item.is_in(document.current) {
   none
 }
 
+pub fn toggle_sightlines() { @shows_sightlines = not @shows_sightlines }
+
 pub fn pick_up(new_tool: Tool) { (@tool, @pen, @chosen) = (new_tool, none, none) }
 
 pub fn select(item: Item?) { (@tool, @pen, @chosen) = (:select, none, item) }
+
+pub fn show_sign(id: SignId) {
+  select(:sign(id))
+  camera.bring_into_view(document.current.signs[id].at.spot())
+}
 
 // Forgets what may have gone from the plan, so that nothing new is mistaken for it.
 pub fn forget_missing() { (@pen, @chosen) = (none, @selected) }

@@ -7,6 +7,7 @@ import ../rules/sign { Sign }
 import ../rules/signage { Board }
 import ../rules/words { compass, node_name, place_names }
 import ../state/document
+import ../state/editor
 import ../state/files
 import ./shapes { SymbolIcon }
 
@@ -27,7 +28,7 @@ pub view SignList() {
   for id in document.current.signs.keys().sorted() {
     sign = document.current.signs.get(id) else continue
     <section class="sign-entry" id="sign-{id}">
-      <h3>"Sign {id}"</h3>
+      <h3><button class="link" on.click={editor.show_sign(id)}>"Sign {id}"</button></h3>
       <SignFaces id={id} sign={sign}/>
     </section>
   }

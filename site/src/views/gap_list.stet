@@ -7,6 +7,7 @@ import ../rules/trip { Trip }
 import ../rules/words { approach_name, explain, place_names, report }
 import ../state/camera
 import ../state/document
+import ../state/editor
 import ../state/files
 import ../state/tour
 
@@ -63,7 +64,7 @@ pub view GapList() {
   <Stranded trips={@trips.filter(trip => trip.lacks_step_free_way)} lack="No step-free way"/>
 }
 
-view GapCard(gap: Gap) {
+pub view GapCard(gap: Gap) {
   live title = approach_name(document.current.network, gap.approach)
 
   <li>
@@ -72,6 +73,11 @@ view GapCard(gap: Gap) {
     <p class="muted lost">"No arrow for {place_names(document.current.network, gap.places)}"</p>
     <div class="row">
       <span class="badge danger">{gap.trips.with_noun("trip", "trips")}</span>
+      if gap.fault is :unread(sign, _) | :no_clear_arrow(sign) {
+        <button class="ghost small" on.click={editor.show_sign(sign)}>
+          <Icon name={icons.signpost}/>"Sign {sign}"
+        </button>
+      }
       <button class="ghost small" aria-label="Walk into {@title}" on.click={walk_into(gap)}>
         <Icon name={icons.footprints}/>"Walk it"
       </button>

@@ -1,5 +1,7 @@
 // What the map shows of the selection, and of what the next click would add.
+import ../rules/face { faces_of }
 import ../rules/geometry { Segment }
+import ../rules/sign { Sign }
 import ../state/camera
 import ../state/document
 import ../state/editor
@@ -18,7 +20,7 @@ pub view Selection() {
       width={4.5}
       class="glow"
     />
-    :sign(id) => <Pin at={plan.signs[id].at.spot()} class="halo"><circle r="19"/></Pin>
+    :sign(id) => <Sightlines sign={plan.signs[id]}/>
     :area(position) => {
       area = plan.areas[position]
       <Stroke
@@ -51,6 +53,7 @@ pub view NextClick() {
 
   if editor.tool == :sign {
     sign = editor.sign_for(spot.peg())
+    <Sightlines sign={sign}/>
     <g class="faint"><Signpost id={none} sign={sign}/></g>
   } else if editor.tool is :path | :stairs | :place {
     to = pointer.snapped(spot).spot()
@@ -58,5 +61,21 @@ pub view NextClick() {
       <Stroke along={Segment { from: pen.spot(), to }} width={2.4} class="glow"/>
     }
     <Pin at={to} class="handle faint"><circle r="5"/></Pin>
+  }
+}
+
+// The ground from which a sign can be read, with a dot for each pace at which a walker reads it.
+pub view Sightlines(sign: Sign) {
+  for side in sign.sides() {
+    outline = sign.readable_ground(side, document.current.areas)
+    <polygon
+      class="lit"
+      points={outline.map(spot => "{spot.x.to_fixed(2)},{spot.y.to_fixed(2)}").join(" ")}
+    />
+  }
+  for face in faces_of(document.current, 0, sign) key face.side {
+    for i, spot in face.readings.flat_map(reading => reading.spots) key i {
+      <circle class="pace" cx={spot.x} cy={spot.y} r="0.4"/>
+    }
   }
 }

@@ -6,7 +6,7 @@ import ../state/document
 import ../state/editor
 import ../state/pointer
 import ../state/tour
-import ./highlights { Handles, NextClick, Selection }
+import ./highlights { Handles, NextClick, Selection, Sightlines }
 import ./markers { GapMarker, Nodes, Signpost }
 import ./terrain { BuildingsAndTrees, Paths, Patterns, RockAndWater }
 import ./walk { WalkRoute, WalkerMarker }
@@ -43,6 +43,11 @@ pub view SiteMap() {
       <RockAndWater areas={document.current.areas}/>
       <Paths network={document.current.network}/>
       <BuildingsAndTrees areas={document.current.areas}/>
+      if editor.shows_sightlines and editor.selected is not some(:sign(_)) {
+        <g class="all-sightlines">
+          for _, sign in document.current.signs { <Sightlines sign={sign}/> }
+        </g>
+      }
       if tour.trip is some(trip) { <WalkRoute trip={trip}/> }
       for i, gap in document.findings.gaps key i { <GapMarker approach={gap.approach}/> }
       <Selection/>

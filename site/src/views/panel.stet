@@ -1,9 +1,11 @@
 // The findings, beside the map.
 import widgets/tabs
 import ../state/document
+import ../state/editor
 import ../state/tour
 import ./boards { SignList }
 import ./gap_list { GapList }
+import ./inspector { Inspector }
 import ./trips { TripTable }
 import ./walk { WalkStory }
 
@@ -26,7 +28,9 @@ var topic = Topic.gaps
 pub view Findings() {
   <aside class="findings" aria-label="Findings" tabindex="-1">
     <Score/>
-    if tour.trip is some(trip) {
+    if editor.selected is some(item) {
+      <Inspector item={item} key={item}/>
+    } else if tour.trip is some(trip) {
       <div class="findings-body"><WalkStory trip={trip}/></div>
     } else {
       <Topics/>

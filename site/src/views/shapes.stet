@@ -47,3 +47,9 @@ pub view Wedge(at: Spot, toward: Bearing, spread: Int, radius: F64, ...path) {
     (at.moved(turned(toward, -spread), radius), at.moved(turned(toward, spread), radius))
   <path d="M{at.x} {at.y}L{left.x} {left.y}A{radius} {radius} 0 0 1 {right.x} {right.y}Z" .../>
 }
+
+pub view Switch(label: Str, is_on: Bool, on.flip: Bool) {
+  <label>
+    <input type="checkbox" role="switch" checked={is_on} on.change={on.flip(checked)}/>{label}
+  </label>
+}

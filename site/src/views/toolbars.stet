@@ -51,6 +51,12 @@ pub view Zoom() {
   live meters = bar_lengths.last_where(length => F64(length) / camera.pixel <= 110.0) else 1
 
   <div class="overlay zoom">
+    <IconButton
+      label="Show where signs can be read"
+      icon={icons.eye}
+      aria-pressed={editor.shows_sightlines}
+      on.click={editor.toggle_sightlines()}
+    />
     <IconButton label="Zoom in" icon={icons.plus} on.click={commands.run(:zoom(1.5))}/>
     <IconButton label="Zoom out" icon={icons.minus} on.click={commands.run(:zoom(1.0 / 1.5))}/>
     <IconButton label="Show the whole site" icon={icons.maximize} on.click={commands.run(:fit)}/>

@@ -12,7 +12,8 @@ pub view TopBar() {
       aria-label="Site name"
       maxlength="60"
       value={document.current.title}
-      on.change={document.change(plan => plan.title = value.trim())}
+      on.focus={document.finish_adjusting()}
+      on.input={document.adjust(plan => plan.title = value)}
     />
     <IconButton
       label="Undo"

@@ -1,0 +1,79 @@
+import test_tabs { BrowserTab, css }
+import ../driving { click_map, drag_map, faults, open_plan, saved_plan, score, wording }
+import ../rules/sites { cafe, post, three_ways, with_signs }
+
+with test_tabs
+
+fn open_small_site() -> BrowserTab { open_plan(with_signs(three_ways(), [post(-4, 0, 180)])) }
+
+test "a sign's wording follows its facing and its sides" {
+  tab = open_small_site()
+  click_map(tab, -4, 0)
+  expect wording(tab, ".inspector") == ["straight on: Falls 40 m", "right: Café 40 m"]
+  tab.type("Facing", "0")
+  expect wording(tab, ".inspector") == ["straight on: Buses 40 m", "left: Café 40 m"]
+  tab.click("Write on the back too")
+  expect score(tab) == "4 of 6" and tab.count(css(".lit")) == 2
+}
+
+// The sign is 4 m to one side, so it's read from 4 m before the fork out to its reach.
+test "taller letters are read from further down the path" {
+  tab = open_small_site()
+  click_map(tab, -4, 0)
+  expect tab.count(css(".pace")) == 14 - 3
+  tab.type("Letter height", "100")
+  expect tab.is_visible("100 mm, read from 30.0 m") and tab.count(css(".pace")) == 29 - 3
+  tab.press_in("Letter height", "left")
+  expect saved_plan(tab).signs[1].at == post(-4, 0, 180).at
+}
+
+test "a blank or a taken name is refused, and typing is one step" {
+  tab = open_small_site()
+  click_map(tab, 40, 0)
+  for text in ["C", ""] { tab.type("Name", text) }
+  expect tab.is_visible("A place needs a name.")
+  for text in ["buse", "buses "] { tab.type("Name", text) }
+  expect tab.is_visible("Another place has that name.")
+  expect saved_plan(tab).network.places[cafe].name == "Café"
+  tab.type("Name", " Kaffihús ")
+  click_map(tab, -4, 0)
+  expect wording(tab, ".inspector").has("right: Kaffihús 40 m")
+  tab.click("Undo")
+  expect wording(tab, ".inspector").has("right: Café 40 m") and tab.is_disabled("Undo")
+}
+
+test "a step-free place comes off the signs when its only path gets stairs" {
+  tab = open_small_site()
+  click_map(tab, 20, 0)
+  expect tab.is_visible("Path, 40 m")
+  tab.click("Has stairs")
+  click_map(tab, 40, 0)
+  tab.click("Step-free: never sign it by stairs")
+  click_map(tab, -4, 0)
+  expect wording(tab, ".inspector") == ["straight on: Falls 40 m"]
+  tab.click("Close")
+  tab.click("Fix all")
+  expect tab.is_visible("No step-free way to Café from Buses, Falls.")
+  expect faults(tab).size == 2 and tab.is_visible("No sign was found for 2 decisions.")
+}
+
+test "trees can be stretched, moved and widened until they hide a sign" {
+  tab = open_small_site()
+  tab.click("Trees")
+  click_map(tab, -30, 20)
+  drag_map(tab, (-30, 20), (-20, 20))
+  drag_map(tab, (-25, 20), (-20, 3))
+  expect score(tab) == "2 of 6"
+  tab.type("Width", "28")
+  expect score(tab) == "0 of 6"
+}
+
+test "undoing the sign that's selected closes its settings" {
+  tab = open_small_site()
+  tab.click("Sign")
+  click_map(tab, 30, 30)
+  expect tab.is_visible("Blank. It isn't within 12 m of a fork.")
+  tab.click("Undo")
+  tab.click("Fix all")
+  expect tab.count(css(".inspector")) == 0
+}

@@ -1,0 +1,96 @@
+// The settings of a place, a fork or a bend.
+import unicode
+import ../rules/junctions { sweep }
+import ../rules/network { NodeId }
+import ../rules/place { Name, Place, Symbol, max_name_length }
+import ../state/document
+import ../state/editor
+import ./gap_list { GapCard }
+import ./shapes { Switch, SymbolIcon }
+
+fn store(node: NodeId, place: Place) {
+  document.change(plan => _ = plan.network.set_place(node, place))
+}
+
+fn unmark(node: NodeId) {
+  document.change(plan => {
+    plan.network.remove_place(node)
+    sweep(edit plan.network)
+  })
+
+  editor.forget_missing()
+}
+
+pub view NodeSettings(node: NodeId) {
+  if document.current.network.places.get(node) is some(place) {
+    <NameField node={node} place={place}/>
+    <div class="symbols" role="group" aria-label="Symbol">
+      for symbol in Symbol.all {
+        <button
+          class="ghost icon"
+          aria-label="{symbol.label} symbol"
+          data-tip={symbol.label}
+          aria-pressed={place.symbol == symbol}
+          on.click={store(node, Place { ..place, symbol })}
+        >
+          <SymbolIcon symbol={symbol}/>
+        </button>
+      }
+    </div>
+    <Switch
+      label="Step-free: never sign it by stairs"
+      is_on={place.is_step_free}
+      on.flip={store(node, Place { ..place, is_step_free: value })}
+    />
+    <button on.click={unmark(node)}>"Remove the place, and keep its paths"</button>
+  } else {
+    <button on.click={editor.add_place(document.current.network.nodes[node])}>
+      "Make this a place"
+    </button>
+  }
+  <ul class="gaps">
+    for i, gap in document.findings.gaps key i {
+      if gap.approach.at == node { <GapCard gap={gap}/> }
+    }
+  </ul>
+}
+
+// Each usable name is saved as it's typed. While the field is blank or has another place's name,
+// the place goes back to the name that it had before the typing began.
+view NameField(node: NodeId, place: Place) {
+  var typed: Text? = none
+  var original: Name = place.name
+  var problem = ""
+
+  fn rename(text: Str) {
+    if @typed is none {
+      @original = place.name
+      document.finish_adjusting()
+    }
+
+    @typed = text
+    name = Name.of(unicode.trim(text))
+    is_taken = (document.current.network.place_named(unicode.trim(text)) else node) != node
+    @problem = if name is none {
+      "A place needs a name."
+    } else if is_taken {
+      "Another place has that name."
+    } else {
+      ""
+    }
+
+    kept = if is_taken { @original } else { name else @original }
+    document.adjust(plan => _ = plan.network.set_place(node, Place { ..place, name: kept }))
+  }
+
+  <label>
+    "Name"
+    <input
+      maxlength={max_name_length}
+      value={@typed else place.name}
+      on.input={rename(value)}
+      on.blur={(@typed, @problem) = (none, "")}
+    />
+  </label>
+  <small class="danger name-problem" role="alert">{@problem}</small>
+}
