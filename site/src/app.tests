@@ -1,4 +1,5 @@
 import test_tabs { css, open_tab }
+import ./driving { click_map, drag_map, score, wording }
 
 with test_tabs
 
@@ -10,4 +11,53 @@ test "the example is drawn, with its three gaps" {
   expect tab.texts(css(".fork.has-gap text")) == ["A", "B", "C"]
   expect tab.texts(css(".signpost.idle text")) == ["4", "7"]
   expect tab.count(css(".gravel line")) == 20 and tab.count(css(".treads line")) == 2
+}
+
+test "a site is drawn from nothing, and signed" {
+  tab = open_tab("/")
+  tab.click("New")
+  tab.click("Empty site")
+  expect score(tab) == "No trips yet"
+  drag_map(tab, (-30, 0), (30, 0))
+  drag_map(tab, (0, 20), (0, 1))
+  for (name, x, y) in [("Rútur", 0, 20), ("Foss", -30, 0), ("Kaffi", 30, 0)] {
+    tab.click("Place")
+    click_map(tab, x, y)
+    tab.type("Name", name)
+  }
+
+  tab.click("Sign")
+  click_map(tab, 0, -4)
+  expect wording(tab, ".inspector") == ["left: Foss 30 m", "right: Kaffi 30 m"]
+  tab.click("Close")
+  tab.click("Fix all")
+  expect score(tab) == "6 of 6"
+}
+
+test "a saved copy opens again, and a damaged one changes nothing" {
+  tab = open_tab("/")
+  tab.click("Save a copy")
+  [file] = tab.downloads() else panic("one download")
+  expect file.name == "Huldufoss.json"
+  tab.click("Fix all")
+  tab.add_file("cut.json", "application/json", file.body[..200])
+  tab.type(css("input[type=file]"), "cut.json")
+  expect tab.is_visible("That file isn't a site plan, or it's damaged.")
+    and score(tab) == "42 of 42"
+  tab.add_file("whole.json", "application/json", file.body)
+  tab.type(css("input[type=file]"), "whole.json")
+  expect score(tab) == "25 of 42"
+}
+
+test "the page and its help fit a phone" {
+  tab = open_tab("/")
+  tab.resize(360, 740)
+  expect not tab.overflows_horizontally(css("html"))
+  tab.click("How it works")
+  expect tab.is_visible("When a sign counts") and not tab.overflows_horizontally(css("dialog"))
+}
+
+test "nothing panics under random use" {
+  set_time_limit(120s)
+  open_tab("/").run_random_steps(80)
 }

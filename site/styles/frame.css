@@ -20,6 +20,12 @@
 .site-name:not(:hover, :focus) { border-color: transparent; background: none; box-shadow: none }
 .stage { grid-area: stage; position: relative; overflow: hidden; background: var(--moss) }
 
+.help { width: 38rem }
+.help h3 { margin-block: 1rem 0.3rem; font-size: 1rem }
+.help :is(p, ul) { margin-block: 0.3rem }
+
 @media screen and (max-width: 820px) {
   .app { grid-template: "bar" auto "stage" 62dvh "panel" auto / minmax(0, 1fr); height: auto }
+  .top-bar { gap: 0; padding-inline: 0.4rem }
+  .top-bar > button { width: 2.2rem; min-width: 0; padding-inline: 0 }
 }

@@ -1,7 +1,13 @@
 // What the page downloads and opens.
 import browser
+import json
+import widgets/toasts
+import ../rules/plan { Plan }
 import ../rules/schedule { gaps_csv, wording_csv }
+import ./camera
 import ./document
+import ./editor
+import ./tour
 
 fn download(text: Str, ending: Str) {
   title = if document.current.title.is_blank() { "Site" } else { document.current.title }
@@ -14,4 +20,24 @@ pub fn download_wording() {
 
 pub fn download_gaps() {
   download(gaps_csv(document.current, document.findings.gaps), " unsigned decisions.csv")
+}
+
+pub fn download_plan() { download(json.encode(document.current), ".json") }
+
+pub fn switch_to(plan: Plan) {
+  tour.stop()
+  editor.pick_up(if plan.network.nodes.is_empty() { :path } else { :select })
+  if plan != document.current { toasts.show("Undo brings back the plan that was open.") }
+  document.commit(plan)
+  camera.fit()
+}
+
+pub action open_plan(file: File) {
+  queue if running
+
+  text = await Files.read_text(file)
+  match json.try_decode<Plan>(text else "") {
+    some(plan) => switch_to(plan)
+    none => toasts.show("That file isn't a site plan, or it's damaged.", kind: :error)
+  }
 }

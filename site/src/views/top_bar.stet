@@ -1,6 +1,13 @@
 import icons { Icon }
+import uploads
+import widgets/menus
+import ../rules/example { huldufoss }
+import ../rules/network { Network }
+import ../rules/plan { Plan }
 import ../state/commands
 import ../state/document
+import ../state/files
+import ./help { Help }
 import ./shapes { IconButton }
 
 pub view TopBar() {
@@ -27,5 +34,27 @@ pub view TopBar() {
       disabled={not document.can_redo}
       on.click={commands.run(:redo)}
     />
+    <menus.Menu class="ghost" aria-label="New">
+      view label() {
+        <Icon name={icons.file_plus}/><span class="wide-only">"New"</span>
+      }
+      <menus.MenuItem on.click={files.switch_to(Plan { network: Network() })}>
+        "Empty site"
+      </menus.MenuItem>
+      <menus.MenuItem on.click={files.switch_to(huldufoss())}>"Example waterfall"</menus.MenuItem>
+    </menus.Menu>
+    <uploads.FileButton
+      class="ghost"
+      aria-label="Open"
+      accept=".json"
+      multiple={false}
+      on.files={for file in value { files.open_plan(file) }}
+    >
+      <Icon name={icons.folder_open}/><span class="wide-only">"Open"</span>
+    </uploads.FileButton>
+    <button class="ghost" aria-label="Save a copy" on.click={files.download_plan()}>
+      <Icon name={icons.save}/><span class="wide-only">"Save a copy"</span>
+    </button>
+    <Help/>
   </header>
 }
