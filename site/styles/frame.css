@@ -15,7 +15,15 @@
 }
 
 .top-bar h1 { margin: 0; font-size: 1.05rem; white-space: nowrap }
-.logo { display: grid; padding: 0.4rem; border-radius: 0.5rem; background: var(--sign-yellow); color: var(--ink) }
+
+.logo {
+  display: grid;
+  padding: 0.4rem;
+  border-radius: 0.5rem;
+  background: var(--sign-yellow);
+  color: var(--ink);
+}
+
 .site-name { width: 16rem; min-width: 4rem; margin-inline-end: auto }
 .site-name:not(:hover, :focus) { border-color: transparent; background: none; box-shadow: none }
 .stage { grid-area: stage; position: relative; overflow: hidden; background: var(--moss) }

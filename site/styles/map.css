@@ -1,5 +1,13 @@
 /* Lengths on the ground are in meters, and those inside a marker are in pixels. */
-#map { display: block; width: 100%; height: 100%; font-size: 16px; touch-action: none; user-select: none }
+#map {
+  display: block;
+  width: 100%;
+  height: 100%;
+  font-size: 16px;
+  touch-action: none;
+  user-select: none;
+}
+
 #map line { stroke-linecap: round }
 #map text { text-anchor: middle; dominant-baseline: central; font-weight: 700 }
 
@@ -48,7 +56,14 @@
 .gap-run { stroke: var(--gap-red); opacity: 0.8 }
 .guess circle { fill: var(--gap-red); stroke: #fff; stroke-width: 1.5 }
 .guess text { fill: #fff; font-size: 11px }
-.signpost :is(path, circle) { fill: var(--sign-yellow); stroke: var(--ink); stroke-width: 1.2; stroke-linejoin: round }
+
+.signpost :is(path, circle) {
+  fill: var(--sign-yellow);
+  stroke: var(--ink);
+  stroke-width: 1.2;
+  stroke-linejoin: round;
+}
+
 .signpost.idle :is(path, circle) { fill: #e4e2dc }
 .signpost rect { fill: var(--ink) }
 .signpost text { fill: var(--ink); font-size: 9px }

@@ -1,5 +1,13 @@
 .overlay { position: absolute }
-.tools, .zoom { display: flex; padding: 0.25rem; border-radius: 0.8rem; background: var(--card); box-shadow: var(--lift) }
+
+.tools, .zoom {
+  display: flex;
+  padding: 0.25rem;
+  border-radius: 0.8rem;
+  background: var(--card);
+  box-shadow: var(--lift);
+}
+
 .tools { top: 0.7rem; left: 0.7rem; max-width: calc(100% - 1.4rem); overflow-x: auto }
 .zoom { right: 0.7rem; bottom: 0.7rem }
 
@@ -34,8 +42,25 @@
   pointer-events: none;
 }
 
-.scale-bar { bottom: 1.1rem; left: 1rem; border: solid; border-width: 0 1.5px 1.5px; font-size: 0.75rem; text-align: center; pointer-events: none }
+.scale-bar {
+  bottom: 1.1rem;
+  left: 1rem;
+  border: solid;
+  border-width: 0 1.5px 1.5px;
+  font-size: 0.75rem;
+  text-align: center;
+  pointer-events: none;
+}
 
 @media screen and (max-width: 820px) {
-  .hint { top: 4.4rem; bottom: auto; max-width: calc(100% - 1rem); padding: 0.2rem 0.6rem; font-size: 0.72rem }
+  .tools { left: 0.3rem; max-width: calc(100% - 0.6rem) }
+  .tools button { width: 2.55rem; font-size: 0.62rem }
+
+  .hint {
+    top: 4.4rem;
+    bottom: auto;
+    max-width: calc(100% - 1rem);
+    padding: 0.2rem 0.6rem;
+    font-size: 0.72rem;
+  }
 }

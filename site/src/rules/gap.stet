@@ -15,6 +15,10 @@ pub type Fault =
 
 pub data Gap { approach: Approach, fault: Fault, places: List<NodeId> = [], trips: Int = 0 }
 
+pub fn Gap.is_met_on(self, trip: Trip) -> Bool {
+  @places.has(trip.to) and trip.decisions.any(decision => decision.approach == @approach)
+}
+
 // The gaps that the most trips meet come first. An arrow that's only held back isn't a gap of its
 // own, since it appears once the later fork is signed.
 pub fn all_gaps(plan: Plan, signage: Signage, trips: [Trip]) -> List<Gap> {

@@ -1,4 +1,5 @@
 // The trip that's being walked on the map.
+import ../rules/gap { Gap }
 import ../rules/network { NodeId }
 import ../rules/trip { Decision, Trip }
 import ./camera
@@ -28,6 +29,10 @@ fn decision_ahead(route: Trip, meters: F64) -> Decision? {
     each => 0.0 <= route.meters_to(document.current.network, each.step) - meters <= reading_stretch
   )
 }
+
+// During a walk, the map marks only the gaps that this walker comes to. Otherwise it marks them
+// all.
+pub fn shows(gap: Gap) -> Bool { @trip.map(each => gap.is_met_on(each)) else true }
 
 pub fn start(from: NodeId, to: NodeId) { (@ends, @walked, @is_playing) = ((from, to), 0.0, true) }
 

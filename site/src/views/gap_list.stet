@@ -2,6 +2,7 @@
 import icons { Icon }
 import widgets/toasts
 import ../rules/gap { Gap }
+import ../rules/network { NodeId }
 import ../rules/remedy { close_all_gaps, remedy_for }
 import ../rules/trip { Trip }
 import ../rules/words { approach_name, explain, place_names, report }
@@ -22,11 +23,12 @@ fn fix(gap: Gap) {
 }
 
 fn walk_into(gap: Gap) {
-  found = document.findings.trips.first_where(trip => {
-    gap.places.has(trip.to) and trip.decisions.any(decision => decision.approach == gap.approach)
-  })
-
-  if found is some(trip) { tour.start(trip.from, trip.to) }
+  for trip in document.findings.trips {
+    if gap.is_met_on(trip) {
+      editor.select(none)
+      return tour.start(trip.from, trip.to)
+    }
+  }
 }
 
 fn fix_all() {
@@ -64,7 +66,15 @@ pub view GapList() {
   <Stranded trips={@trips.filter(trip => trip.lacks_step_free_way)} lack="No step-free way"/>
 }
 
-pub view GapCard(gap: Gap) {
+pub view GapsAt(fork: NodeId) {
+  <ul class="gaps">
+    for i, gap in document.findings.gaps key i {
+      if gap.approach.at == fork { <GapCard gap={gap}/> }
+    }
+  </ul>
+}
+
+view GapCard(gap: Gap) {
   live title = approach_name(document.current.network, gap.approach)
 
   <li>

@@ -20,7 +20,10 @@ pub view Selection() {
       width={4.5}
       class="glow"
     />
-    :sign(id) => <Sightlines sign={plan.signs[id]}/>
+    :sign(id) => {
+      <Sightlines sign={plan.signs[id]}/>
+      <Pin at={plan.signs[id].at.spot()} class="halo"><circle r="17"/></Pin>
+    }
     :area(position) => {
       area = plan.areas[position]
       <Stroke

@@ -1,6 +1,7 @@
 // The settings of whatever is selected.
 import icons { Icon }
 import ../rules/area { Area, max_width, min_width }
+import ../rules/face { fork_served }
 import ../rules/item { Item }
 import ../rules/network { Link }
 import ../rules/plan { Plan, SignId }
@@ -10,6 +11,7 @@ import ../state/commands
 import ../state/document
 import ../state/editor
 import ./boards { SignFaces }
+import ./gap_list { GapsAt }
 import ./node_settings { NodeSettings }
 import ./shapes { IconButton, Switch }
 
@@ -48,8 +50,7 @@ pub view Inspector(item: Item) {
 
 view Slider(label: Str, reading: Str, low: Int, high: Int, amount: Int, on.slide: Int) {
   <label class="slider">
-    <span>{label}</span>
-    <output>{reading}</output>
+    <span>{label}<output>{reading}</output></span>
     <input
       type="range"
       aria-label={label}
@@ -85,6 +86,7 @@ view SignSettings(id: SignId, sign: Sign) {
     on.flip={document.change(plan => plan.signs[id].is_two_sided = value)}
   />
   <SignFaces id={id} sign={sign}/>
+  if fork_served(document.current.network, sign) is some(fork) { <GapsAt fork={fork}/> }
 }
 
 view PathSettings(link: Link) {

@@ -39,25 +39,32 @@ pub view SiteMap() {
       id="site"
       transform="translate({camera.placement.x} {camera.placement.y}) scale({camera.placement.scale})"
     >
-      <rect class="survey-grid" x="-2000" y="-2000" width="4000" height="4000"/>
-      <RockAndWater areas={document.current.areas}/>
-      <Paths network={document.current.network}/>
-      <BuildingsAndTrees areas={document.current.areas}/>
-      if editor.shows_sightlines and editor.selected is not some(:sign(_)) {
-        <g class="all-sightlines">
-          for _, sign in document.current.signs { <Sightlines sign={sign}/> }
-        </g>
-      }
-      if tour.trip is some(trip) { <WalkRoute trip={trip}/> }
-      for i, gap in document.findings.gaps key i { <GapMarker approach={gap.approach}/> }
-      <Selection/>
-      <Nodes/>
-      for id, sign in document.current.signs {
-        <Signpost id={id} sign={sign} is_idle={not document.findings.is_read(id)}/>
-      }
-      <WalkerMarker/>
-      <Handles/>
-      <NextClick/>
+      <Layers/>
     </g>
   </svg>
+}
+
+// They're listed from the ground up.
+view Layers() {
+  <rect class="survey-grid" x="-2000" y="-2000" width="4000" height="4000"/>
+  <RockAndWater areas={document.current.areas}/>
+  <Paths network={document.current.network}/>
+  <BuildingsAndTrees areas={document.current.areas}/>
+  if editor.shows_sightlines and editor.selected is not some(:sign(_)) {
+    <g class="all-sightlines">
+      for _, sign in document.current.signs { <Sightlines sign={sign}/> }
+    </g>
+  }
+  if tour.trip is some(trip) { <WalkRoute trip={trip}/> }
+  for i, gap in document.findings.gaps key i {
+    if tour.shows(gap) { <GapMarker approach={gap.approach}/> }
+  }
+  <Selection/>
+  <Nodes/>
+  for id, sign in document.current.signs {
+    <Signpost id={id} sign={sign} is_idle={not document.findings.is_read(id)}/>
+  }
+  <WalkerMarker/>
+  <Handles/>
+  <NextClick/>
 }

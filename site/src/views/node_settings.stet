@@ -5,7 +5,7 @@ import ../rules/network { NodeId }
 import ../rules/place { Name, Place, Symbol, max_name_length }
 import ../state/document
 import ../state/editor
-import ./gap_list { GapCard }
+import ./gap_list { GapsAt }
 import ./shapes { Switch, SymbolIcon }
 
 fn store(node: NodeId, place: Place) {
@@ -48,11 +48,7 @@ pub view NodeSettings(node: NodeId) {
       "Make this a place"
     </button>
   }
-  <ul class="gaps">
-    for i, gap in document.findings.gaps key i {
-      if gap.approach.at == node { <GapCard gap={gap}/> }
-    }
-  </ul>
+  <GapsAt fork={node}/>
 }
 
 // Each usable name is saved as it's typed. While the field is blank or has another place's name,

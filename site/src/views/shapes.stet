@@ -16,9 +16,12 @@ pub view Stroke(along: Segment, width: F64, ...line) {
   />
 }
 
-// Its children are drawn in pixels, so they keep their size as the map zooms.
+// Its children are drawn in pixels, so they keep their size as the map zooms. Far out they shrink a
+// little, or the signs would bury their forks.
 pub view Pin(at: Spot, children: view(), ...g) {
-  <g transform="translate({at.x} {at.y}) scale({camera.pixel})" ...>children()</g>
+  live scale = camera.pixel * (camera.placement.scale / 4.0).clamp(0.65, 1.0)
+
+  <g transform="translate({at.x} {at.y}) scale({@scale})" ...>children()</g>
 }
 
 fn drawing_of(symbol: Symbol) -> icons.Drawing {

@@ -22,15 +22,25 @@ fn row_for(network: Network, trip: Trip) -> TripRow {
   }
 }
 
+// The filters and the order outlast the table, which gives way to each walk.
+var query = data_table.Query {}
+
 pub view TripTable() {
   live rows = document.findings.trips.map(trip => row_for(document.current.network, trip))
   live columns = [
-    data_table.column("from", "From", filter: true),
-    data_table.column("to", "To", filter: true),
-    data_table.column("meters", "m"),
-    data_table.column("guesses", "Guesses"),
+    data_table.column("from", "From", filter: true, width: 102),
+    data_table.column("to", "To", filter: true, width: 102),
+    data_table.column("meters", "m", width: 52),
+    data_table.column("guesses", "Guesses", width: 92),
   ]
-  live table = data_table.table(@rows, row => "{row.start}-{row.end}", @columns, is_paged: false)
+  live table = data_table.table(
+    @rows,
+    row => "{row.start}-{row.end}",
+    @columns,
+    @query,
+    is_paged: false,
+    on.query: @query = value,
+  )
 
   <div class="row">
     <data_table.Filter table={@table} field="from"/>

@@ -32,3 +32,23 @@ test "a trip is listed, and its walker reads each sign and arrives" {
   wait(2s)
   expect tab.is_visible("127 of 127 m") and tab.is_visible("Play")
 }
+
+test "a walk shows only its own gaps, and the table keeps its order and fits" {
+  tab = open_tab("/")
+  tab.resize(1400, 900)
+  tab.click("Trips (42)")
+  expect not tab.overflows_horizontally(css(".findings-body"))
+  tab.click(css("th button", text: "m"))
+  tab.click("Walk from Buses to Toilets")
+  expect tab.count(css(".guess")) == 0
+  tab.click("End the walk")
+  expect tab.count(css(".guess")) == 3
+    and tab.texts(css("td")).filter(text => not text.is_empty())[2] == "61"
+}
+
+test "a walk can start from a sign's settings" {
+  tab = open_tab("/")
+  tab.click("Sign 7")
+  tab.click("Walk into Fork C, from the north")
+  expect tab.is_visible("Waterfall to Buses")
+}
