@@ -61,3 +61,10 @@ test "nothing panics under random use" {
   set_time_limit(120s)
   open_tab("/").run_random_steps(80)
 }
+
+test "the page says so if the saved plan is damaged" {
+  tab = open_tab("/")
+  tab.store(:local, "plan", "nonsense")
+  tab.reload()
+  expect tab.is_visible("The saved plan couldn't be read, so this is the example.")
+}

@@ -18,6 +18,7 @@ live saved = storage.slot("plan", huldufoss(), on.outside_change: forget_own_cha
 pub live committed = @saved.value
 pub live current = @draft else @saved.value
 pub live findings = Survey(@current)
+pub live is_unreadable = @saved.is_unreadable
 pub live can_undo = @history.can_undo()
 pub live can_redo = @history.can_redo()
 

@@ -60,7 +60,7 @@ fn grip_at(spot: Spot) -> Grip? {
 pub fn press(event: PointerEvent) {
   if event.button > 1 { return }
   @pointers.press(event)
-  _ = abandon_drag()
+  put_back()
 
   // The middle button or a second finger moves the map, whatever the tool.
   if event.button == 1 or @pointers.count() > 1 { return }
@@ -118,13 +118,21 @@ fn tap(spot: Spot) {
 
 pub fn cancel(event: PointerEvent) {
   @pointers.cancel(event)
-  _ = abandon_drag()
+  put_back()
 }
 
 pub fn leave() { @hover = none }
 
-// Puts back whatever was being dragged, and returns whether anything was.
-pub fn abandon_drag() -> Bool {
+fn put_back() {
   document.drop_preview()
-  @drag.take() is not none
+  @drag = none
+}
+
+// Puts back whatever was being dragged, and returns whether anything was. The rest of that gesture
+// is ignored, or it would go on to pan the map or count as a click.
+pub fn abandon_drag() -> Bool {
+  if @drag is none { return false }
+  put_back()
+  @pointers = Pointers.new()
+  true
 }

@@ -53,7 +53,10 @@ test "the findings follow a drag, and Escape puts it back" {
   begin_drag(tab, (-4, 0), (-30, 0))
   expect score(tab) == "0 of 6"
   tab.press("escape")
+  origin = on_screen(tab, 0.0, 0.0)
+  point(tab, -20, 10)
   tab.pointer_up()
+  expect on_screen(tab, 0.0, 0.0) == origin
   expect score(tab) == "2 of 6" and tab.is_disabled("Undo")
 }
 
@@ -96,4 +99,18 @@ test "the scale bar is as long as it says" {
   expect tab.texts(css(".scale-bar")) == ["10 m"]
   ten_meters = on_screen(tab, 10.0, 0.0).0 - on_screen(tab, 0.0, 0.0).0
   expect tab.bounding_box(css(".scale-bar")).width.is_near(ten_meters, 0.5)
+}
+
+test "a second finger turns a drag into a pinch" {
+  tab = open_small_site()
+  (x, y) = on_screen(tab, -4.0, 0.0)
+  tab.finger_down(css("#map"), x, y)
+  tab.finger_move(css("#map"), x - 150.0, y)
+  expect score(tab) == "0 of 6"
+  tab.finger_down(css("#map"), x + 100.0, y, finger: 2)
+  tab.finger_move(css("#map"), x + 300.0, y, finger: 2)
+  tab.finger_up(finger: 2)
+  tab.finger_up()
+  expect score(tab) == "2 of 6" and tab.is_disabled("Undo")
+  expect tab.texts(css(".scale-bar")) == ["5 m"]
 }

@@ -62,6 +62,9 @@ view Score() {
   live signed = document.findings.trips.count(trip => trip.is_signed())
 
   <div class="score">
+    if document.is_unreadable {
+      <p class="alert warning">"The saved plan couldn't be read, so this is the example."</p>
+    }
     if @total == 0 {
       <p><strong>"No trips yet"</strong></p>
     } else {
