@@ -3,6 +3,7 @@
 import ./face { Approach, faces_of }
 import ./gap { Gap }
 import ./geometry { Peg, turned }
+import ./network { NodeId }
 import ./plan { Plan, SignId }
 import ./sign { LetterHeight, Sign }
 import ./signage { Signage }
@@ -60,7 +61,7 @@ pub fn remedy_for(plan: Plan, signage: Signage, gap: Gap) -> Remedy? {
 pub fn close_all_gaps(edit plan: Plan) {
   loop {
     survey = Survey(plan)
-    var mended_forks = Set<Int>()
+    var mended_forks = Set<NodeId>()
     for gap in survey.gaps {
       if mended_forks.has(gap.approach.at) { continue }
       remedy = remedy_for(plan, survey.signage, gap) else continue
@@ -100,14 +101,21 @@ fn refitted(plan: Plan, sign: Sign, approach: Approach) -> List<Sign> {
   stock_letters.map(height => Sign { ..sign, facing, letter_mm: max(height, sign.letter_mm) })
 }
 
+// At a crossroads, a post that faces the center is read from two paths that need different arrows.
+// So those that face down one path are tried for someone who's setting out, too.
 fn new_posts(plan: Plan, approach: Approach) -> List<Sign> {
-  fork = plan.network.spot(approach.at)
-  from = approach.from else return List.filled_by(12, i => Sign {
-    at: fork.moved(i * 30, 6.0).peg(),
+  if approach.from is some(from) { return posts_facing(plan, from, approach.at) }
+  center = plan.network.spot(approach.at)
+  ring = List.filled_by(12, i => Sign {
+    at: center.moved(i * 30, 6.0).peg(),
     facing: turned(i * 30, 180),
   })
 
-  heading = plan.network.bearing(from, approach.at)
+  ring + plan.network.neighbors(approach.at).flat_map(from => posts_facing(plan, from, approach.at))
+}
+
+fn posts_facing(plan: Plan, from: NodeId, node: NodeId) -> List<Sign> {
+  (fork, heading) = (plan.network.spot(node), plan.network.bearing(from, node))
   offsets.map(((beyond, right)) => {
     at = fork.moved(heading, beyond).moved(turned(heading, 90), right).peg()
     Sign { at, facing: turned(heading, 180) }

@@ -80,3 +80,16 @@ pub fn Sketch.network(self) -> Network {
 
   network
 }
+
+// Six paths cross six others, 40 m apart, and twelve of their junctions are places.
+pub fn large_park() -> Network {
+  var network = Network()
+  for i in 0..36 {
+    node = network.add_node(Peg { x: i % 6 * 40, y: i / 6 * 40 })
+    if i % 6 > 0 { network.join(node, node - 1, :level) }
+    if i >= 6 { network.join(node, node - 6, :level) }
+    if i % 3 == 0 { _ = network.set_place(node, Place { name: "Place {node}" }) }
+  }
+
+  network
+}

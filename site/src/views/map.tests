@@ -3,7 +3,7 @@ import test_tabs { BrowserTab, css }
 import ../driving {
   begin_drag, click_map, drag_map, faults, on_screen, open_plan, point, saved_plan, score,
 }
-import ../rules/sites { post, three_ways, with_signs }
+import ../rules/sites { large_park, post, three_ways, with_signs }
 
 with test_tabs
 
@@ -113,4 +113,15 @@ test "a second finger turns a drag into a pinch" {
   tab.finger_up()
   expect score(tab) == "2 of 6" and tab.is_disabled("Undo")
   expect tab.texts(css(".scale-bar")) == ["5 m"]
+}
+
+test "a large park can be signed, and a fork dragged away from its signs" {
+  set_time_limit(120s)
+  tab = open_plan(with_signs(large_park(), []))
+  tab.click("Fix all")
+  expect score(tab) == "132 of 132"
+  begin_drag(tab, (120, 80), (123, 83))
+  for step in 4..14 { point(tab, 120 + step, 80 + step) }
+  tab.pointer_up()
+  expect faults(tab).has("There's no sign here.")
 }
