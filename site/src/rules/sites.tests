@@ -56,6 +56,24 @@ pub fn with_signs(network: Network, signs: [Sign]) -> Plan {
   plan
 }
 
+// Eight paths leave a kiosk, each to a place that's named for its direction. A sign with 20 mm
+// letters that's 6 m away is read only from the kiosk itself, and so has all eight arrows.
+pub fn compass_rose(sign: Sign) -> Plan {
+  var network = Network()
+  kiosk = network.add_node(Peg { x: 0, y: 0 })
+  _ = network.set_place(kiosk, Place { name: "Kiosk" })
+  for (name, x, y) in [
+    ("N", 0, -40), ("NE", 30, -30), ("E", 40, 0), ("SE", 30, 30),
+    ("S", 0, 40), ("SW", -30, 30), ("W", -40, 0), ("NW", -30, -30),
+  ] {
+    node = network.add_node(Peg { x, y })
+    network.join(kiosk, node, :level)
+    _ = network.set_place(node, Place { name })
+  }
+
+  with_signs(network, [Sign { ..sign, letter_mm: 20 }])
+}
+
 // One of twelve pegs. There are few enough that generated paths often meet.
 pub type Corner = Int where 0 <= it < 12
 
