@@ -1,7 +1,8 @@
 import ./area { Area }
+import ./eyes { ways_in }
 import ./geometry { Peg }
 import ./place { Place }
-import ./sites { buses, falls, middle, post, three_ways, with_signs }
+import ./sites { buses, crowded_site, falls, middle, post, three_ways, with_signs }
 
 // For each face, where its readers come from.
 fn readers(plan: Plan) -> List<List<NodeId?>> {
@@ -63,4 +64,46 @@ test "someone who sets out from a fork reads its sign where they stand" {
   _ = network.set_place(middle, Place { name: "Kiosk" })
   [face] = all_faces(with_signs(network, [post(-3, 0, 90)])) else panic("one face")
   expect face.readings.any(reading => reading.from is none and reading.heading == 270)
+}
+
+// Checks a face against a visitor's own eyes.
+fn check_readers(plan: Plan, face: Face) {
+  sign = plan.signs[face.sign]
+  for from in ways_in(plan, face.fork) {
+    surely = eyes.read_from(plan, sign, face.side, from, face.fork, :surely)
+    perhaps = eyes.read_from(plan, sign, face.side, from, face.fork, :perhaps)
+    listed = face.readings.filter(reading => reading.from == from)
+    expect listed.size <= 1
+    spots = listed.flat_map(reading => reading.spots)
+    expect surely.all(spot => spots.any(other => spot.distance_to(other) < 0.001))
+    expect spots.all(spot => perhaps.any(other => spot.distance_to(other) < 0.001))
+    for reading in listed {
+      heading = eyes.heading(plan, sign, from, face.fork)
+      expect heading.degrees_from(eyes.pointing(F64(reading.heading))) < 0.51
+    }
+  }
+}
+
+test "a face lists just those who can read it, where they read it, and their headings" (seed: u32) {
+  plan = crowded_site(seed)
+  for face in all_faces(plan) { check_readers(plan, face) }
+}
+
+test "each written side of a sign is a face, for the nearest fork within 12 m" (seed: u32) {
+  plan = crowded_site(seed)
+  faces = all_faces(plan)
+  for id, sign in plan.signs {
+    distance = plan.network.nodes.keys()
+        .filter(node => eyes.is_fork(plan, node))
+        .map(fork => plan.network.spot(fork).distance_to(sign.at.spot()))
+        .min()
+      else 99.0
+    own = faces.filter(face => face.sign == id)
+    sides: List<Side> = if sign.is_two_sided { [:front, :back] } else { [:front] }
+    expect own.map(face => face.side) == if distance <= 12.0 { sides } else { [] }
+    for face in own {
+      expect eyes.is_fork(plan, face.fork)
+      expect plan.network.spot(face.fork).distance_to(sign.at.spot()) == distance
+    }
+  }
 }

@@ -1,5 +1,7 @@
 // Small sites that the tests share.
-import ./geometry { Bearing, Peg }
+import random
+import ./area { Area, Ground }
+import ./geometry { Bearing, Peg, turned }
 import ./network { Network, Surface }
 import ./place { Place }
 import ./plan { Plan }
@@ -97,6 +99,54 @@ pub fn Sketch.network(self) -> Network {
   }
 
   network
+}
+
+// A crooked grid of twelve nodes, whose forks may be only a few meters apart. Its signs are roughly
+// aimed, their letters are of any size, and huts and trees get in the way.
+pub fn crowded_site(seed: u32) -> Plan {
+  var rng = random.new(seed)
+  network = crooked_grid(edit rng)
+  var plan = Plan { network }
+  for _ in 0..8 {
+    link = rng.choice(network.paths.keys()) else return plan
+    (near, far) = if rng.chance(0.5) { (link.low, link.high) } else { (link.high, link.low) }
+    _ = plan.add_sign(Sign {
+      at: scattered(edit rng, network.nodes[near], 7),
+      facing: turned(network.bearing(near, far), rng.between(-50, 50)),
+      letter_mm: [20, 35, 50, 50, 100, 200][rng.below(6)],
+      is_two_sided: rng.chance(0.3),
+    })
+  }
+
+  for _ in 0..rng.below(4) {
+    from = scattered(edit rng, network.nodes.values()[rng.below(network.nodes.size)], 9)
+    to = scattered(edit rng, from, 6)
+    plan.areas.push(Area { ground: Ground.all[rng.below(4)], from, to, width: 2 + rng.below(4) })
+  }
+
+  plan
+}
+
+fn crooked_grid(edit rng: random.Rng) -> Network {
+  spacing = [7, 12, 24][rng.below(3)]
+  var network = Network()
+  for i in 0..12 {
+    on_grid = Peg { x: i % 4 * spacing, y: i / 4 * spacing }
+    node = network.add_node(scattered(edit rng, on_grid, spacing / 3))
+    for (other, is_beside) in [(node - 1, i % 4 > 0), (node - 4, i >= 4)] {
+      surface: Surface = if rng.chance(0.2) { :stairs } else { :level }
+      if is_beside and rng.chance(0.8) { network.join(node, other, surface) }
+    }
+
+    place = Place { name: "Place {node}", is_step_free: rng.chance(0.5) }
+    if rng.chance(0.35) { _ = network.set_place(node, place) }
+  }
+
+  network
+}
+
+fn scattered(edit rng: random.Rng, peg: Peg, meters: Int) -> Peg {
+  peg.shifted(rng.below(2 * meters + 1) - meters, rng.below(2 * meters + 1) - meters)
 }
 
 // Six paths cross six others, 40 m apart, and twelve of their junctions are places.
