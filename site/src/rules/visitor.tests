@@ -1,0 +1,86 @@
+// A visitor to a site whose signs were made from the sign maker's spreadsheet. They know nothing of
+// routes, and work out for themselves what they can read and where an arrow points.
+import csv
+import ./eyes { along, exits, is_within_45 }
+import ./face { Approach }
+import ./network { NodeId }
+import ./plan { Plan, SignId }
+import ./schedule { wording_csv }
+import ./sign { Side }
+import ./signage { Signage }
+import ./words { node_name }
+
+// One row of the spreadsheet, as someone on one way into a fork reads it.
+pub data Sighting { sign: SignId, place: NodeId, from: NodeId?, at: NodeId, exits: List<NodeId> }
+
+pub data Visitor { plan: Plan, sightings: List<Sighting> }
+
+fn degrees_right(glyph: Str) -> F64 {
+  clockwise: List<Text> = ["↑", "↗", "→", "↘", "↓", "↙", "←", "↖"]
+  45.0 * F64(clockwise.find(glyph) else panic("it's an arrow"))
+}
+
+pub fn Visitor.new(plan: Plan) -> Visitor {
+  signage = Signage(plan)
+  sheet = csv.rows(wording_csv(plan, signage), ',') catch _ { panic("it's a spreadsheet") }
+  var sightings = List<Sighting>()
+  for row in sheet[1..] {
+    id = row[0].to_int() else panic("it's a sign's number")
+    side = Side.from_name(row[1]) else panic("it's a side")
+    place = plan.network.place_named(row[7]) else panic("it's a place")
+    for at in plan.network.forks() {
+      if node_name(plan.network, at) != row[2] { continue }
+      for from in eyes.ways_in(plan, at) {
+        if not reads(plan, signage, id, side, Approach { from, at }) { continue }
+        aim = eyes.heading(plan, plan.signs[id], from, at).turned_right(degrees_right(row[5]))
+        sightings.push(Sighting { sign: id, place, from, at, exits: exits_toward(plan, at, aim) })
+      }
+    }
+  }
+
+  Visitor { plan, sightings }
+}
+
+// The program is asked only about a case that's too close to call.
+fn reads(plan: Plan, signage: Signage, id: SignId, side: Side, approach: Approach) -> Bool {
+  (sign, from, at) = (plan.signs[id], approach.from, approach.at)
+  if eyes.read_from(plan, sign, side, from, at, :perhaps).is_empty() { return false }
+  not eyes.read_from(plan, sign, side, from, at, :surely).is_empty()
+    or signage.faces.any(face => face.sign == id and face.side == side and face.is_read_on(approach))
+}
+
+// The paths that someone might take on seeing an arrow: the nearest, and any that's nearly as near.
+fn exits_toward(plan: Plan, at: NodeId, aim: eyes.Vector) -> List<NodeId> {
+  least = exits(plan, at).map(exit => along(plan, at, exit).degrees_from(aim)).min() else return []
+  if not is_within_45(least, :perhaps) { return [] }
+  exits(plan, at).filter(exit => along(plan, at, exit).degrees_from(aim) < least + 10.0)
+}
+
+// Every path that they might take next, looking for a place. It's empty if they have to guess.
+fn Visitor.ways_on(self, place: NodeId, from: NodeId?, at: NodeId) -> List<NodeId> {
+  seen = @sightings.filter(each => each.place == place and each.from == from and each.at == at)
+  pointed = seen.flat_map(each => each.exits)
+  others = exits(@plan, at).filter(exit => exit != from)
+  exits(@plan, at).filter(exit => pointed.has(exit) or others == [exit])
+}
+
+// Whether they get to a place with no guess, no circle, and no stairs if it's step-free, after
+// passing the nodes in `walk`.
+pub fn Visitor.arrives(self, place: NodeId, walk: [NodeId]) -> Bool {
+  (at, earlier) = (walk[walk.size - 1], walk[..walk.size - 1])
+  from = earlier.last()
+  if earlier.has(at) { return false }
+  if from is some(node) and @plan.network.surface(node, at) == :stairs {
+    if @plan.network.places[place].is_step_free { return false }
+  }
+
+  if at == place { return true }
+  ways = @ways_on(place, from, at)
+  not ways.is_empty() and ways.all(next => @arrives(place, walk + [next]))
+}
+
+// Whether an arrow points to a path, and they arrive after taking it.
+pub fn Visitor.arrives_after(self, sighting: Sighting) -> Bool {
+  not sighting.exits.is_empty()
+    and sighting.exits.all(exit => @arrives(sighting.place, [sighting.at, exit]))
+}
