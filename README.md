@@ -19,6 +19,8 @@ It opens on Huldufoss, a made-up waterfall whose signs fail on the way back to t
 
 A visitor is walked from every place to every other, by the shortest way. A sign serves the nearest fork within 12 m. A face counts if, for 3 m of the path before that fork, it's within 45° of square on, within 45° of the walker's heading, no further off than 300 times its letter height, and not hidden. Someone who sets out from a fork reads from where they stand.
 
+A walker can't tell which fork a sign was meant for. So a face is also checked on the way into every other fork that's within 12 m of it or within its letters' reach, and an arrow that could lead its readers astray there is left off.
+
 These are **proved** of the wording for every plan, in any run that finishes:
 
 | Rule | Where, in site/src/rules |
@@ -42,7 +44,7 @@ These are **only tested**:
 ## What it assumes
 
 - The site is flat, so any building, tree or rock hides what's behind it, and no path passes over another.
-- A walker applies a sign only to the fork that it serves.
+- A walker applies a sign only at a fork that they read it on the way into, and that's within 12 m of it or within its letters' reach.
 - The angles and the letter rule are rules of thumb, and not a standard.
 - If every way from a fork to a step-free place has stairs, that place isn't signed there. The page lists those trips.
 

@@ -39,6 +39,11 @@ pub fn follow(network: Network, fork: NodeId, heading: Bearing, arrow: Arrow) ->
   if least <= max_miss and rivals == 0 { nearest } else { none }
 }
 
+// Whether an arrow could be taken to mean any of a fork's paths.
+pub fn points_to_a_path(network: Network, fork: NodeId, heading: Bearing, arrow: Arrow) -> Bool {
+  network.neighbors(fork).any(exit => miss(network, fork, exit, heading, arrow) <= max_miss)
+}
+
 // The truest of the arrows that send every reader of a face toward `exit`, if any does.
 pub fn arrow_toward(network: Network, face: Face, exit: NodeId) -> Arrow? {
   claim if result is some(arrow) {

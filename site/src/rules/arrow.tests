@@ -1,4 +1,4 @@
-import ./face { Reading }
+import ./face { Approach, Reading }
 import ./geometry { Peg }
 
 const hub = 1
@@ -16,7 +16,12 @@ fn star(bearings: [Bearing]) -> Network {
 }
 
 fn read_heading(headings: [Bearing]) -> Face {
-  readings = headings.map(heading => Reading { from: none, heading, spots: [] })
+  readings = headings.map(heading => Reading {
+    approach: Approach { from: none, at: hub },
+    heading,
+    spots: [],
+  })
+
   Face { sign: 1, side: :front, fork: hub, readings }
 }
 

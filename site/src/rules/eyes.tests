@@ -1,5 +1,6 @@
-// What a visitor can read, worked out from README.md's rule alone. It uses vectors where the program
-// uses bearings, and calls none of the program's geometry, so that one slip can't be in both.
+// What a visitor can read, worked out from README.md's rule alone. It uses vectors where the
+// program uses bearings, and calls none of the program's geometry, so that one slip can't be in
+// both.
 import ./area { Area }
 import ./geometry { Peg, Spot }
 import ./network { NodeId }
@@ -117,6 +118,7 @@ fn can_see(
   certainty: Certainty,
 ) -> Bool {
   look = spot.to(place_of(sign.at))
+
   // Someone who's right at the post has no direction to look in.
   if look.length() < 0.001 { return certainty == :perhaps }
   square_on = pointing(F64(sign.facing) + if side == :front { 180.0 } else { 0.0 })
@@ -139,7 +141,8 @@ fn is_in_the_way(area: Area, spot: Vector, look: Vector, certainty: Certainty) -
   false
 }
 
-// A building is a rectangle, and trees and rock have round ends. `margin` makes it that much larger.
+// A building is a rectangle, and trees and rock have round ends. `margin` makes it that much
+// larger.
 fn is_inside(area: Area, spot: Vector, margin: F64) -> Bool {
   spine = place_of(area.from).to(place_of(area.to))
   ahead = if area.from == area.to { pointing(0.0) } else { spine }

@@ -1,4 +1,4 @@
-// Which fork each sign serves, and which of the walkers who come to that fork can read it.
+// Which fork each sign serves, and which of the walkers who come to a fork can read it.
 import ./geometry { Bearing, Spot, angle_between }
 import ./network { Network, NodeId }
 import ./plan { Plan, SignId }
@@ -20,18 +20,30 @@ const max_bend = 45
 pub data Approach { from: NodeId?, at: NodeId }
 
 // The walkers on one approach can read a face from `spots`, and take "ahead" to mean `heading`.
-pub data Reading { from: NodeId?, heading: Bearing, spots: List<Spot> }
+pub data Reading { approach: Approach, heading: Bearing, spots: List<Spot> }
 
-pub data Face { sign: SignId, side: Side, fork: NodeId, readings: List<Reading> }
+// `readings` are on the way into the fork that the face serves. `stray_readings` are on the way
+// into other forks, where a walker could take the face to be for that one.
+pub data Face {
+  sign: SignId,
+  side: Side,
+  fork: NodeId,
+  readings: List<Reading>,
+  stray_readings: List<Reading> = [],
+}
 
 pub fn Face.is_read_on(self, approach: Approach) -> Bool {
-  @fork == approach.at and @readings.any(reading => reading.from == approach.from)
+  @fork == approach.at and @readings.any(reading => reading.approach == approach)
+}
+
+fn forks_within(network: Network, post: Spot, meters: F64) -> List<NodeId> {
+  near = network.nodes.keys().filter(node => network.spot(node).distance_to(post) <= meters)
+  near.filter(node => network.is_fork(node))
 }
 
 pub fn fork_served(network: Network, sign: Sign) -> NodeId? {
   post = sign.at.spot()
-  near = network.nodes.keys().filter(node => network.spot(node).distance_to(post) <= max_setback)
-  near.filter(node => network.is_fork(node)).min_by(node => network.spot(node).distance_to(post))
+  forks_within(network, post, max_setback).min_by(node => network.spot(node).distance_to(post))
 }
 
 // A walker at each pace before the node `to`, nearest first, back to the last fork or sharp bend.
@@ -72,17 +84,18 @@ fn reading_on(plan: Plan, approach: Approach, sign: Sign, side: Side) -> Reading
   readers = walkers.filter(walker => sign.sight(side, walker, plan.areas) == :readable)
   needed = if approach.from is none { 1 } else { paces_to_read }
   if readers.size < needed { return none }
-  Reading {
-    from: approach.from,
-    heading: walkers[0].heading,
-    spots: readers.map(reader => reader.at),
-  }
+  Reading { approach, heading: walkers[0].heading, spots: readers.map(reader => reader.at) }
 }
 
 fn approaches_to(network: Network, fork: NodeId) -> List<Approach> {
   var approaches = network.neighbors(fork).map(from => Approach { from, at: fork })
   if network.places.has(fork) { approaches.push(Approach { from: none, at: fork }) }
   approaches
+}
+
+fn readings_at(plan: Plan, forks: [NodeId], sign: Sign, side: Side) -> List<Reading> {
+  approaches = forks.flat_map(fork => approaches_to(plan.network, fork))
+  approaches.filter_map(approach => reading_on(plan, approach, sign, side))
 }
 
 // A sign that's seen from behind doesn't count: whoever reads a face is in front of it, and the
@@ -97,10 +110,14 @@ pub fn faces_of(plan: Plan, id: SignId, sign: Sign) -> List<Face> {
   claim every face in result { face.sign == id and is_never_read_from_behind(face, sign) }
 
   fork = fork_served(plan.network, sign) else return []
-  approaches = approaches_to(plan.network, fork)
-  sign.sides().map(side => {
-    readings = approaches.filter_map(approach => reading_on(plan, approach, sign, side))
-    Face { sign: id, side, fork, readings }
+  near = forks_within(plan.network, sign.at.spot(), max(max_setback, sign.reach()))
+  others = near.filter(node => node != fork)
+  sign.sides().map(side => Face {
+    sign: id,
+    side,
+    fork,
+    readings: readings_at(plan, [fork], sign, side),
+    stray_readings: readings_at(plan, others, sign, side),
   })
 }
 

@@ -6,13 +6,13 @@ import ./sites { buses, crowded_site, falls, middle, post, three_ways, with_sign
 
 // For each face, where its readers come from.
 fn readers(plan: Plan) -> List<List<NodeId?>> {
-  all_faces(plan).map(face => face.readings.map(reading => reading.from))
+  all_faces(plan).map(face => face.readings.map(reading => reading.approach.from))
 }
 
 test "a sign is read on the path that it faces, from as far as its letters carry" {
   [face] = all_faces(with_signs(three_ways(), [post(-3, -3, 180)])) else panic("one face")
   [reading] = face.readings else panic("one reading")
-  expect face.fork == middle and reading.from == buses and reading.heading == 0
+  expect face.fork == middle and reading.approach.from == buses and reading.heading == 0
 
   // From 11 m before the fork it's 14.3 m away, and from 12 m it's 15.3 m away.
   expect reading.spots.map(spot => spot.peg().y) == [1, 2, 3, 4, 5, 6, 7, 8, 9, 10, 11]
@@ -63,22 +63,22 @@ test "someone who sets out from a fork reads its sign where they stand" {
   var network = three_ways()
   _ = network.set_place(middle, Place { name: "Kiosk" })
   [face] = all_faces(with_signs(network, [post(-3, 0, 90)])) else panic("one face")
-  expect face.readings.any(reading => reading.from is none and reading.heading == 270)
+  expect face.readings.any(reading => reading.approach.from is none and reading.heading == 270)
 }
 
-// Checks a face against a visitor's own eyes.
-fn check_readers(plan: Plan, face: Face) {
+// Checks a face's readings at one fork against a visitor's own eyes.
+fn check_readers(plan: Plan, face: Face, fork: NodeId, readings: [Reading]) {
   sign = plan.signs[face.sign]
-  for from in ways_in(plan, face.fork) {
-    surely = eyes.read_from(plan, sign, face.side, from, face.fork, :surely)
-    perhaps = eyes.read_from(plan, sign, face.side, from, face.fork, :perhaps)
-    listed = face.readings.filter(reading => reading.from == from)
+  for from in ways_in(plan, fork) {
+    surely = eyes.read_from(plan, sign, face.side, from, fork, :surely)
+    perhaps = eyes.read_from(plan, sign, face.side, from, fork, :perhaps)
+    listed = readings.filter(reading => reading.approach == Approach { from, at: fork })
     expect listed.size <= 1
     spots = listed.flat_map(reading => reading.spots)
     expect surely.all(spot => spots.any(other => spot.distance_to(other) < 0.001))
     expect spots.all(spot => perhaps.any(other => spot.distance_to(other) < 0.001))
     for reading in listed {
-      heading = eyes.heading(plan, sign, from, face.fork)
+      heading = eyes.heading(plan, sign, from, fork)
       expect heading.degrees_from(eyes.pointing(F64(reading.heading))) < 0.51
     }
   }
@@ -86,7 +86,18 @@ fn check_readers(plan: Plan, face: Face) {
 
 test "a face lists just those who can read it, where they read it, and their headings" (seed: u32) {
   plan = crowded_site(seed)
-  for face in all_faces(plan) { check_readers(plan, face) }
+  for face in all_faces(plan) {
+    check_readers(plan, face, face.fork, face.readings)
+    sign = plan.signs[face.sign]
+    for fork in plan.network.forks() {
+      meters = plan.network.spot(fork).distance_to(sign.at.spot())
+      if fork != face.fork and meters <= max(12.0, F64(sign.letter_mm * 3) / 10.0) {
+        check_readers(plan, face, fork, face.stray_readings)
+      } else {
+        expect face.stray_readings.all(stray => stray.approach.at != fork)
+      }
+    }
+  }
 }
 
 test "each written side of a sign is a face, for the nearest fork within 12 m" (seed: u32) {

@@ -11,6 +11,7 @@ pub type Fault =
   // The best sight that anyone gets of any sign here. If that's `readable`, it was too brief.
   | unread(SignId, Sight)
   | no_clear_arrow(SignId)
+  | misleading(sign: SignId, fork: NodeId)
   | only_by_stairs
 
 pub data Gap { approach: Approach, fault: Fault, places: List<NodeId> = [], trips: Int = 0 }
@@ -45,6 +46,7 @@ fn fault_of(plan: Plan, signage: Signage, approach: Approach, verdict: Verdict) 
     :signed(_, _) | :held(_) => none
     :nothing_to_read => nearest_miss(plan, signage, approach)
     :no_clear_arrow(sign) => :no_clear_arrow(sign)
+    :misleading(sign, fork) => :misleading(sign, fork)
     :only_by_stairs => :only_by_stairs
   }
 }

@@ -17,7 +17,8 @@ pub spec fn is_pointed(
   any board in signage.boards {
     board.face.fork == at and any line in board.lines {
       line.place == place and any reading in board.face.readings {
-        reading.from == from and follow(signage.network, at, reading.heading, line.arrow) == to
+        reading.approach.from == from
+          and follow(signage.network, at, reading.heading, line.arrow) == to
       }
     }
   }

@@ -2,7 +2,7 @@
 // angles or the routes, and shows that they aren't kept just by leaving the signs blank.
 import ./plan { Plan }
 import ./remedy { close_all_gaps }
-import ./sites { Sketch, crowded_site, two_forks, with_signs }
+import ./sites { Sketch, close_forks, crowded_site, post, two_forks, with_signs }
 import ./visitor { Visitor }
 
 // Whether each reader of each line arrives, once the site is signed and one sign has blown down.
@@ -26,4 +26,9 @@ test "whoever follows an arrow arrives" (sketch: Sketch, fallen: u8) {
 test "whoever follows an arrow arrives, where forks and signs are crowded" (seed: u32, fallen: u8) {
   set_time_limit(120s)
   expect not arrivals(crowded_site(seed), fallen % 16).has(false)
+}
+
+test "nobody takes the stairs at one fork for an arrow that was meant for the next" {
+  results = arrivals(with_signs(close_forks(), [post(3, -5, 180)]), 0)
+  expect not results.is_empty() and not results.has(false)
 }

@@ -1,4 +1,6 @@
-import ./sites { Sketch, buses, falls, middle, post, three_ways, two_forks, with_signs }
+import ./sites {
+  Sketch, buses, crowded_site, falls, middle, post, three_ways, two_forks, with_signs,
+}
 
 fn remedy_from(from: Int, signs: [Sign]) -> Remedy? {
   plan = with_signs(three_ways(), signs)
@@ -24,8 +26,7 @@ test "closing every gap signs every trip" {
   expect Survey(plan).trips.count(trip => trip.is_signed()) == 12
 }
 
-test "a remedy always helps, and makes no trip worse" (sketch: Sketch) {
-  var plan = with_signs(sketch.network(), [])
+fn check_remedies(take plan: Plan) {
   for _ in 0..3 {
     before = Survey(plan)
     remedy = remedy_for(plan, before.signage, before.gaps.first() else return) else return
@@ -34,4 +35,9 @@ test "a remedy always helps, and makes no trip worse" (sketch: Sketch) {
     expect after.gaps.sum(gap => gap.trips) < before.gaps.sum(gap => gap.trips)
     for i, trip in after.trips { expect trip.guesses() <= before.trips[i].guesses() }
   }
+}
+
+test "a remedy always helps, and makes no trip worse" (sketch: Sketch, seed: u32) {
+  check_remedies(with_signs(sketch.network(), []))
+  check_remedies(crowded_site(seed))
 }

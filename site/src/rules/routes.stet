@@ -20,6 +20,15 @@ pub fn Routes.steps_from(self, node: NodeId) -> Int? { steps_left(@goal, @hops, 
 
 pub fn Routes.next(self, node: NodeId) -> NodeId? { @hops.get(node)?.to }
 
+// Whether the route from one node goes through another.
+pub fn Routes.passes(self, from: NodeId, node: NodeId) -> Bool {
+  claim terminates
+  decreases @hops.get(from)?.steps else 0
+
+  next = @next(from) else return false
+  next == node or @passes(next, node)
+}
+
 // The distance to the nearest meter, from a node that has a hop.
 pub fn Routes.meters_from(self, node: NodeId) -> Int { @hops[node].meters.round().to_int_clamped() }
 

@@ -43,7 +43,7 @@ pub fn gaps_csv(plan: Plan, gaps: [Gap]) -> Text {
   for gap in gaps {
     sheet.write_row([
       approach_name(plan.network, gap.approach),
-      explain(gap.fault),
+      explain(plan.network, gap.fault),
       place_names(plan.network, gap.places),
       "{gap.trips}",
     ])

@@ -4,7 +4,7 @@ import ./face { Face, all_faces, is_never_read_from_behind }
 import ./network { Network, NodeId }
 import ./plan { Plan }
 import ./routes { Routes, can_walk, routes_to }
-import ./trail { draft_arrow, final_arrow, trail_end }
+import ./trail { draft_arrow, final_arrow, misled_fork, trail_end }
 
 // One line on a face.
 pub data Line { place: NodeId, arrow: Arrow }
@@ -103,6 +103,17 @@ pub fn Signage.held_back(self, face: Face) -> Map<NodeId, List<NodeId>> {
   }
 
   held
+}
+
+// The places that are left off a face, under the other fork at which their arrows could mislead.
+pub fn Signage.misleading(self, face: Face) -> Map<NodeId, List<NodeId>> {
+  var left_off = Map<NodeId, List<NodeId>>()
+  for place, toward in @routes {
+    fork = misled_fork(@network, toward, face) else continue
+    left_off.get_or_insert(fork, []).push(place)
+  }
+
+  left_off
 }
 
 pub fn Signage.meters(self, board: Board, line: Line) -> Int {

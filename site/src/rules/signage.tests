@@ -1,6 +1,11 @@
+import ./geometry { Peg }
+import ./network { Link }
 import ./place { Place }
 import ./sign { Sign }
-import ./sites { cafe, falls, middle, post, three_ways, two_forks, with_signs }
+import ./sites {
+  buses, cafe, cave, close_forks, falls, far_fork, middle, near_fork, post, three_ways, two_forks,
+  with_signs,
+}
 
 fn words(network: Network, signs: [Sign]) -> List<Text> {
   Signage(with_signs(network, signs)).boards.map(board => {
@@ -31,4 +36,43 @@ test "a place is left off until every later fork on the way is signed" {
   expect words(two_forks(), [post(-3, 0, 180), post(0, -43, 0)]) == ["→ Café", ""]
   expect words(two_forks(), [post(-3, 0, 180), post(0, -43, 180)])
     == ["↑ Pool, ↑ Top, → Café", "← Top, → Pool"]
+}
+
+// The sign serves the far fork, but it's read from 9 m before the near one.
+test "an arrow is left off if it would mislead at an earlier fork" {
+  expect words(close_forks(), [post(3, -5, 180)]) == ["↑ Falls"]
+
+  // From 9 m further on, it can't be read until the near fork has been passed.
+  expect words(close_forks(), [post(3, -14, 180)]) == ["↑ Falls, ← Buses"]
+
+  // Taller letters bring the near fork back into reach.
+  expect words(close_forks(), [Sign { ..post(3, -14, 180), letter_mm: 100 }]) == ["↑ Falls"]
+}
+
+test "an arrow stays if the earlier fork has no path that way" {
+  var network = close_forks()
+  network.move_node(cave, Peg { x: 30, y: 0 })
+  expect words(network, [post(3, -5, 180)]) == ["↑ Falls, ← Buses"]
+}
+
+test "an arrow that's right at the earlier fork too stays only if it leaves no guess from there" {
+  var network = close_forks()
+  network.remove_path(Link(near_fork, cave))
+  corner = network.add_node(Peg { x: -25, y: 0 })
+  network.join(near_fork, corner, :level)
+  network.join(corner, buses, :level)
+  expect words(network, [post(3, -5, 180)]) == ["↑ Falls, ← Buses"]
+
+  // Now whoever turns left early comes to an unsigned fork.
+  network.join(corner, cave, :level)
+  expect words(network, [post(3, -5, 180)]) == ["↑ Falls"]
+}
+
+// This sign serves the near fork, and is still in view for 3 m of the way on to the far one.
+test "an arrow is left off if it would mislead at a later fork" {
+  var network = close_forks()
+  network.move_node(far_fork, Peg { x: 0, y: -9 })
+  expect words(network, [post(0, -4, 180), post(3, -15, 180)]) == ["↑ Falls", "↑ Falls, ← Buses"]
+  expect words(network, [post(0, -2, 180), post(3, -15, 180)])
+    == ["↑ Buses, ↑ Falls, ← Cave", "↑ Falls, ← Buses"]
 }

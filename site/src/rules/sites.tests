@@ -161,3 +161,33 @@ pub fn large_park() -> Network {
 
   network
 }
+
+pub const near_fork = 1
+pub const gate = 4
+pub const far_fork = 5
+pub const cave = 6
+
+//          Falls
+//            |
+//   Buses -- far_fork      The forks are 8 m apart, and the buses are step-free.
+//            |
+//    Cave == near_fork     The way to the cave is stairs.
+//            |
+//           Gate
+pub fn close_forks() -> Network {
+  var network = Network()
+  for (x, y) in [(0, 0), (-30, -8), (0, -50), (0, 40), (0, -8), (-30, 0)] {
+    _ = network.add_node(Peg { x, y })
+  }
+
+  for (a, b) in [(gate, near_fork), (near_fork, far_fork), (far_fork, falls), (far_fork, buses)] {
+    network.join(a, b, :level)
+  }
+
+  network.join(near_fork, cave, :stairs)
+  for (node, name) in [(buses, "Buses"), (falls, "Falls"), (gate, "Gate"), (cave, "Cave")] {
+    _ = network.set_place(node, Place { name, is_step_free: node == buses })
+  }
+
+  network
+}

@@ -1,13 +1,13 @@
 // The trail of arrows to one destination. A face names the destination only if the trail goes on
 // unbroken from there, so nobody who has begun to follow it is left at a fork with no arrow.
-import ./arrow { Arrow, arrow_toward, follow }
-import ./face { Approach, Face }
+import ./arrow { Arrow, arrow_toward, follow, points_to_a_path }
+import ./face { Approach, Face, Reading }
 import ./network { Network, NodeId }
 import ./routes { Routes }
 
-// The arrow that a face would have for the goal, if the rest of the trail were signed. A face that
-// is only read by people who are walking away from the goal has none.
-pub fn draft_arrow(network: Network, routes: Routes, face: Face) -> Arrow? {
+// The arrow for the goal that's right at a face's own fork. A face that is only read by people who
+// are walking away from the goal has none.
+fn own_arrow(network: Network, routes: Routes, face: Face) -> Arrow? {
   claim if result is some(arrow) {
     routes.next(face.fork) is some(next) and every reading in face.readings {
       follow(network, face.fork, reading.heading, arrow) == next
@@ -15,8 +15,46 @@ pub fn draft_arrow(network: Network, routes: Routes, face: Face) -> Arrow? {
   }
 
   next = try routes.next(face.fork)
-  if face.readings.all(reading => reading.from == next) { return none }
+  if face.readings.all(reading => reading.approach.from == next) { return none }
   arrow_toward(network, face, next)
+}
+
+// Where someone who leaves `from` for the goal next has to choose, or else arrives.
+fn next_stop(network: Network, routes: Routes, from: NodeId) -> Approach? {
+  claim terminates
+  decreases routes.hops.get(from)?.steps else 0
+
+  at = try routes.next(from)
+  if at == routes.goal or network.only_way_on(from, at) is none { return Approach { from, at } }
+  next_stop(network, routes, at)
+}
+
+// Whether the trail from another fork is sure to be unbroken if the face's own is.
+fn shares_trail(network: Network, routes: Routes, face: Face, other: NodeId) -> Bool {
+  stop = next_stop(network, routes, other) else return false
+  stop.at == routes.goal or face.is_read_on(stop) or routes.passes(face.fork, other)
+}
+
+// Whether it would do harm to obey an arrow at a fork that it wasn't meant for.
+fn misleads(network: Network, routes: Routes, face: Face, arrow: Arrow, stray: Reading) -> Bool {
+  at = stray.approach.at
+  if at == routes.goal or not points_to_a_path(network, at, stray.heading, arrow) { return false }
+  taken = follow(network, at, stray.heading, arrow) else return true
+  routes.next(at) != taken or not shares_trail(network, routes, face, at)
+}
+
+// The other fork, if there is one, that keeps the goal's arrow off a face.
+pub fn misled_fork(network: Network, routes: Routes, face: Face) -> NodeId? {
+  arrow = try own_arrow(network, routes, face)
+  stray = try face.stray_readings.first_where(each => misleads(network, routes, face, arrow, each))
+  stray.approach.at
+}
+
+// The arrow that a face would have for the goal, if the rest of the trail were signed.
+pub fn draft_arrow(network: Network, routes: Routes, face: Face) -> Arrow? {
+  arrow = try own_arrow(network, routes, face)
+  if face.stray_readings.any(stray => misleads(network, routes, face, arrow, stray)) { return none }
+  arrow
 }
 
 pub fn has_draft(network: Network, routes: Routes, faces: [Face], approach: Approach) -> Bool {

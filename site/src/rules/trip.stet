@@ -6,7 +6,7 @@ import ./plan { SignId }
 import ./routes { Routes, routes_to }
 import ./sign { Walker }
 import ./signage { Signage }
-import ./trail { has_draft, trail_end }
+import ./trail { has_draft, misled_fork, trail_end }
 
 pub type Verdict =
   | signed(board: Size, arrow: Arrow)
@@ -14,6 +14,8 @@ pub type Verdict =
   | held(until: NodeId)
   | nothing_to_read
   | no_clear_arrow(SignId)
+  // The sign is also read before another fork, where the arrow could send people astray.
+  | misleading(sign: SignId, fork: NodeId)
   // The place is step-free, and every way from here has stairs, so it mustn't be signed.
   | only_by_stairs
 
@@ -93,7 +95,8 @@ fn why_unsigned(signage: Signage, approach: Approach, routes: Routes) -> Verdict
   if routes.next(approach.at) is none { return :only_by_stairs }
   face = signage.faces.first_where(each => each.is_read_on(approach)) else return :nothing_to_read
   if not has_draft(signage.network, routes, signage.faces, approach) {
-    return :no_clear_arrow(face.sign)
+    fork = misled_fork(signage.network, routes, face) else return :no_clear_arrow(face.sign)
+    return :misleading(face.sign, fork)
   }
 
   :held(trail_end(signage.network, routes, signage.faces, approach.at) else panic("it has a route"))

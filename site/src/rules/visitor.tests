@@ -1,7 +1,8 @@
 // A visitor to a site whose signs were made from the sign maker's spreadsheet. They know nothing of
-// routes, and work out for themselves what they can read and where an arrow points.
+// routes, and work out for themselves what they can read and where an arrow points. They can't tell
+// which fork a sign was meant for, so they obey it at any fork near it that has a path that way.
 import csv
-import ./eyes { along, exits, is_within_45 }
+import ./eyes { Certainty, Vector, along, exits, is_within_45 }
 import ./face { Approach }
 import ./network { NodeId }
 import ./plan { Plan, SignId }
@@ -11,7 +12,13 @@ import ./signage { Signage }
 import ./words { node_name }
 
 // One row of the spreadsheet, as someone on one way into a fork reads it.
-pub data Sighting { sign: SignId, place: NodeId, from: NodeId?, at: NodeId, exits: List<NodeId> }
+pub data Sighting {
+  place: NodeId,
+  from: NodeId?,
+  at: NodeId,
+  exits: List<NodeId>,
+  is_for_this_fork: Bool,
+}
 
 pub data Visitor { plan: Plan, sightings: List<Sighting> }
 
@@ -29,11 +36,15 @@ pub fn Visitor.new(plan: Plan) -> Visitor {
     side = Side.from_name(row[1]) else panic("it's a side")
     place = plan.network.place_named(row[7]) else panic("it's a place")
     for at in plan.network.forks() {
-      if node_name(plan.network, at) != row[2] { continue }
+      meters = plan.network.spot(at).distance_to(plan.signs[id].at.spot())
+      if at == place or meters > max(12.0, F64(plan.signs[id].letter_mm * 3) / 10.0) { continue }
+      is_for_this_fork = node_name(plan.network, at) == row[2]
       for from in eyes.ways_in(plan, at) {
         if not reads(plan, signage, id, side, Approach { from, at }) { continue }
         aim = eyes.heading(plan, plan.signs[id], from, at).turned_right(degrees_right(row[5]))
-        sightings.push(Sighting { sign: id, place, from, at, exits: exits_toward(plan, at, aim) })
+        ways = exits_toward(plan, at, aim, if is_for_this_fork { :perhaps } else { :surely })
+        if ways.is_empty() and not is_for_this_fork { continue }
+        sightings.push(Sighting { place, from, at, exits: ways, is_for_this_fork })
       }
     }
   }
@@ -46,13 +57,17 @@ fn reads(plan: Plan, signage: Signage, id: SignId, side: Side, approach: Approac
   (sign, from, at) = (plan.signs[id], approach.from, approach.at)
   if eyes.read_from(plan, sign, side, from, at, :perhaps).is_empty() { return false }
   not eyes.read_from(plan, sign, side, from, at, :surely).is_empty()
-    or signage.faces.any(face => face.sign == id and face.side == side and face.is_read_on(approach))
+    or signage.faces.any(
+      face => face.sign == id
+        and face.side == side
+        and (face.readings + face.stray_readings).any(each => each.approach == approach)
+    )
 }
 
 // The paths that someone might take on seeing an arrow: the nearest, and any that's nearly as near.
-fn exits_toward(plan: Plan, at: NodeId, aim: eyes.Vector) -> List<NodeId> {
+fn exits_toward(plan: Plan, at: NodeId, aim: Vector, certainty: Certainty) -> List<NodeId> {
   least = exits(plan, at).map(exit => along(plan, at, exit).degrees_from(aim)).min() else return []
-  if not is_within_45(least, :perhaps) { return [] }
+  if not is_within_45(least, certainty) { return [] }
   exits(plan, at).filter(exit => along(plan, at, exit).degrees_from(aim) < least + 10.0)
 }
 

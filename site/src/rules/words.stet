@@ -56,11 +56,13 @@ table complaint(sight: Sight) -> Str {
   :readable  => "can be read for less than 3 m"
 }
 
-pub fn explain(fault: Fault) -> Text {
+pub fn explain(network: Network, fault: Fault) -> Text {
   match fault {
     :no_sign => "There's no sign here."
     :unread(sign, sight) => "Sign {sign} {complaint(sight)}."
     :no_clear_arrow(sign) => "No arrow on sign {sign} would mean the same path to everyone."
+    :misleading(sign, fork) =>
+      "Sign {sign} is also read at {node_name(network, fork)}, where its arrow could mislead."
     :only_by_stairs => "Every way on has stairs, so a step-free place can't be signed."
   }
 }
@@ -86,7 +88,8 @@ pub fn narrate(signage: Signage, verdict: Verdict) -> Text {
     :signed(board, arrow) => "Sign {signage.boards[board].face.sign} says {arrow.label}."
     :held(fork) => "The arrow is left off until {node_name(signage.network, fork)} is signed."
     :nothing_to_read => "No sign can be read, so they have to guess."
-    :no_clear_arrow(sign) => explain(:no_clear_arrow(sign))
-    :only_by_stairs => explain(:only_by_stairs)
+    :no_clear_arrow(sign) => explain(signage.network, :no_clear_arrow(sign))
+    :misleading(sign, fork) => explain(signage.network, :misleading(sign, fork))
+    :only_by_stairs => explain(signage.network, :only_by_stairs)
   }
 }

@@ -58,6 +58,11 @@ pub view SignFaces(id: SignId, sign: Sign) {
           "Left off until {node_name(@network, fork)} is signed: {place_names(@network, places)}"
         </p>
       }
+      for fork, places in document.findings.signage.misleading(board.face) {
+        <p class="held">
+          "Left off because it could mislead at {node_name(@network, fork)}: {place_names(@network, places)}"
+        </p>
+      }
     </figure>
   }
 }

@@ -79,11 +79,11 @@ view GapCard(gap: Gap) {
 
   <li>
     <h3>{@title}</h3>
-    <p class="fault">{explain(gap.fault)}</p>
+    <p class="fault">{explain(document.current.network, gap.fault)}</p>
     <p class="muted lost">"No arrow for {place_names(document.current.network, gap.places)}"</p>
     <div class="row">
       <span class="badge danger">{gap.trips.with_noun("trip", "trips")}</span>
-      if gap.fault is :unread(sign, _) | :no_clear_arrow(sign) {
+      if gap.fault is :unread(sign, _) | :no_clear_arrow(sign) | :misleading(sign, _) {
         <button class="ghost small" on.click={editor.show_sign(sign)}>
           <Icon name={icons.signpost}/>"Sign {sign}"
         </button>

@@ -1,5 +1,6 @@
 import test_tabs { css, open_tab }
-import ../driving { faults, score }
+import ../driving { faults, open_plan, score, wording }
+import ../rules/sites { close_forks, post, with_signs }
 
 with test_tabs
 
@@ -40,4 +41,14 @@ test "Undo never erases another tab's work" {
   first.click("Fix Fork A, from the northeast")
   second.click("Fix all")
   expect score(first) == "42 of 42" and first.is_disabled("Undo")
+}
+
+test "a sign that could mislead at another fork says so, and Fix signs the way without it" {
+  tab = open_plan(with_signs(close_forks(), [post(3, -5, 180)]))
+  expect faults(tab).has("Sign 1 is also read at Fork A, where its arrow could mislead.")
+  tab.click("Fix Fork B, from the south")
+  tab.click("Signs (2)")
+  expect wording(tab, "#sign-1") == ["straight on: Falls 42 m"]
+  expect tab.texts(css("#sign-1 .held")) == ["Left off because it could mislead at Fork A: Buses"]
+  expect wording(tab, "#sign-2") == ["straight on: Falls 42 m", "left: Buses 30 m"]
 }

@@ -32,6 +32,9 @@ pub view Help() {
       <p>
         "A sign names a place only once every later fork on the way there is signed too, so that nobody is led halfway. A step-free place is never signed by way of stairs."
       </p>
+      <p>
+        "Where forks are close, a sign may be read before one that it doesn't serve. An arrow that could send people astray there is left off. Moving the sign, or making its letters smaller, can bring it back."
+      </p>
       <h3>"Keys"</h3>
       <p>"The arrow keys move what's selected, and Delete removes it."</p>
       <shortcuts.Sheet commands={commands.general}/>
