@@ -1,5 +1,9 @@
 // Which fork each sign serves, and which of the walkers who come to a fork can read it.
 import ./geometry { Bearing, Spot, angle_between }
+import ./legibility {
+  Leg, are_walkers_on, walker_before, walker_on, can_read, could_be_for, heading_on, is_fork_within,
+  is_legible, is_way_in,
+}
 import ./network { Network, NodeId }
 import ./plan { Plan, SignId }
 import ./sign { Side, Sign, Walker, is_in_front }
@@ -36,37 +40,77 @@ pub fn Face.is_read_on(self, approach: Approach) -> Bool {
   @fork == approach.at and @readings.any(reading => reading.approach == approach)
 }
 
-fn forks_within(network: Network, post: Spot, meters: F64) -> List<NodeId> {
+fn forks_within(network: Network, sign: Sign, meters: F64) -> List<NodeId> {
+  claim every node: NodeId {
+    result.has(node) == is_fork_within(network, sign, node, meters)
+  }
+
+  post = sign.at.spot()
   near = network.nodes.keys().filter(node => network.spot(node).distance_to(post) <= meters)
   near.filter(node => network.is_fork(node))
 }
 
 pub fn fork_served(network: Network, sign: Sign) -> NodeId? {
+  claim if result is some(fork) { is_fork_within(network, sign, fork, 12.0) }
+  claim every other: NodeId {
+    if is_fork_within(network, sign, other, 12.0) {
+      result is some(fork)
+        and network.spot(fork).distance_to(sign.at.spot())
+          <= network.spot(other).distance_to(sign.at.spot())
+    }
+  }
+
   post = sign.at.spot()
-  forks_within(network, post, max_setback).min_by(node => network.spot(node).distance_to(post))
+  forks_within(network, sign, max_setback).min_by(node => network.spot(node).distance_to(post))
 }
 
 // A walker at each pace before the node `to`, nearest first, back to the last fork or sharp bend.
 fn paces_before(network: Network, from: NodeId, to: NodeId) -> List<Walker> {
+  require network.surface(to, from) is not none
+  claim result.size <= 72
+  claim every i, walker in result {
+    identical(walker_before(network, from, to, i + 1), some(walker))
+  }
+
+  claim every pace in result.size + 1..=72 { walker_before(network, from, to, pace) is none }
+
   final_heading = network.bearing(from, to)
-  var paces = List<Walker>(), start = from, end = to, behind = 1.0
-  loop {
+  var paces = List<Walker>(), start = from, end = to, passed = 0.0
+
+  // No leg is shorter than a pace.
+  for legs in 0..max_paces {
+    invariant paces.size <= 72 and network.surface(end, start) is not none
+    invariant every i, walker in paces {
+      identical(walker_before(network, from, to, i + 1), some(walker))
+    }
+
+    invariant every pace in paces.size + 1..=72 {
+      identical(
+        walker_before(network, from, to, pace),
+        walker_on(network, final_heading, Leg { start, end, passed }, pace, 72 - legs),
+      )
+    }
+
     leg = network.segment(start, end)
     (heading, length) = (leg.bearing(), leg.length())
     if length == 0.0 or angle_between(heading, final_heading) > max_bend { return paces }
-    while behind <= length and paces.size < max_paces {
-      paces.push(Walker { at: leg.at(1.0 - behind / length), heading })
-      behind += 1.0
+    last = (passed + length).to_int_clamped(0, max_paces)
+    while paces.size < last {
+      paces.push(Walker { at: leg.at(1.0 - (F64(paces.size + 1) - passed) / length), heading })
     }
 
-    if paces.size >= max_paces or network.is_fork(start) { return paces }
-    behind -= length
-    (start, end) = (network.only_way_on(end, start) else return paces, start)
+    if paces.size == max_paces or network.is_fork(start) { return paces }
+    (start, end, passed) =
+      (network.only_way_on(end, start) else return paces, start, passed + length)
   }
+
+  paces
 }
 
 // Each chance to look at a sign on an approach. Someone who's setting out turns to look at it.
 pub fn chances_to_look(network: Network, approach: Approach, sign: Sign) -> List<Walker> {
+  claim if is_way_in(network, approach) { are_walkers_on(network, approach, sign, result) }
+
   if approach.from is some(from) { return paces_before(network, from, approach.at) }
   if network.nodes[approach.at] == sign.at { return [] }
   at = network.spot(approach.at)
@@ -77,25 +121,103 @@ pub spec fn is_from_the_front(reading: Reading, sign: Sign, side: Side) -> Bool 
   reading.spots.size > 0 and every spot in reading.spots { is_in_front(sign, side, spot) }
 }
 
+// The walkers can read the face, and the reading has their own heading and spots.
+pub spec fn is_true_reading(plan: Plan, sign: Sign, side: Side, reading: Reading) -> Bool {
+  opaque
+
+  walkers = chances_to_look(plan.network, reading.approach, sign)
+  can_read(plan, sign, side, reading.approach)
+    and reading.heading == heading_on(plan.network, reading.approach, sign)
+    and is_from_the_front(reading, sign, side)
+    and every spot in reading.spots {
+      any walker in walkers {
+        identical(walker.at, spot) and is_legible(sign, side, walker, plan.areas)
+      }
+    }
+}
+
 fn reading_on(plan: Plan, approach: Approach, sign: Sign, side: Side) -> Reading? {
-  claim if result is some(reading) { is_from_the_front(reading, sign, side) }
+  proved require is_way_in(plan.network, approach)
+  claim (result is not none) == can_read(plan, sign, side, approach)
+  claim if result is some(reading) {
+    reading.approach == approach and is_true_reading(plan, sign, side, reading)
+  }
 
   walkers = chances_to_look(plan.network, approach, sign)
   readers = walkers.filter(walker => sign.sight(side, walker, plan.areas) == :readable)
   needed = if approach.from is none { 1 } else { paces_to_read }
   if readers.size < needed { return none }
-  Reading { approach, heading: walkers[0].heading, spots: readers.map(reader => reader.at) }
+  heading = match approach.from {
+    some(from) => plan.network.bearing(from, approach.at)
+    none => walkers[0].heading
+  }
+
+  Reading { approach, heading, spots: readers.map(reader => reader.at) }
 }
 
 fn approaches_to(network: Network, fork: NodeId) -> List<Approach> {
+  claim every approach: Approach {
+    result.has(approach) == (approach.at == fork and is_way_in(network, approach))
+  }
+
   var approaches = network.neighbors(fork).map(from => Approach { from, at: fork })
   if network.places.has(fork) { approaches.push(Approach { from: none, at: fork }) }
   approaches
 }
 
+pub spec fn is_listed(readings: [Reading], approach: Approach) -> Bool {
+  any reading in readings { reading.approach == approach }
+}
+
+fn readings_into(plan: Plan, fork: NodeId, sign: Sign, side: Side) -> List<Reading> {
+  claim every reading in result {
+    reading.approach.at == fork and is_true_reading(plan, sign, side, reading)
+  }
+
+  claim every approach: Approach {
+    if approach.at == fork and can_read(plan, sign, side, approach) { is_listed(result, approach) }
+  }
+
+  approaches = approaches_to(plan.network, fork)
+  var readings = List<Reading>()
+  for i, approach in approaches {
+    invariant every done in approaches[..i] {
+      if can_read(plan, sign, side, done) { is_listed(readings, done) }
+    }
+
+    if reading_on(plan, approach, sign, side) is some(reading) { readings.push(reading) }
+  }
+
+  readings
+}
+
 fn readings_at(plan: Plan, forks: [NodeId], sign: Sign, side: Side) -> List<Reading> {
-  approaches = forks.flat_map(fork => approaches_to(plan.network, fork))
-  approaches.filter_map(approach => reading_on(plan, approach, sign, side))
+  claim every reading in result {
+    forks.has(reading.approach.at) and is_true_reading(plan, sign, side, reading)
+  }
+
+  claim every approach: Approach {
+    if forks.has(approach.at) and can_read(plan, sign, side, approach) {
+      is_listed(result, approach)
+    }
+  }
+
+  var readings = List<Reading>()
+  for i, fork in forks {
+    invariant every approach: Approach {
+      if forks[..i].has(approach.at) and can_read(plan, sign, side, approach) {
+        is_listed(readings, approach)
+      }
+    }
+
+    invariant every reading in readings {
+      forks.has(reading.approach.at) and is_true_reading(plan, sign, side, reading)
+    }
+
+    readings += readings_into(plan, fork, sign, side)
+  }
+
+  readings
 }
 
 // A sign that's seen from behind doesn't count: whoever reads a face is in front of it, and the
@@ -105,26 +227,65 @@ pub spec fn is_never_read_from_behind(face: Face, sign: Sign) -> Bool {
     and every reading in face.readings { is_from_the_front(reading, sign, face.side) }
 }
 
+// A face lists all those who can read it before a fork that it could be for, and nobody else.
+pub spec fn lists_its_readers(plan: Plan, sign: Sign, face: Face) -> Bool {
+  (every reading in face.readings {
+    reading.approach.at == face.fork and is_true_reading(plan, sign, face.side, reading)
+  })
+    and (every stray in face.stray_readings { is_true_reading(plan, sign, face.side, stray) })
+    and (every approach: Approach {
+      if can_read(plan, sign, face.side, approach)
+          and could_be_for(plan.network, sign, approach.at) {
+        is_listed(
+          if approach.at == face.fork { face.readings } else { face.stray_readings },
+          approach,
+        )
+      }
+    })
+}
+
+pub spec fn is_face_of(plan: Plan, sign: Sign, face: Face) -> Bool {
+  opaque
+
+  fork_served(plan.network, sign) == face.fork
+    and is_never_read_from_behind(face, sign)
+    and lists_its_readers(plan, sign, face)
+}
+
+// If a sign is within 12 m of a fork, each side that has writing is among the faces.
+pub spec fn has_every_side(network: Network, id: SignId, sign: Sign, faces: [Face]) -> Bool {
+  if fork_served(network, sign) is none { return true }
+  (any face in faces { face.sign == id and face.side == :front })
+    and (not sign.is_two_sided or any face in faces { face.sign == id and face.side == :back })
+}
+
 // A sign that serves no fork has no faces.
 pub fn faces_of(plan: Plan, id: SignId, sign: Sign) -> List<Face> {
-  claim every face in result { face.sign == id and is_never_read_from_behind(face, sign) }
+  claim every face in result { face.sign == id and is_face_of(plan, sign, face) }
+  claim has_every_side(plan.network, id, sign, result)
 
   fork = fork_served(plan.network, sign) else return []
-  near = forks_within(plan.network, sign.at.spot(), max(max_setback, sign.reach()))
+  near = forks_within(plan.network, sign, max(max_setback, sign.reach()))
   others = near.filter(node => node != fork)
+  prove every node: NodeId {
+    if could_be_for(plan.network, sign, node) { node == fork or others.has(node) }
+  }
+
   sign.sides().map(side => Face {
     sign: id,
     side,
     fork,
-    readings: readings_at(plan, [fork], sign, side),
+    readings: readings_into(plan, fork, sign, side),
     stray_readings: readings_at(plan, others, sign, side),
   })
 }
 
 pub fn all_faces(plan: Plan) -> List<Face> {
   claim every face in result {
-    plan.signs.get(face.sign) is some(sign) and is_never_read_from_behind(face, sign)
+    plan.signs.get(face.sign) is some(sign) and is_face_of(plan, sign, face)
   }
+
+  claim every id, sign in plan.signs { has_every_side(plan.network, id, sign, result) }
 
   var faces = List<Face>()
   for id, sign in plan.signs { faces += faces_of(plan, id, sign) }

@@ -2,6 +2,7 @@
 import json { Json }
 import ./area { Area }
 import ./geometry { Bearing, Peg, Segment, Spot, angle_between, turned }
+import ./legibility { is_legible }
 
 pub const min_letter_mm = 20
 pub const max_letter_mm = 200
@@ -25,6 +26,8 @@ pub Sign is Json
 
 // The sides that have writing on them.
 pub fn Sign.sides(self) -> List<Side> {
+  claim every side: Side { result.has(side) == (side == :front or @is_two_sided) }
+
   if @is_two_sided { [:front, :back] } else { [:front] }
 }
 
@@ -48,10 +51,7 @@ pub spec fn is_in_front(sign: Sign, side: Side, spot: Spot) -> Bool {
 
 pub fn Sign.sight(self, side: Side, walker: Walker, areas: [Area]) -> Sight {
   claim (result == :behind) == not is_in_front(self, side, walker.at)
-  claim if result == :readable {
-    walker.at.distance_to(@at.spot()) <= @reach()
-      and every area in areas { not area.hides(Segment { from: walker.at, to: @at.spot() }) }
-  }
+  claim (result == :readable) == is_legible(self, side, walker, areas)
 
   sight_line = Segment { from: walker.at, to: @at.spot() }
   slant = angle_between(@facing_of(side), @at.spot().bearing_to(walker.at))

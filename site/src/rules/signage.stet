@@ -1,6 +1,6 @@
 // The wording of every face in a plan.
 import ./arrow { Arrow }
-import ./face { Face, all_faces, is_never_read_from_behind }
+import ./face { Face, all_faces, has_every_side, is_face_of, is_never_read_from_behind }
 import ./network { Network, NodeId }
 import ./plan { Plan }
 import ./routes { Routes, can_walk, routes_to }
@@ -50,8 +50,17 @@ pub spec fn is_wording(
     and (every place: NodeId { lines.count(line => line.place == place) <= 1 })
 }
 
+// The faces are those of the plan's signs, and each lists just the walkers who can read it.
+pub spec fn is_signage_of(plan: Plan, signage: Signage) -> Bool {
+  identical(signage.network, plan.network)
+    and (every face in signage.faces {
+      plan.signs.get(face.sign) is some(sign) and is_face_of(plan, sign, face)
+    })
+    and (every id, sign in plan.signs { has_every_side(plan.network, id, sign, signage.faces) })
+}
+
 pub fn Signage.new(plan: Plan) -> Signage {
-  claim identical(result.network, plan.network)
+  claim is_signage_of(plan, result)
   claim every face in result.faces {
     plan.signs.get(face.sign) is some(sign) and is_never_read_from_behind(face, sign)
   }

@@ -1,0 +1,119 @@
+// README.md's rule for who can read a face, with its own numbers. The code is proved to follow it.
+import ./area { Area }
+import ./face { Approach, chances_to_look }
+import ./geometry { Bearing, Segment, angle_between }
+import ./network { Network, NodeId }
+import ./plan { Plan }
+import ./sign { Side, Sign, Walker }
+
+pub spec fn reach_of(sign: Sign) -> F64 { F64(300 * sign.letter_mm) / 1000.0 }
+
+// A face is within 45° of square on, within 45° of the walker's heading, in reach, and not hidden.
+pub spec fn is_legible(sign: Sign, side: Side, walker: Walker, areas: [Area]) -> Bool {
+  opaque
+
+  post = sign.at.spot()
+  angle_between(sign.facing_of(side), post.bearing_to(walker.at)) <= 45
+    and angle_between(walker.heading, walker.at.bearing_to(post)) <= 45
+    and walker.at.distance_to(post) <= reach_of(sign)
+    and every area in areas { not area.hides(Segment { from: walker.at, to: post }) }
+}
+
+// Someone can come to a node along any of its paths, or set out from it if it's a place.
+pub spec fn is_way_in(network: Network, approach: Approach) -> Bool {
+  match approach.from {
+    some(from) => network.surface(approach.at, from) is not none
+    none => network.places.has(approach.at)
+  }
+}
+
+// Which way "straight on" is at a fork. Someone who's setting out has turned to look at the sign.
+pub spec fn heading_on(network: Network, approach: Approach, sign: Sign) -> Bearing {
+  match approach.from {
+    some(from) => network.bearing(from, approach.at)
+    none => network.spot(approach.at).bearing_to(sign.at.spot())
+  }
+}
+
+// One straight part of an approach, which ends `passed` meters before the fork.
+pub data Leg { start: NodeId, end: NodeId, passed: F64 }
+
+// The walker who's `pace` meters before a fork, if they're on this leg or an earlier one. An
+// approach goes back to the last fork, or to where it's more than 45° off its final heading.
+pub spec fn walker_on(
+  network: Network,
+  final_heading: Bearing,
+  leg: Leg,
+  pace: Int,
+  legs_left: Int,
+) -> Walker? {
+  decreases legs_left
+
+  if legs_left <= 0 or network.surface(leg.end, leg.start) is none { return none }
+  path = network.segment(leg.start, leg.end)
+  if path.length() == 0.0 or angle_between(path.bearing(), final_heading) > 45 { return none }
+  passed = leg.passed + path.length()
+  if 1 <= pace <= passed.to_int_clamped(0, 72) {
+    return Walker {
+      at: path.at(1.0 - (F64(pace) - leg.passed) / path.length()),
+      heading: path.bearing(),
+    }
+  }
+
+  if network.is_fork(leg.start) { return none }
+  start = try network.only_way_on(leg.end, leg.start)
+  walker_on(network, final_heading, Leg { start, end: leg.start, passed }, pace, legs_left - 1)
+}
+
+pub spec fn walker_before(network: Network, from: NodeId, fork: NodeId, pace: Int) -> Walker? {
+  walker_on(
+    network,
+    network.bearing(from, fork),
+    Leg { start: from, end: fork, passed: 0.0 },
+    pace,
+    72,
+  )
+}
+
+// There's a walker at each whole meter of an approach, up to 72 m, or one who stands at the fork.
+pub spec fn are_walkers_on(
+  network: Network,
+  approach: Approach,
+  sign: Sign,
+  walkers: [Walker],
+) -> Bool {
+  match approach.from {
+    some(from) => walkers.size <= 72 and every pace in 1..=72 {
+      identical(walkers.get(pace - 1), walker_before(network, from, approach.at, pace))
+    }
+    none => if network.nodes[approach.at] == sign.at {
+      walkers.is_empty()
+    } else {
+      walkers.size == 1 and identical(walkers[0], Walker {
+        at: network.spot(approach.at),
+        heading: heading_on(network, approach, sign),
+      })
+    }
+  }
+}
+
+// It takes three paces to read a face, or one look for someone who's standing still.
+pub spec fn can_read(plan: Plan, sign: Sign, side: Side, approach: Approach) -> Bool {
+  opaque
+
+  if not is_way_in(plan.network, approach) { return false }
+  walkers = chances_to_look(plan.network, approach, sign)
+  needed = if approach.from is none { 1 } else { 3 }
+  walkers.count(walker => is_legible(sign, side, walker, plan.areas)) >= needed
+}
+
+pub spec fn is_fork_within(network: Network, sign: Sign, node: NodeId, meters: F64) -> Bool {
+  network.nodes.has(node)
+    and network.is_fork(node)
+    and network.spot(node).distance_to(sign.at.spot()) <= meters
+}
+
+// A walker could take a sign to be for any fork that's within 12 m of it, or its letters' reach.
+pub spec fn could_be_for(network: Network, sign: Sign, node: NodeId) -> Bool {
+  is_fork_within(network, sign, node, 12.0) or is_fork_within(network, sign, node, reach_of(sign))
+}
