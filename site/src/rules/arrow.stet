@@ -25,22 +25,61 @@ fn miss(network: Network, fork: NodeId, exit: NodeId, heading: Bearing, arrow: A
   angle_between(turned(heading, arrow.turn), network.bearing(fork, exit))
 }
 
+// How many degrees a path is from where an arrow points.
+pub spec fn degrees_off(
+  network: Network,
+  fork: NodeId,
+  heading: Bearing,
+  arrow: Arrow,
+  exit: NodeId,
+) -> Int {
+  if network.surface(fork, exit) is none { return 180 }
+  angle_between(turned(heading, arrow.turn), network.bearing(fork, exit))
+}
+
+// Someone who obeys an arrow may take any path that's within 45° of it, unless another is at least
+// 15° nearer.
+pub spec fn may_take(
+  network: Network,
+  fork: NodeId,
+  heading: Bearing,
+  arrow: Arrow,
+  exit: NodeId,
+) -> Bool {
+  opaque
+
+  network.surface(fork, exit) is not none
+    and degrees_off(network, fork, heading, arrow, exit) <= 45
+    and every other in network.neighbors(fork) {
+      degrees_off(network, fork, heading, arrow, other) + 15
+        > degrees_off(network, fork, heading, arrow, exit)
+    }
+}
+
 // The node that a walker makes for on seeing an arrow, or none if it leaves them unsure.
 pub fn follow(network: Network, fork: NodeId, heading: Bearing, arrow: Arrow) -> NodeId? {
+  claim if result is some(exit) { may_take(network, fork, heading, arrow, exit) }
   claim if result is some(exit) {
-    network.surface(fork, exit) is not none
-      and angle_between(turned(heading, arrow.turn), network.bearing(fork, exit)) <= 45
+    every other: NodeId {
+      may_take(network, fork, heading, arrow, other) == (other == exit)
+    }
   }
 
   exits = network.neighbors(fork)
   nearest = try exits.min_by(exit => miss(network, fork, exit, heading, arrow))
   least = miss(network, fork, nearest, heading, arrow)
-  rivals = exits.count(exit => miss(network, fork, exit, heading, arrow) < least + min_lead) - 1
-  if least <= max_miss and rivals == 0 { nearest } else { none }
+  has_rival = exits.any(
+    exit => exit != nearest and miss(network, fork, exit, heading, arrow) < least + min_lead
+  )
+  if least <= max_miss and not has_rival { nearest } else { none }
 }
 
 // Whether an arrow could be taken to mean any of a fork's paths.
 pub fn points_to_a_path(network: Network, fork: NodeId, heading: Bearing, arrow: Arrow) -> Bool {
+  claim every exit: NodeId {
+    if may_take(network, fork, heading, arrow, exit) { result }
+  }
+
   network.neighbors(fork).any(exit => miss(network, fork, exit, heading, arrow) <= max_miss)
 }
 

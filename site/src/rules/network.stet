@@ -42,7 +42,11 @@ pub fn Network.segment(self, from: NodeId, to: NodeId) -> Segment {
 pub fn Network.bearing(self, from: NodeId, to: NodeId) -> Bearing { @segment(from, to).bearing() }
 
 // This is none if no path joins the two.
-pub fn Network.surface(self, a: NodeId, b: NodeId) -> Surface? { @paths.get(Link(a, b)) }
+pub fn Network.surface(self, a: NodeId, b: NodeId) -> Surface? {
+  claim if result is not none { @nodes.has(a) and @nodes.has(b) }
+
+  @paths.get(Link(a, b))
+}
 
 pub fn Network.neighbors(self, node: NodeId) -> List<NodeId> {
   claim every other: NodeId { result.has(other) == (@surface(node, other) is not none) }

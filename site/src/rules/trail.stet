@@ -8,19 +8,13 @@ import ./routes { Routes }
 // The arrow for the goal that's right at a face's own fork. A face that is only read by people who
 // are walking away from the goal has none.
 fn own_arrow(network: Network, routes: Routes, face: Face) -> Arrow? {
-  claim if result is some(arrow) {
-    routes.next(face.fork) is some(next) and every reading in face.readings {
-      follow(network, face.fork, reading.heading, arrow) == next
-    }
-  }
-
   next = try routes.next(face.fork)
   if face.readings.all(reading => reading.approach.from == next) { return none }
   arrow_toward(network, face, next)
 }
 
 // Where someone who leaves `from` for the goal next has to choose, or else arrives.
-fn next_stop(network: Network, routes: Routes, from: NodeId) -> Approach? {
+pub fn next_stop(network: Network, routes: Routes, from: NodeId) -> Approach? {
   claim terminates
   decreases routes.hops.get(from)?.steps else 0
 
@@ -30,13 +24,19 @@ fn next_stop(network: Network, routes: Routes, from: NodeId) -> Approach? {
 }
 
 // Whether the trail from another fork is sure to be unbroken if the face's own is.
-fn shares_trail(network: Network, routes: Routes, face: Face, other: NodeId) -> Bool {
+pub fn shares_trail(network: Network, routes: Routes, face: Face, other: NodeId) -> Bool {
   stop = next_stop(network, routes, other) else return false
   stop.at == routes.goal or face.is_read_on(stop) or routes.passes(face.fork, other)
 }
 
 // Whether it would do harm to obey an arrow at a fork that it wasn't meant for.
-fn misleads(network: Network, routes: Routes, face: Face, arrow: Arrow, stray: Reading) -> Bool {
+pub fn misleads(
+  network: Network,
+  routes: Routes,
+  face: Face,
+  arrow: Arrow,
+  stray: Reading,
+) -> Bool {
   at = stray.approach.at
   if at == routes.goal or not points_to_a_path(network, at, stray.heading, arrow) { return false }
   taken = follow(network, at, stray.heading, arrow) else return true
@@ -52,6 +52,16 @@ pub fn misled_fork(network: Network, routes: Routes, face: Face) -> NodeId? {
 
 // The arrow that a face would have for the goal, if the rest of the trail were signed.
 pub fn draft_arrow(network: Network, routes: Routes, face: Face) -> Arrow? {
+  claim if result is some(arrow) {
+    routes.next(face.fork) is some(next) and every reading in face.readings {
+      follow(network, face.fork, reading.heading, arrow) == next
+    }
+  }
+
+  claim if result is some(arrow) {
+    every stray in face.stray_readings { not misleads(network, routes, face, arrow, stray) }
+  }
+
   arrow = try own_arrow(network, routes, face)
   if face.stray_readings.any(stray => misleads(network, routes, face, arrow, stray)) { return none }
   arrow

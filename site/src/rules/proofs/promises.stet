@@ -1,0 +1,245 @@
+// The proof of the promises: an arrow puts a visitor on an unbroken trail, and no step leaves it.
+part of promises
+
+spec fn steps(signage: Signage, place: NodeId, node: NodeId) -> Int {
+  signage.routes.get(place)?.steps_from(node) else 0
+}
+
+spec fn is_named_on(signage: Signage, place: NodeId, approach: Approach) -> Bool {
+  any board in signage.boards {
+    board.face.is_read_on(approach) and any line in board.lines { line.place == place }
+  }
+}
+
+// They're on the route, and they'll arrive or read another arrow before they have to choose.
+spec fn is_on_trail(signage: Signage, place: NodeId, from: NodeId, at: NodeId) -> Bool {
+  signage.routes.has(place)
+    and signage.routes[place].next(from) == at
+    and next_stop(signage.network, signage.routes[place], from) is some(stop)
+    and (stop.at == place or is_named_on(signage, place, stop))
+}
+
+spec fn is_drafted(plan: Plan, routes: Routes, face: Face, arrow: Arrow) -> Bool {
+  plan.signs.get(face.sign) is some(sign)
+    and is_face_of(plan, sign, face)
+    and draft_arrow(plan.network, routes, face) == arrow
+}
+
+proof fn own_fork_is_clear(
+  plan: Plan,
+  routes: Routes,
+  face: Face,
+  arrow: Arrow,
+  approach: Approach,
+) {
+  require is_drafted(plan, routes, face, arrow)
+  require approach.at == face.fork and reads(plan, face, approach)
+  claim routes.next(face.fork) is some(next) and obeys(plan, face, arrow, approach, next)
+  claim routes.next(face.fork) is some(next)
+    and every to: NodeId { obeys(plan, face, arrow, approach, to) == (to == next) }
+
+  prove is_listed(face.readings, approach)
+
+  if face.readings.first_where(each => each.approach == approach) is some(reading) {
+    prove is_true_reading(plan, plan.signs[face.sign], face.side, reading)
+    prove reading.heading == heading_on(plan.network, approach, plan.signs[face.sign])
+    prove follow(plan.network, face.fork, reading.heading, arrow) == routes.next(face.fork)
+  }
+}
+
+proof fn other_fork_is_safe(
+  plan: Plan,
+  routes: Routes,
+  face: Face,
+  arrow: Arrow,
+  approach: Approach,
+  to: NodeId,
+) {
+  require is_drafted(plan, routes, face, arrow)
+  require approach.at != face.fork
+    and approach.at != routes.goal
+    and obeys(plan, face, arrow, approach, to)
+  claim routes.next(approach.at) == to and shares_trail(plan.network, routes, face, approach.at)
+
+  prove reads(plan, face, approach)
+  prove is_listed(face.stray_readings, approach)
+
+  if face.stray_readings.first_where(each => each.approach == approach) is some(stray) {
+    prove is_true_reading(plan, plan.signs[face.sign], face.side, stray)
+    prove stray.heading == heading_on(plan.network, approach, plan.signs[face.sign])
+    prove may_take(plan.network, approach.at, stray.heading, arrow, to)
+    prove not misleads(plan.network, routes, face, arrow, stray)
+  }
+}
+
+proof fn trail_from_later_node(
+  network: Network,
+  routes: Routes,
+  faces: [Face],
+  from: NodeId,
+  later: NodeId,
+) {
+  require trail_end(network, routes, faces, from) == routes.goal
+  require routes.passes(from, later) and later != routes.goal
+  claim trail_end(network, routes, faces, later) == routes.goal
+  decreases routes.hops.get(from)?.steps else 0
+
+  if routes.next(from) is some(next) and next != later {
+    trail_from_later_node(network, routes, faces, next, later)
+  }
+}
+
+proof fn draft_is_painted(signage: Signage, place: NodeId, approach: Approach) {
+  require signage.routes.has(place)
+  require has_draft(signage.network, signage.routes[place], signage.faces, approach)
+  require trail_end(signage.network, signage.routes[place], signage.faces, approach.at) == place
+  claim is_named_on(signage, place, approach)
+
+  (network, routes, faces) = (signage.network, signage.routes[place], signage.faces)
+  if faces.find_where(
+    face => face.is_read_on(approach) and draft_arrow(network, routes, face) is not none
+  ) is some(i) {
+    prove final_arrow(network, routes, faces, faces[i]) is not none
+    prove any line in signage.boards[i].lines { line.place == place }
+  }
+}
+
+proof fn unbroken_trail_is_joined(signage: Signage, place: NodeId, from: NodeId) {
+  require signage.routes.has(place)
+  require trail_end(signage.network, signage.routes[place], signage.faces, from) == place
+  claim signage.routes[place].next(from) is some(at) and is_on_trail(signage, place, from, at)
+  decreases steps(signage, place, from)
+
+  if signage.routes[place].next(from) is some(at) and at != place {
+    if signage.network.only_way_on(from, at) is none {
+      draft_is_painted(signage, place, Approach { from, at })
+    } else {
+      unbroken_trail_is_joined(signage, place, at)
+    }
+  }
+}
+
+proof fn line_joins_trail(
+  plan: Plan,
+  signage: Signage,
+  board: Int,
+  line: Line,
+  approach: Approach,
+  to: NodeId,
+) {
+  require is_signage_of(plan, signage) and 0 <= board < signage.boards.size
+  require signage.boards[board].lines.has(line)
+  require approach.at != line.place
+    and obeys(plan, signage.boards[board].face, line.arrow, approach, to)
+  claim is_on_trail(signage, line.place, approach.at, to)
+
+  (network, routes, face) = (signage.network, signage.routes[line.place], signage.faces[board])
+  prove final_arrow(network, routes, signage.faces, face) == line.arrow
+  if approach.at == face.fork {
+    own_fork_is_clear(plan, routes, face, line.arrow, approach)
+    unbroken_trail_is_joined(signage, line.place, approach.at)
+  } else {
+    other_fork_is_safe(plan, routes, face, line.arrow, approach, to)
+    if next_stop(network, routes, approach.at) is some(stop)
+        and stop.at != line.place
+        and not face.is_read_on(stop) {
+      trail_from_later_node(network, routes, signage.faces, face.fork, approach.at)
+      unbroken_trail_is_joined(signage, line.place, approach.at)
+    }
+  }
+}
+
+proof fn arrow_joins_trail(
+  plan: Plan,
+  signage: Signage,
+  place: NodeId,
+  approach: Approach,
+  to: NodeId,
+) {
+  require is_signage_of(plan, signage)
+  claim if is_pointed(plan, signage, place, approach, to) {
+    is_on_trail(signage, place, approach.at, to)
+  }
+
+  prove every i, board in signage.boards {
+    every line in board.lines {
+      if approach.at != place
+          and line.place == place
+          and obeys(plan, board.face, line.arrow, approach, to) {
+        is_on_trail(signage, place, approach.at, to)
+      }
+    }
+  } by {
+    line_joins_trail(plan, signage, i, line, approach, to)
+  }
+}
+
+proof fn step_keeps_to_trail(
+  plan: Plan,
+  signage: Signage,
+  place: NodeId,
+  from: NodeId,
+  at: NodeId,
+  to: NodeId,
+) {
+  require is_signage_of(plan, signage)
+  require is_on_trail(signage, place, from, at) and goes_on(plan, signage, place, from, at, to)
+  claim is_on_trail(signage, place, at, to)
+
+  arrow_joins_trail(plan, signage, place, Approach { from, at }, to)
+}
+
+proof fn stays_on_trail(
+  plan: Plan,
+  signage: Signage,
+  place: NodeId,
+  from: NodeId?,
+  walk: [NodeId],
+  i: Int,
+) {
+  require is_signage_of(plan, signage)
+  require follows_arrows(plan, signage, place, from, walk) and 1 <= i < walk.size
+  claim is_on_trail(signage, place, walk[i - 1], walk[i])
+  claim steps(signage, place, walk[i]) == steps(signage, place, walk[0]) - i
+
+  if i == 1 {
+    arrow_joins_trail(plan, signage, place, Approach { from, at: walk[0] }, walk[1])
+  } else {
+    stays_on_trail(plan, signage, place, from, walk, i - 1)
+    step_keeps_to_trail(plan, signage, place, walk[i - 2], walk[i - 1], walk[i])
+  }
+}
+
+proof fn named_place_is_pointed(plan: Plan, signage: Signage, place: NodeId, approach: Approach) {
+  require is_signage_of(plan, signage) and is_named_on(signage, place, approach)
+  claim signage.routes.get(place)?.next(approach.at) is some(next)
+    and is_pointed(plan, signage, place, approach, next)
+
+  if signage.boards.find_where(
+    board => board.face.is_read_on(approach) and board.lines.any(line => line.place == place)
+  ) is some(i) and signage.boards[i].lines.first_where(line => line.place == place) is some(line) {
+    (routes, face) = (signage.routes[place], signage.boards[i].face)
+    prove final_arrow(signage.network, routes, signage.faces, face) == line.arrow
+    prove is_face_of(plan, plan.signs[face.sign], face)
+    prove reads(plan, face, approach)
+    own_fork_is_clear(plan, routes, face, line.arrow, approach)
+    prove routes.next(approach.at) is some(next)
+      and obeys(plan, signage.boards[i].face, line.arrow, approach, next)
+  }
+}
+
+proof fn trail_goes_on(plan: Plan, signage: Signage, place: NodeId, from: NodeId, at: NodeId) {
+  require is_signage_of(plan, signage) and is_on_trail(signage, place, from, at)
+  claim at == place
+    or (signage.routes[place].next(at) is some(next)
+      and goes_on(plan, signage, place, from, at, next))
+
+  if at != place and signage.network.only_way_on(from, at) is none {
+    named_place_is_pointed(plan, signage, place, Approach { from, at })
+  }
+}
+
+proof fn trail_is_walkable(plan: Plan, signage: Signage, place: NodeId, from: NodeId, at: NodeId) {
+  require is_signage_of(plan, signage) and is_on_trail(signage, place, from, at)
+  claim is_walkable(plan, place, from, at)
+}
