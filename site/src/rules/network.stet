@@ -64,6 +64,13 @@ pub fn Network.neighbors(self, node: NodeId) -> List<NodeId> {
   found
 }
 
+// A walker at `node` has at least two paths to choose from, apart from the one they came by.
+pub spec fn Network.has_choice(self, from: NodeId?, node: NodeId) -> Bool {
+  any a in @neighbors(node) {
+    any b in @neighbors(node) { a != b and a != from and b != from }
+  }
+}
+
 // Where a walker at `node` goes next, if there's just one path apart from the one they came by.
 pub fn Network.only_way_on(self, from: NodeId?, node: NodeId) -> NodeId? {
   claim if result is some(next) {
@@ -72,6 +79,9 @@ pub fn Network.only_way_on(self, from: NodeId?, node: NodeId) -> NodeId? {
     }
   }
 
+  claim (result is none)
+    == (@has_choice(from, node) or every other in @neighbors(node) { other == from })
+
   neighbors = @neighbors(node)
   way = try neighbors.first_where(other => other != from)
   if neighbors.all(other => other == from or other == way) { way } else { none }
@@ -79,6 +89,11 @@ pub fn Network.only_way_on(self, from: NodeId?, node: NodeId) -> NodeId? {
 
 // Whether anyone has a choice here. Two paths are enough at a place, since trips start there.
 pub fn Network.is_fork(self, node: NodeId) -> Bool {
+  claim if @places.has(node) and @has_choice(none, node) { result }
+  claim every from in @neighbors(node) {
+    if @has_choice(from, node) { result }
+  }
+
   @neighbors(node).size >= if @places.has(node) { 2 } else { 3 }
 }
 

@@ -37,12 +37,39 @@ pub fn can_walk(network: Network, from: NodeId, to: NodeId, avoids_stairs: Bool)
   surface == :level or not avoids_stairs
 }
 
+// Each node of `walk` is joined to the next by a path that the walker can take.
+pub spec fn is_walk(network: Network, walk: [NodeId], avoids_stairs: Bool) -> Bool {
+  walk.size >= 1
+    and every i in 1..walk.size { can_walk(network, walk[i - 1], walk[i], avoids_stairs) }
+}
+
+// Whoever can walk to a node that has a route has one too.
+pub spec fn misses_no_way(network: Network, routes: Routes, avoids_stairs: Bool) -> Bool {
+  every from: NodeId {
+    every to: NodeId {
+      if can_walk(network, from, to, avoids_stairs) and (to == routes.goal or routes.hops.has(to)) {
+        from == routes.goal or routes.hops.has(from)
+      }
+    }
+  }
+}
+
+// So there's a route from wherever the goal can be walked to.
+pub proof fn has_route(network: Network, routes: Routes, avoids_stairs: Bool, walk: [NodeId]) {
+  require misses_no_way(network, routes, avoids_stairs)
+  require is_walk(network, walk, avoids_stairs) and walk[walk.size - 1] == routes.goal
+  claim walk[0] == routes.goal or routes.hops.has(walk[0])
+
+  if walk.size > 1 { has_route(network, routes, avoids_stairs, walk[1..]) }
+}
+
 data Offer { from: NodeId, hop: Hop }
 
 // This is Dijkstra's search, outward from the goal.
 pub fn routes_to(network: Network, goal: NodeId, avoids_stairs: Bool) -> Routes {
   claim result.goal == goal
   claim every from, hop in result.hops { can_walk(network, from, hop.to, avoids_stairs) }
+  claim misses_no_way(network, result, avoids_stairs)
 
   var hops = Map<NodeId, Hop>()
   var offers = offers_toward(network, goal, 0, 0.0, avoids_stairs)
@@ -53,6 +80,14 @@ pub fn routes_to(network: Network, goal: NodeId, avoids_stairs: Bool) -> Routes 
       offer.from != goal
         and not hops.has(offer.from)
         and leads_on(network, goal, hops, offer.from, offer.hop, avoids_stairs)
+    }
+
+    invariant every start: NodeId {
+      every end: NodeId {
+        if can_walk(network, start, end, avoids_stairs) and (end == goal or hops.has(end)) {
+          start == goal or hops.has(start) or any offer in offers { offer.from == start }
+        }
+      }
     }
 
     Offer { from, hop } = shortest
@@ -76,6 +111,12 @@ fn offers_toward(
     offer.hop.to == to
       and offer.hop.steps == steps + 1
       and can_walk(network, offer.from, to, avoids_stairs)
+  }
+
+  claim every from: NodeId {
+    if can_walk(network, from, to, avoids_stairs) {
+      any offer in result { offer.from == from }
+    }
   }
 
   network.neighbors(to).filter(from => can_walk(network, from, to, avoids_stairs)).map(from => {

@@ -3,7 +3,7 @@ import ./arrow { Arrow }
 import ./face { Face, all_faces, has_every_side, is_face_of, is_never_read_from_behind }
 import ./network { Network, NodeId }
 import ./plan { Plan }
-import ./routes { Routes, can_walk, routes_to }
+import ./routes { Routes, can_walk, misses_no_way, routes_to }
 import ./trail { draft_arrow, final_arrow, misled_fork, trail_end }
 
 // One line on a face.
@@ -19,6 +19,7 @@ pub type Signage {
   pub readonly boards: List<Board>,
 }
   claim every place, routes in @routes { is_route_to(@network, place, routes) }
+  claim every place, _ in @network.places { @routes.has(place) }
   claim @boards.size == @faces.size
   claim every i in 0..@boards.size {
     identical(@boards[i].face, @faces[i])
@@ -26,9 +27,12 @@ pub type Signage {
   }
 
 pub spec fn is_route_to(network: Network, place: NodeId, routes: Routes) -> Bool {
-  routes.goal == place and network.places.has(place) and every from, hop in routes.hops {
-    can_walk(network, from, hop.to, network.places[place].is_step_free)
-  }
+  routes.goal == place
+    and network.places.has(place)
+    and misses_no_way(network, routes, network.places[place].is_step_free)
+    and every from, hop in routes.hops {
+      can_walk(network, from, hop.to, network.places[place].is_step_free)
+    }
 }
 
 // The lines are the face's final arrows, once each.
@@ -73,6 +77,7 @@ pub fn Signage.new(plan: Plan) -> Signage {
 
 fn routes_to_places(network: Network) -> Map<NodeId, Routes> {
   claim every place, routes in result { is_route_to(network, place, routes) }
+  claim every place, _ in network.places { result.has(place) }
 
   var all = Map<NodeId, Routes>()
   for node, place in network.places { all[node] = routes_to(network, node, place.is_step_free) }
