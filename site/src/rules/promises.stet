@@ -7,7 +7,7 @@ import ./legibility { can_read, could_be_for, heading_on, is_way_in }
 import ./network { Network, NodeId }
 import ./plan { Plan }
 import ./routes { Routes }
-import ./signage { Line, Signage, is_signage_of }
+import ./signage { Line, Signage, draft_is_painted, is_named_on, is_signage_of }
 import ./trail { draft_arrow, final_arrow, has_draft, misleads, next_stop, shares_trail, trail_end }
 
 part proofs/promises

@@ -1,10 +1,10 @@
 // The wording of every face in a plan.
 import ./arrow { Arrow }
-import ./face { Face, all_faces, has_every_side, is_face_of, is_never_read_from_behind }
+import ./face { Approach, Face, all_faces, has_every_side, is_face_of, is_never_read_from_behind }
 import ./network { Network, NodeId }
 import ./plan { Plan }
 import ./routes { Routes, can_walk, misses_no_way, routes_to }
-import ./trail { draft_arrow, final_arrow, misled_fork, trail_end }
+import ./trail { draft_arrow, final_arrow, has_draft, misled_fork, trail_end }
 
 // One line on a face.
 pub data Line { place: NodeId, arrow: Arrow }
@@ -105,6 +105,29 @@ fn wording(network: Network, routes: Map<NodeId, Routes>, faces: [Face], face: F
   // Lines that share an arrow stay together, with the nearest place first.
   lines.sort_by(line => (Int(line.arrow), routes[line.place].meters_from(face.fork)))
   lines
+}
+
+// A face that is read on an approach to its own fork names the place.
+pub spec fn is_named_on(signage: Signage, place: NodeId, approach: Approach) -> Bool {
+  any board in signage.boards {
+    board.face.is_read_on(approach) and any line in board.lines { line.place == place }
+  }
+}
+
+// A drafted arrow is painted once the rest of its trail is signed.
+pub proof fn draft_is_painted(signage: Signage, place: NodeId, approach: Approach) {
+  require signage.routes.has(place)
+  require has_draft(signage.network, signage.routes[place], signage.faces, approach)
+  require trail_end(signage.network, signage.routes[place], signage.faces, approach.at) == place
+  claim is_named_on(signage, place, approach)
+
+  (network, routes, faces) = (signage.network, signage.routes[place], signage.faces)
+  if faces.find_where(
+    face => face.is_read_on(approach) and draft_arrow(network, routes, face) is not none
+  ) is some(i) {
+    prove final_arrow(network, routes, faces, faces[i]) is not none
+    prove any line in signage.boards[i].lines { line.place == place }
+  }
 }
 
 // The places that are being held back from a face, under the fork that each is waiting for.

@@ -3,9 +3,9 @@ import ./arrow { Arrow }
 import ./face { Approach }
 import ./network { Network, NodeId }
 import ./plan { SignId }
-import ./routes { Routes, routes_to }
+import ./routes { Routes, has_route, is_walk, misses_no_way, routes_to }
 import ./sign { Walker }
-import ./signage { Signage }
+import ./signage { Line, Signage, draft_is_painted, is_named_on }
 import ./trail { has_draft, misled_fork, trail_end }
 
 pub type Verdict =
@@ -18,6 +18,9 @@ pub type Verdict =
   | misleading(sign: SignId, fork: NodeId)
   // The place is step-free, and every way from here has stairs, so it mustn't be signed.
   | only_by_stairs
+
+// Something is wrong at this very fork, and it isn't just waiting for a later one.
+pub spec fn Verdict.is_fault(self) -> Bool { self is not :signed(_, _) and self is not :held(_) }
 
 // `step` is the fork's position among the trip's nodes.
 pub data Decision { step: Size, approach: Approach, verdict: Verdict }
@@ -33,18 +36,119 @@ pub data Trip {
 }
 
 pub fn Trip.guesses(self) -> Int {
+  claim (result == 0) == every decision in @decisions { decision.verdict is :signed(_, _) }
+
   @decisions.count(decision => decision.verdict is not :signed(_, _))
 }
 
 pub fn Trip.is_signed(self) -> Bool { not @nodes.is_empty() and @guesses() == 0 }
 
+// How a walker comes to the node at position `step`.
+pub spec fn approach_at(nodes: [NodeId], step: Int) -> Approach {
+  require 0 <= step < nodes.size
+
+  Approach { from: if step == 0 { none } else { nodes[step - 1] }, at: nodes[step] }
+}
+
+// The trip goes from its start to its end, the way that the signs would. It has no nodes only if
+// there's no way at all.
+pub spec fn is_walked(signage: Signage, trip: Trip) -> Bool {
+  opaque
+
+  nodes = trip.nodes
+  if nodes.is_empty() {
+    return every walk: List<NodeId> {
+      if is_walk(signage.network, walk, false) {
+        walk[0] != trip.from or walk[walk.size - 1] != trip.to
+      }
+    }
+  }
+
+  nodes[0] == trip.from
+    and nodes[nodes.size - 1] == trip.to
+    and is_walk(signage.network, nodes, false)
+    and keeps_to_route(signage, trip.to, nodes)
+}
+
+pub spec fn keeps_to_route(signage: Signage, place: NodeId, nodes: [NodeId]) -> Bool {
+  signage.routes.has(place) and every i in 1..nodes.size {
+    if signage.routes[place].next(nodes[i - 1]) is some(next) { nodes[i] == next }
+  }
+}
+
+// There's a decision wherever the walker hasn't just one way on, and nowhere else. It's signed just
+// when a face that's read on the way in names the place.
+pub spec fn is_judged(signage: Signage, trip: Trip) -> Bool {
+  (every step in 0..trip.nodes.size - 1 {
+    if is_decision(signage.network, approach_at(trip.nodes, step)) {
+      any decision in trip.decisions { decision.step == step }
+    }
+  })
+    and (every decision in trip.decisions {
+      decision.step < trip.nodes.size - 1
+        and decision.approach == approach_at(trip.nodes, decision.step)
+        and is_decision(signage.network, decision.approach)
+        and (decision.verdict is :signed(_, _)) == is_named_on(signage, trip.to, decision.approach)
+    })
+}
+
+pub spec fn is_decision(network: Network, approach: Approach) -> Bool {
+  network.only_way_on(approach.from, approach.at) is none
+}
+
+pub spec fn has_fault(decisions: [Decision]) -> Bool {
+  any decision in decisions { decision.verdict.is_fault() }
+}
+
+// An arrow is held back only for a fork on the same trip, so a trip with a guess has a fault.
+pub spec fn is_explained(trip: Trip) -> Bool {
+  has_fault(trip.decisions)
+    or every decision in trip.decisions { decision.verdict is :signed(_, _) }
+}
+
+pub spec fn is_true_trip(signage: Signage, trip: Trip) -> Bool {
+  opaque
+
+  is_walked(signage, trip) and is_judged(signage, trip) and is_explained(trip)
+}
+
+pub spec fn has_trip(trips: [Trip], from: NodeId, to: NodeId) -> Bool {
+  any trip in trips { trip.from == from and trip.to == to }
+}
+
 pub fn all_trips(signage: Signage) -> List<Trip> {
+  claim every trip in result { is_true_trip(signage, trip) }
+  claim every to, _ in signage.network.places {
+    every from, _ in signage.network.places { from == to or has_trip(result, from, to) }
+  }
+
   var trips = List<Trip>()
   for to, _ in signage.routes {
-    any_way = routes_to(signage.network, to, false)
-    for from, _ in signage.routes {
-      if from != to { trips.push(walk(signage, any_way, from)) }
+    invariant every done, _ in signage.routes {
+      every from, _ in signage.routes {
+        _rest.has(done) or from == done or has_trip(trips, from, done)
+      }
     }
+
+    trips += trips_to(signage, to)
+  }
+
+  trips
+}
+
+fn trips_to(signage: Signage, to: NodeId) -> List<Trip> {
+  proved require signage.routes.has(to)
+  claim every trip in result { is_true_trip(signage, trip) }
+  claim every from, _ in signage.routes { from == to or has_trip(result, from, to) }
+
+  any_way = routes_to(signage.network, to, false)
+  var trips = List<Trip>()
+  for from, _ in signage.routes {
+    invariant every done, _ in signage.routes {
+      _rest.has(done) or done == to or has_trip(trips, done, to)
+    }
+
+    if from != to { trips.push(walk(signage, any_way, from)) }
   }
 
   trips
@@ -53,18 +157,50 @@ pub fn all_trips(signage: Signage) -> List<Trip> {
 // Someone with no step-free way takes the shortest one, until they come to where a step-free way
 // begins. So the forks on the rest of their trip are still checked.
 fn walk(signage: Signage, any_way: Routes, from: NodeId) -> Trip {
+  proved require from != any_way.goal and signage.routes.has(any_way.goal)
+  proved require misses_no_way(signage.network, any_way, false)
+  proved require every node, hop in any_way.hops {
+    signage.network.surface(node, hop.to) is not none
+  }
+
+  claim result.from == from and result.to == any_way.goal
+  claim is_walked(signage, result)
+  claim is_judged(signage, result)
+  claim is_explained(result)
+
   (network, to) = (signage.network, any_way.goal)
-  if any_way.next(from) is none { return Trip { from, to } }
+  if any_way.next(from) is none {
+    prove every way: List<NodeId> {
+      if is_walk(network, way, false) and way[way.size - 1] == to { way[0] != from }
+    } by {
+      has_route(network, any_way, false, way)
+    }
+
+    return Trip { from, to }
+  }
+
   signed_way = signage.routes[to]
   var trip = Trip { from, to, nodes: [from], lacks_step_free_way: signed_way.next(from) is none }
   var approach = Approach { from: none, at: from }
-  while any_way.next(approach.at) is some(shortest) {
+  while approach.at != to {
+    invariant trip.from == from and trip.to == to and trip.nodes.size >= 1 and trip.nodes[0] == from
+    invariant approach == approach_at(trip.nodes, trip.nodes.size - 1)
+    invariant is_walk(network, trip.nodes, false) and keeps_to_route(signage, to, trip.nodes)
+    invariant is_judged(signage, trip)
+
+    // Once an arrow has been held back, the fork that it's waiting for is still ahead.
+    invariant is_explained(trip)
+      or (approach.from is some(last)
+        and signed_way.next(last) == approach.at
+        and trail_end(network, signed_way, signage.faces, last) is some(end)
+        and end != to)
+
     if network.only_way_on(approach.from, approach.at) is none {
       verdict = judge(signage, approach, to)
       trip.decisions.push(Decision { step: trip.nodes.size - 1, approach, verdict })
     }
 
-    next = signed_way.next(approach.at) else shortest
+    next = signed_way.next(approach.at) else (any_way.next(approach.at) else panic("it leads on"))
     trip.meters += network.segment(approach.at, next).length()
     trip.nodes.push(next)
     approach = Approach { from: approach.at, at: next }
@@ -75,8 +211,25 @@ fn walk(signage: Signage, any_way: Routes, from: NodeId) -> Trip {
 
 fn judge(signage: Signage, approach: Approach, place: NodeId) -> Verdict {
   // A decision counts as signed just when a face that can be read on the way in names the place.
-  claim (result is :signed(_, _)) == any board in signage.boards {
-    board.face.is_read_on(approach) and any line in board.lines { line.place == place }
+  claim (result is :signed(_, _)) == is_named_on(signage, place, approach)
+  claim if result is :signed(board, arrow) {
+    board < signage.boards.size
+      and signage.boards[board].face.is_read_on(approach)
+      and signage.boards[board].lines.has(Line { place, arrow })
+  }
+
+  claim if result is :held(until) {
+    until != place
+      and trail_end(signage.network, signage.routes[place], signage.faces, approach.at) == until
+  }
+
+  claim if has_draft(
+    signage.network,
+    signage.routes[place],
+    signage.faces,
+    approach,
+  ) returns false {
+    result.is_fault()
   }
 
   for i, board in signage.boards {
@@ -86,7 +239,12 @@ fn judge(signage: Signage, approach: Approach, place: NodeId) -> Verdict {
     }
   }
 
-  why_unsigned(signage, approach, signage.routes[place])
+  verdict = why_unsigned(signage, approach, signage.routes[place])
+  if verdict == :held(place) {
+    proof draft_is_painted(signage, place, approach)
+  }
+
+  verdict
 }
 
 fn why_unsigned(signage: Signage, approach: Approach, routes: Routes) -> Verdict {

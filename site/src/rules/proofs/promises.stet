@@ -5,12 +5,6 @@ spec fn steps(signage: Signage, place: NodeId, node: NodeId) -> Int {
   signage.routes.get(place)?.steps_from(node) else 0
 }
 
-spec fn is_named_on(signage: Signage, place: NodeId, approach: Approach) -> Bool {
-  any board in signage.boards {
-    board.face.is_read_on(approach) and any line in board.lines { line.place == place }
-  }
-}
-
 // They're on the route, and they'll arrive or read another arrow before they have to choose.
 spec fn is_on_trail(signage: Signage, place: NodeId, from: NodeId, at: NodeId) -> Bool {
   signage.routes.has(place)
@@ -86,21 +80,6 @@ proof fn trail_from_later_node(
 
   if routes.next(from) is some(next) and next != later {
     trail_from_later_node(network, routes, faces, next, later)
-  }
-}
-
-proof fn draft_is_painted(signage: Signage, place: NodeId, approach: Approach) {
-  require signage.routes.has(place)
-  require has_draft(signage.network, signage.routes[place], signage.faces, approach)
-  require trail_end(signage.network, signage.routes[place], signage.faces, approach.at) == place
-  claim is_named_on(signage, place, approach)
-
-  (network, routes, faces) = (signage.network, signage.routes[place], signage.faces)
-  if faces.find_where(
-    face => face.is_read_on(approach) and draft_arrow(network, routes, face) is not none
-  ) is some(i) {
-    prove final_arrow(network, routes, faces, faces[i]) is not none
-    prove any line in signage.boards[i].lines { line.place == place }
   }
 }
 
