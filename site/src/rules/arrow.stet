@@ -89,6 +89,12 @@ pub fn arrow_toward(network: Network, face: Face, exit: NodeId) -> Arrow? {
     every reading in face.readings { follow(network, face.fork, reading.heading, arrow) == exit }
   }
 
+  claim if result is none {
+    every arrow: Arrow {
+      any reading in face.readings { follow(network, face.fork, reading.heading, arrow) != exit }
+    }
+  }
+
   clear = Arrow.all.filter(arrow => {
     face.readings.all(reading => follow(network, face.fork, reading.heading, arrow) == exit)
   })

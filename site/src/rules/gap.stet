@@ -4,7 +4,7 @@ import ./network { NodeId }
 import ./plan { Plan, SignId }
 import ./sign { Sight }
 import ./signage { Signage }
-import ./trip { Trip, Verdict }
+import ./trip { Decision, Trip, Verdict, has_fault }
 
 pub type Fault =
   | no_sign
@@ -20,12 +20,45 @@ pub fn Gap.is_met_on(self, trip: Trip) -> Bool {
   @places.has(trip.to) and trip.decisions.any(decision => decision.approach == @approach)
 }
 
+pub spec fn is_reported(gaps: [Gap], approach: Approach, place: NodeId) -> Bool {
+  any gap in gaps { gap.approach == approach and gap.places.has(place) }
+}
+
+spec fn is_noted(gaps: Map<(Approach, Verdict), Gap>, decision: Decision, place: NodeId) -> Bool {
+  not decision.verdict.is_fault()
+    or (gaps.get((decision.approach, decision.verdict)) is some(gap)
+      and gap.approach == decision.approach
+      and gap.places.has(place))
+}
+
 // The gaps that the most trips meet come first. An arrow that's only held back isn't a gap of its
 // own, since it appears once the later fork is signed.
 pub fn all_gaps(plan: Plan, signage: Signage, trips: [Trip]) -> List<Gap> {
+  claim every trip in trips {
+    every decision in trip.decisions {
+      if decision.verdict.is_fault() { is_reported(result, decision.approach, trip.to) }
+    }
+  }
+
+  claim result.is_empty() or any trip in trips { has_fault(trip.decisions) }
+
   var gaps = Map<(Approach, Verdict), Gap>()
-  for trip in trips {
-    for decision in trip.decisions {
+  for i, trip in trips {
+    invariant every key, gap in gaps { gap.approach == key.0 }
+    invariant gaps.size == 0 or any each in trips { has_fault(each.decisions) }
+    invariant every done in trips[..i] {
+      every decision in done.decisions { is_noted(gaps, decision, done.to) }
+    }
+
+    for j, decision in trip.decisions {
+      invariant every key, gap in gaps { gap.approach == key.0 }
+      invariant gaps.size == 0 or any each in trips { has_fault(each.decisions) }
+      invariant every done in trips[..i] {
+        every each in done.decisions { is_noted(gaps, each, done.to) }
+      }
+
+      invariant every each in trip.decisions[..j] { is_noted(gaps, each, trip.to) }
+
       (approach, verdict) = (decision.approach, decision.verdict)
       if not gaps.has((approach, verdict)) {
         fault = fault_of(plan, signage, approach, verdict) else continue
@@ -42,6 +75,8 @@ pub fn all_gaps(plan: Plan, signage: Signage, trips: [Trip]) -> List<Gap> {
 }
 
 fn fault_of(plan: Plan, signage: Signage, approach: Approach, verdict: Verdict) -> Fault? {
+  claim (result is not none) == verdict.is_fault()
+
   match verdict {
     :signed(_, _) | :held(_) => none
     :nothing_to_read => nearest_miss(plan, signage, approach)

@@ -6,8 +6,10 @@ import ./face { Approach, Face, is_face_of, is_listed, is_true_reading }
 import ./legibility { can_read, could_be_for, heading_on, is_way_in }
 import ./network { Network, NodeId }
 import ./plan { Plan }
-import ./routes { Routes }
+import ./routes { Routes, is_walk }
 import ./signage { Line, Signage, draft_is_painted, is_named_on, is_signage_of }
+import ./survey { Survey, is_survey_of }
+import ./trip { Trip, approach_at, is_decision, is_judged, is_true_trip, is_walked, keeps_to_route }
 import ./trail { draft_arrow, final_arrow, has_draft, misleads, next_stop, shares_trail, trail_end }
 
 part proofs/promises
@@ -140,6 +142,44 @@ pub proof fn arrows_are_clear(
   }
 
   own_fork_is_clear(plan, signage.routes[written.place], face, written.arrow, approach)
+}
+
+// When the list of unsigned decisions is empty, nobody is left guessing at a fork. Between any two
+// places that `way` shows to be joined, there's a trip on which each choice has an arrow that the
+// walker can read.
+pub proof fn nobody_guesses(plan: Plan, survey: Survey, way: [NodeId]) {
+  require is_survey_of(plan, survey) and survey.gaps.is_empty()
+  require is_walk(plan.network, way, false)
+
+  spec from = way[0]
+  spec to = way[way.size - 1]
+
+  require from != to and plan.network.places.has(from) and plan.network.places.has(to)
+
+  claim any trip in survey.trips { is_guided(plan, survey.signage, from, to, trip.nodes) }
+
+  if survey.trips.first_where(each => each.from == from and each.to == to) is some(trip) {
+    signed_trip_is_guided(plan, survey.signage, trip, way)
+  }
+}
+
+// `nodes` lead from one place to the other, and an arrow points to the next wherever there's a
+// choice.
+pub spec fn is_guided(
+  plan: Plan,
+  signage: Signage,
+  from: NodeId,
+  to: NodeId,
+  nodes: [NodeId],
+) -> Bool {
+  is_walk(plan.network, nodes, false)
+    and nodes[0] == from
+    and nodes[nodes.size - 1] == to
+    and every step in 0..nodes.size - 1 {
+      if plan.network.has_choice(approach_at(nodes, step).from, nodes[step]) {
+        is_pointed(plan, signage, to, approach_at(nodes, step), nodes[step + 1])
+      }
+    }
 }
 
 // No face names a place twice.

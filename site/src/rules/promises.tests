@@ -32,3 +32,14 @@ test "nobody takes the stairs at one fork for an arrow that was meant for the ne
   results = arrivals(with_signs(close_forks(), [post(3, -5, 180)]), 0)
   expect not results.is_empty() and not results.has(false)
 }
+
+test "the crowded sites have arrows that are read at forks they weren't meant for" {
+  var strays = 0
+  for seed in 0..20 {
+    var plan = crowded_site(u32(seed))
+    close_all_gaps(edit plan)
+    strays += Visitor(plan).sightings.count(sighting => not sighting.is_for_this_fork)
+  }
+
+  expect strays >= 10
+}

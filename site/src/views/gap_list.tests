@@ -33,7 +33,7 @@ test "fixing everything is one step" {
   tab.click("Fix all")
   expect score(tab) == "42 of 42" and tab.is_visible("Nobody is left guessing at a fork.")
   tab.click("Undo")
-  expect faults(tab).size == 3
+  expect faults(tab).size == 3 and not tab.is_visible("Nobody is left guessing at a fork.")
 }
 
 test "Undo never erases another tab's work" {

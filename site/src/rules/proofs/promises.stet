@@ -222,3 +222,33 @@ proof fn trail_is_walkable(plan: Plan, signage: Signage, place: NodeId, from: No
   require is_signage_of(plan, signage) and is_on_trail(signage, place, from, at)
   claim is_walkable(plan, place, from, at)
 }
+
+proof fn signed_step_is_pointed(plan: Plan, signage: Signage, trip: Trip, step: Int) {
+  require is_signage_of(plan, signage) and is_judged(signage, trip) and trip.guesses() == 0
+  require keeps_to_route(signage, trip.to, trip.nodes) and 0 <= step < trip.nodes.size - 1
+
+  spec approach = approach_at(trip.nodes, step)
+
+  require plan.network.has_choice(approach.from, approach.at)
+
+  claim is_pointed(plan, signage, trip.to, approach, trip.nodes[step + 1])
+
+  prove is_decision(signage.network, approach)
+  named_place_is_pointed(plan, signage, trip.to, approach)
+}
+
+proof fn signed_trip_is_guided(plan: Plan, signage: Signage, trip: Trip, way: [NodeId]) {
+  require is_signage_of(plan, signage) and is_true_trip(signage, trip) and trip.guesses() == 0
+  require is_walk(plan.network, way, false) and way[0] == trip.from and way[way.size - 1] == trip.to
+  claim is_guided(plan, signage, trip.from, trip.to, trip.nodes)
+
+  prove is_walked(signage, trip) and is_judged(signage, trip)
+  prove not trip.nodes.is_empty()
+  prove every step in 0..trip.nodes.size - 1 {
+    if plan.network.has_choice(approach_at(trip.nodes, step).from, trip.nodes[step]) {
+      is_pointed(plan, signage, trip.to, approach_at(trip.nodes, step), trip.nodes[step + 1])
+    }
+  } by {
+    signed_step_is_pointed(plan, signage, trip, step)
+  }
+}
