@@ -203,19 +203,7 @@ fn readings_at(plan: Plan, forks: [NodeId], sign: Sign, side: Side) -> List<Read
   }
 
   var readings = List<Reading>()
-  for i, fork in forks {
-    invariant every approach: Approach {
-      if forks[..i].has(approach.at) and can_read(plan, sign, side, approach) {
-        is_listed(readings, approach)
-      }
-    }
-
-    invariant every reading in readings {
-      forks.has(reading.approach.at) and is_true_reading(plan, sign, side, reading)
-    }
-
-    readings += readings_into(plan, fork, sign, side)
-  }
+  for fork in forks { readings += readings_into(plan, fork, sign, side) }
 
   readings
 }

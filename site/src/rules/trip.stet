@@ -144,10 +144,6 @@ fn trips_to(signage: Signage, to: NodeId) -> List<Trip> {
   any_way = routes_to(signage.network, to, false)
   var trips = List<Trip>()
   for from, _ in signage.routes {
-    invariant every done, _ in signage.routes {
-      _rest.has(done) or done == to or has_trip(trips, done, to)
-    }
-
     if from != to { trips.push(walk(signage, any_way, from)) }
   }
 

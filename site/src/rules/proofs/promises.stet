@@ -55,14 +55,10 @@ proof fn other_fork_is_safe(
     and obeys(plan, face, arrow, approach, to)
   claim routes.next(approach.at) == to and shares_trail(plan.network, routes, face, approach.at)
 
-  prove reads(plan, face, approach)
   prove is_listed(face.stray_readings, approach)
 
   if face.stray_readings.first_where(each => each.approach == approach) is some(stray) {
     prove is_true_reading(plan, plan.signs[face.sign], face.side, stray)
-    prove stray.heading == heading_on(plan.network, approach, plan.signs[face.sign])
-    prove may_take(plan.network, approach.at, stray.heading, arrow, to)
-    prove not misleads(plan.network, routes, face, arrow, stray)
   }
 }
 
@@ -123,6 +119,8 @@ proof fn line_joins_trail(
         and stop.at != line.place
         and not face.is_read_on(stop) {
       trail_from_later_node(network, routes, signage.faces, face.fork, approach.at)
+
+      // The other fork is further along this face's own trail, so it's unbroken from there too.
       unbroken_trail_is_joined(signage, line.place, approach.at)
     }
   }
@@ -233,7 +231,6 @@ proof fn signed_step_is_pointed(plan: Plan, signage: Signage, trip: Trip, step: 
 
   claim is_pointed(plan, signage, trip.to, approach, trip.nodes[step + 1])
 
-  prove is_decision(signage.network, approach)
   named_place_is_pointed(plan, signage, trip.to, approach)
 }
 
@@ -242,8 +239,6 @@ proof fn signed_trip_is_guided(plan: Plan, signage: Signage, trip: Trip, way: [N
   require is_walk(plan.network, way, false) and way[0] == trip.from and way[way.size - 1] == trip.to
   claim is_guided(plan, signage, trip.from, trip.to, trip.nodes)
 
-  prove is_walked(signage, trip) and is_judged(signage, trip)
-  prove not trip.nodes.is_empty()
   prove every step in 0..trip.nodes.size - 1 {
     if plan.network.has_choice(approach_at(trip.nodes, step).from, trip.nodes[step]) {
       is_pointed(plan, signage, trip.to, approach_at(trip.nodes, step), trip.nodes[step + 1])
