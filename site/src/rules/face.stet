@@ -1,8 +1,8 @@
 // Which fork each sign serves, and which of the walkers who come to a fork can read it.
 import ./geometry { Bearing, Spot, angle_between }
 import ./legibility {
-  Leg, are_walkers_on, walker_before, walker_on, can_read, could_be_for, heading_on, is_fork_within,
-  is_legible, is_way_in,
+  Leg, are_walkers_on, can_read, could_be_for, heading_on, is_fork_within, is_legible, is_way_in,
+  walker_before, walker_on,
 }
 import ./network { Network, NodeId }
 import ./plan { Plan, SignId }

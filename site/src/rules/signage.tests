@@ -76,3 +76,21 @@ test "an arrow is left off if it would mislead at a later fork" {
   expect words(network, [post(0, -2, 180), post(3, -15, 180)])
     == ["↑ Buses, ↑ Falls, ← Cave", "↑ Falls, ← Buses"]
 }
+
+test "an arrow stays if the later fork is its place, or it's right there too" {
+  var network = close_forks()
+  network.move_node(far_fork, Peg { x: 0, y: -9 })
+  _ = network.set_place(far_fork, Place { name: "Kiosk" })
+  expect words(network, [post(0, -4, 180)]) == ["↑ Kiosk"]
+
+  // The way to the pool goes straight on at both forks, and then turns at a third.
+  network.remove_place(falls)
+  for (name, x) in [("Top", -30), ("Pool", 20)] {
+    node = network.add_node(Peg { x, y: -50 })
+    network.join(falls, node, :level)
+    _ = network.set_place(node, Place { name })
+  }
+
+  signs = [post(0, -4, 180), post(3, -15, 180), post(0, -53, 180)]
+  expect words(network, signs)[0] == "↑ Kiosk, ↑ Pool, ↑ Top"
+}

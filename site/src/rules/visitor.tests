@@ -35,7 +35,7 @@ pub fn Visitor.new(plan: Plan) -> Visitor {
     id = row[0].to_int() else panic("it's a sign's number")
     side = Side.from_name(row[1]) else panic("it's a side")
     place = plan.network.place_named(row[7]) else panic("it's a place")
-    for at in plan.network.forks() {
+    for at in plan.network.nodes.keys().filter(node => eyes.is_fork(plan, node)) {
       meters = plan.network.spot(at).distance_to(plan.signs[id].at.spot())
       if at == place or meters > max(12.0, F64(plan.signs[id].letter_mm * 3) / 10.0) { continue }
       is_for_this_fork = node_name(plan.network, at) == row[2]
