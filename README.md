@@ -17,39 +17,54 @@ It opens on Huldufoss, a made-up waterfall whose signs fail on the way back to t
 
 ## The rules
 
-A visitor is walked from every place to every other, by the shortest way. A sign serves the nearest fork within 12 m. A face counts if, for 3 m of the path before that fork, it's within 45° of square on, within 45° of the walker's heading, no further off than 300 times its letter height, and not hidden. Someone who sets out from a fork reads from where they stand.
+A visitor is walked from every place to every other, by the shortest way. A sign serves the nearest fork within 12 m. A face counts if, for 3 m of the path before that fork, it's within 45° of square on, within 45° of the walker's heading, no further off than 300 times its letter height, and not hidden. That's checked at each whole meter, back to the last fork or bend of over 45°, and up to 72 m. Any three of those spots will do. Someone who sets out from a fork turns to the sign, and reads from where they stand.
 
-A walker can't tell which fork a sign was meant for. So a face is also checked on the way into every other fork that's within 12 m of it or within its letters' reach, and an arrow that could lead its readers astray there is left off.
+A walker can't tell which fork a sign was meant for. So a face is checked in the same way before every other fork that's within 12 m of it or within its letters' reach. If a path there lies the way that an arrow points, the arrow stays only if that path is the right one too, and is known to leave no guess later. Such a sign never counts as signing the other fork.
 
-These are **proved** of the wording for every plan, in any run that finishes:
+A face also leaves a place off until every later fork on the way is signed. In both cases the page says why.
 
-| Rule | Where, in site/src/rules |
+### What's proved
+
+These hold for every plan, in any run that finishes. The files are in site/src/rules.
+
+| Rule | Where |
 |-|-|
-| Someone who obeys an arrow for a place always has a next arrow, or only one way on, until they arrive. They never pass the same point twice. | `arrows_lead_there`, in promises.stet |
+| Someone who obeys an arrow for a place, at its own fork or another that it's checked at, always has a next arrow or only one way on until they arrive. They never pass the same point twice. | `arrows_lead_there`, in promises.stet |
 | Following the arrows to a step-free place never takes a path with stairs. | The same |
+| At its own fork, each arrow means just one path, and the same one to everyone who can read it. | `arrows_are_clear` |
 | No face names a place twice, and no two places share a name. | `named_once`, and the claims on `Network` |
-| Whoever is counted as reading a face is in front of it, and the back of a one-sided sign isn't a face. | `Signage.new` |
-| A decision is judged to be signed just when a face that's read on the way in names the place. | `judge`, in trip.stet |
+| A face lists everyone who can read it by the rule above, with their own heading, and nobody else. So nobody reads it from behind, and the back of a one-sided sign isn't a face. | `Signage.new` and `chances_to_look`. The rule is in legibility.stet |
+| There's a trip between every two places that paths join, and every fork on it is judged. It's signed just when one of that fork's faces is read on the way in and names the place. | `all_trips`, in trip.stet |
+| The list of unsigned decisions has every fork that's at fault on a trip, and it's empty just when no trip has a guess. | `all_gaps` and `Survey.new` |
+| When that list is empty, each choice on each of those trips has an arrow that the walker can read, pointing the trip's way. | `nobody_guesses`, in promises.stet |
+| A route is found from wherever there's a way, and a step-free one from wherever there's a step-free way. | `routes_to` and `has_route` |
 
-To keep the first rule, a face leaves a place off until every later fork on the way is signed, and the page says which fork it's waiting for. In that proof, obeying an arrow means taking the path nearest to where it points from the walker's heading, which has to be within 45°.
+In these proofs, someone who obeys an arrow may take any path that's within 45° of where it points from their heading, unless another is at least 15° nearer.
 
-These are **only tested**:
+The proofs start from bearings, distances and whether an area blocks a line of sight, and take those as the code works them out. They end at a list of places and arrows, in which an arrow is an angle.
 
-- The trigonometry that the proofs rest on: bearings, distances, and what blocks a view.
-- That the routes are the shortest and none is missed, against a slow search on generated sites.
-- That faces get their arrows at all, since blank signs would keep the rules above. A simulated visitor, with geometry of its own, also follows the arrows on generated sites.
-- Finding each trip's forks, the list of unsigned decisions, the distances and the fixes.
-- Drawing, saving, the downloads and everything that the page shows.
+### What's only tested
+
+- **The geometry under the proofs.** On generated sites, each face's readers are compared with those that a model finds with vectors of its own (eyes.tests).
+- **What the sign maker gets.** The glyph, the word and the picture of all eight arrows are checked against answers worked out by hand. A simulated visitor also follows the downloaded spreadsheet on generated sites, some with forks a few meters apart (visitor.tests). They ask the program who can read a face only when a case is right on a limit.
+- **That faces get their arrows at all,** and that a harmless arrow isn't left off, since blank signs would keep the first four rules.
+- That the routes are the shortest, against a slow search.
+- The cause and the count of trips for each unsigned decision, the trips that have no step-free way, the distances and the fixes.
+- Drawing, joining paths that cross, saving, the downloads and everything that the page shows.
+
+### What's checked as it runs
+
+A plan that's opened or loaded is refused if a path or a place lacks its point, two places share a name, or a number is out of range. Indexes and sums that aren't proved safe are checked too.
 
 ## What it assumes
 
-- The site is flat, so any building, tree or rock hides what's behind it, and no path passes over another.
-- A walker applies a sign only at a fork that they read it on the way into, and that's within 12 m of it or within its letters' reach.
+- The site is flat, so any building, tree or rock hides what's behind it, and no path passes over another. Paths that cross in a file that was edited by hand aren't joined when it's opened.
+- A walker applies a sign only at a fork that they read it on the way into, and that's within 12 m of it or within its letters' reach. They ignore an arrow at a fork that has no path within 45° of it.
 - The angles and the letter rule are rules of thumb, and not a standard.
 - If every way from a fork to a step-free place has stairs, that place isn't signed there. The page lists those trips.
 
 ## The code
 
-site/src/rules has the plain functions and their claims, site/src/state has the vars, and site/src/views draws them.
+site/src/rules has the plain functions and their claims, with the longer proofs in its proofs folder, site/src/state has the vars, and site/src/views draws them.
 
 The page uses Stet's look, icons, tabs, menus, dialog, toasts, tooltips, shortcuts, uploads, data table, gestures and undo. It leaves out extra/zoomable, which is for a picture with edges and takes every drag as a pan, and extra/panes, since the panel has one useful width and goes under the map on a phone.

@@ -37,6 +37,8 @@ pub data Face {
 }
 
 pub fn Face.is_read_on(self, approach: Approach) -> Bool {
+  claim result == (@fork == approach.at and is_listed(@readings, approach))
+
   @fork == approach.at and @readings.any(reading => reading.approach == approach)
 }
 

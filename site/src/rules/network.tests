@@ -44,3 +44,10 @@ test "a path to a missing node can't be read from JSON" {
   text = json.encode(three_ways()).replace(`"high":4`, `"high":9`)
   expect json.try_decode<Network>(text) is none
 }
+
+test "two places with one name, or a point that's off the site, can't be read from JSON" {
+  text = json.encode(three_ways())
+  expect json.try_decode<Network>(text.replace("Falls", "Foss")) is not none
+  expect json.try_decode<Network>(text.replace("Falls", "BUSES")) is none
+  expect json.try_decode<Network>(text.replace("-40", "-2001")) is none
+}
