@@ -3,8 +3,8 @@ import ./network { Link }
 import ./place { Place }
 import ./sign { Sign }
 import ./sites {
-  buses, cafe, cave, close_forks, falls, far_fork, middle, near_fork, post, three_ways, two_forks,
-  with_signs,
+  bend, buses, cafe, cave, close_forks, falls, far_fork, middle, near_fork, post, three_ways,
+  two_forks, with_signs,
 }
 
 fn words(network: Network, signs: [Sign]) -> List<Text> {
@@ -93,4 +93,22 @@ test "an arrow stays if the later fork is its place, or it's right there too" {
 
   signs = [post(0, -4, 180), post(3, -15, 180), post(0, -53, 180)]
   expect words(network, signs)[0] == "↑ Kiosk, ↑ Pool, ↑ Top"
+}
+
+// Such a jog is left when one path is drawn across another, just short of a bend.
+test "a jog of a meter before a fork doesn't turn the arrows, or cut the approach short" {
+  for x in [-1, 0] {
+    var network = three_ways()
+    network.move_node(buses, Peg { x, y: 40 })
+    network.move_node(cafe, Peg { x: 30, y: -30 })
+    bend(edit network, middle, buses, Peg { x: -1, y: 1 })
+    expect words(network, [post(-4, 0, 180)]) == ["↑ Falls, ↗ Café"]
+  }
+}
+
+test "an arrow points the way that a path goes, and not along a jog at its start" {
+  var network = three_ways()
+  network.move_node(cafe, Peg { x: 40, y: -7 })
+  bend(edit network, middle, falls, Peg { x: 1, y: -1 })
+  expect words(network, [post(-4, 0, 180)]) == ["↑ Falls, → Café"]
 }

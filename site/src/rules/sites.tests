@@ -2,7 +2,7 @@
 import random
 import ./area { Area, Ground }
 import ./geometry { Bearing, Peg, turned }
-import ./network { Network, Surface }
+import ./network { Link, Network, NodeId, Surface }
 import ./place { Place }
 import ./plan { Plan }
 import ./sign { Sign }
@@ -48,6 +48,14 @@ pub fn two_forks() -> Network {
   }
 
   network
+}
+
+// Makes the path between two nodes go by way of a peg.
+pub fn bend(edit network: Network, a: NodeId, b: NodeId, peg: Peg) {
+  surface = network.surface(a, b) else panic("they're joined")
+  corner = network.add_node(peg)
+  network.remove_path(Link(a, b))
+  for end in [a, b] { network.join(end, corner, surface) }
 }
 
 pub fn post(x: Int, y: Int, facing: Bearing) -> Sign { Sign { at: Peg { x, y }, facing } }
