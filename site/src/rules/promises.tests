@@ -1,8 +1,12 @@
 // The promises are proved. This tries them another way, with a visitor who shares none of the
 // angles or the routes, and shows that they aren't kept just by leaving the signs blank.
+import ./eyes { along }
+import ./geometry { Peg, turned }
+import ./place { Place }
 import ./plan { Plan }
 import ./remedy { close_all_gaps }
-import ./sites { Sketch, close_forks, crowded_site, post, two_forks, with_signs }
+import ./sites { Sketch, bend, close_forks, crowded_site, post, two_forks, with_signs }
+import ./trip { Decision }
 import ./visitor { Visitor }
 
 // Whether each reader of each line arrives, once the site is signed and one sign has blown down.
@@ -42,4 +46,32 @@ test "the crowded sites have arrows that are read at forks they weren't meant fo
   }
 
   expect strays >= 10
+}
+
+// One arm of a fork: how far it's turned from its usual bearing, and where it jogs on the way in.
+data Arm { turn: Turn, east: Offset, south: Offset }
+type Turn = Int where -30 <= it <= 30
+type Offset = Int where -2 <= it <= 2
+
+// A path is wider than these jogs, so the walker here sees each arm as a straight line.
+test "an arrow points to its place, however the paths jog at the fork" (arms: [Arm; 4]) {
+  var network = Network()
+  fork = network.add_node(Peg { x: 0, y: 0 })
+  for i, arm in arms {
+    end = network.add_node(network.spot(fork).moved(turned(i * 90, arm.turn), 40.0).peg())
+    network.join(fork, end, :level)
+    _ = network.set_place(end, Place { name: "Place {i}" })
+    jog = Peg { x: arm.east, y: arm.south }
+    if network.node_at(jog) is none { bend(edit network, fork, end, jog) }
+  }
+
+  var plan = with_signs(network, [])
+  close_all_gaps(edit plan)
+  survey = Survey(plan)
+  expect survey.trips.any(trip => trip.is_signed())
+  for trip in survey.trips {
+    [Decision { verdict: :signed(_, arrow), .. }] = trip.decisions else continue
+    aim = along(plan, trip.from, fork).turned_right(F64(arrow.turn))
+    expect network.places.keys().min_by(end => along(plan, fork, end).degrees_from(aim)) == trip.to
+  }
 }
