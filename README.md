@@ -17,7 +17,7 @@ It opens on Huldufoss, a made-up waterfall whose signs fail on the way back to t
 
 ## The rules
 
-A visitor is walked from every place to every other, by the shortest way. A sign serves the nearest fork within 12 m. A face counts if, for 3 m of the path before that fork, it's within 45° of square on, within 45° of the walker's heading, no further off than 300 times its letter height, and not hidden. That's checked at each whole meter, back to the last fork or bend of over 45°, and up to 72 m. Any three of those spots will do. Someone who sets out from a fork turns to the sign, and reads from where they stand.
+A visitor is walked from every place to every other, by the shortest way. A sign serves the nearest fork within 12 m. A face counts if, for 3 m of the path before that fork, it's within 45° of square on, within 45° of the walker's heading, no further off than 300 times its letter height, and not hidden. That's checked at each whole meter, back to the last fork or bend of over 45°, and up to 72 m. Any three of those spots will do. A bend less than 3 m from a fork is too slight to notice, so the path is taken to run straight to its next point. Someone who sets out from a fork turns to the sign, and reads from where they stand.
 
 A walker can't tell which fork a sign was meant for. So a face is checked in the same way before every other fork that's within 12 m of it or within its letters' reach. If a path there lies the way that an arrow points, the arrow stays only if that path is the right one too, and is known to leave no guess later. Such a sign never counts as signing the other fork.
 

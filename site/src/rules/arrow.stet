@@ -22,7 +22,7 @@ const max_miss = 45
 const min_lead = 15
 
 fn miss(network: Network, fork: NodeId, exit: NodeId, heading: Bearing, arrow: Arrow) -> Int {
-  angle_between(turned(heading, arrow.turn), network.bearing(fork, exit))
+  angle_between(turned(heading, arrow.turn), network.heading_out(fork, exit))
 }
 
 // How many degrees a path is from where an arrow points.
@@ -34,7 +34,7 @@ pub spec fn degrees_off(
   exit: NodeId,
 ) -> Int {
   if network.surface(fork, exit) is none { return 180 }
-  angle_between(turned(heading, arrow.turn), network.bearing(fork, exit))
+  angle_between(turned(heading, arrow.turn), network.heading_out(fork, exit))
 }
 
 // Someone who obeys an arrow may take any path that's within 45° of it, unless another is at least

@@ -41,7 +41,7 @@ pub fn mark_place(edit network: Network, at: Peg) -> NodeId {
 pub fn aimed_sign(plan: Plan, unsigned: [Approach], at: Peg) -> Sign {
   unaimed = Sign { at, facing: 180 }
   fork = fork_served(plan.network, unaimed) else return unaimed
-  var facings = plan.network.neighbors(fork).map(other => plan.network.bearing(fork, other))
+  var facings = plan.network.neighbors(fork).map(other => plan.network.heading_out(fork, other))
   if plan.network.places.has(fork) { facings.push(at.spot().bearing_to(plan.network.spot(fork))) }
   facings.map(facing => Sign { at, facing }).max_by(sign => worth(plan, unsigned, sign))
     else unaimed

@@ -4,7 +4,7 @@ import ./legibility {
   Leg, are_walkers_on, can_read, could_be_for, heading_on, is_fork_within, is_legible, is_way_in,
   walker_before, walker_on,
 }
-import ./network { Network, NodeId }
+import ./network { Network, NodeId, jog_length }
 import ./plan { Plan, SignId }
 import ./sign { Side, Sign, Walker, is_in_front }
 
@@ -76,7 +76,7 @@ fn paces_before(network: Network, from: NodeId, to: NodeId) -> List<Walker> {
 
   claim every pace in result.size + 1..=72 { walker_before(network, from, to, pace) is none }
 
-  final_heading = network.bearing(from, to)
+  final_heading = network.heading_in(from, to)
   var paces = List<Walker>(), start = from, end = to, passed = 0.0
 
   // No leg is shorter than a pace.
@@ -95,7 +95,9 @@ fn paces_before(network: Network, from: NodeId, to: NodeId) -> List<Walker> {
 
     leg = network.segment(start, end)
     (heading, length) = (leg.bearing(), leg.length())
-    if length == 0.0 or angle_between(heading, final_heading) > max_bend { return paces }
+    is_round_a_bend =
+      passed + length >= jog_length and angle_between(heading, final_heading) > max_bend
+    if length == 0.0 or is_round_a_bend { return paces }
     last = (passed + length).to_int_clamped(0, max_paces)
     while paces.size < last {
       paces.push(Walker { at: leg.at(1.0 - (F64(paces.size + 1) - passed) / length), heading })
@@ -150,7 +152,7 @@ fn reading_on(plan: Plan, approach: Approach, sign: Sign, side: Side) -> Reading
   needed = if approach.from is none { 1 } else { paces_to_read }
   if readers.size < needed { return none }
   heading = match approach.from {
-    some(from) => plan.network.bearing(from, approach.at)
+    some(from) => plan.network.heading_in(from, approach.at)
     none => walkers[0].heading
   }
 

@@ -49,10 +49,10 @@ test "a sign behind a hut isn't read" {
 }
 
 test "an approach goes back round a gentle bend, but not a sharp one" {
-  for (x, expected) in [(3, 7), (20, 2)] {
+  for (x, expected) in [(3, 8), (20, 3)] {
     var network = three_ways()
-    network.move_node(buses, Peg { x: 0, y: 2 })
-    end = network.add_node(Peg { x, y: 6 })
+    network.move_node(buses, Peg { x: 0, y: 3 })
+    end = network.add_node(Peg { x, y: 7 })
     network.remove_place(buses)
     network.join(end, buses, :level)
     expect paces_before(network, buses, middle).size == expected

@@ -30,7 +30,7 @@ pub spec fn is_way_in(network: Network, approach: Approach) -> Bool {
 // Which way "straight on" is at a fork. Someone who's setting out has turned to look at the sign.
 pub spec fn heading_on(network: Network, approach: Approach, sign: Sign) -> Bearing {
   match approach.from {
-    some(from) => network.bearing(from, approach.at)
+    some(from) => network.heading_in(from, approach.at)
     none => network.spot(approach.at).bearing_to(sign.at.spot())
   }
 }
@@ -39,7 +39,8 @@ pub spec fn heading_on(network: Network, approach: Approach, sign: Sign) -> Bear
 pub data Leg { start: NodeId, end: NodeId, passed: F64 }
 
 // The walker who's `pace` meters before a fork, if they're on this leg or an earlier one. An
-// approach goes back to the last fork, or to where it's more than 45° off its final heading.
+// approach goes back to the last fork, or to where it's more than 45° off its final heading, apart
+// from a jog in its last 3 m.
 pub spec fn walker_on(
   network: Network,
   final_heading: Bearing,
@@ -51,8 +52,9 @@ pub spec fn walker_on(
 
   if legs_left <= 0 or network.surface(leg.end, leg.start) is none { return none }
   path = network.segment(leg.start, leg.end)
-  if path.length() == 0.0 or angle_between(path.bearing(), final_heading) > 45 { return none }
   passed = leg.passed + path.length()
+  is_round_a_bend = passed >= 3.0 and angle_between(path.bearing(), final_heading) > 45
+  if path.length() == 0.0 or is_round_a_bend { return none }
   if 1 <= pace <= passed.to_int_clamped(0, 72) {
     return Walker {
       at: path.at(1.0 - (F64(pace) - leg.passed) / path.length()),
@@ -68,7 +70,7 @@ pub spec fn walker_on(
 pub spec fn walker_before(network: Network, from: NodeId, fork: NodeId, pace: Int) -> Walker? {
   walker_on(
     network,
-    network.bearing(from, fork),
+    network.heading_in(from, fork),
     Leg { start: from, end: fork, passed: 0.0 },
     pace,
     72,

@@ -1,9 +1,12 @@
 // The paths of a site: straight links between nodes, some of which are places.
 import json { Json }
-import ./geometry { Bearing, Peg, Segment, Spot }
+import ./geometry { Bearing, Peg, Segment, Spot, turned }
 import ./place { Place, is_same_name }
 
 pub type NodeId = Int
+
+// A walker doesn't notice a bend that's less than this many meters from a fork.
+pub const jog_length = 3.0
 
 pub type Surface = level | stairs
 
@@ -39,7 +42,25 @@ pub fn Network.segment(self, from: NodeId, to: NodeId) -> Segment {
   Segment { from: @spot(from), to: @spot(to) }
 }
 
-pub fn Network.bearing(self, from: NodeId, to: NodeId) -> Bearing { @segment(from, to).bearing() }
+// The way that a path looks to go from a fork, which is toward its first point beyond any jog.
+pub fn Network.heading_out(self, fork: NodeId, exit: NodeId) -> Bearing {
+  // No leg is shorter than a meter, so a jog has two at most.
+  @segment(fork, @beyond_jog(fork, exit, 0.0, 2)).bearing()
+}
+
+fn Network.beyond_jog(self, from: NodeId, at: NodeId, passed: F64, legs_left: Size) -> NodeId {
+  claim terminates
+  decreases legs_left
+
+  meters = passed + @segment(from, at).length()
+  if meters >= jog_length or legs_left == 0 or @is_fork(at) { return at }
+  @beyond_jog(at, @only_way_on(from, at) else return at, meters, legs_left - 1)
+}
+
+// Which way is "straight on" for someone who comes to a fork from its neighbor.
+pub fn Network.heading_in(self, from: NodeId, fork: NodeId) -> Bearing {
+  turned(@heading_out(fork, from), 180)
+}
 
 // This is none if no path joins the two.
 pub fn Network.surface(self, a: NodeId, b: NodeId) -> Surface? {

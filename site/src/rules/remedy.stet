@@ -94,7 +94,7 @@ fn candidates(plan: Plan, signage: Signage, approach: Approach) -> List<Remedy> 
 // The same post, turned to face an approach, with each size of letter that's no smaller.
 fn refitted(plan: Plan, sign: Sign, approach: Approach) -> List<Sign> {
   facing = match approach.from {
-    some(from) => plan.network.bearing(approach.at, from)
+    some(from) => plan.network.heading_out(approach.at, from)
     none => sign.at.spot().bearing_to(plan.network.spot(approach.at))
   }
 
@@ -115,7 +115,7 @@ fn new_posts(plan: Plan, approach: Approach) -> List<Sign> {
 }
 
 fn posts_facing(plan: Plan, from: NodeId, node: NodeId) -> List<Sign> {
-  (fork, heading) = (plan.network.spot(node), plan.network.bearing(from, node))
+  (fork, heading) = (plan.network.spot(node), plan.network.heading_in(from, node))
   offsets.map(((beyond, right)) => {
     at = fork.moved(heading, beyond).moved(turned(heading, 90), right).peg()
     Sign { at, facing: turned(heading, 180) }

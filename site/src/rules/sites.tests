@@ -120,7 +120,7 @@ pub fn crowded_site(seed: u32) -> Plan {
     (near, far) = if rng.chance(0.5) { (link.low, link.high) } else { (link.high, link.low) }
     _ = plan.add_sign(Sign {
       at: scattered(edit rng, network.nodes[near], 7),
-      facing: turned(network.bearing(near, far), rng.between(-50, 50)),
+      facing: turned(network.segment(near, far).bearing(), rng.between(-50, 50)),
       letter_mm: [20, 35, 50, 50, 100, 200][rng.below(6)],
       is_two_sided: rng.chance(0.3),
     })

@@ -40,7 +40,7 @@ pub fn node_name(network: Network, node: NodeId) -> Text {
 pub fn approach_name(network: Network, approach: Approach) -> Text {
   fork = node_name(network, approach.at)
   from = approach.from else return "{fork}, setting out"
-  "{fork}, from the {compass(network.bearing(approach.at, from))}"
+  "{fork}, from the {compass(network.heading_out(approach.at, from))}"
 }
 
 pub fn place_names(network: Network, places: [NodeId]) -> Text {
