@@ -112,3 +112,12 @@ test "an arrow points the way that a path goes, and not along a jog at its start
   bend(edit network, middle, falls, Peg { x: 1, y: -1 })
   expect words(network, [post(-4, 0, 180)]) == ["↑ Falls, → Café"]
 }
+
+// The sign is read only by someone who's heading north, before the path veers for its last 4 m.
+test "an arrow that's read before a bend is right from there too" {
+  var network = three_ways()
+  network.move_node(buses, Peg { x: -3, y: 40 })
+  network.move_node(cafe, Peg { x: 30, y: -30 })
+  bend(edit network, middle, buses, Peg { x: -3, y: 3 })
+  expect words(network, [post(-7, 0, 180)]) == ["↖ Falls, ↗ Café"]
+}
