@@ -64,6 +64,24 @@ pub fn heading(plan: Plan, sign: Sign, from: NodeId?, at: NodeId) -> Vector {
   place_of(plan.network.nodes[at]).to(place_of(sign.at))
 }
 
+// A reader may take "straight on" to be the way that they face as they read, or at the fork.
+pub fn headings(
+  plan: Plan,
+  sign: Sign,
+  side: Side,
+  from: NodeId?,
+  at: NodeId,
+  certainty: Certainty,
+) -> List<Vector> {
+  var found: List<Vector> = [heading(plan, sign, from, at)]
+  for (spot, toward) in paces(plan, from else return found, at, certainty) {
+    if found.has(toward) or not can_see(plan, sign, side, spot, toward, certainty) { continue }
+    found.push(toward)
+  }
+
+  found
+}
+
 // The spots from which a side of a sign is read on the way into a fork. There are none unless
 // there are enough for it to count.
 pub fn read_from(

@@ -5,7 +5,9 @@ import ./geometry { Peg, turned }
 import ./place { Place }
 import ./plan { Plan }
 import ./remedy { close_all_gaps }
-import ./sites { Sketch, bend, close_forks, crowded_site, post, two_forks, with_signs }
+import ./sites {
+  Sketch, bend, close_forks, crowded_site, post, two_forks, winding_site, with_signs,
+}
 import ./trip { Decision }
 import ./visitor { Visitor }
 
@@ -30,6 +32,12 @@ test "whoever follows an arrow arrives" (sketch: Sketch, fallen: u8) {
 test "whoever follows an arrow arrives, where forks and signs are crowded" (seed: u32, fallen: u8) {
   set_time_limit(120s)
   expect not arrivals(crowded_site(seed), fallen % 16).has(false)
+}
+
+test "whoever follows an arrow arrives, where paths bend near the fork" (seed: u32) {
+  set_time_limit(120s)
+  results = arrivals(winding_site(seed), 0)
+  expect not results.has(false)
 }
 
 test "nobody takes the stairs at one fork for an arrow that was meant for the next" {

@@ -135,6 +135,22 @@ pub fn crowded_site(seed: u32) -> Plan {
   plan
 }
 
+// A fork whose five paths each bend a little way from it, and lead to a place.
+pub fn winding_site(seed: u32) -> Plan {
+  var rng = random.new(seed), network = Network()
+  fork = network.add_node(Peg { x: 0, y: 0 })
+  for i in 0..5 {
+    bearing = turned(i * 72, rng.between(-15, 15))
+    corner = network.spot(fork).moved(bearing, F64(rng.between(4, 12)))
+    end = network.add_node(corner.moved(turned(bearing, rng.between(-45, 45)), 30.0).peg())
+    network.join(fork, end, if rng.chance(0.2) { :stairs } else { :level })
+    bend(edit network, fork, end, corner.peg())
+    _ = network.set_place(end, Place { name: "Place {i}", is_step_free: rng.chance(0.5) })
+  }
+
+  Plan { network }
+}
+
 fn crooked_grid(edit rng: random.Rng) -> Network {
   spacing = [7, 12, 24][rng.below(3)]
   var network = Network()

@@ -41,10 +41,12 @@ pub fn Visitor.new(plan: Plan) -> Visitor {
       is_for_this_fork = node_name(plan.network, at) == row[2]
       for from in eyes.ways_in(plan, at) {
         if not reads(plan, signage, id, side, Approach { from, at }) { continue }
-        aim = eyes.heading(plan, plan.signs[id], from, at).turned_right(degrees_right(row[5]))
-        ways = exits_toward(plan, at, aim, if is_for_this_fork { :perhaps } else { :surely })
-        if ways.is_empty() and not is_for_this_fork { continue }
-        sightings.push(Sighting { place, from, at, exits: ways, is_for_this_fork })
+        for heading in eyes.headings(plan, plan.signs[id], side, from, at, :surely) {
+          aim = heading.turned_right(degrees_right(row[5]))
+          ways = exits_toward(plan, at, aim, if is_for_this_fork { :perhaps } else { :surely })
+          if ways.is_empty() and not is_for_this_fork { continue }
+          sightings.push(Sighting { place, from, at, exits: ways, is_for_this_fork })
+        }
       }
     }
   }
