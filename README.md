@@ -19,6 +19,8 @@ It opens on Huldufoss, a made-up waterfall whose signs fail on the way back to t
 
 A visitor is walked from every place to every other, by the shortest way. A sign serves the nearest fork within 12 m. A face counts if, for 3 m of the path before that fork, it's within 45° of square on, within 45° of the walker's heading, no further off than 300 times its letter height, and not hidden. That's checked at each whole meter, back to the last fork or bend of over 45°, and up to 72 m. Any three of those spots will do. A bend less than 3 m from a fork is too slight to notice, so the path is taken to run straight to its next point. Someone who sets out from a fork turns to the sign, and reads from where they stand.
 
+Where a path bends, a walker may take "straight on" to be the way that they're going as they read, or the way that they're going at the fork. An arrow has to mean the same path both ways.
+
 A walker can't tell which fork a sign was meant for. So a face is checked in the same way before every other fork that's within 12 m of it or within its letters' reach. If a path there lies the way that an arrow points, the arrow stays only if that path is the right one too, and is known to leave no guess later. Such a sign never counts as signing the other fork.
 
 A face also leaves a place off until every later fork on the way is signed. In both cases the page says why.
@@ -33,13 +35,13 @@ These hold for every plan, in any run that finishes. The files are in site/src/r
 | Following the arrows to a step-free place never takes a path with stairs. | The same |
 | At its own fork, each arrow means just one path, and the same one to everyone who can read it. | `arrows_are_clear` |
 | No face names a place twice, and no two places share a name. | `named_once`, and the claims on `Network` |
-| A face lists everyone who can read it by the rule above, with their own heading, and nobody else. So nobody reads it from behind, and the back of a one-sided sign isn't a face. | `Signage.new` and `chances_to_look`. The rule is in legibility.stet |
+| A face lists everyone who can read it by the rule above, with their own headings, and nobody else. So nobody reads it from behind, and the back of a one-sided sign isn't a face. | `Signage.new` and `chances_to_look`. The rule is in legibility.stet |
 | There's a trip between every two places that paths join, and every fork on it is judged. It's signed just when one of that fork's faces is read on the way in and names the place. | `all_trips`, in trip.stet |
 | The list of unsigned decisions has every fork that's at fault on a trip, and it's empty just when no trip has a guess. | `all_gaps` and `Survey.new` |
 | When that list is empty, each choice on each of those trips has an arrow that the walker can read, pointing the trip's way. | `nobody_guesses`, in promises.stet |
 | A route is found from wherever there's a way, and a step-free one from wherever there's a step-free way. | `routes_to` and `has_route` |
 
-In these proofs, someone who obeys an arrow may take any path that's within 45° of where it points from their heading, unless another is at least 15° nearer.
+In these proofs, someone who obeys an arrow may take any path that's within 45° of where it points from any of those headings, unless another is at least 15° nearer.
 
 The proofs start from bearings, distances and whether an area blocks a line of sight, and take those as the code works them out. They end at a list of places and arrows, in which an arrow is an angle.
 

@@ -83,23 +83,26 @@ pub fn points_to_a_path(network: Network, fork: NodeId, heading: Bearing, arrow:
   network.neighbors(fork).any(exit => miss(network, fork, exit, heading, arrow) <= max_miss)
 }
 
-// The truest of the arrows that send every reader of a face toward `exit`, if any does.
-pub fn arrow_toward(network: Network, face: Face, exit: NodeId) -> Arrow? {
-  claim if result is some(arrow) {
-    every reading in face.readings { follow(network, face.fork, reading.heading, arrow) == exit }
+// An arrow sends every reader of a face toward `exit`, whichever way they take to be ahead.
+pub spec fn sends_readers(network: Network, face: Face, arrow: Arrow, exit: NodeId) -> Bool {
+  every reading in face.readings {
+    every heading in reading.headings { follow(network, face.fork, heading, arrow) == exit }
   }
+}
 
+// The truest of the arrows that do so, if any does.
+pub fn arrow_toward(network: Network, face: Face, exit: NodeId) -> Arrow? {
+  claim if result is some(arrow) { sends_readers(network, face, arrow, exit) }
   claim if result is none {
-    every arrow: Arrow {
-      any reading in face.readings { follow(network, face.fork, reading.heading, arrow) != exit }
-    }
+    every arrow: Arrow { not sends_readers(network, face, arrow, exit) }
   }
 
   clear = Arrow.all.filter(arrow => {
-    face.readings.all(reading => follow(network, face.fork, reading.heading, arrow) == exit)
+    face.readings.all(reading => {
+      reading.headings.all(heading => follow(network, face.fork, heading, arrow) == exit)
+    })
   })
 
-  clear.min_by(arrow => {
-    face.readings.sum(reading => miss(network, face.fork, exit, reading.heading, arrow))
-  })
+  headings = face.readings.flat_map(reading => reading.headings)
+  clear.min_by(arrow => headings.sum(heading => miss(network, face.fork, exit, heading, arrow)))
 }

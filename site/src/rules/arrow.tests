@@ -18,7 +18,7 @@ fn star(bearings: [Bearing]) -> Network {
 fn read_heading(headings: [Bearing]) -> Face {
   readings = headings.map(heading => Reading {
     approach: Approach { from: none, at: hub },
-    heading,
+    headings: [heading],
     spots: [],
   })
 

@@ -59,7 +59,7 @@ pub fn ways_in(plan: Plan, node: NodeId) -> List<NodeId?> {
 pub fn is_fork(plan: Plan, node: NodeId) -> Bool { ways_in(plan, node).size >= 3 }
 
 // Which way "straight on" is. Someone who's setting out has turned to look at the sign.
-pub fn heading(plan: Plan, sign: Sign, from: NodeId?, at: NodeId) -> Vector {
+fn heading(plan: Plan, sign: Sign, from: NodeId?, at: NodeId) -> Vector {
   if from is some(node) { return along(plan, node, at) }
   place_of(plan.network.nodes[at]).to(place_of(sign.at))
 }

@@ -2,7 +2,7 @@
 import ./geometry { Bearing, Spot, angle_between }
 import ./legibility {
   Leg, are_walkers_on, can_read, could_be_for, heading_on, is_fork_within, is_legible, is_way_in,
-  walker_before, walker_on,
+  may_head, walker_before, walker_on,
 }
 import ./network { Network, NodeId, jog_length }
 import ./plan { Plan, SignId }
@@ -23,8 +23,9 @@ const max_bend = 45
 // Coming to the node `at` along the path from `from`, which is none for a trip that starts there.
 pub data Approach { from: NodeId?, at: NodeId }
 
-// The walkers on one approach can read a face from `spots`, and take "ahead" to mean `heading`.
-pub data Reading { approach: Approach, heading: Bearing, spots: List<Spot> }
+// The walkers on one approach can read a face from `spots`, and may take "ahead" to mean any of
+// `headings`. There are several if the path bends between there and the fork.
+pub data Reading { approach: Approach, headings: List<Bearing>, spots: List<Spot> }
 
 // `readings` are on the way into the fork that the face serves. `stray_readings` are on the way
 // into other forks, where a walker could take the face to be for that one.
@@ -125,13 +126,16 @@ pub spec fn is_from_the_front(reading: Reading, sign: Sign, side: Side) -> Bool 
   reading.spots.size > 0 and every spot in reading.spots { is_in_front(sign, side, spot) }
 }
 
-// The walkers can read the face, and the reading has their own heading and spots.
+// The walkers can read the face, and the reading has their own headings and spots.
 pub spec fn is_true_reading(plan: Plan, sign: Sign, side: Side, reading: Reading) -> Bool {
   opaque
 
   walkers = chances_to_look(plan.network, reading.approach, sign)
   can_read(plan, sign, side, reading.approach)
-    and reading.heading == heading_on(plan.network, reading.approach, sign)
+    and reading.headings.has(heading_on(plan.network, reading.approach, sign))
+    and (every heading: Bearing {
+      reading.headings.has(heading) == may_head(plan, sign, side, reading.approach, heading)
+    })
     and is_from_the_front(reading, sign, side)
     and every spot in reading.spots {
       any walker in walkers {
@@ -151,12 +155,17 @@ fn reading_on(plan: Plan, approach: Approach, sign: Sign, side: Side) -> Reading
   readers = walkers.filter(walker => sign.sight(side, walker, plan.areas) == :readable)
   needed = if approach.from is none { 1 } else { paces_to_read }
   if readers.size < needed { return none }
-  heading = match approach.from {
+  at_the_fork = match approach.from {
     some(from) => plan.network.heading_in(from, approach.at)
     none => walkers[0].heading
   }
 
-  Reading { approach, heading, spots: readers.map(reader => reader.at) }
+  var headings: List<Bearing> = [at_the_fork]
+  for reader in readers {
+    if not headings.has(reader.heading) { headings.push(reader.heading) }
+  }
+
+  Reading { approach, headings, spots: readers.map(reader => reader.at) }
 }
 
 fn approaches_to(network: Network, fork: NodeId) -> List<Approach> {

@@ -1,5 +1,5 @@
 import ./area { Area }
-import ./eyes { ways_in }
+import ./eyes { Vector, ways_in }
 import ./geometry { Peg }
 import ./place { Place }
 import ./sites { buses, crowded_site, falls, middle, post, three_ways, with_signs }
@@ -12,7 +12,7 @@ fn readers(plan: Plan) -> List<List<NodeId?>> {
 test "a sign is read on the path that it faces, from as far as its letters carry" {
   [face] = all_faces(with_signs(three_ways(), [post(-3, -3, 180)])) else panic("one face")
   [reading] = face.readings else panic("one reading")
-  expect face.fork == middle and reading.approach.from == buses and reading.heading == 0
+  expect face.fork == middle and reading.approach.from == buses and reading.headings == [0]
 
   // From 11 m before the fork it's 14.3 m away, and from 12 m it's 15.3 m away.
   expect reading.spots.map(spot => spot.peg().y) == [1, 2, 3, 4, 5, 6, 7, 8, 9, 10, 11]
@@ -63,7 +63,11 @@ test "someone who sets out from a fork reads its sign where they stand" {
   var network = three_ways()
   _ = network.set_place(middle, Place { name: "Kiosk" })
   [face] = all_faces(with_signs(network, [post(-3, 0, 90)])) else panic("one face")
-  expect face.readings.any(reading => reading.approach.from is none and reading.heading == 270)
+  expect face.readings.any(reading => reading.approach.from is none and reading.headings == [270])
+}
+
+fn are_among(headings: [Vector], others: [Vector]) -> Bool {
+  headings.all(heading => others.any(other => heading.degrees_from(other) < 0.51))
 }
 
 // Checks a face's readings at one fork against a visitor's own eyes.
@@ -78,8 +82,9 @@ fn check_readers(plan: Plan, face: Face, fork: NodeId, readings: [Reading]) {
     expect surely.all(spot => spots.any(other => spot.distance_to(other) < 0.001))
     expect spots.all(spot => perhaps.any(other => spot.distance_to(other) < 0.001))
     for reading in listed {
-      heading = eyes.heading(plan, sign, from, fork)
-      expect heading.degrees_from(eyes.pointing(F64(reading.heading))) < 0.51
+      headings = reading.headings.map(heading => eyes.pointing(F64(heading)))
+      expect are_among(eyes.headings(plan, sign, face.side, from, fork, :surely), headings)
+      expect are_among(headings, eyes.headings(plan, sign, face.side, from, fork, :perhaps))
     }
   }
 }

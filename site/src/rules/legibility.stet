@@ -35,6 +35,22 @@ pub spec fn heading_on(network: Network, approach: Approach, sign: Sign) -> Bear
   }
 }
 
+// A reader may take "straight on" to be that way, or the way that they're going as they read.
+pub spec fn may_head(
+  plan: Plan,
+  sign: Sign,
+  side: Side,
+  approach: Approach,
+  heading: Bearing,
+) -> Bool {
+  opaque
+
+  heading == heading_on(plan.network, approach, sign)
+    or any walker in chances_to_look(plan.network, approach, sign) {
+      walker.heading == heading and is_legible(sign, side, walker, plan.areas)
+    }
+}
+
 // One straight part of an approach, which ends `passed` meters before the fork.
 pub data Leg { start: NodeId, end: NodeId, passed: F64 }
 

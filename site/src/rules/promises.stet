@@ -1,9 +1,10 @@
 // What a visitor can count on. The visitor here knows nothing of routes, or of which fork a sign
 // was meant for. They obey any face that they can read, and otherwise keep going where there's only
 // one way on.
-import ./arrow { Arrow, follow, may_take }
+import ./arrow { Arrow, follow, may_take, sends_readers }
 import ./face { Approach, Face, is_face_of, is_listed, is_true_reading }
-import ./legibility { can_read, could_be_for, heading_on, is_way_in }
+import ./geometry { Bearing }
+import ./legibility { can_read, could_be_for, heading_on, is_way_in, may_head }
 import ./network { Network, NodeId }
 import ./plan { Plan }
 import ./routes { Routes, is_walk }
@@ -26,14 +27,10 @@ pub spec fn reads(plan: Plan, face: Face, approach: Approach) -> Bool {
 pub spec fn obeys(plan: Plan, face: Face, arrow: Arrow, approach: Approach, to: NodeId) -> Bool {
   opaque
 
-  reads(plan, face, approach)
-    and may_take(
-      plan.network,
-      approach.at,
-      heading_on(plan.network, approach, plan.signs[face.sign]),
-      arrow,
-      to,
-    )
+  reads(plan, face, approach) and any heading: Bearing {
+    may_head(plan, plan.signs[face.sign], face.side, approach, heading)
+      and may_take(plan.network, approach.at, heading, arrow, to)
+  }
 }
 
 // A face that can be read on an approach has an arrow for `place`, toward `to`.

@@ -1,6 +1,6 @@
 // The trail of arrows to one destination. A face names the destination only if the trail goes on
 // unbroken from there, so nobody who has begun to follow it is left at a fork with no arrow.
-import ./arrow { Arrow, arrow_toward, follow, points_to_a_path }
+import ./arrow { Arrow, arrow_toward, follow, points_to_a_path, sends_readers }
 import ./face { Approach, Face, Reading }
 import ./network { Network, NodeId }
 import ./routes { Routes }
@@ -38,9 +38,11 @@ pub fn misleads(
   stray: Reading,
 ) -> Bool {
   at = stray.approach.at
-  if at == routes.goal or not points_to_a_path(network, at, stray.heading, arrow) { return false }
-  taken = follow(network, at, stray.heading, arrow) else return true
-  routes.next(at) != taken or not shares_trail(network, routes, face, at)
+  at != routes.goal and stray.headings.any(heading => {
+    if not points_to_a_path(network, at, heading, arrow) { return false }
+    taken = follow(network, at, heading, arrow) else return true
+    routes.next(at) != taken or not shares_trail(network, routes, face, at)
+  })
 }
 
 // The other fork, if there is one, that keeps the goal's arrow off a face.
@@ -53,9 +55,7 @@ pub fn misled_fork(network: Network, routes: Routes, face: Face) -> NodeId? {
 // The arrow that a face would have for the goal, if the rest of the trail were signed.
 pub fn draft_arrow(network: Network, routes: Routes, face: Face) -> Arrow? {
   claim if result is some(arrow) {
-    routes.next(face.fork) is some(next) and every reading in face.readings {
-      follow(network, face.fork, reading.heading, arrow) == next
-    }
+    routes.next(face.fork) is some(next) and sends_readers(network, face, arrow, next)
   }
 
   claim if result is some(arrow) {

@@ -36,8 +36,15 @@ proof fn own_fork_is_clear(
 
   if face.readings.first_where(each => each.approach == approach) is some(reading) {
     prove is_true_reading(plan, plan.signs[face.sign], face.side, reading)
-    prove reading.heading == heading_on(plan.network, approach, plan.signs[face.sign])
-    prove follow(plan.network, face.fork, reading.heading, arrow) == routes.next(face.fork)
+    prove every heading: Bearing {
+      reading.headings.has(heading)
+        == may_head(plan, plan.signs[face.sign], face.side, approach, heading)
+    }
+
+    prove reading.headings.has(heading_on(plan.network, approach, plan.signs[face.sign]))
+    prove every heading in reading.headings {
+      follow(plan.network, face.fork, heading, arrow) == routes.next(face.fork)
+    }
   }
 }
 
