@@ -3,8 +3,8 @@ import ./network { Link }
 import ./place { Place }
 import ./sign { Sign }
 import ./sites {
-  bend, buses, cafe, cave, close_forks, falls, far_fork, middle, near_fork, post, three_ways,
-  two_forks, with_signs,
+  bend, buses, cafe, cave, close_forks, falls, far_fork, middle, near_fork, post,
+  stairs_at_the_fork, three_ways, two_forks, with_signs,
 }
 
 fn words(network: Network, signs: [Sign]) -> List<Text> {
@@ -120,4 +120,11 @@ test "an arrow that's read before a bend is right from there too" {
   network.move_node(cafe, Peg { x: 30, y: -30 })
   bend(edit network, middle, buses, Peg { x: -3, y: 3 })
   expect words(network, [post(-7, 0, 180)]) == ["↖ Falls, ↗ Café"]
+}
+
+test "a sign names a step-free place only once the stairs before its fork are behind it" {
+  expect words(stairs_at_the_fork(), [post(-3, 10, 180)]) == ["↑ Falls"]
+  expect words(stairs_at_the_fork(), [post(-3, 4, 180)]) == ["↑ Falls"]
+  expect words(stairs_at_the_fork(), [post(-3, 2, 180)]) == ["↑ Falls, → Café"]
+  expect words(stairs_at_the_fork(), [post(-3, -3, 180)]) == ["↑ Falls, → Café"]
 }

@@ -1,6 +1,7 @@
 // Small sites that the tests share.
 import random
 import ./area { Area, Ground }
+import ./drawing { draw_path }
 import ./geometry { Bearing, Peg, turned }
 import ./network { Link, Network, NodeId, Surface }
 import ./place { Place }
@@ -26,6 +27,15 @@ pub fn three_ways() -> Network {
     _ = network.set_place(node, Place { name })
   }
 
+  network
+}
+
+// The café is step-free, and the way from the buses has a flight of stairs from 6 m to 2 m before
+// the fork.
+pub fn stairs_at_the_fork() -> Network {
+  var network = three_ways()
+  _ = network.set_place(cafe, Place { name: "Café", is_step_free: true })
+  draw_path(edit network, Peg { x: 0, y: 6 }, Peg { x: 0, y: 2 }, :stairs)
   network
 }
 
