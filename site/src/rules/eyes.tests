@@ -123,6 +123,24 @@ fn paces(plan: Plan, from: NodeId, at: NodeId, certainty: Certainty) -> List<(Ve
   found
 }
 
+// Whether a walker is on stairs at any pace after the one at which they pass a post.
+pub fn meets_stairs_after(plan: Plan, sign: Sign, from: NodeId?, at: NodeId) -> Bool {
+  stances = paces(plan, from else return false, at, :surely)
+  distances = stances.map(((spot, _)) => spot.to(place_of(sign.at)).length())
+  passing = distances.find_where(meters => distances.all(other => meters < other + 0.001)) else 0
+  stances[..passing].any(
+    ((spot, toward)) => is_on_stairs(plan, spot.plus(toward, 0.01 / toward.length()))
+  )
+}
+
+fn is_on_stairs(plan: Plan, spot: Vector) -> Bool {
+  plan.network.paths.any((link, surface) => {
+    (low, high) = (place_of(plan.network.nodes[link.low]), place_of(plan.network.nodes[link.high]))
+    detour = low.to(spot).length() + spot.to(high).length() - low.to(high).length()
+    surface == :stairs and detour < 0.000001
+  })
+}
+
 pub fn is_within_45(degrees: F64, certainty: Certainty) -> Bool {
   degrees <= 45.0 + 1.01 * certainty.leeway
 }

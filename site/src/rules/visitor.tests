@@ -18,6 +18,7 @@ pub data Sighting {
   at: NodeId,
   exits: List<NodeId>,
   is_for_this_fork: Bool,
+  meets_stairs_first: Bool,
 }
 
 pub data Visitor { plan: Plan, sightings: List<Sighting> }
@@ -41,11 +42,12 @@ pub fn Visitor.new(plan: Plan) -> Visitor {
       is_for_this_fork = node_name(plan.network, at) == row[2]
       for from in eyes.ways_in(plan, at) {
         if not reads(plan, signage, id, side, Approach { from, at }) { continue }
+        meets_stairs_first = eyes.meets_stairs_after(plan, plan.signs[id], from, at)
         for heading in eyes.headings(plan, plan.signs[id], side, from, at, :surely) {
           aim = heading.turned_right(degrees_right(row[5]))
           ways = exits_toward(plan, at, aim, if is_for_this_fork { :perhaps } else { :surely })
           if ways.is_empty() and not is_for_this_fork { continue }
-          sightings.push(Sighting { place, from, at, exits: ways, is_for_this_fork })
+          sightings.push(Sighting { place, from, at, exits: ways, is_for_this_fork, meets_stairs_first })
         }
       }
     }
@@ -96,8 +98,12 @@ pub fn Visitor.arrives(self, place: NodeId, walk: [NodeId]) -> Bool {
   not ways.is_empty() and ways.all(next => @arrives(place, walk + [next]))
 }
 
-// Whether an arrow points to a path, and they arrive after taking it.
+// Whether an arrow points to a path, and they get from its sign to its place by taking it.
 pub fn Visitor.arrives_after(self, sighting: Sighting) -> Bool {
+  if sighting.meets_stairs_first and @plan.network.places[sighting.place].is_step_free {
+    return false
+  }
+
   not sighting.exits.is_empty()
     and sighting.exits.all(exit => @arrives(sighting.place, [sighting.at, exit]))
 }
