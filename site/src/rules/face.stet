@@ -25,7 +25,12 @@ pub data Approach { from: NodeId?, at: NodeId }
 
 // The walkers on one approach can read a face from `spots`, and may take "ahead" to mean any of
 // `headings`. There are several if the path bends between there and the fork.
-pub data Reading { approach: Approach, headings: List<Bearing>, spots: List<Spot> }
+pub data Reading {
+  approach: Approach,
+  headings: List<Bearing>,
+  spots: List<Spot>,
+  has_stairs_past_sign: Bool = false,
+}
 
 // `readings` are on the way into the fork that the face serves. `stray_readings` are on the way
 // into other forks, where a walker could take the face to be for that one.
@@ -122,6 +127,23 @@ pub fn chances_to_look(network: Network, approach: Approach, sign: Sign) -> List
   [Walker { at, heading: at.bearing_to(sign.at.spot()) }]
 }
 
+// Whether there are stairs between a sign and a fork. A post that's within a meter of their end has
+// them behind it.
+fn has_stairs_past(network: Network, approach: Approach, sign: Sign) -> Bool {
+  from = approach.from else return false
+  spots = paces_before(network, from, approach.at).map(walker => walker.at)
+  beside_post = spots.min_by(spot => spot.distance_to(sign.at.spot())) else return false
+  paces_past_post = spots.find(beside_post) else panic("it's one of them")
+  var start = from, end = approach.at, passed = 0.0
+  while passed < F64(paces_past_post) {
+    if network.surface(start, end) == :stairs { return true }
+    passed += network.segment(start, end).length()
+    (start, end) = (network.only_way_on(end, start) else return false, start)
+  }
+
+  false
+}
+
 pub spec fn is_from_the_front(reading: Reading, sign: Sign, side: Side) -> Bool {
   reading.spots.size > 0 and every spot in reading.spots { is_in_front(sign, side, spot) }
 }
@@ -165,7 +187,12 @@ fn reading_on(plan: Plan, approach: Approach, sign: Sign, side: Side) -> Reading
     if not headings.has(reader.heading) { headings.push(reader.heading) }
   }
 
-  Reading { approach, headings, spots: readers.map(reader => reader.at) }
+  Reading {
+    approach,
+    headings,
+    spots: readers.map(reader => reader.at),
+    has_stairs_past_sign: has_stairs_past(plan.network, approach, sign),
+  }
 }
 
 fn approaches_to(network: Network, fork: NodeId) -> List<Approach> {

@@ -12,6 +12,7 @@ pub type Fault =
   | unread(SignId, Sight)
   | no_clear_arrow(SignId)
   | misleading(sign: SignId, fork: NodeId)
+  | before_stairs(SignId)
   | only_by_stairs
 
 pub data Gap { approach: Approach, fault: Fault, places: List<NodeId> = [], trips: Int = 0 }
@@ -82,6 +83,7 @@ fn fault_of(plan: Plan, signage: Signage, approach: Approach, verdict: Verdict) 
     :nothing_to_read => nearest_miss(plan, signage, approach)
     :no_clear_arrow(sign) => :no_clear_arrow(sign)
     :misleading(sign, fork) => :misleading(sign, fork)
+    :before_stairs(sign) => :before_stairs(sign)
     :only_by_stairs => :only_by_stairs
   }
 }

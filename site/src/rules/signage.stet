@@ -4,7 +4,7 @@ import ./face { Approach, Face, all_faces, has_every_side, is_face_of, is_never_
 import ./network { Network, NodeId }
 import ./plan { Plan }
 import ./routes { Routes, can_walk, misses_no_way, routes_to }
-import ./trail { draft_arrow, final_arrow, has_draft, misled_fork, trail_end }
+import ./trail { draft_arrow, final_arrow, has_draft, is_barred_by_stairs, misled_fork, trail_end }
 
 // One line on a face.
 pub data Line { place: NodeId, arrow: Arrow }
@@ -151,6 +151,11 @@ pub fn Signage.misleading(self, face: Face) -> Map<NodeId, List<NodeId>> {
   }
 
   left_off
+}
+
+// The step-free places that are left off a face because stairs lie between it and its fork.
+pub fn Signage.barred_by_stairs(self, face: Face) -> List<NodeId> {
+  @routes.keys().filter(place => is_barred_by_stairs(@network, @routes[place], face))
 }
 
 pub fn Signage.meters(self, board: Board, line: Line) -> Int {

@@ -13,6 +13,18 @@ fn own_arrow(network: Network, routes: Routes, face: Face) -> Arrow? {
   arrow_toward(network, face, next)
 }
 
+// The goal is step-free, and these readers would have to take stairs to get from the sign to the
+// fork.
+fn is_barred(network: Network, routes: Routes, reading: Reading) -> Bool {
+  reading.has_stairs_past_sign and network.places.get(routes.goal)?.is_step_free == true
+}
+
+// Whether stairs between a face and its own fork keep the goal's arrow off it.
+pub fn is_barred_by_stairs(network: Network, routes: Routes, face: Face) -> Bool {
+  face.readings.any(reading => is_barred(network, routes, reading))
+    and own_arrow(network, routes, face) is not none
+}
+
 // Where someone who leaves `from` for the goal next has to choose, or else arrives.
 pub fn next_stop(network: Network, routes: Routes, from: NodeId) -> Approach? {
   claim terminates
@@ -41,7 +53,9 @@ pub fn misleads(
   at != routes.goal and stray.headings.any(heading => {
     if not points_to_a_path(network, at, heading, arrow) { return false }
     taken = follow(network, at, heading, arrow) else return true
-    routes.next(at) != taken or not shares_trail(network, routes, face, at)
+    routes.next(at) != taken
+      or is_barred(network, routes, stray)
+      or not shares_trail(network, routes, face, at)
   })
 }
 
@@ -62,6 +76,7 @@ pub fn draft_arrow(network: Network, routes: Routes, face: Face) -> Arrow? {
     every stray in face.stray_readings { not misleads(network, routes, face, arrow, stray) }
   }
 
+  if is_barred_by_stairs(network, routes, face) { return none }
   arrow = try own_arrow(network, routes, face)
   if face.stray_readings.any(stray => misleads(network, routes, face, arrow, stray)) { return none }
   arrow

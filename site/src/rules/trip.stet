@@ -6,7 +6,7 @@ import ./plan { SignId }
 import ./routes { Routes, has_route, is_walk, misses_no_way, routes_to }
 import ./sign { Walker }
 import ./signage { Line, Signage, draft_is_painted, is_named_on }
-import ./trail { has_draft, misled_fork, trail_end }
+import ./trail { has_draft, is_barred_by_stairs, misled_fork, trail_end }
 
 pub type Verdict =
   | signed(board: Size, arrow: Arrow)
@@ -16,6 +16,8 @@ pub type Verdict =
   | no_clear_arrow(SignId)
   // The sign is also read before another fork, where the arrow could send people astray.
   | misleading(sign: SignId, fork: NodeId)
+  // The place is step-free, and there are stairs between the sign and this fork.
+  | before_stairs(SignId)
   // The place is step-free, and every way from here has stairs, so it mustn't be signed.
   | only_by_stairs
 
@@ -249,6 +251,7 @@ fn why_unsigned(signage: Signage, approach: Approach, routes: Routes) -> Verdict
   if routes.next(approach.at) is none { return :only_by_stairs }
   face = signage.faces.first_where(each => each.is_read_on(approach)) else return :nothing_to_read
   if not has_draft(signage.network, routes, signage.faces, approach) {
+    if is_barred_by_stairs(signage.network, routes, face) { return :before_stairs(face.sign) }
     fork = misled_fork(signage.network, routes, face) else return :no_clear_arrow(face.sign)
     return :misleading(face.sign, fork)
   }

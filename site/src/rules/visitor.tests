@@ -47,7 +47,14 @@ pub fn Visitor.new(plan: Plan) -> Visitor {
           aim = heading.turned_right(degrees_right(row[5]))
           ways = exits_toward(plan, at, aim, if is_for_this_fork { :perhaps } else { :surely })
           if ways.is_empty() and not is_for_this_fork { continue }
-          sightings.push(Sighting { place, from, at, exits: ways, is_for_this_fork, meets_stairs_first })
+          sightings.push(Sighting {
+            place,
+            from,
+            at,
+            exits: ways,
+            is_for_this_fork,
+            meets_stairs_first,
+          })
         }
       }
     }

@@ -63,6 +63,7 @@ pub fn explain(network: Network, fault: Fault) -> Text {
     :no_clear_arrow(sign) => "No arrow on sign {sign} would mean the same path to everyone."
     :misleading(sign, fork) =>
       "Sign {sign} is also read at {node_name(network, fork)}, where its arrow could mislead."
+    :before_stairs(sign) => "Sign {sign} stands before stairs, so it can't name a step-free place."
     :only_by_stairs => "Every way on has stairs, so a step-free place can't be signed."
   }
 }
@@ -90,6 +91,7 @@ pub fn narrate(signage: Signage, verdict: Verdict) -> Text {
     :nothing_to_read => "No sign can be read, so they have to guess."
     :no_clear_arrow(sign) => explain(signage.network, :no_clear_arrow(sign))
     :misleading(sign, fork) => explain(signage.network, :misleading(sign, fork))
+    :before_stairs(sign) => explain(signage.network, :before_stairs(sign))
     :only_by_stairs => explain(signage.network, :only_by_stairs)
   }
 }

@@ -63,6 +63,12 @@ pub view SignFaces(id: SignId, sign: Sign) {
           "Left off because it could mislead at {node_name(@network, fork)}: {place_names(@network, places)}"
         </p>
       }
+      barred = document.findings.signage.barred_by_stairs(board.face)
+      if not barred.is_empty() {
+        <p class="held">
+          "Left off because there are stairs before the fork: {place_names(@network, barred)}"
+        </p>
+      }
     </figure>
   }
 }

@@ -83,7 +83,10 @@ view GapCard(gap: Gap) {
     <p class="muted lost">"No arrow for {place_names(document.current.network, gap.places)}"</p>
     <div class="row">
       <span class="badge danger">{gap.trips.with_noun("trip", "trips")}</span>
-      if gap.fault is :unread(sign, _) | :no_clear_arrow(sign) | :misleading(sign, _) {
+      if gap.fault is :unread(sign, _)
+          | :no_clear_arrow(sign)
+          | :misleading(sign, _)
+          | :before_stairs(sign) {
         <button class="ghost small" on.click={editor.show_sign(sign)}>
           <Icon name={icons.signpost}/>"Sign {sign}"
         </button>

@@ -1,6 +1,6 @@
 import test_tabs { css, open_tab }
 import ../driving { faults, open_plan, score, wording }
-import ../rules/sites { close_forks, post, with_signs }
+import ../rules/sites { close_forks, post, stairs_at_the_fork, with_signs }
 
 with test_tabs
 
@@ -51,4 +51,14 @@ test "a sign that could mislead at another fork says so, and Fix signs the way w
   expect wording(tab, "#sign-1") == ["straight on: Falls 42 m"]
   expect tab.texts(css("#sign-1 .held")) == ["Left off because it could mislead at Fork A: Buses"]
   expect wording(tab, "#sign-2") == ["straight on: Falls 42 m", "left: Buses 30 m"]
+}
+
+test "a sign before stairs says why it leaves a step-free place off, and Fix signs it past them" {
+  tab = open_plan(with_signs(stairs_at_the_fork(), [post(-3, 10, 180)]))
+  expect faults(tab).has("Sign 1 stands before stairs, so it can't name a step-free place.")
+  tab.click("Fix Fork A, from the south")
+  tab.click("Signs (2)")
+  expect tab.texts(css("#sign-1 .held"))
+    == ["Left off because there are stairs before the fork: Café"]
+  expect wording(tab, "#sign-2") == ["straight on: Falls 40 m", "right: Café 40 m"]
 }
