@@ -166,6 +166,25 @@ pub spec fn is_true_reading(plan: Plan, sign: Sign, side: Side, reading: Reading
     }
 }
 
+fn headings_of(readers: [Walker], at_the_fork: Bearing) -> List<Bearing> {
+  claim every heading: Bearing {
+    result.has(heading)
+      == (heading == at_the_fork or any reader in readers { reader.heading == heading })
+  }
+
+  var headings: List<Bearing> = [at_the_fork]
+  for i, reader in readers {
+    invariant every heading: Bearing {
+      headings.has(heading)
+        == (heading == at_the_fork or any done in readers[..i] { done.heading == heading })
+    }
+
+    headings.push_unique(reader.heading)
+  }
+
+  headings
+}
+
 fn reading_on(plan: Plan, approach: Approach, sign: Sign, side: Side) -> Reading? {
   proved require is_way_in(plan.network, approach)
   claim (result is not none) == can_read(plan, sign, side, approach)
@@ -182,9 +201,9 @@ fn reading_on(plan: Plan, approach: Approach, sign: Sign, side: Side) -> Reading
     none => walkers[0].heading
   }
 
-  var headings: List<Bearing> = [at_the_fork]
-  for reader in readers {
-    if not headings.has(reader.heading) { headings.push(reader.heading) }
+  headings = headings_of(readers, at_the_fork)
+  prove every heading: Bearing {
+    headings.has(heading) == may_head(plan, sign, side, approach, heading)
   }
 
   Reading {
@@ -316,6 +335,13 @@ pub fn all_faces(plan: Plan) -> List<Face> {
   claim every id, sign in plan.signs { has_every_side(plan.network, id, sign, result) }
 
   var faces = List<Face>()
-  for id, sign in plan.signs { faces += faces_of(plan, id, sign) }
+  for id, sign in plan.signs {
+    invariant every face in faces {
+      plan.signs.get(face.sign) is some(own) and is_face_of(plan, own, face)
+    }
+
+    faces += faces_of(plan, id, sign)
+  }
+
   faces
 }

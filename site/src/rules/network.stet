@@ -49,6 +49,9 @@ pub fn Network.heading_out(self, fork: NodeId, exit: NodeId) -> Bearing {
 }
 
 fn Network.beyond_jog(self, from: NodeId, at: NodeId, passed: F64, legs_left: Size) -> NodeId {
+  require @nodes.has(from) and @nodes.has(at)
+  claim @nodes.has(result)
+  claim never panics except ["deep recursion"]
   claim terminates
   decreases legs_left
 
