@@ -1,3 +1,5 @@
+import ./drawing { draw_path }
+import ./geometry { Peg }
 import ./sites { buses, cafe, middle, post, three_ways, with_signs }
 
 test "the nearer of a sign and a node is picked, and either comes before a path" {
@@ -21,4 +23,18 @@ test "a node that's moved onto a path or a node joins it" {
   expect plan.network.neighbors(buses).sorted() == [middle, cafe]
   Item.node(buses).shift(edit plan, -19, 0)
   expect plan.network.place_named("Buses") == middle
+}
+
+// The way from the fork to the café has a flight of stairs, which starts 20 m along it.
+fn with_flight(meters: Int) -> Plan {
+  var network = three_ways()
+  draw_path(edit network, Peg { x: 20, y: 0 }, Peg { x: 20 + meters, y: 0 }, :stairs)
+  with_signs(network, [])
+}
+
+test "a flight of 3 m that's shortened by a meter is still stairs" {
+  var plan = with_flight(3)
+  top = plan.network.node_at(Peg { x: 23, y: 0 }) else panic("it was drawn")
+  Item.node(top).shift(edit plan, -1, 0)
+  expect plan.network == with_flight(2).network
 }
