@@ -38,3 +38,15 @@ test "a flight of 3 m that's shortened by a meter is still stairs" {
   Item.node(top).shift(edit plan, -1, 0)
   expect plan.network == with_flight(2).network
 }
+
+type Flight = Int where 1 <= it <= 6
+type Nudge = Int where -4 <= it <= 4
+
+test "moving points never does away with stairs" (meters: Flight, moves: List<(u8, Nudge, Nudge)>) {
+  var plan = with_flight(meters)
+  for (pick, east, south) in moves {
+    nodes = plan.network.nodes.keys()
+    Item.node(nodes[pick % nodes.size]).shift(edit plan, east, south)
+    expect plan.network.paths.values().has(:stairs)
+  }
+}
