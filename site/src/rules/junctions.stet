@@ -61,9 +61,11 @@ fn overlay(edit network: Network, a: NodeId, b: NodeId, surface: Surface) {
   if network.surface(a, b) != :stairs { network.join(a, b, surface) }
 }
 
-// Gives a node's paths and its place to another node. Two places are never merged.
+// Gives a node's paths and its place to another node. Two places are never merged, and nor are
+// the two ends of a flight of stairs, which would make it step-free.
 pub fn merge(edit network: Network, node: NodeId, into: NodeId) -> Bool {
   if network.places.has(node) and network.places.has(into) { return false }
+  if network.surface(node, into) == :stairs { return false }
   for other in network.neighbors(node) {
     overlay(edit network, into, other, network.paths[Link(node, other)])
   }
