@@ -1,4 +1,4 @@
-import ./sites { buses, falls, middle, three_ways, with_signs }
+import ./sites { buses, cafe, falls, middle, three_ways, with_signs }
 
 test "a path that starts beside another forks from it" {
   var network = three_ways()
@@ -26,4 +26,14 @@ test "a building fills the box that was dragged" {
   area = dragged_area(:building, Peg { x: 0, y: 0 }, Peg { x: 6, y: 20 })
   expect area.corners().map(corner => (corner.peg().x, corner.peg().y)).sorted()
     == [(0, 0), (0, 20), (6, 0), (6, 20)]
+}
+
+test "a press on a path's edge means that path, however far the map is zoomed in" {
+  expect snap(three_ways(), Spot { x: 1.1, y: 20.2 }, 0.3) == Peg { x: 0, y: 20 }
+}
+
+test "a path that's drawn past the end of another, and touches it, joins it" {
+  var network = three_ways()
+  draw_path(edit network, Peg { x: 42, y: -20 }, Peg { x: 42, y: 20 }, :level)
+  expect network.nodes[cafe] == Peg { x: 42, y: 0 } and network.neighbors(cafe).size == 3
 }

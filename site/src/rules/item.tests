@@ -50,3 +50,18 @@ test "moving points never does away with stairs" (meters: Flight, moves: List<(u
     expect plan.network.paths.values().has(:stairs)
   }
 }
+
+test "an end or a bend that's dropped on the edge of a path joins it" {
+  for is_bend in [false, true] {
+    var plan = with_signs(three_ways(), [])
+    draw_path(edit plan.network, Peg { x: 40, y: 0 }, Peg { x: 20, y: 25 }, :level)
+    if is_bend {
+      draw_path(edit plan.network, Peg { x: 20, y: 25 }, Peg { x: 40, y: 40 }, :level)
+    }
+
+    node = plan.network.node_at(Peg { x: 20, y: 25 }) else panic("it was drawn")
+    Item.node(node).shift(edit plan, -18, 0)
+    expect plan.network.nodes[node] == Peg { x: 0, y: 25 }
+    expect plan.network.neighbors(node).has(buses) and plan.network.neighbors(node).has(middle)
+  }
+}
