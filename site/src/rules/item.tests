@@ -1,5 +1,6 @@
 import ./drawing { draw_path }
 import ./geometry { Peg }
+import ./network { Surface }
 import ./sites { buses, cafe, middle, post, three_ways, with_signs }
 
 test "the nearer of a sign and a node is picked, and either comes before a path" {
@@ -63,5 +64,38 @@ test "an end or a bend that's dropped on the edge of a path joins it" {
     Item.node(node).shift(edit plan, -18, 0)
     expect plan.network.nodes[node] == Peg { x: 0, y: 25 }
     expect plan.network.neighbors(node).has(buses) and plan.network.neighbors(node).has(middle)
+  }
+}
+
+// These are the steps of someone who's drawing on a patch of ground 30 m across.
+type Meter = Int where 0 <= it <= 30
+type Step = draw(Meter, Meter, Meter, Meter, Surface) | move(u8, Meter, Meter)
+
+// The ends whose gravel overlaps a path that they don't lead to. Paths are drawn 2.4 m wide.
+fn unjoined_ends(network: Network) -> List<NodeId> {
+  network.nodes.keys().filter(end => {
+    [next] = network.neighbors(end) else return false
+    network.paths.any((link, _) => {
+      not link.touches(next)
+        and network.segment(link.low, link.high).distance_to(network.spot(end)) < 2.4
+    })
+  })
+}
+
+test "no end of a path is left touching another without joining it" (steps: List<Step>) {
+  set_time_limit(120s)
+  var plan = Plan { network: Network() }
+  for step in steps[..min(steps.size, 8)] {
+    match step {
+      :draw(x, y, to_x, to_y, surface) =>
+        draw_path(edit plan.network, Peg { x, y }, Peg { x: to_x, y: to_y }, surface)
+      :move(pick, x, y) => {
+        node = plan.network.nodes.keys().get(pick % 8) else continue
+        from = copy plan.network.nodes[node]
+        Item.node(node).shift(edit plan, x - from.x, y - from.y)
+      }
+    }
+
+    expect unjoined_ends(plan.network).is_empty()
   }
 }
