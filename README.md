@@ -10,7 +10,7 @@ A site plan that works out where each sign can be read, writes its arrows, and f
 
 It opens on Huldufoss, a made-up waterfall whose signs fail on the way back to the buses. **New** gives an empty site.
 
-1. **Draw** paths, stairs and places, and the buildings, trees and rock that hide signs. Paths that touch or cross are joined.
+1. **Draw** paths, stairs and places, and the buildings, trees and rock that hide signs. Paths that cross are joined, and so is an end, or a point that you move, when it touches a path.
 2. **Place signs,** and set each one's facing and letter height. A yellow fan shows where a face can be read, and green dots show where a walker reads it.
 3. **Unsigned** lists each way into a fork where someone has to guess, and why. **Fix** looks for a sign that works there.
 4. **Signs** has the wording of each face, to print or download. **Trips** walks any trip on the map.

@@ -4,7 +4,7 @@ import ./face { Approach, faces_of, fork_served }
 import ./geometry { Peg, Spot }
 import ./item { node_near, path_near }
 import ./junctions { knit }
-import ./network { Network, NodeId, Surface }
+import ./network { Network, NodeId, Surface, path_width }
 import ./place { Place }
 import ./plan { Plan }
 import ./sign { Sign }
@@ -12,7 +12,7 @@ import ./sign { Sign }
 // The peg that a press means: a nearby node's, or one on a nearby path, or else the nearest.
 pub fn snap(network: Network, spot: Spot, slack: F64) -> Peg {
   if node_near(network, spot, slack) is some(node) { return network.nodes[node] }
-  link = path_near(network, spot, slack) else return spot.peg()
+  link = path_near(network, spot, max(slack, path_width)) else return spot.peg()
   network.segment(link.low, link.high).nearest_to(spot).peg()
 }
 

@@ -1,6 +1,6 @@
 // The things in a plan that can be picked, moved and removed.
 import ./geometry { Spot }
-import ./junctions { knit, merge, sweep }
+import ./junctions { attach, knit, merge, sweep }
 import ./network { Link, Network, NodeId }
 import ./plan { Plan, SignId }
 
@@ -44,6 +44,7 @@ pub fn Item.remove_from(self, edit plan: Plan) {
   }
 
   sweep(edit plan.network)
+  knit(edit plan.network)
 }
 
 // A path has no position of its own. It follows its ends.
@@ -69,7 +70,11 @@ fn shift_node(edit network: Network, node: NodeId, east: Int, south: Int) {
   })
 
   has_merged = target is some(into) and merge(edit network, node, into)
-  if not has_merged { network.move_node(node, peg) }
+  if not has_merged {
+    network.move_node(node, peg)
+    _ = attach(edit network, node)
+  }
+
   knit(edit network)
   sweep(edit network)
 }

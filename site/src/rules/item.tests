@@ -1,6 +1,7 @@
-import ./drawing { draw_path }
+import ./drawing { draw_path, mark_place }
 import ./geometry { Peg }
 import ./network { Surface }
+import ./routes { routes_to }
 import ./sites { buses, cafe, middle, post, three_ways, with_signs }
 
 test "the nearer of a sign and a node is picked, and either comes before a path" {
@@ -69,14 +70,21 @@ test "an end or a bend that's dropped on the edge of a path joins it" {
 
 // These are the steps of someone who's drawing on a patch of ground 30 m across.
 type Meter = Int where 0 <= it <= 30
-type Step = draw(Meter, Meter, Meter, Meter, Surface) | move(u8, Meter, Meter)
+type Step = draw(Meter, Meter, Meter, Meter, Surface) | move(u8, Meter, Meter) | remove(u8)
 
-// The ends whose gravel overlaps a path that they don't lead to. Paths are drawn 2.4 m wide.
+// The ends whose gravel overlaps a path that they don't lead to, either directly or within that
+// overlap. Paths are drawn 2.4 m wide.
 fn unjoined_ends(network: Network) -> List<NodeId> {
   network.nodes.keys().filter(end => {
     [next] = network.neighbors(end) else return false
+    var patch = copy network
+    for node in network.nodes.keys() {
+      if network.segment(end, node).length() >= 2.4 { patch.remove_node(node) }
+    }
+
+    near = routes_to(patch, end, false).hops.keys() + [next]
     network.paths.any((link, _) => {
-      not link.touches(next)
+      not near.any(node => link.touches(node))
         and network.segment(link.low, link.high).distance_to(network.spot(end)) < 2.4
     })
   })
@@ -89,6 +97,8 @@ test "no end of a path is left touching another without joining it" (steps: List
     match step {
       :draw(x, y, to_x, to_y, surface) =>
         draw_path(edit plan.network, Peg { x, y }, Peg { x: to_x, y: to_y }, surface)
+      :remove(pick) =>
+        Item.path(plan.network.paths.keys().get(pick % 8) else continue).remove_from(edit plan)
       :move(pick, x, y) => {
         node = plan.network.nodes.keys().get(pick % 8) else continue
         from = copy plan.network.nodes[node]
@@ -98,4 +108,12 @@ test "no end of a path is left touching another without joining it" (steps: List
 
     expect unjoined_ends(plan.network).is_empty()
   }
+}
+
+test "a short flight to a place isn't folded into the path that it leaves" {
+  var network = three_ways()
+  draw_path(edit network, Peg { x: 20, y: 0 }, Peg { x: 20, y: 1 }, :stairs)
+  draw_path(edit network, Peg { x: 20, y: 1 }, Peg { x: 20, y: 2 }, :stairs)
+  expect network.neighbors(mark_place(edit network, Peg { x: 20, y: 2 })).size == 1
+  expect network.paths.values().count(surface => surface == :stairs) == 2
 }

@@ -1,14 +1,66 @@
 // Paths that meet on the ground have to meet in the network too, or a fork would go unchecked.
-import ./geometry { Peg }
-import ./network { Link, Network, NodeId, Surface }
+import ./geometry { Peg, Segment }
+import ./network { Link, Network, NodeId, Surface, path_width }
 
 // A node that's this near a path is on it. That's just over what rounding to a peg can move one by.
-const touching = 0.75
+const rounding = 0.75
+
+// Joins the paths that cross, and each loose end to any path that it touches.
+pub fn knit(edit network: Network) {
+  add_junctions(edit network)
+
+  // Moving one end can loosen another, so this is given more than enough turns, but not endless ones.
+  for _ in 0..network.nodes.size * 2 {
+    if not attach_an_end(edit network) { return }
+    add_junctions(edit network)
+  }
+}
+
+fn attach_an_end(edit network: Network) -> Bool {
+  for node in network.nodes.keys() {
+    if network.neighbors(node).size <= 1 and attach(edit network, node) { return true }
+  }
+
+  false
+}
+
+// The nearest path that a node touches. Those that it already leads to don't count, or a short side
+// path would be folded into the one that it leaves.
+fn path_touched(network: Network, node: NodeId) -> Segment? {
+  (spot, joined) = (network.spot(node), network.neighbors(node) + joined_nearby(network, node))
+  others = network.paths.keys().filter(link => not joined.any(other => link.touches(other)))
+  paths = others.map(link => network.segment(link.low, link.high))
+  nearest = try paths.min_by(path => path.distance_to(spot))
+  if nearest.distance_to(spot) < path_width { nearest } else { none }
+}
+
+// The nodes that can be walked to from this one without going a path's width away from it.
+fn joined_nearby(network: Network, node: NodeId) -> List<NodeId> {
+  var found: List<NodeId> = [node], done = 0
+  while done < found.size {
+    for other in network.neighbors(found[done]) {
+      if network.segment(node, other).length() < path_width { found.push_unique(other) }
+    }
+
+    done += 1
+  }
+
+  found
+}
+
+// Moves a node onto the middle of a path that it touches, and returns whether it did.
+pub fn attach(edit network: Network, node: NodeId) -> Bool {
+  path = path_touched(network, node) else return false
+  peg = path.nearest_to(network.spot(node)).peg()
+  if network.node_at(peg) is some(other) { return other != node and merge(edit network, node, other) }
+  network.move_node(node, peg)
+  true
+}
 
 // Puts a junction wherever two paths cross, or a node lies on a path. Rounding to a peg bends a
 // path a little, which can make new crossings. The rounds end because each split leaves shorter
 // paths.
-pub fn knit(edit network: Network) {
+fn add_junctions(edit network: Network) {
   loop {
     for peg in crossings(network) { _ = network.add_node(peg) }
     if not split_at_nodes(edit network) { return }
@@ -42,7 +94,7 @@ fn node_on(network: Network, link: Link) -> NodeId? {
   path = network.segment(link.low, link.high)
   for node, peg in network.nodes {
     spot = peg.spot()
-    if path.distance_to(spot) > touching { continue }
+    if path.distance_to(spot) > rounding { continue }
     if max(spot.distance_to(path.from), spot.distance_to(path.to)) < path.length() { return node }
   }
 

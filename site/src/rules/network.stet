@@ -5,6 +5,9 @@ import ./place { Place, is_same_name }
 
 pub type NodeId = Int
 
+// Every path is drawn this many meters wide, so two that come nearer than this touch.
+pub const path_width = 2.4
+
 // A walker doesn't notice a bend that's less than this many meters from a fork.
 pub const jog_length = 3.0
 

@@ -1,6 +1,7 @@
 // What the map shows of the selection, and of what the next click would add.
 import ../rules/face { faces_of }
 import ../rules/geometry { Segment }
+import ../rules/network { path_width }
 import ../rules/sign { Sign }
 import ../state/camera
 import ../state/document
@@ -61,7 +62,7 @@ pub view NextClick() {
   } else if editor.tool is :path | :stairs | :place {
     to = pointer.snapped(spot).spot()
     if editor.pen is some(pen) {
-      <Stroke along={Segment { from: pen.spot(), to }} width={2.4} class="glow"/>
+      <Stroke along={Segment { from: pen.spot(), to }} width={path_width} class="glow"/>
     }
     <Pin at={to} class="handle faint"><circle r="5"/></Pin>
   }

@@ -1,7 +1,7 @@
 // The ground: rock, water, paths, buildings and trees.
 import ../rules/area { Area }
 import ../rules/geometry { Segment, Spot, turned }
-import ../rules/network { Network }
+import ../rules/network { Network, path_width }
 import ./shapes { Stroke }
 
 // Each kind is drawn in layers, so that areas which overlap look like one.
@@ -54,7 +54,7 @@ pub view Paths(network: Network) {
   </g>
   <g class="gravel">
     for link, _ in network.paths {
-      <Stroke along={network.segment(link.low, link.high)} width={2.4}/>
+      <Stroke along={network.segment(link.low, link.high)} width={path_width}/>
     }
   </g>
   <g class="treads">
