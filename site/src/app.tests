@@ -1,5 +1,8 @@
+import json
 import test_tabs { css, open_tab }
 import ./driving { click_map, drag_map, score, wording }
+import ./rules/geometry { Peg }
+import ./rules/sites { three_ways, with_signs }
 
 with test_tabs
 
@@ -47,6 +50,17 @@ test "a saved copy opens again, and a damaged one changes nothing" {
   tab.add_file("whole.json", "application/json", file.body)
   tab.type(css("input[type=file]"), "whole.json")
   expect score(tab) == "25 of 42"
+}
+
+test "paths that cross in a file are joined when it's opened" {
+  var network = three_ways()
+  west = network.add_node(Peg { x: -20, y: 20 })
+  east = network.add_node(Peg { x: 20, y: 20 })
+  network.join(west, east, :level)
+  tab = open_tab("/")
+  tab.add_file("edited.json", "application/json", json.encode(with_signs(network, [])).bytes)
+  tab.type(css("input[type=file]"), "edited.json")
+  expect tab.texts(css(".fork text")) == ["A", "B"]
 }
 
 test "the page and its help fit a phone" {
