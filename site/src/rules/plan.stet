@@ -24,3 +24,5 @@ pub fn Plan.add_sign(edit self, sign: Sign) -> SignId {
   @signs[id] = sign
   id
 }
+
+pub fn read_plan(text: Str) -> Plan? { json.try_decode<Plan>(text) }

@@ -2,7 +2,7 @@
 import browser
 import json
 import widgets/toasts
-import ../rules/plan { Plan }
+import ../rules/plan { Plan, read_plan }
 import ../rules/schedule { gaps_csv, wording_csv }
 import ./camera
 import ./document
@@ -36,7 +36,7 @@ pub action open_plan(file: File) {
   queue if running
 
   text = await Files.read_text(file)
-  match json.try_decode<Plan>(text else "") {
+  match read_plan(text else "") {
     some(plan) => switch_to(plan)
     none => toasts.show("That file isn't a site plan, or it's damaged.", kind: :error)
   }
