@@ -56,11 +56,11 @@ The proofs start from bearings, distances and whether an area blocks a line of s
 
 ### What's checked as it runs
 
-A plan that's opened or loaded is refused if a path or a place lacks its point, two places share a name, or a number is out of range. Indexes and sums that aren't proved safe are checked too.
+A plan that's opened or loaded is refused if a path or a place lacks its point, two places share a name or a spot, or a number is out of range. Otherwise its paths are joined as if they had just been drawn. Indexes and sums that aren't proved safe are checked too.
 
 ## What it assumes
 
-- The site is flat, so any building, tree or rock hides what's behind it, and no path passes over another. Paths that cross in a file that was edited by hand aren't joined when it's opened.
+- The site is flat, so any building, tree or rock hides what's behind it, and no path passes over another.
 - A walker applies a sign only at a fork that they read it on the way into, and that's within 12 m of it or within its letters' reach. They ignore an arrow at a fork that has no path within 45° of it.
 - The angles and the letter rule are rules of thumb, and not a standard.
 - If every way from a fork to a step-free place has stairs, that place isn't signed there. The page lists those trips.

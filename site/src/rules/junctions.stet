@@ -9,7 +9,8 @@ const rounding = 0.75
 pub fn knit(edit network: Network) {
   add_junctions(edit network)
 
-  // Moving one end can loosen another, so this is given more than enough turns, but not endless ones.
+  // Moving one end can loosen another, so this is given more than enough turns, but not endless
+  // ones.
   for _ in 0..network.nodes.size * 2 {
     if not attach_an_end(edit network) { return }
     add_junctions(edit network)
@@ -52,7 +53,10 @@ fn joined_nearby(network: Network, node: NodeId) -> List<NodeId> {
 pub fn attach(edit network: Network, node: NodeId) -> Bool {
   path = path_touched(network, node) else return false
   peg = path.nearest_to(network.spot(node)).peg()
-  if network.node_at(peg) is some(other) { return other != node and merge(edit network, node, other) }
+  if network.node_at(peg) is some(other) {
+    return other != node and merge(edit network, node, other)
+  }
+
   network.move_node(node, peg)
   true
 }

@@ -1,6 +1,7 @@
 // Everything that the officer draws. All else is worked out from this.
 import json { Json }
 import ./area { Area }
+import ./junctions { knit, merge }
 import ./network { Network }
 import ./sign { Sign }
 
@@ -25,4 +26,14 @@ pub fn Plan.add_sign(edit self, sign: Sign) -> SignId {
   id
 }
 
-pub fn read_plan(text: Str) -> Plan? { json.try_decode<Plan>(text) }
+// The text may not have come from the page, so its paths are joined as if they had been drawn.
+pub fn read_plan(text: Str) -> Plan? {
+  var plan = try json.try_decode<Plan>(text)
+  for node, peg in copy plan.network.nodes {
+    first = plan.network.node_at(peg) else panic("this node is there")
+    if first != node and not merge(edit plan.network, node, first) { return none }
+  }
+
+  knit(edit plan.network)
+  plan
+}

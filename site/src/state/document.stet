@@ -2,7 +2,7 @@
 import storage
 import extra/undo { History }
 import ../rules/example { huldufoss }
-import ../rules/plan { Plan }
+import ../rules/plan { Plan, read_plan }
 import ../rules/survey { Survey }
 
 var history = History<Plan>.new(max_steps: 200)
@@ -13,7 +13,8 @@ var draft: Plan? = none
 // Whether the latest step came from a field or a slider that's still in use.
 var is_adjusting = false
 
-live saved = storage.slot("plan", huldufoss(), on.outside_change: forget_own_changes())
+live saved =
+  storage.slot("plan", huldufoss(), from_text: read_plan, on.outside_change: forget_own_changes())
 
 pub live committed = @saved.value
 pub live current = @draft else @saved.value
