@@ -63,6 +63,18 @@ test "paths that cross in a file are joined when it's opened" {
   expect tab.texts(css(".fork text")) == ["A", "B"]
 }
 
+test "a plan that New has replaced can be brought back after a reload" {
+  tab = open_tab("/")
+  tab.type("Site name", "Our falls")
+  tab.click("Fix all")
+  tab.click("New")
+  tab.click("Empty site")
+  tab.reload()
+  tab.click("New")
+  tab.click("Back to Our falls (7 places, 14 signs)")
+  expect score(tab) == "42 of 42" and tab.value("Site name") == "Our falls"
+}
+
 test "the page and its help fit a phone" {
   tab = open_tab("/")
   tab.resize(360, 740)
