@@ -1,7 +1,8 @@
 import json
 import test_tabs { css, open_tab }
-import ./driving { click_map, drag_map, score, wording }
+import ./driving { click_map, drag_map, saved_plan, score, wording }
 import ./rules/geometry { Peg }
+import ./rules/plan { Plan }
 import ./rules/sites { three_ways, with_signs }
 
 with test_tabs
@@ -73,6 +74,36 @@ test "a plan that New has replaced can be brought back after a reload" {
   tab.click("New")
   tab.click("Back to Our falls (7 places, 14 signs)")
   expect score(tab) == "42 of 42" and tab.value("Site name") == "Our falls"
+}
+
+type Replacement = empty_site | example | file
+
+test "each way of replacing a plan leaves every earlier one to go back to" (
+  first: Replacement,
+  second: Replacement,
+) {
+  set_time_limit(120s)
+  tab = open_tab("/")
+  tab.add_file("other.json", "application/json", json.encode(with_signs(three_ways(), [])).bytes)
+  var made = List<Plan>()
+  for i, replacement in [first, second] {
+    tab.type("Site name", "Site {i}")
+    made.push(saved_plan(tab))
+    if replacement == :file {
+      tab.type(css("input[type=file]"), "other.json")
+    } else {
+      tab.click("New")
+      tab.click(if replacement == :example { "Example waterfall" } else { "Empty site" })
+    }
+
+    tab.reload()
+  }
+
+  for plan in made {
+    tab.click("New")
+    tab.click(css(`[role="menuitem"]`, showing: "Back to {plan.title} "))
+    expect saved_plan(tab) == plan
+  }
 }
 
 test "the page and its help fit a phone" {
