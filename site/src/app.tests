@@ -78,15 +78,12 @@ test "a plan that New has replaced can be brought back after a reload" {
 
 type Replacement = empty_site | example | file
 
-test "each way of replacing a plan leaves every earlier one to go back to" (
-  first: Replacement,
-  second: Replacement,
-) {
+test "each way of replacing a plan leaves every earlier one to go back to" {
   set_time_limit(120s)
   tab = open_tab("/")
   tab.add_file("other.json", "application/json", json.encode(with_signs(three_ways(), [])).bytes)
   var made = List<Plan>()
-  for i, replacement in [first, second] {
+  for i, replacement in Replacement.all {
     tab.type("Site name", "Site {i}")
     made.push(saved_plan(tab))
     if replacement == :file {

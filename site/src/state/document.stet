@@ -3,6 +3,7 @@ import storage
 import extra/undo { History }
 import ../rules/example { huldufoss }
 import ../rules/plan { Plan, read_plan }
+import ../rules/shelf { Shelf }
 import ../rules/survey { Survey }
 
 var history = History<Plan>.new(max_steps: 200)
@@ -16,9 +17,12 @@ var is_adjusting = false
 live saved =
   storage.slot("plan", huldufoss(), from_text: read_plan, on.outside_change: forget_own_changes())
 
+live shelf = storage.slot("replaced plans", Shelf {})
+
 pub live committed = @saved.value
 pub live current = @draft else @saved.value
 pub live findings = Survey(@current)
+pub live earlier_plans = @shelf.value.plans.filter(plan => plan != @saved.value)
 pub live is_unreadable = @saved.is_unreadable
 pub live can_undo = @history.can_undo()
 pub live can_redo = @history.can_redo()
@@ -42,6 +46,13 @@ pub fn commit(plan: Plan) {
   if plan == @saved.value { return }
   @history.record(@saved.value)
   @saved.set(plan)
+}
+
+// Puts another plan in this one's place, and keeps this one to go back to.
+pub fn replace_with(plan: Plan) {
+  replaced = copy @saved.value
+  @shelf.change(it => it.keep(replaced))
+  commit(plan)
 }
 
 pub fn change(make_change: fn(edit Plan)) {

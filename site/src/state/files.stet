@@ -4,14 +4,14 @@ import json
 import widgets/toasts
 import ../rules/plan { Plan, read_plan }
 import ../rules/schedule { gaps_csv, wording_csv }
+import ../rules/words { site_name }
 import ./camera
 import ./document
 import ./editor
 import ./tour
 
 fn download(text: Str, ending: Str) {
-  title = if document.current.title.is_blank() { "Site" } else { document.current.title }
-  Files.download(File([text], "{title}{ending}"))
+  Files.download(File([text], "{site_name(document.current)}{ending}"))
 }
 
 pub fn download_wording() {
@@ -27,8 +27,8 @@ pub fn download_plan() { download(json.encode(document.current), ".json") }
 pub fn switch_to(plan: Plan) {
   tour.stop()
   editor.pick_up(if plan.network.nodes.is_empty() { :path } else { :select })
-  if plan != document.current { toasts.show("Undo brings back the plan that was open.") }
-  document.commit(plan)
+  if plan != document.current { toasts.show("Undo or the New menu brings back the plan that was open.") }
+  document.replace_with(plan)
   camera.fit()
 }
 

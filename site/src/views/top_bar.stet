@@ -4,6 +4,7 @@ import widgets/menus
 import ../rules/example { huldufoss }
 import ../rules/network { Network }
 import ../rules/plan { Plan }
+import ../rules/words { site_name }
 import ../state/commands
 import ../state/document
 import ../state/files
@@ -42,6 +43,12 @@ pub view TopBar() {
         "Empty site"
       </menus.MenuItem>
       <menus.MenuItem on.click={files.switch_to(huldufoss())}>"Example waterfall"</menus.MenuItem>
+      for i, plan in document.earlier_plans key i {
+        places = plan.network.places.size.with_noun("place", "places")
+        <menus.MenuItem on.click={files.switch_to(plan)}>
+          "Back to {site_name(plan)} ({places}, {plan.signs.size.with_noun("sign", "signs")})"
+        </menus.MenuItem>
+      }
     </menus.Menu>
     <uploads.FileButton
       class="ghost"
