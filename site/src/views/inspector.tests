@@ -77,3 +77,13 @@ test "undoing the sign that's selected closes its settings" {
   tab.click("Fix all")
   expect tab.count(css(".inspector")) == 0
 }
+
+test "undoing a slide doesn't also undo the name that was typed before it" {
+  tab = open_small_site()
+  click_map(tab, 40, 0)
+  tab.type("Name", "Kaffihús")
+  click_map(tab, -4, 0)
+  tab.type("Facing", "0")
+  tab.click("Undo")
+  expect wording(tab, ".inspector").has("right: Kaffihús 40 m")
+}
