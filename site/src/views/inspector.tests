@@ -1,5 +1,7 @@
 import test_tabs { BrowserTab, css }
 import ../driving { click_map, drag_map, faults, open_plan, saved_plan, score, wording }
+import ../rules/drawing { dragged_area }
+import ../rules/geometry { Peg }
 import ../rules/sites { cafe, post, three_ways, with_signs }
 
 with test_tabs
@@ -86,4 +88,36 @@ test "undoing a slide doesn't also undo the name that was typed before it" {
   tab.type("Facing", "0")
   tab.click("Undo")
   expect wording(tab, ".inspector").has("right: Kaffihús 40 m")
+}
+
+// Every field and slider that changes the plan as it's used, and where to click to get at it.
+table Control | label: Str      | spot: (Int, Int) {
+  title       | "Site name"     | (40, 0)
+  cafe_name   | "Name"          | (40, 0)
+  bus_name    | "Name"          | (0, 40)
+  facing      | "Facing"        | (-4, 0)
+  letters     | "Letter height" | (-4, 0)
+  width       | "Width"         | (20, 20)
+}
+
+test "whichever control follows another, each is a step of its own for Undo" {
+  set_time_limit(120s)
+  var plan = with_signs(three_ways(), [post(-4, 0, 180)])
+  plan.areas.push(dragged_area(:trees, Peg { x: 15, y: 20 }, Peg { x: 25, y: 20 }))
+  tab = open_plan(plan)
+  for i, first in Control.all {
+    for second in Control.all[..i] + Control.all[i + 1..] {
+      var versions = List<Plan>()
+      for (control, value) in [(first, "21"), (second, "22")] {
+        versions.push(saved_plan(tab))
+        click_map(tab, control.spot.0, control.spot.1)
+        tab.type(control.label, value)
+      }
+
+      for version in reverse versions {
+        tab.click("Undo")
+        expect saved_plan(tab) == version
+      }
+    }
+  }
 }
