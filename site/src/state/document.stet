@@ -2,7 +2,8 @@
 import storage
 import extra/undo { History }
 import ../rules/example { huldufoss }
-import ../rules/plan { Plan, read_plan }
+import ../rules/network { NodeId }
+import ../rules/plan { Plan, SignId, read_plan }
 import ../rules/shelf { Shelf }
 import ../rules/survey { Survey }
 
@@ -11,8 +12,11 @@ var history = History<Plan>.new(max_steps: 200)
 // The plan as it would be if the drag that's under way ended now.
 var draft: Plan? = none
 
-// Whether the latest step came from a field or a slider that's still in use.
-var is_adjusting = false
+// What a field or a slider changes.
+pub type Setting = title | name(NodeId) | facing(SignId) | letters(SignId) | width(Size)
+
+// The setting that the latest step came from, while it's still being changed.
+var adjusting: Setting? = none
 
 live saved =
   storage.slot("plan", huldufoss(), from_text: read_plan, on.outside_change: forget_own_changes())
@@ -61,16 +65,16 @@ pub fn change(make_change: fn(edit Plan)) {
   commit(plan)
 }
 
-// A change that joins the one before it, so that a word or a slide is undone all at once.
-pub fn adjust(make_change: fn(edit Plan)) {
+// Changes to one setting are joined, so that a word or a slide is undone all at once.
+pub fn adjust(setting: Setting, make_change: fn(edit Plan)) {
   var plan = copy @saved.value
   make_change(edit plan)
   if plan == @saved.value { return }
-  if @is_adjusting { @saved.set(plan) } else { commit(plan) }
-  @is_adjusting = true
+  if @adjusting == setting { @saved.set(plan) } else { commit(plan) }
+  @adjusting = setting
 }
 
-pub fn finish_adjusting() { @is_adjusting = false }
+pub fn finish_adjusting() { @adjusting = none }
 
 pub fn step_back() {
   finish_adjusting()

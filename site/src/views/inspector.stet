@@ -70,7 +70,7 @@ view SignSettings(id: SignId, sign: Sign) {
     low={0}
     high={359}
     amount={sign.facing}
-    on.slide={document.adjust(plan => plan.signs[id].facing = value)}
+    on.slide={document.adjust(:facing(id), plan => plan.signs[id].facing = value)}
   />
   <Slider
     label="Letter height"
@@ -78,7 +78,7 @@ view SignSettings(id: SignId, sign: Sign) {
     low={min_letter_mm}
     high={max_letter_mm}
     amount={sign.letter_mm}
-    on.slide={document.adjust(plan => plan.signs[id].letter_mm = value)}
+    on.slide={document.adjust(:letters(id), plan => plan.signs[id].letter_mm = value)}
   />
   <Switch
     label="Write on the back too"
@@ -107,7 +107,7 @@ view AreaSettings(position: Size, area: Area) {
     low={min_width}
     high={max_width}
     amount={area.width}
-    on.slide={document.adjust(plan => plan.areas[position].width = value)}
+    on.slide={document.adjust(:width(position), plan => plan.areas[position].width = value)}
   />
   <p class="muted">
     if area.ground.blocks_view {

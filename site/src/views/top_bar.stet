@@ -21,7 +21,7 @@ pub view TopBar() {
       maxlength="60"
       value={document.current.title}
       on.focus={document.finish_adjusting()}
-      on.input={document.adjust(plan => plan.title = value)}
+      on.input={document.adjust(:title, plan => plan.title = value)}
     />
     <IconButton
       label="Undo"
