@@ -26,3 +26,9 @@ test "a gap says what's wrong with the sign that's there" {
   expect fault_with(Sign { ..post(-3, -8, 180), letter_mm: 20 }) == :unread(1, :too_small)
   expect fault_with(Sign { ..post(0, -4, 180), letter_mm: 20 }) == :unread(1, :readable)
 }
+
+test "a sign that shows its back until it's been passed is seen from behind" {
+  for (x, y) in [(-3, 8), (0, 5), (-3, 2)] {
+    expect fault_with(post(x, y, 0)) == :unread(1, :behind)
+  }
+}
