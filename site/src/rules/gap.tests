@@ -1,3 +1,5 @@
+import ./eyes { Vector, pointing }
+import ./geometry { Bearing }
 import ./sign { Sign }
 import ./sites { buses, cafe, falls, middle, post, three_ways, with_signs }
 import ./trip { all_trips }
@@ -31,4 +33,20 @@ test "a sign that shows its back until it's been passed is seen from behind" {
   for (x, y) in [(-3, 8), (0, 5), (-3, 2)] {
     expect fault_with(post(x, y, 0)) == :unread(1, :behind)
   }
+}
+
+type Offset = Int where -8 <= it <= 8
+
+// Bearings are rounded, so a walker who's within a degree of edge on may count either way.
+test "a sign is seen from behind just when nobody coming up to it sees its front" (
+  x: Offset,
+  y: Offset,
+  facing: Bearing,
+) {
+  coming = List.filled_by(40, i => i + 1).filter(south => south > y)
+  slants = coming.map(south => pointing(F64(facing))
+    .degrees_from(Vector { x: F64(-x), y: F64(south - y) }))
+  is_from_behind = fault_with(post(x, y, facing)) == :unread(1, :behind)
+  if slants.all(slant => slant > 91.0) { expect is_from_behind }
+  if slants.any(slant => slant < 89.0) { expect not is_from_behind }
 }
