@@ -88,16 +88,19 @@ fn fault_of(plan: Plan, signage: Signage, approach: Approach, verdict: Verdict) 
   }
 }
 
+// What someone sees as they come up to a sign says more than what they would see by looking back.
 fn nearest_miss(plan: Plan, signage: Signage, approach: Approach) -> Fault {
-  var sights = List<(SignId, Sight)>()
+  var sights = List<(SignId, Bool, Sight)>()
   for face in signage.faces {
     if face.fork != approach.at { continue }
     sign = plan.signs[face.sign]
     for walker in chances_to_look(plan.network, approach, sign) {
-      sights.push((face.sign, sign.sight(face.side, walker, plan.areas)))
+      is_ahead = walker.has_ahead(sign.at.spot())
+      sights.push((face.sign, is_ahead, sign.sight(face.side, walker, plan.areas)))
     }
   }
 
-  (id, best) = sights.max_by(((_, sight)) => Int(sight)) else return :no_sign
+  (id, _, best) =
+    sights.max_by(((_, is_ahead, sight)) => (is_ahead, Int(sight))) else return :no_sign
   :unread(id, best)
 }

@@ -42,6 +42,10 @@ pub fn Sign.reach(self) -> F64 { F64(@letter_mm * reach_per_letter_height) / 100
 
 pub data Walker { at: Spot, heading: Bearing }
 
+pub fn Walker.has_ahead(self, spot: Spot) -> Bool {
+  @at.distance_to(spot) > 0.001 and angle_between(@heading, @at.bearing_to(spot)) < 90
+}
+
 // What a walker makes of a face. Each case is nearer to being readable than the one before.
 pub type Sight = behind | slanted | aside | too_small | hidden | readable
 
