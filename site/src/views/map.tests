@@ -125,3 +125,28 @@ test "a large park can be signed, and a fork dragged away from its signs" {
   tab.pointer_up()
   expect faults(tab).has("There's no sign here.")
 }
+
+// Goes to the map by Tab. Its crosshair starts in the middle of the view, which is at (20, 0).
+fn tab_to_map(tab: BrowserTab) {
+  tab.focus("How it works")
+  tab.press("tab")
+}
+
+// Moves the crosshair, ten meters at a time with Shift, and then one at a time.
+fn aim(tab: BrowserTab, from: (Int, Int), to: (Int, Int)) {
+  for (meters, less, more) in [(to.0 - from.0, "left", "right"), (to.1 - from.1, "up", "down")] {
+    key = if meters < 0 { less } else { more }
+    for _ in 0..meters.abs() / 10 { tab.press("shift+{key}") }
+    for _ in 0..meters.abs() % 10 { tab.press(key) }
+  }
+}
+
+test "a place can be picked and renamed with only a keyboard" {
+  tab = open_small_site()
+  tab_to_map(tab)
+  expect tab.is_focused(css("#map"))
+  aim(tab, (20, 0), (40, 0))
+  tab.press("enter")
+  tab.type("Name", "Kaffihús")
+  expect tab.texts(css(".place text")).has("Kaffihús")
+}
