@@ -3,7 +3,11 @@ import test_tabs { BrowserTab, css }
 import ../driving {
   begin_drag, click_map, drag_map, faults, on_screen, open_plan, point, saved_plan, score,
 }
+import ../rules/drawing { dragged_area }
+import ../rules/geometry { Peg }
+import ../rules/plan { Plan }
 import ../rules/sites { large_park, post, three_ways, with_signs }
+import ../state/editor { Tool }
 
 with test_tabs
 
@@ -149,4 +153,50 @@ test "a place can be picked and renamed with only a keyboard" {
   tab.press("enter")
   tab.type("Name", "Kaffihús")
   expect tab.texts(css(".place text")).has("Kaffihús")
+}
+
+// A click on one spot, or a drag from it to another.
+data Gesture { from: (Int, Int), to: (Int, Int)? = none }
+
+// With Select, these pick the trees, stretch them, move a sign and move a place.
+const routine: List<Gesture> = [
+  Gesture { from: (20, 20) },
+  Gesture { from: (30, 20), to: (30, 30) },
+  Gesture { from: (-4, 0), to: (-10, 11) },
+  Gesture { from: (40, 0), to: (40, -10) },
+]
+
+fn with_mouse(tab: BrowserTab) {
+  for Gesture { from, to } in routine {
+    if to is some(end) { drag_map(tab, from, end) } else { click_map(tab, from.0, from.1) }
+  }
+}
+
+fn with_keyboard(tab: BrowserTab) {
+  var at = (20, 0)
+  tab_to_map(tab)
+  for Gesture { from, to } in routine {
+    aim(tab, at, from)
+    at = to else from
+    tab.press(if to is none { "enter" } else { "space" })
+    aim(tab, from, at)
+    if to is not none { tab.press("space") }
+  }
+}
+
+test "each tool does the same from the keyboard as with a mouse" {
+  set_time_limit(120s)
+  tool = each(Tool.all)
+  var plan = with_signs(three_ways(), [post(-4, 0, 180)])
+  plan.areas.push(dragged_area(:trees, Peg { x: 10, y: 20 }, Peg { x: 30, y: 20 }))
+  var results = List<Plan>()
+  for has_mouse in [true, false] {
+    tab = open_plan(plan)
+    tab.click(tool.label)
+    if has_mouse { with_mouse(tab) } else { with_keyboard(tab) }
+    results.push(saved_plan(tab))
+    tab.close()
+  }
+
+  expect results[0] != plan and results[1] == results[0]
 }
