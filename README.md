@@ -15,6 +15,8 @@ It opens on Huldufoss, a made-up waterfall whose signs fail on the way back to t
 3. **Unsigned** lists each way into a fork where someone has to guess, and why. **Fix** looks for a sign that works there.
 4. **Signs** has the wording of each face, to print or download. **Trips** walks any trip on the map.
 
+Without a mouse, Tab to the map. The arrow keys move a crosshair, Enter clicks, and Space starts and ends a drag.
+
 ## The rules
 
 A visitor is walked from every place to every other, by the shortest way. A sign serves the nearest fork within 12 m. A face counts if, for 3 m of the path before that fork, it's within 45° of square on, within 45° of the walker's heading, no further off than 300 times its letter height, and not hidden. That's checked at each whole meter, back to the last fork or bend of over 45°, and up to 72 m. Any three of those spots will do. A bend less than 3 m from a fork is too slight to notice, so the path is taken to run straight to its next point. Someone who sets out from a fork turns to the sign, and reads from where they stand.

@@ -81,6 +81,7 @@
 #map .glow.square { stroke-linecap: butt }
 .tether { stroke: var(--access-blue) }
 .handle circle { fill: #fff; stroke: var(--access-blue); stroke-width: 2.5 }
+.crosshair path { stroke: var(--access-blue); stroke-width: 3; stroke-linecap: round }
 .faint { opacity: 0.7 }
 .lit { fill: #ffd83d66; stroke: #c9970a; stroke-width: 0.15; stroke-linejoin: round }
 .all-sightlines .lit { opacity: 0.5 }

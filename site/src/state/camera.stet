@@ -65,9 +65,14 @@ pub fn fit() {
   center_on(middle, min(across, down).clamp(min_scale, max_fitted_scale))
 }
 
-// Moves the map only if the spot is off it, or nearly so.
-pub fn bring_into_view(spot: Spot) {
+pub fn middle() -> Spot { spot_under(@width / 2.0, @height / 2.0) }
+
+// A spot that's nearly off the map counts as off it.
+pub fn is_in_view(spot: Spot) -> Bool {
   (low, high) = (spot_under(30.0, 60.0), spot_under(@width - 30.0, @height - 60.0))
-  if low.x <= spot.x <= high.x and low.y <= spot.y <= high.y { return }
-  center_on(spot, @placement.scale)
+  low.x <= spot.x <= high.x and low.y <= spot.y <= high.y
+}
+
+pub fn bring_into_view(spot: Spot) {
+  if not is_in_view(spot) { center_on(spot, @placement.scale) }
 }

@@ -18,7 +18,7 @@ data Drag { grip: Grip, start: Spot, base: Plan }
 var pointers = Pointers.new()
 var drag: Drag? = none
 
-// Where the mouse is, while it's over the map and no button is down.
+// Where the mouse or the crosshair is, while it's over the map and no button is down.
 pub var hover: Spot? = none
 
 live slack = reach * camera.pixel
@@ -64,7 +64,10 @@ pub fn press(event: PointerEvent) {
 
   // The middle button or a second finger moves the map, whatever the tool.
   if event.button == 1 or @pointers.count() > 1 { return }
-  start = camera.spot_under(event.x, event.y)
+  grab(camera.spot_under(event.x, event.y))
+}
+
+pub fn grab(start: Spot) {
   @drag = Drag { grip: grip_at(start) else return, start, base: document.committed }
 }
 
@@ -73,7 +76,12 @@ pub fn move(event: PointerEvent) {
   if @pointers.count() == 0 { @hover = spot }
   motion = @pointers.move(event) else return
   @hover = none
-  held = copy @drag else return camera.follow(motion)
+  if @drag is none { camera.follow(motion) } else { point_at(spot) }
+}
+
+pub fn point_at(spot: Spot) {
+  @hover = if @drag is none { spot } else { none }
+  held = copy @drag else return
   if held.grip is :whole(item) { editor.select(item) }
   _ = preview(held, spot)
 }
@@ -90,16 +98,31 @@ fn preview(held: Drag, spot: Spot) -> Item? {
 pub fn lift(event: PointerEvent) {
   spot = camera.spot_under(event.x, event.y)
   is_tap = @pointers.lift(event) and event.button == 0
-  match @drag.take() {
-    some(held) if not is_tap or held.grip is :new_area(_) => finish(held, spot)
-    else => if is_tap { tap(spot) }
+  if is_tap { end_tap(spot) } else { _ = let_go(spot) }
+}
+
+pub fn click(spot: Spot) {
+  grab(spot)
+  end_tap(spot)
+}
+
+// A tap draws scenery as a drag does, in its usual size.
+fn end_tap(spot: Spot) {
+  if @drag?.grip is some(:new_area(_)) {
+    _ = let_go(spot)
+  } else {
+    @drag = none
+    tap(spot)
   }
 }
 
-fn finish(held: Drag, spot: Spot) {
+// Ends the drag, and returns whether there was one.
+pub fn let_go(spot: Spot) -> Bool {
+  held = @drag.take() else return false
   if preview(held, spot) is some(added) { editor.select(added) }
   document.keep_preview()
   editor.forget_missing()
+  true
 }
 
 fn tap(spot: Spot) {

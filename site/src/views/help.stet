@@ -36,7 +36,10 @@ pub view Help() {
         "Where forks are close, a sign may be read before one that it doesn't serve. An arrow that could send people astray there is left off. Moving the sign, or making its letters smaller, can bring it back."
       </p>
       <h3>"Keys"</h3>
-      <p>"The arrow keys move what's selected, and Delete removes it."</p>
+      <p>
+        "Tab to the map for a crosshair. The arrow keys move it by 1 m, or 10 m with Shift. Enter clicks there, and Space starts and ends a drag."
+      </p>
+      <p>"Otherwise the arrow keys move what's selected, and Delete removes it."</p>
       <shortcuts.Sheet commands={commands.general}/>
     </dialog.Dialog>
   }

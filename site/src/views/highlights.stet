@@ -4,6 +4,7 @@ import ../rules/geometry { Segment }
 import ../rules/network { path_width }
 import ../rules/sign { Sign }
 import ../state/camera
+import ../state/crosshair
 import ../state/document
 import ../state/editor
 import ../state/pointer
@@ -66,6 +67,12 @@ pub view NextClick() {
     }
     <Pin at={to} class="handle faint"><circle r="5"/></Pin>
   }
+}
+
+pub view Crosshair() {
+  peg = crosshair.at else return
+
+  <Pin at={peg.spot()} class="crosshair"><path d="M-22 0H-6M6 0H22M0 -22V-6M0 6V22"/></Pin>
 }
 
 // The ground from which a sign can be read, with a dot for each pace at which a walker reads it.

@@ -2,11 +2,12 @@
 import page
 import extra/gestures
 import ../state/camera
+import ../state/crosshair
 import ../state/document
 import ../state/editor
 import ../state/pointer
 import ../state/tour
-import ./highlights { Handles, NextClick, Selection, Sightlines }
+import ./highlights { Crosshair, Handles, NextClick, Selection, Sightlines }
 import ./markers { GapMarker, Nodes, Signpost }
 import ./terrain { BuildingsAndTrees, Paths, Patterns, RockAndWater }
 import ./walk { WalkRoute, WalkerMarker }
@@ -22,12 +23,23 @@ pub view SiteMap() {
   <svg
     id="map"
     viewBox="0 0 {camera.width} {camera.height}"
-    role="img"
+    role="application"
     aria-label="Site plan"
-    tabindex="-1"
+    tabindex="0"
     class.drawing={editor.tool != :select}
     class.can-grab={pointer.can_grab}
-    on.pointerdown={pointer.press(event)}
+    on.keyup={if event.key == "Tab" { crosshair.show() }}
+    on.keydown={
+      if crosshair.press(event) {
+        event.prevent_default()
+        event.stop_propagation()
+      }
+    }
+    on.blur={crosshair.hide()}
+    on.pointerdown={
+      crosshair.hide()
+      pointer.press(event)
+    }
     on.pointermove={pointer.move(event)}
     on.pointerup={pointer.lift(event)}
     on.pointercancel={pointer.cancel(event)}
@@ -67,4 +79,5 @@ view Layers() {
   <WalkerMarker/>
   <Handles/>
   <NextClick/>
+  <Crosshair/>
 }

@@ -2,6 +2,7 @@
 import icons { Icon }
 import ../state/camera
 import ../state/commands
+import ../state/crosshair
 import ../state/editor { Tool }
 import ./shapes { IconButton }
 
@@ -42,7 +43,10 @@ pub view Tools() {
       </button>
     }
   </div>
-  <p class="overlay hint">{hint(editor.tool, editor.pen is not none)}</p>
+  <p class="overlay hint">
+    {hint(editor.tool, editor.pen is not none)}
+    if crosshair.at is not none { <br/>"Arrow keys aim. Enter clicks. Space starts and ends a drag." }
+  </p>
 }
 
 const bar_lengths: List<Int> = [1, 2, 5, 10, 20, 50, 100, 200, 500]
