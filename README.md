@@ -34,7 +34,7 @@ These hold for every plan, in any run that finishes. The files are in site/src/r
 | Rule | Where |
 |-|-|
 | Someone who obeys an arrow for a place, at its own fork or another that it's checked at, always has a next arrow or only one way on until they arrive. They never pass the same point twice. | `arrows_lead_there`, in promises.stet |
-| Following the arrows to a step-free place never takes a path with stairs. | The same |
+| From the first fork on, following the arrows to a step-free place never takes a path with stairs. | The same |
 | At its own fork, each arrow means just one path, and the same one to everyone who can read it. | `arrows_are_clear` |
 | No face names a place twice, and no two places share a name. | `named_once`, and the claims on `Network` |
 | A face lists everyone who can read it by the rule above, with their own headings, and nobody else. So nobody reads it from behind, and the back of a one-sided sign isn't a face. | `Signage.new` and `chances_to_look`. The rule is in legibility.stet |
@@ -45,16 +45,17 @@ These hold for every plan, in any run that finishes. The files are in site/src/r
 
 In these proofs, someone who obeys an arrow may take any path that's within 45° of where it points from any of those headings, unless another is at least 15° nearer.
 
-The proofs start from bearings, distances and whether an area blocks a line of sight, and take those as the code works them out. They end at a list of places and arrows, in which an arrow is an angle.
+The proofs start from bearings, distances, where a jog ends and whether an area blocks a line of sight, and take those as the code works them out. They end at a list of places and arrows, in which an arrow is an angle.
 
 ### What's only tested
 
 - **The geometry under the proofs.** On generated sites, each face's readers are compared with those that a model finds with vectors of its own (eyes.tests).
 - **What the sign maker gets.** The glyph, the word and the picture of all eight arrows are checked against answers worked out by hand. A simulated visitor also follows the downloaded spreadsheet on generated sites, some with forks a few meters apart (visitor.tests). They ask the program who can read a face only when a case is right on a limit.
+- **That a sign with stairs between it and its fork names no step-free place.** The same visitor checks this.
 - **That faces get their arrows at all,** and that a harmless arrow isn't left off, since blank signs would keep the first four rules.
 - That the routes are the shortest, against a slow search.
 - The cause and the count of trips for each unsigned decision, the trips that have no step-free way, the distances and the fixes.
-- Drawing, joining paths that cross, saving, the downloads and everything that the page shows.
+- Drawing, joining paths, saving, Undo, the keyboard, the downloads and everything that the page shows. The proofs know only of the forks that joining has made.
 
 ### What's checked as it runs
 
@@ -66,6 +67,13 @@ A plan that's opened or loaded is refused if a path or a place lacks its point, 
 - A walker applies a sign only at a fork that they read it on the way into, and that's within 12 m of it or within its letters' reach. They ignore an arrow at a fork that has no path within 45° of it.
 - The angles and the letter rule are rules of thumb, and not a standard.
 - If every way from a fork to a step-free place has stairs, that place isn't signed there. The page lists those trips.
+
+## Questions for the owner
+
+- **Should a sign count against a fork that's further on than that?** A sign 8 m past one fork is still read by someone who turned in from the side. If it says "left: Buses", they could turn left at a fork 16 m past it, even onto stairs. Ruling that out would take arrows off many ordinary signs, so it's allowed.
+- **Should the three spots have to be in a row?** Three separate glimpses between trees count as reading a sign.
+- **Should a bend join a path that's drawn past it?** If their middles are 1 to 2 m apart, they overlap on the map but aren't joined, so no fork is checked there until the bend is moved. Joining them would also turn a ramp that runs beside stairs into stairs.
+- **Are bridges needed?** A path that's drawn over another always makes a crossroads, so a route could turn where nobody can.
 
 ## The code
 
