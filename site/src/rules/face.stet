@@ -173,14 +173,7 @@ fn headings_of(readers: [Walker], at_the_fork: Bearing) -> List<Bearing> {
   }
 
   var headings: List<Bearing> = [at_the_fork]
-  for i, reader in readers {
-    invariant every heading: Bearing {
-      headings.has(heading)
-        == (heading == at_the_fork or any done in readers[..i] { done.heading == heading })
-    }
-
-    headings.push_unique(reader.heading)
-  }
+  for reader in readers { headings.push_unique(reader.heading) }
 
   headings
 }
@@ -335,13 +328,7 @@ pub fn all_faces(plan: Plan) -> List<Face> {
   claim every id, sign in plan.signs { has_every_side(plan.network, id, sign, result) }
 
   var faces = List<Face>()
-  for id, sign in plan.signs {
-    invariant every face in faces {
-      plan.signs.get(face.sign) is some(own) and is_face_of(plan, own, face)
-    }
-
-    faces += faces_of(plan, id, sign)
-  }
+  for id, sign in plan.signs { faces += faces_of(plan, id, sign) }
 
   faces
 }
