@@ -70,7 +70,7 @@ A plan that's opened or loaded is refused if a path or a place lacks its point, 
 
 ## Questions for the owner
 
-- **Should a sign count against a fork that's further on than that?** A sign 8 m past one fork is still read by someone who turned in from the side. If it says "left: Buses", they could turn left at a fork 16 m past it, even onto stairs. Ruling that out would take arrows off many ordinary signs, so it's allowed.
+- **Should a sign be checked at a fork beyond its letters' reach?** A sign 8 m past one fork is still read by someone who turned in from the side. If it says "left: Buses", they could turn left at a fork 16 m past it, even onto stairs. Ruling that out would take arrows off many ordinary signs, so it's allowed.
 - **Should the three spots have to be in a row?** Three separate glimpses between trees count as reading a sign.
 - **Should a bend join a path that's drawn past it?** If their middles are 1 to 2 m apart, they overlap on the map but aren't joined, so no fork is checked there until the bend is moved. Joining them would also turn a ramp that runs beside stairs into stairs.
 - **Are bridges needed?** A path that's drawn over another always makes a crossroads, so a route could turn where nobody can.
