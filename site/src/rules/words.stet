@@ -31,7 +31,9 @@ pub fn fork_letters(network: Network) -> Map<NodeId, Text> {
   lettered
 }
 
-pub fn site_name(plan: Plan) -> Text { if plan.title.is_blank() { "Site" } else { plan.title } }
+pub fn site_name(plan: Plan) -> Text {
+  if plan.title.is_blank() { "Site" } else { plan.title }
+}
 
 pub fn node_name(network: Network, node: NodeId) -> Text {
   if network.places.get(node) is some(place) { return place.name }

@@ -42,7 +42,8 @@ fn move_to(peg: Peg) {
   pointer.point_at(peg.spot())
 }
 
-// Returns whether it used the key. While it's hidden, the arrow keys are left to move the selection.
+// Returns whether it used the key. While it's hidden, the arrow keys are left to move the
+// selection.
 pub fn press(event: KeyEvent) -> Bool {
   step = step_for(event.key)
   is_button = event.key is "Enter" | " "

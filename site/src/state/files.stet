@@ -27,7 +27,10 @@ pub fn download_plan() { download(json.encode(document.current), ".json") }
 pub fn switch_to(plan: Plan) {
   tour.stop()
   editor.pick_up(if plan.network.nodes.is_empty() { :path } else { :select })
-  if plan != document.current { toasts.show("Undo or the New menu brings back the plan that was open.") }
+  if plan != document.current {
+    toasts.show("Undo or the New menu brings back the plan that was open.")
+  }
+
   document.replace_with(plan)
   camera.fit()
 }

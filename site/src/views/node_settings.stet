@@ -76,7 +76,8 @@ view NameField(node: NodeId, place: Place) {
     }
 
     kept = if is_taken { @original } else { name else @original }
-    document.adjust(:name(node), plan => _ = plan.network.set_place(node, Place { ..place, name: kept }))
+    document.adjust(:name(node), plan => _ =
+      plan.network.set_place(node, Place { ..place, name: kept }))
   }
 
   <label>

@@ -45,7 +45,9 @@ pub view Tools() {
   </div>
   <p class="overlay hint">
     {hint(editor.tool, editor.pen is not none)}
-    if crosshair.at is not none { <br/>"Arrow keys aim. Enter clicks. Space starts and ends a drag." }
+    if crosshair.at is not none {
+      <br/>"Arrow keys aim. Enter clicks. Space starts and ends a drag."
+    }
   </p>
 }
 
