@@ -27,6 +27,16 @@ A walker can't tell which fork a sign was meant for. So a face is checked in the
 
 A face also leaves a place off until every later fork on the way is signed, and leaves a step-free place off if there are stairs between the sign and its fork. In each case the page says why.
 
+### Short faces
+
+**Lines per face** is 1 to 12, or no limit. The site's is under **Signs**, and a sign follows it unless it's given its own, which applies to each of its faces. An empty site and the example start at 6. A plan that was saved before there were limits opens with none.
+
+When more places could go on a face than it has lines, those marked **Main** come first, then the nearest by the meters that the line shows, then the first name in the alphabet. That ignores case and accents, so Á goes with A, and "Hut 2" is before "Hut 10". Each face chooses for itself, and its lines are then painted by arrow, nearest first.
+
+A place that finds no room at a fork is unsigned there, so it's left off the earlier faces that would send people that way, and takes up no room on them. Routes don't change to find room. The decision is listed where a face that's read would name the place but for its limit, and no other face names it to those walkers. It has no **Fix**. Fix and Fix all never change a limit, a main place or a range, and new posts follow the site's limit.
+
+A place can have a range, **Sign it within**, of 10 to 2,000 whole meters. It's then named only at forks where its line would show that many meters or fewer, and if it's step-free, only where there's a step-free way. Other forks aren't judged on trips to it. A good trip that passes one is counted and marked as signed only near the end, even if all of its forks are out of range.
+
 ### What's proved
 
 These hold for every plan, in any run that finishes. The files are in site/src/rules.
@@ -61,19 +71,15 @@ The proofs start from bearings, distances, where a jog ends and whether an area 
 
 A plan that's opened or loaded is refused if a path or a place lacks its point, two places share a name or a spot, or a number is out of range. Otherwise its paths are joined as if they had just been drawn. Indexes and sums that aren't proved safe are checked too.
 
-## What it assumes
+## Limits
 
-- The site is flat, so any building, tree or rock hides what's behind it, and no path passes over another.
+- The site is flat, so any building, tree or rock hides what's behind it. There are no bridges: a path that's drawn over another always makes a crossroads, so a route could turn where nobody can.
 - A walker applies a sign only at a fork that they read it on the way into, and that's within 12 m of it or within its letters' reach. They ignore an arrow at a fork that has no path within 45° of it.
+- So a sign isn't checked at a fork beyond its letters' reach. Someone who turns in from the side and reads "left: Buses" could turn left at a fork 16 m past the sign, even onto stairs.
+- The three spots needn't be in a row. Separate glimpses between trees count as reading a sign.
+- A bend doesn't join a path that's drawn 1 to 2 m past it. They overlap on the map, but no fork is checked there until the bend is moved.
 - The angles and the letter rule are rules of thumb, and not a standard.
 - If every way from a fork to a step-free place has stairs, that place isn't signed there. The page lists those trips.
-
-## Questions for the owner
-
-- **Should a sign be checked at a fork beyond its letters' reach?** A sign 8 m past one fork is still read by someone who turned in from the side. If it says "left: Buses", they could turn left at a fork 16 m past it, even onto stairs. Ruling that out would take arrows off many ordinary signs, so it's allowed.
-- **Should the three spots have to be in a row?** Three separate glimpses between trees count as reading a sign.
-- **Should a bend join a path that's drawn past it?** If their middles are 1 to 2 m apart, they overlap on the map but aren't joined, so no fork is checked there until the bend is moved. Joining them would also turn a ramp that runs beside stairs into stairs.
-- **Are bridges needed?** A path that's drawn over another always makes a crossroads, so a route could turn where nobody can.
 
 ## The code
 
