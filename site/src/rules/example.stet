@@ -4,11 +4,11 @@ import ./area { Area, Ground, Width }
 import ./geometry { Bearing, Coordinate, Peg }
 import ./network { Network, Surface }
 import ./place { Name, Place, Symbol }
-import ./plan { Plan }
+import ./plan { Plan, empty_site }
 import ./sign { LetterHeight, Sign }
 
 pub fn huldufoss() -> Plan {
-  var plan = Plan { title: "Huldufoss", network: Network(), areas: scenery() }
+  var plan = Plan { ..empty_site(), title: "Huldufoss", areas: scenery() }
   lay_paths(edit plan.network)
   name_places(edit plan.network)
   for sign in signs() { _ = plan.add_sign(sign) }

@@ -4,6 +4,10 @@ import unicode
 
 pub const max_name_length = 40
 
+// The bounds of a place's range, in meters.
+pub const min_range = 10
+pub const max_range = 2000
+
 pub table Symbol | label: Str {
   landmark       | "Landmark"
   bus            | "Bus"
@@ -18,7 +22,17 @@ pub table Symbol | label: Str {
 
 pub type Name = Text where not it.is_blank() and it.char_count() <= max_name_length
 
-pub data Place { name: Name, symbol: Symbol = :landmark, is_step_free: Bool = false }
+pub type SigningRange = Int where min_range <= it <= max_range
+
+// A main place gets a line before any other. One with a `range` is named only at forks that near.
+pub data Place {
+  name: Name,
+  symbol: Symbol = :landmark,
+  is_step_free: Bool = false,
+  is_main: Bool = false,
+  range: SigningRange? = none,
+}
+
 pub Place is Json
 
 // Whether a visitor would take two names on a sign for the same place.

@@ -2,6 +2,7 @@
 import json { Json }
 import ./area { Area }
 import ./junctions { knit, merge }
+import ./line_limit { LineLimit, usual_limit }
 import ./network { Network }
 import ./sign { Sign }
 
@@ -12,9 +13,13 @@ pub data Plan {
   network: Network,
   signs: Map<SignId, Sign> = Map(),
   areas: List<Area> = [],
+  // The default is for plans that were saved before there were limits.
+  line_limit: LineLimit = :unlimited,
 }
 
 pub Plan is Json
+
+pub fn empty_site() -> Plan { Plan { network: Network(), line_limit: usual_limit } }
 
 // A new sign takes the lowest free number, and the others keep theirs.
 pub fn Plan.add_sign(edit self, sign: Sign) -> SignId {

@@ -1,5 +1,6 @@
 import ./geometry { Peg }
-import ./sites { Sketch, corner_peg, three_ways, with_signs }
+import ./place { Place }
+import ./sites { Sketch, cafe, corner_peg, post, three_ways, with_signs }
 import ./example { huldufoss }
 
 test "a plan that the page saved is read back as it was" {
@@ -33,4 +34,36 @@ test "a file with two places on one spot is refused" {
   text = json.encode(with_signs(three_ways(), []))
   expect read_plan(text) is not none
   expect read_plan(text.replace(`"y":-40`, `"y":40`)) is none
+}
+
+fn with_every_setting() -> Plan {
+  var plan = with_signs(three_ways(), [
+    post(-3, 0, 180),
+    Sign { ..post(3, 3, 0), own_limit: :at_most(2) },
+    Sign { ..post(3, -3, 90), own_limit: :unlimited },
+  ])
+
+  plan.line_limit = :at_most(4)
+  _ = plan.network.set_place(cafe, Place { name: "Café", is_main: true, range: 64 })
+  plan
+}
+
+test "limits, main places and ranges are read back as they were" {
+  expect read_plan(json.encode(with_every_setting())) == with_every_setting()
+}
+
+fn opens_with(field: Str, was: Str, number: Str) -> Bool {
+  text = json.encode(with_every_setting())
+  expect text.contains(`"` + field + `":` + was)
+  read_plan(text.replace(`"` + field + `":` + was, `"` + field + `":` + number)) is not none
+}
+
+test "a file with a limit or a range that's out of bounds is refused" {
+  for was in ["4", "2"] {
+    expect ["1", "12"].all(lines => opens_with("at_most", was, lines))
+    expect not ["0", "13", "-1", "2.5", "null"].any(lines => opens_with("at_most", was, lines))
+  }
+
+  expect ["10", "2000"].all(meters => opens_with("range", "64", meters))
+  expect not ["9", "2001", "0", "64.5", `"64"`].any(meters => opens_with("range", "64", meters))
 }

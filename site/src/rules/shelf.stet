@@ -1,8 +1,7 @@
 // The plans that New and Open have replaced. Undo doesn't outlast the page, so they're kept here.
 import json { Json }
 import ./example { huldufoss }
-import ./network { Network }
-import ./plan { Plan }
+import ./plan { Plan, empty_site }
 
 const shelf_size = 10
 
@@ -12,7 +11,7 @@ pub Shelf is Json
 
 // A plan that New can make again isn't kept, so that it doesn't push anyone's work off the end.
 pub fn Shelf.keep(edit self, plan: Plan) {
-  if plan == huldufoss() or plan == (Plan { network: Network() }) { return }
+  if plan == huldufoss() or plan == empty_site() { return }
   @plans.retain(other => other != plan)
   @plans.insert(0, plan)
   @plans.truncate(shelf_size)
@@ -21,9 +20,9 @@ pub fn Shelf.keep(edit self, plan: Plan) {
 test "the shelf has the last ten plans that someone worked on, once each" {
   var shelf = Shelf {}
   for number in [1, 2, 3, 4, 5, 6, 7, 8, 9, 10, 11, 5] {
-    shelf.keep(Plan { title: "{number}", network: Network() })
+    shelf.keep(Plan { ..empty_site(), title: "{number}" })
     shelf.keep(huldufoss())
-    shelf.keep(Plan { network: Network() })
+    shelf.keep(empty_site())
   }
 
   expect shelf.plans.map(plan => plan.title).join(" ") == "5 11 10 9 8 7 6 4 3 2"

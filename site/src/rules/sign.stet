@@ -3,6 +3,7 @@ import json { Json }
 import ./area { Area }
 import ./geometry { Bearing, Peg, Segment, Spot, angle_between, turned }
 import ./legibility { is_legible }
+import ./line_limit { LineLimit }
 
 pub const min_letter_mm = 20
 pub const max_letter_mm = 200
@@ -20,8 +21,16 @@ pub type LetterHeight = Int where min_letter_mm <= it <= max_letter_mm
 
 pub type Side = front | back
 
-// `facing` is the way that the front looks, which is toward its readers.
-pub data Sign { at: Peg, facing: Bearing, letter_mm: LetterHeight = 50, is_two_sided: Bool = false }
+// `facing` is the way that the front looks, which is toward its readers. A sign with no
+// `own_limit` follows the site's.
+pub data Sign {
+  at: Peg,
+  facing: Bearing,
+  letter_mm: LetterHeight = 50,
+  is_two_sided: Bool = false,
+  own_limit: LineLimit? = none,
+}
+
 pub Sign is Json
 
 // The sides that have writing on them.

@@ -2,8 +2,7 @@ import icons { Icon }
 import uploads
 import widgets/menus
 import ../rules/example { huldufoss }
-import ../rules/network { Network }
-import ../rules/plan { Plan }
+import ../rules/plan { empty_site }
 import ../rules/words { site_name }
 import ../state/commands
 import ../state/document
@@ -39,7 +38,7 @@ pub view TopBar() {
       view label() {
         <Icon name={icons.file_plus}/><span class="wide-only">"New"</span>
       }
-      <menus.MenuItem on.click={files.switch_to(Plan { network: Network() })}>
+      <menus.MenuItem on.click={files.switch_to(empty_site())}>
         "Empty site"
       </menus.MenuItem>
       <menus.MenuItem on.click={files.switch_to(huldufoss())}>"Example waterfall"</menus.MenuItem>
