@@ -10,12 +10,15 @@ pub type Fault =
   | no_sign
   // The best sight that anyone gets of any sign here. If that's `readable`, it was too brief.
   | unread(SignId, Sight)
+  | no_room(SignId)
   | no_clear_arrow(SignId)
   | misleading(sign: SignId, fork: NodeId)
   | before_stairs(SignId)
   | only_by_stairs
 
 pub data Gap { approach: Approach, fault: Fault, places: List<NodeId> = [], trips: Int = 0 }
+
+pub fn Gap.is_for_want_of_room(self) -> Bool { @fault is :no_room(_) }
 
 pub fn Gap.is_met_on(self, trip: Trip) -> Bool {
   @places.has(trip.to) and trip.decisions.any(decision => decision.approach == @approach)
@@ -81,6 +84,7 @@ fn fault_of(plan: Plan, signage: Signage, approach: Approach, verdict: Verdict) 
   match verdict {
     :signed(_, _) | :held(_) => none
     :nothing_to_read => nearest_miss(plan, signage, approach)
+    :no_room(sign) => :no_room(sign)
     :no_clear_arrow(sign) => :no_clear_arrow(sign)
     :misleading(sign, fork) => :misleading(sign, fork)
     :before_stairs(sign) => :before_stairs(sign)

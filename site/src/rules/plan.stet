@@ -21,6 +21,8 @@ pub Plan is Json
 
 pub fn empty_site() -> Plan { Plan { network: Network(), line_limit: usual_limit } }
 
+pub fn Plan.limit_of(self, sign: SignId) -> LineLimit { @signs[sign].own_limit else @line_limit }
+
 // A new sign takes the lowest free number, and the others keep theirs.
 pub fn Plan.add_sign(edit self, sign: Sign) -> SignId {
   claim not (old @signs).has(result) and @signs.get(result) == sign

@@ -2,16 +2,17 @@
 // was meant for. They obey any face that they can read, and otherwise keep going where there's only
 // one way on.
 import ./arrow { Arrow, follow, may_take, sends_readers }
+import ./board { Line, is_named_on, is_unbroken, wanted_arrow }
 import ./face { Approach, Face, is_face_of, is_listed, is_true_reading }
 import ./geometry { Bearing }
 import ./legibility { can_read, could_be_for, heading_on, is_way_in, may_head }
 import ./network { Network, NodeId }
 import ./plan { Plan }
 import ./routes { Routes, is_walk }
-import ./signage { Line, Signage, draft_is_painted, is_named_on, is_signage_of }
+import ./signage { Signage, is_signage_of }
 import ./survey { Survey, is_survey_of }
 import ./trip { Trip, approach_at, is_decision, is_judged, is_true_trip, is_walked, keeps_to_route }
-import ./trail { draft_arrow, final_arrow, has_draft, misleads, next_stop, shares_trail, trail_end }
+import ./trail { draft_arrow, misleads, next_stop, shares_trail }
 
 part proofs/promises
 

@@ -1,5 +1,5 @@
-// Finds a sign that closes a gap. A face that someone can already read is never changed, so closing
-// one gap doesn't open another.
+// Finds a sign that closes a gap. A face that someone can already read is never moved or turned, so
+// closing one gap opens another only where the places that it lets through compete for room.
 import ./face { Approach, faces_of }
 import ./gap { Gap }
 import ./geometry { Peg, turned }
@@ -39,9 +39,14 @@ pub fn Remedy.apply(self, edit plan: Plan) -> SignId {
   }
 }
 
+// No sign helps where every way has stairs, and what to leave off a full face is up to the officer.
+pub fn has_fix(gap: Gap) -> Bool {
+  gap.fault != :only_by_stairs and not gap.is_for_want_of_room()
+}
+
 // The cheapest of the remedies that give arrows to the most of the gap's places.
 pub fn remedy_for(plan: Plan, signage: Signage, gap: Gap) -> Remedy? {
-  if gap.fault == :only_by_stairs { return none }
+  if not has_fix(gap) { return none }
   var best: Remedy? = none, most = 0
   for remedy in candidates(plan, signage, gap.approach) {
     var mended = copy plan
@@ -83,7 +88,7 @@ fn candidates(plan: Plan, signage: Signage, approach: Approach) -> List<Remedy> 
       if not plan.signs[id].is_two_sided { remedies.push(:write_on_back(id)) }
     } else {
       for sign in refitted(plan, plan.signs[id], approach) + copy posts {
-        remedies.push(:alter(id, sign))
+        remedies.push(:alter(id, Sign { ..sign, own_limit: plan.signs[id].own_limit }))
       }
     }
   }

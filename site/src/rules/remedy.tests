@@ -1,5 +1,8 @@
+import ./area { Area }
+import ./example { huldufoss }
 import ./sites {
-  Sketch, buses, crowded_site, falls, middle, post, three_ways, two_forks, with_signs,
+  Sketch, buses, crowded_site, falls, middle, post, signed_example, three_ways, two_forks,
+  with_signs,
 }
 
 fn remedy_from(from: Int, signs: [Sign]) -> Remedy? {
@@ -40,4 +43,33 @@ fn check_remedies(take plan: Plan) {
 test "a remedy always helps, and makes no trip worse" (sketch: Sketch, seed: u32) {
   check_remedies(with_signs(sketch.network(), []))
   check_remedies(crowded_site(seed))
+}
+
+test "nothing is added for want of room" {
+  var plan = signed_example()
+  plan.signs[14].own_limit = :at_most(1)
+  before = copy plan
+  close_all_gaps(edit plan)
+  expect plan == before and Survey(plan).gaps.size == 1
+}
+
+test "short faces don't change what Fix all does to the example" {
+  var plan = Plan { ..huldufoss(), line_limit: :at_most(2) }
+  expect Survey(plan).trips.count(trip => trip.is_signed()) == 13
+  close_all_gaps(edit plan)
+  expect plan == Plan { ..signed_example(), line_limit: :at_most(2) }
+  gaps = Survey(plan).gaps
+  expect not gaps.is_empty() and gaps.all(gap => gap.is_for_want_of_room())
+}
+
+test "a sign that Fix turns or moves keeps its own limit" {
+  short = Sign { ..post(-6, 0, 270), own_limit: :at_most(1) }
+  expect remedy_from(buses, [short]) == :alter(1, Sign { ..short, facing: 180 })
+
+  // Among trees, no facing would help.
+  var plan = with_signs(three_ways(), [short])
+  plan.areas.push(Area { ground: :trees, from: short.at, to: short.at.shifted(0, 30), width: 6 })
+  close_all_gaps(edit plan)
+  expect plan.signs[1].at != short.at and plan.signs[1].own_limit == :at_most(1)
+  expect plan.signs.all((id, sign) => id == 1 or sign.own_limit is none)
 }

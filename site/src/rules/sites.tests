@@ -2,10 +2,12 @@
 import random
 import ./area { Area, Ground }
 import ./drawing { draw_path }
+import ./example { huldufoss }
 import ./geometry { Bearing, Peg, turned }
 import ./network { Link, Network, NodeId, Surface }
 import ./place { Place }
 import ./plan { Plan }
+import ./remedy { close_all_gaps }
 import ./sign { Sign }
 
 pub const middle = 1
@@ -224,4 +226,31 @@ pub fn close_forks() -> Network {
   }
 
   network
+}
+
+//   West -- fork -- East     The sign stands 4 m north of the fork, and faces the gate.
+//            |
+//           Gate
+pub fn gate_and_two_ways() -> Plan {
+  var network = Network()
+  fork = network.add_node(Peg { x: 0, y: 0 })
+  for (name, x, y) in [("Gate", 0, 40), ("West", -30, 0), ("East", 30, 0)] {
+    node = network.add_node(Peg { x, y })
+    network.join(fork, node, :level)
+    _ = network.set_place(node, Place { name })
+  }
+
+  with_signs(network, [post(0, -4, 180)])
+}
+
+// The example after Fix all.
+pub fn signed_example() -> Plan {
+  var plan = huldufoss()
+  close_all_gaps(edit plan)
+  plan
+}
+
+pub fn make_main(edit plan: Plan, name: Str) {
+  node = plan.network.place_named(name) else panic("it's a place")
+  _ = plan.network.set_place(node, Place { ..plan.network.places[node], is_main: true })
 }

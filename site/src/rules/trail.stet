@@ -1,5 +1,5 @@
-// The trail of arrows to one destination. A face names the destination only if the trail goes on
-// unbroken from there, so nobody who has begun to follow it is left at a fork with no arrow.
+// The trail of arrows to one destination: where it has choices, and the arrow that each face would
+// have for it. board.stet decides which of those are painted.
 import ./arrow { Arrow, arrow_toward, follow, points_to_a_path, sends_readers }
 import ./face { Approach, Face, Reading }
 import ./network { Network, NodeId }
@@ -84,23 +84,4 @@ pub fn draft_arrow(network: Network, routes: Routes, face: Face) -> Arrow? {
 
 pub fn has_draft(network: Network, routes: Routes, faces: [Face], approach: Approach) -> Bool {
   faces.any(face => face.is_read_on(approach) and draft_arrow(network, routes, face) is not none)
-}
-
-// How far someone who leaves `from` for the goal gets without guessing. That's the goal itself if
-// the trail is unbroken, and none if there's no route.
-pub fn trail_end(network: Network, routes: Routes, faces: [Face], from: NodeId) -> NodeId? {
-  claim terminates
-  decreases routes.hops.get(from)?.steps else 0
-
-  at = try routes.next(from)
-  if at == routes.goal { return at }
-  has_choice = network.only_way_on(from, at) is none
-  if has_choice and not has_draft(network, routes, faces, Approach { from, at }) { return at }
-  trail_end(network, routes, faces, at)
-}
-
-// The arrow that's really painted.
-pub fn final_arrow(network: Network, routes: Routes, faces: [Face], face: Face) -> Arrow? {
-  arrow = try draft_arrow(network, routes, face)
-  if trail_end(network, routes, faces, face.fork) == routes.goal { arrow } else { none }
 }

@@ -1,18 +1,21 @@
 // Walks a visitor from each place to every other, and notes what they find at each fork.
 import ./arrow { Arrow }
+import ./board { Line, is_named_on, is_unbroken }
 import ./face { Approach }
 import ./network { Network, NodeId }
 import ./plan { SignId }
 import ./routes { Routes, has_route, is_walk, misses_no_way, routes_to }
 import ./sign { Walker }
-import ./signage { Line, Signage, draft_is_painted, is_named_on }
-import ./trail { has_draft, is_barred_by_stairs, misled_fork, trail_end }
+import ./signage { Signage }
+import ./trail { draft_arrow, has_draft, is_barred_by_stairs, misled_fork }
 
 pub type Verdict =
   | signed(board: Size, arrow: Arrow)
   // There's a face for the arrow, which is held back until a later fork is signed.
   | held(until: NodeId)
   | nothing_to_read
+  // The sign would name the place, but for its limit.
+  | no_room(SignId)
   | no_clear_arrow(SignId)
   // The sign is also read before another fork, where the arrow could send people astray.
   | misleading(sign: SignId, fork: NodeId)
@@ -90,7 +93,8 @@ pub spec fn is_judged(signage: Signage, trip: Trip) -> Bool {
       decision.step < trip.nodes.size - 1
         and decision.approach == approach_at(trip.nodes, decision.step)
         and is_decision(signage.network, decision.approach)
-        and (decision.verdict is :signed(_, _)) == is_named_on(signage, trip.to, decision.approach)
+        and (decision.verdict is :signed(_, _))
+          == is_named_on(signage.boards, trip.to, decision.approach)
     })
 }
 
@@ -190,8 +194,7 @@ fn walk(signage: Signage, any_way: Routes, from: NodeId) -> Trip {
     invariant is_explained(trip)
       or (approach.from is some(last)
         and signed_way.next(last) == approach.at
-        and trail_end(network, signed_way, signage.faces, last) is some(end)
-        and end != to)
+        and not is_unbroken(network, signed_way, signage.boards, last))
 
     if network.only_way_on(approach.from, approach.at) is none {
       verdict = judge(signage, approach, to)
@@ -209,7 +212,7 @@ fn walk(signage: Signage, any_way: Routes, from: NodeId) -> Trip {
 
 fn judge(signage: Signage, approach: Approach, place: NodeId) -> Verdict {
   // A decision counts as signed just when a face that can be read on the way in names the place.
-  claim (result is :signed(_, _)) == is_named_on(signage, place, approach)
+  claim (result is :signed(_, _)) == is_named_on(signage.boards, place, approach)
   claim if result is :signed(board, arrow) {
     board < signage.boards.size
       and signage.boards[board].face.is_read_on(approach)
@@ -217,8 +220,7 @@ fn judge(signage: Signage, approach: Approach, place: NodeId) -> Verdict {
   }
 
   claim if result is :held(until) {
-    until != place
-      and trail_end(signage.network, signage.routes[place], signage.faces, approach.at) == until
+    until != place and signage.trail_end(signage.routes[place], approach.at) == until
   }
 
   claim if has_draft(
@@ -237,26 +239,24 @@ fn judge(signage: Signage, approach: Approach, place: NodeId) -> Verdict {
     }
   }
 
-  verdict = why_unsigned(signage, approach, signage.routes[place])
-  if verdict == :held(place) {
-    proof draft_is_painted(signage, place, approach)
-  }
-
-  verdict
+  why_unsigned(signage, approach, signage.routes[place])
 }
 
 fn why_unsigned(signage: Signage, approach: Approach, routes: Routes) -> Verdict {
   claim result is not :signed(_, _)
 
   if routes.next(approach.at) is none { return :only_by_stairs }
-  face = signage.faces.first_where(each => each.is_read_on(approach)) else return :nothing_to_read
-  if not has_draft(signage.network, routes, signage.faces, approach) {
-    if is_barred_by_stairs(signage.network, routes, face) { return :before_stairs(face.sign) }
-    fork = misled_fork(signage.network, routes, face) else return :no_clear_arrow(face.sign)
-    return :misleading(face.sign, fork)
+  faces = signage.faces.filter(face => face.is_read_on(approach))
+  if faces.first_where(face => draft_arrow(signage.network, routes, face) is not none)
+      is some(face) {
+    end = signage.trail_end(routes, approach.at) else panic("it has a route")
+    return if end == routes.goal { :no_room(face.sign) } else { :held(end) }
   }
 
-  :held(trail_end(signage.network, routes, signage.faces, approach.at) else panic("it has a route"))
+  face = faces.first() else return :nothing_to_read
+  if is_barred_by_stairs(signage.network, routes, face) { return :before_stairs(face.sign) }
+  fork = misled_fork(signage.network, routes, face) else return :no_clear_arrow(face.sign)
+  :misleading(face.sign, fork)
 }
 
 // How far along a trip its node at position `step` is.

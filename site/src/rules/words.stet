@@ -64,6 +64,7 @@ pub fn explain(network: Network, fault: Fault) -> Text {
   match fault {
     :no_sign => "There's no sign here."
     :unread(sign, sight) => "Sign {sign} {complaint(sight)}."
+    :no_room(sign) => "Sign {sign} has no room for more lines."
     :no_clear_arrow(sign) => "No arrow on sign {sign} would mean the same path to everyone."
     :misleading(sign, fork) =>
       "Sign {sign} is also read at {node_name(network, fork)}, where its arrow could mislead."
@@ -93,6 +94,7 @@ pub fn narrate(signage: Signage, verdict: Verdict) -> Text {
     :signed(board, arrow) => "Sign {signage.boards[board].face.sign} says {arrow.label}."
     :held(fork) => "The arrow is left off until {node_name(signage.network, fork)} is signed."
     :nothing_to_read => "No sign can be read, so they have to guess."
+    :no_room(sign) => explain(signage.network, :no_room(sign))
     :no_clear_arrow(sign) => explain(signage.network, :no_clear_arrow(sign))
     :misleading(sign, fork) => explain(signage.network, :misleading(sign, fork))
     :before_stairs(sign) => explain(signage.network, :before_stairs(sign))

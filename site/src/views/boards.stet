@@ -1,10 +1,10 @@
 // Sign faces, as they would be painted.
 import icons { Icon }
 import ../rules/arrow { Arrow }
+import ../rules/board { Board }
 import ../rules/face { max_setback }
 import ../rules/plan { SignId }
 import ../rules/sign { Sign }
-import ../rules/signage { Board }
 import ../rules/words { compass, node_name, place_names }
 import ../state/document
 import ../state/editor

@@ -3,7 +3,7 @@ import icons { Icon }
 import widgets/toasts
 import ../rules/gap { Gap }
 import ../rules/network { NodeId }
-import ../rules/remedy { close_all_gaps, remedy_for }
+import ../rules/remedy { close_all_gaps, has_fix, remedy_for }
 import ../rules/trip { Trip }
 import ../rules/words { approach_name, explain, place_names, report }
 import ../state/camera
@@ -94,7 +94,7 @@ view GapCard(gap: Gap) {
       <button class="ghost small" aria-label="Walk into {@title}" on.click={walk_into(gap)}>
         <Icon name={icons.footprints}/>"Walk it"
       </button>
-      if gap.fault != :only_by_stairs {
+      if has_fix(gap) {
         <button class="small" aria-label="Fix {@title}" on.click={fix(gap)}>"Fix"</button>
       }
     </div>

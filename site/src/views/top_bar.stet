@@ -38,9 +38,7 @@ pub view TopBar() {
       view label() {
         <Icon name={icons.file_plus}/><span class="wide-only">"New"</span>
       }
-      <menus.MenuItem on.click={files.switch_to(empty_site())}>
-        "Empty site"
-      </menus.MenuItem>
+      <menus.MenuItem on.click={files.switch_to(empty_site())}>"Empty site"</menus.MenuItem>
       <menus.MenuItem on.click={files.switch_to(huldufoss())}>"Example waterfall"</menus.MenuItem>
       for i, plan in document.earlier_plans key i {
         places = plan.network.places.size.with_noun("place", "places")

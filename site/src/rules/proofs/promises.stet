@@ -9,8 +9,7 @@ spec fn steps(signage: Signage, place: NodeId, node: NodeId) -> Int {
 spec fn is_on_trail(signage: Signage, place: NodeId, from: NodeId, at: NodeId) -> Bool {
   signage.routes.has(place)
     and signage.routes[place].next(from) == at
-    and next_stop(signage.network, signage.routes[place], from) is some(stop)
-    and (stop.at == place or is_named_on(signage, place, stop))
+    and is_unbroken(signage.network, signage.routes[place], signage.boards, from)
 }
 
 spec fn is_drafted(plan: Plan, routes: Routes, face: Face, arrow: Arrow) -> Bool {
@@ -69,35 +68,15 @@ proof fn other_fork_is_safe(
   }
 }
 
-proof fn trail_from_later_node(
-  network: Network,
-  routes: Routes,
-  faces: [Face],
-  from: NodeId,
-  later: NodeId,
-) {
-  require trail_end(network, routes, faces, from) == routes.goal
-  require routes.passes(from, later) and later != routes.goal
-  claim trail_end(network, routes, faces, later) == routes.goal
-  decreases routes.hops.get(from)?.steps else 0
-
-  if routes.next(from) is some(next) and next != later {
-    trail_from_later_node(network, routes, faces, next, later)
-  }
-}
-
-proof fn unbroken_trail_is_joined(signage: Signage, place: NodeId, from: NodeId) {
+proof fn trail_from_later_node(signage: Signage, place: NodeId, from: NodeId, later: NodeId) {
   require signage.routes.has(place)
-  require trail_end(signage.network, signage.routes[place], signage.faces, from) == place
-  claim signage.routes[place].next(from) is some(at) and is_on_trail(signage, place, from, at)
+  require is_unbroken(signage.network, signage.routes[place], signage.boards, from)
+  require signage.routes[place].passes(from, later) and later != place
+  claim is_unbroken(signage.network, signage.routes[place], signage.boards, later)
   decreases steps(signage, place, from)
 
-  if signage.routes[place].next(from) is some(at) and at != place {
-    if signage.network.only_way_on(from, at) is none {
-      draft_is_painted(signage, place, Approach { from, at })
-    } else {
-      unbroken_trail_is_joined(signage, place, at)
-    }
+  if signage.routes[place].next(from) is some(next) and next != later {
+    trail_from_later_node(signage, place, next, later)
   }
 }
 
@@ -116,19 +95,16 @@ proof fn line_joins_trail(
   claim is_on_trail(signage, line.place, approach.at, to)
 
   (network, routes, face) = (signage.network, signage.routes[line.place], signage.faces[board])
-  prove final_arrow(network, routes, signage.faces, face) == line.arrow
+  prove wanted_arrow(network, routes, signage.boards, face) == line.arrow
   if approach.at == face.fork {
     own_fork_is_clear(plan, routes, face, line.arrow, approach)
-    unbroken_trail_is_joined(signage, line.place, approach.at)
   } else {
     other_fork_is_safe(plan, routes, face, line.arrow, approach, to)
     if next_stop(network, routes, approach.at) is some(stop)
         and stop.at != line.place
         and not face.is_read_on(stop) {
-      trail_from_later_node(network, routes, signage.faces, face.fork, approach.at)
-
       // The other fork is further along this face's own trail, so it's unbroken from there too.
-      unbroken_trail_is_joined(signage, line.place, approach.at)
+      trail_from_later_node(signage, line.place, face.fork, approach.at)
     }
   }
 }
@@ -195,7 +171,7 @@ proof fn stays_on_trail(
 }
 
 proof fn named_place_is_pointed(plan: Plan, signage: Signage, place: NodeId, approach: Approach) {
-  require is_signage_of(plan, signage) and is_named_on(signage, place, approach)
+  require is_signage_of(plan, signage) and is_named_on(signage.boards, place, approach)
   claim signage.routes.get(place)?.next(approach.at) is some(next)
     and is_pointed(plan, signage, place, approach, next)
 
@@ -203,7 +179,7 @@ proof fn named_place_is_pointed(plan: Plan, signage: Signage, place: NodeId, app
     board => board.face.is_read_on(approach) and board.lines.any(line => line.place == place)
   ) is some(i) and signage.boards[i].lines.first_where(line => line.place == place) is some(line) {
     (routes, face) = (signage.routes[place], signage.boards[i].face)
-    prove final_arrow(signage.network, routes, signage.faces, face) == line.arrow
+    prove wanted_arrow(signage.network, routes, signage.boards, face) == line.arrow
     prove is_face_of(plan, plan.signs[face.sign], face)
     prove reads(plan, face, approach)
     own_fork_is_clear(plan, routes, face, line.arrow, approach)
