@@ -1,10 +1,10 @@
-// What's left on the faces once they have limits.
+// What's left on the faces once they have limits, and places have ranges.
 import ./geometry { Peg }
 import ./line_limit { LineCount }
 import ./place { Name, Place }
 import ./plan { Plan, SignId }
 import ./signage { Signage }
-import ./sites { gate_and_two_ways, make_main, signed_example }
+import ./sites { gate_and_two_ways, give_range, make_main, signed_example }
 import ./survey { Survey }
 import ./words { approach_name, explain, place_names }
 
@@ -116,4 +116,35 @@ test "the meters that a line shows decide, and not the exact distance" {
   expect names(plan, 1) == ["East"]
   plan.network.move_node(plan.network.add_node(Peg { x: 30, y: -5 }), Peg { x: 30, y: -6 })
   expect names(plan, 1) == ["West"]
+}
+
+fn sides_naming(plan: Plan, name: Str) -> List<Text> {
+  place = plan.network.place_named(name) else panic("it's a place")
+  boards = Signage(plan).boards.filter(board => board.names(place))
+  boards.map(board => "{board.face.sign} {board.face.side.name}")
+}
+
+test "a place with a range is named only where its line shows that many meters or fewer" {
+  var plan = signed_example()
+  everywhere = sides_naming(plan, "Toilets")
+  give_range(edit plan, "Toilets", 64)
+  within_64 = sides_naming(plan, "Toilets")
+  expect everywhere.filter(side => not within_64.has(side)) == ["10 front", "11 front", "13 front"]
+
+  survey = Survey(plan)
+  near_the_end = survey.trips.filter(trip => trip.is_signed_only_near_the_end())
+  expect survey.gaps.is_empty() and good_trips(plan) == 42
+  expect place_names(plan.network, near_the_end.map(trip => trip.from))
+    == "Waterfall, Clifftop, Campsite"
+
+  give_range(edit plan, "Toilets", 63)
+  within_63 = sides_naming(plan, "Toilets")
+  expect within_64.filter(side => not within_63.has(side)) == ["6 back", "8 front"]
+  expect within_63.has("12 front")
+}
+
+test "a place that's out of range leaves its line to the next" {
+  var plan = with_names("East", "West")
+  give_range(edit plan, "East", 29)
+  expect names(plan, 1) == ["West"] and left_off(plan, 1) == [""]
 }

@@ -82,7 +82,7 @@ fn fault_of(plan: Plan, signage: Signage, approach: Approach, verdict: Verdict) 
   claim (result is not none) == verdict.is_fault()
 
   match verdict {
-    :signed(_, _) | :held(_) => none
+    :signed(_, _) | :held(_) | :out_of_range => none
     :nothing_to_read => nearest_miss(plan, signage, approach)
     :no_room(sign) => :no_room(sign)
     :no_clear_arrow(sign) => :no_clear_arrow(sign)

@@ -12,7 +12,7 @@ import ./routes { Routes, is_walk }
 import ./signage { Signage, is_signage_of }
 import ./survey { Survey, is_survey_of }
 import ./trip { Trip, approach_at, is_decision, is_judged, is_true_trip, is_walked, keeps_to_route }
-import ./trail { draft_arrow, misleads, next_stop, shares_trail }
+import ./trail { draft_arrow, is_in_range, misleads, next_stop, shares_trail }
 
 part proofs/promises
 
@@ -143,8 +143,8 @@ pub proof fn arrows_are_clear(
 }
 
 // When the list of unsigned decisions is empty, nobody is left guessing at a fork. Between any two
-// places that `way` shows to be joined, there's a trip on which each choice has an arrow that the
-// walker can read.
+// places that `way` shows to be joined, there's a trip on which each choice that's in range has an
+// arrow that the walker can read.
 pub proof fn nobody_guesses(plan: Plan, survey: Survey, way: [NodeId]) {
   require is_survey_of(plan, survey) and survey.gaps.is_empty()
   require is_walk(plan.network, way, false)
@@ -162,7 +162,7 @@ pub proof fn nobody_guesses(plan: Plan, survey: Survey, way: [NodeId]) {
 }
 
 // `nodes` lead from one place to the other, and an arrow points to the next wherever there's a
-// choice.
+// choice within the place's range.
 pub spec fn is_guided(
   plan: Plan,
   signage: Signage,
@@ -174,7 +174,8 @@ pub spec fn is_guided(
     and nodes[0] == from
     and nodes[nodes.size - 1] == to
     and every step in 0..nodes.size - 1 {
-      if plan.network.has_choice(approach_at(nodes, step).from, nodes[step]) {
+      if plan.network.has_choice(approach_at(nodes, step).from, nodes[step])
+          and is_in_range(plan.network, signage.routes[to], nodes[step]) {
         is_pointed(plan, signage, to, approach_at(nodes, step), nodes[step + 1])
       }
     }

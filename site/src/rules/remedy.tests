@@ -1,8 +1,8 @@
 import ./area { Area }
 import ./example { huldufoss }
 import ./sites {
-  Sketch, buses, crowded_site, falls, middle, post, signed_example, three_ways, two_forks,
-  with_signs,
+  Sketch, buses, crowded_site, falls, give_range, middle, post, signed_example, three_ways,
+  two_forks, with_signs,
 }
 
 fn remedy_from(from: Int, signs: [Sign]) -> Remedy? {
@@ -72,4 +72,11 @@ test "a sign that Fix turns or moves keeps its own limit" {
   close_all_gaps(edit plan)
   expect plan.signs[1].at != short.at and plan.signs[1].own_limit == :at_most(1)
   expect plan.signs.all((id, sign) => id == 1 or sign.own_limit is none)
+}
+
+test "nothing is added for a fork that's out of range" {
+  var plan = with_signs(three_ways(), [])
+  for name in ["Buses", "Falls", "Café"] { give_range(edit plan, name, 39) }
+  close_all_gaps(edit plan)
+  expect plan.signs.size == 0 and Survey(plan).gaps.is_empty()
 }

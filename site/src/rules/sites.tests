@@ -5,7 +5,7 @@ import ./drawing { draw_path }
 import ./example { huldufoss }
 import ./geometry { Bearing, Peg, turned }
 import ./network { Link, Network, NodeId, Surface }
-import ./place { Place }
+import ./place { Place, SigningRange }
 import ./plan { Plan }
 import ./remedy { close_all_gaps }
 import ./sign { Sign }
@@ -253,4 +253,9 @@ pub fn signed_example() -> Plan {
 pub fn make_main(edit plan: Plan, name: Str) {
   node = plan.network.place_named(name) else panic("it's a place")
   _ = plan.network.set_place(node, Place { ..plan.network.places[node], is_main: true })
+}
+
+pub fn give_range(edit plan: Plan, name: Str, range: SigningRange) {
+  node = plan.network.place_named(name) else panic("it's a place")
+  _ = plan.network.set_place(node, Place { ..plan.network.places[node], range })
 }

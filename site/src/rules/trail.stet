@@ -5,9 +5,16 @@ import ./face { Approach, Face, Reading }
 import ./network { Network, NodeId }
 import ./routes { Routes }
 
+// Whether the goal is to be signed at a fork. With a range, that takes a route that's short enough.
+pub fn is_in_range(network: Network, routes: Routes, fork: NodeId) -> Bool {
+  range = network.places.get(routes.goal)?.range else return true
+  routes.hops.has(fork) and routes.meters_from(fork) <= range
+}
+
 // The arrow for the goal that's right at a face's own fork. A face that is only read by people who
-// are walking away from the goal has none.
+// are walking away from the goal has none, and nor has one that's out of its range.
 fn own_arrow(network: Network, routes: Routes, face: Face) -> Arrow? {
+  if not is_in_range(network, routes, face.fork) { return none }
   next = try routes.next(face.fork)
   if face.readings.all(reading => reading.approach.from == next) { return none }
   arrow_toward(network, face, next)
@@ -68,6 +75,7 @@ pub fn misled_fork(network: Network, routes: Routes, face: Face) -> NodeId? {
 
 // The arrow that a face would have for the goal, if the rest of the trail were signed.
 pub fn draft_arrow(network: Network, routes: Routes, face: Face) -> Arrow? {
+  claim result is none or is_in_range(network, routes, face.fork)
   claim if result is some(arrow) {
     routes.next(face.fork) is some(next) and sends_readers(network, face, arrow, next)
   }

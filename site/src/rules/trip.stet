@@ -7,7 +7,7 @@ import ./plan { SignId }
 import ./routes { Routes, has_route, is_walk, misses_no_way, routes_to }
 import ./sign { Walker }
 import ./signage { Signage }
-import ./trail { draft_arrow, has_draft, is_barred_by_stairs, misled_fork }
+import ./trail { draft_arrow, has_draft, is_barred_by_stairs, is_in_range, misled_fork }
 
 pub type Verdict =
   | signed(board: Size, arrow: Arrow)
@@ -23,9 +23,13 @@ pub type Verdict =
   | before_stairs(SignId)
   // The place is step-free, and every way from here has stairs, so it mustn't be signed.
   | only_by_stairs
+  // The place is signed only nearer to it, so this fork isn't judged.
+  | out_of_range
+
+pub fn Verdict.is_guess(self) -> Bool { self is not :signed(_, _) and self != :out_of_range }
 
 // Something is wrong at this very fork, and it isn't just waiting for a later one.
-pub spec fn Verdict.is_fault(self) -> Bool { self is not :signed(_, _) and self is not :held(_) }
+pub spec fn Verdict.is_fault(self) -> Bool { @is_guess() and self is not :held(_) }
 
 // `step` is the fork's position among the trip's nodes.
 pub data Decision { step: Size, approach: Approach, verdict: Verdict }
@@ -41,12 +45,17 @@ pub data Trip {
 }
 
 pub fn Trip.guesses(self) -> Int {
-  claim (result == 0) == every decision in @decisions { decision.verdict is :signed(_, _) }
+  claim (result == 0)
+    == every decision in @decisions { decision.verdict is :signed(_, _) | :out_of_range }
 
-  @decisions.count(decision => decision.verdict is not :signed(_, _))
+  @decisions.count(decision => decision.verdict.is_guess())
 }
 
 pub fn Trip.is_signed(self) -> Bool { not @nodes.is_empty() and @guesses() == 0 }
+
+pub fn Trip.is_signed_only_near_the_end(self) -> Bool {
+  @is_signed() and @decisions.any(decision => decision.verdict == :out_of_range)
+}
 
 // How a walker comes to the node at position `step`.
 pub spec fn approach_at(nodes: [NodeId], step: Int) -> Approach {
@@ -82,7 +91,8 @@ pub spec fn keeps_to_route(signage: Signage, place: NodeId, nodes: [NodeId]) -> 
 }
 
 // There's a decision wherever the walker hasn't just one way on, and nowhere else. It's signed just
-// when a face that's read on the way in names the place.
+// when a face that's read on the way in names the place, and it's excused just when it's out of the
+// place's range.
 pub spec fn is_judged(signage: Signage, trip: Trip) -> Bool {
   (every step in 0..trip.nodes.size - 1 {
     if is_decision(signage.network, approach_at(trip.nodes, step)) {
@@ -95,6 +105,8 @@ pub spec fn is_judged(signage: Signage, trip: Trip) -> Bool {
         and is_decision(signage.network, decision.approach)
         and (decision.verdict is :signed(_, _))
           == is_named_on(signage.boards, trip.to, decision.approach)
+        and (decision.verdict == :out_of_range)
+          == not is_in_range(signage.network, signage.routes[trip.to], decision.approach.at)
     })
 }
 
@@ -108,8 +120,7 @@ pub spec fn has_fault(decisions: [Decision]) -> Bool {
 
 // An arrow is held back only for a fork on the same trip, so a trip with a guess has a fault.
 pub spec fn is_explained(trip: Trip) -> Bool {
-  has_fault(trip.decisions)
-    or every decision in trip.decisions { decision.verdict is :signed(_, _) }
+  has_fault(trip.decisions) or every decision in trip.decisions { not decision.verdict.is_guess() }
 }
 
 pub spec fn is_true_trip(signage: Signage, trip: Trip) -> Bool {
@@ -194,6 +205,7 @@ fn walk(signage: Signage, any_way: Routes, from: NodeId) -> Trip {
     invariant is_explained(trip)
       or (approach.from is some(last)
         and signed_way.next(last) == approach.at
+        and is_in_range(network, signed_way, last)
         and not is_unbroken(network, signed_way, signage.boards, last))
 
     if network.only_way_on(approach.from, approach.at) is none {
@@ -219,6 +231,9 @@ fn judge(signage: Signage, approach: Approach, place: NodeId) -> Verdict {
       and signage.boards[board].lines.has(Line { place, arrow })
   }
 
+  claim (result == :out_of_range)
+    == not is_in_range(signage.network, signage.routes[place], approach.at)
+
   claim if result is :held(until) {
     until != place and signage.trail_end(signage.routes[place], approach.at) == until
   }
@@ -229,7 +244,7 @@ fn judge(signage: Signage, approach: Approach, place: NodeId) -> Verdict {
     signage.faces,
     approach,
   ) returns false {
-    result.is_fault()
+    result.is_fault() or result == :out_of_range
   }
 
   for i, board in signage.boards {
@@ -245,6 +260,7 @@ fn judge(signage: Signage, approach: Approach, place: NodeId) -> Verdict {
 fn why_unsigned(signage: Signage, approach: Approach, routes: Routes) -> Verdict {
   claim result is not :signed(_, _)
 
+  if not is_in_range(signage.network, routes, approach.at) { return :out_of_range }
   if routes.next(approach.at) is none { return :only_by_stairs }
   faces = signage.faces.filter(face => face.is_read_on(approach))
   if faces.first_where(face => draft_arrow(signage.network, routes, face) is not none)

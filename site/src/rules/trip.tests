@@ -34,6 +34,27 @@ test "forks below the only stairs are still checked on the way to a step-free pl
   expect trip.lacks_step_free_way and verdicts(trip) == [:only_by_stairs, :signed(1, :ahead)]
 }
 
+// The top is 70 m from the first fork, and 30 m from the second.
+test "the forks in range are judged, wherever the trip began" {
+  var network = two_forks()
+  _ = network.set_place(top, Place { name: "Top", range: 69 })
+  unsigned = trip_on(network, [], buses, top)
+  expect verdicts(unsigned) == [:out_of_range, :nothing_to_read] and unsigned.guesses() == 1
+  expect not unsigned.is_signed_only_near_the_end()
+  signed = trip_on(network, [post(0, -43, 180)], buses, top)
+  expect verdicts(signed) == [:out_of_range, :signed(0, :left)]
+  expect signed.is_signed() and signed.is_signed_only_near_the_end()
+}
+
+test "a fork with no step-free way is out of a step-free place's range, however near" {
+  var network = two_forks()
+  network.join(middle, upper_fork, :stairs)
+  _ = network.set_place(buses, Place { name: "Buses", is_step_free: true, range: 2000 })
+  trip = trip_on(network, [post(3, -40, 270), post(-3, 0, 0)], top, buses)
+  expect trip.lacks_step_free_way and verdicts(trip) == [:out_of_range, :signed(1, :ahead)]
+  expect trip.is_signed_only_near_the_end()
+}
+
 test "a trip to a place with no path isn't signed" {
   var network = two_forks()
   island = network.add_node(Peg { x: 99, y: 99 })

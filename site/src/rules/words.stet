@@ -89,7 +89,8 @@ pub fn report(plan: Plan, remedy: Remedy) -> Text {
   }
 }
 
-pub fn narrate(signage: Signage, verdict: Verdict) -> Text {
+// What a walker to `place` finds at a fork.
+pub fn narrate(signage: Signage, place: NodeId, verdict: Verdict) -> Text {
   match verdict {
     :signed(board, arrow) => "Sign {signage.boards[board].face.sign} says {arrow.label}."
     :held(fork) => "The arrow is left off until {node_name(signage.network, fork)} is signed."
@@ -99,5 +100,7 @@ pub fn narrate(signage: Signage, verdict: Verdict) -> Text {
     :misleading(sign, fork) => explain(signage.network, :misleading(sign, fork))
     :before_stairs(sign) => explain(signage.network, :before_stairs(sign))
     :only_by_stairs => explain(signage.network, :only_by_stairs)
+    :out_of_range =>
+      "{node_name(signage.network, place)} is signed only near the end. This fork is out of its range."
   }
 }

@@ -56,7 +56,7 @@ view Stop(trip: Trip, decision: Decision) {
     <button class="link" on.click={tour.go_to(@meters)}>
       "{node_name(@signage.network, decision.approach.at)}, at {@meters.to_fixed(0)} m"
     </button>
-    <p>{narrate(@signage, decision.verdict)}</p>
+    <p>{narrate(@signage, trip.to, decision.verdict)}</p>
     for i, board in @signage.boards key i {
       if @is_current and board.face.is_read_on(decision.approach) {
         <Painted board={board} sought={trip.to}/>

@@ -211,6 +211,7 @@ proof fn signed_step_is_pointed(plan: Plan, signage: Signage, trip: Trip, step: 
   spec approach = approach_at(trip.nodes, step)
 
   require plan.network.has_choice(approach.from, approach.at)
+  require is_in_range(plan.network, signage.routes[trip.to], approach.at)
 
   claim is_pointed(plan, signage, trip.to, approach, trip.nodes[step + 1])
 
@@ -223,7 +224,8 @@ proof fn signed_trip_is_guided(plan: Plan, signage: Signage, trip: Trip, way: [N
   claim is_guided(plan, signage, trip.from, trip.to, trip.nodes)
 
   prove every step in 0..trip.nodes.size - 1 {
-    if plan.network.has_choice(approach_at(trip.nodes, step).from, trip.nodes[step]) {
+    if plan.network.has_choice(approach_at(trip.nodes, step).from, trip.nodes[step])
+        and is_in_range(plan.network, signage.routes[trip.to], trip.nodes[step]) {
       is_pointed(plan, signage, trip.to, approach_at(trip.nodes, step), trip.nodes[step + 1])
     }
   } by {
