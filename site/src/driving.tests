@@ -56,3 +56,8 @@ pub fn drag_map(tab: BrowserTab, from: (Int, Int), to: (Int, Int)) {
   begin_drag(tab, from, to)
   tab.pointer_up()
 }
+
+pub fn downloaded_rows(tab: BrowserTab) -> List<Text> {
+  file = tab.downloads().last() else panic("nothing was downloaded")
+  file.body.utf8_lossy().lines().map(line => line.trim().replace(`"`, ""))
+}

@@ -39,7 +39,7 @@
 
 .gaps .row { --gap: 0.4rem; margin-top: 0.4rem }
 .gaps .badge { margin-inline-end: auto }
-.lost { font-size: 0.85rem }
+.lost, .advice { font-size: 0.85rem }
 
 .all-clear {
   display: grid;
@@ -77,6 +77,7 @@
 
 .slider span { display: flex; justify-content: space-between }
 .slider output { font-weight: 400; color: var(--muted-foreground) }
+.limit { grid-template-columns: 1fr auto; align-items: center }
 .symbols { display: flex; flex-wrap: wrap; gap: 0.15rem }
 :is(.symbols, .zoom) [aria-pressed="true"] { background: var(--sign-yellow); color: var(--ink) }
 

@@ -74,8 +74,10 @@ pub fn add_place(at: Peg) {
   select(:node(node))
 }
 
+// It isn't aimed at a gap that's for want of room, where it would only repeat the full face.
 pub fn sign_for(at: Peg) -> Sign {
-  aimed_sign(document.current, document.findings.gaps.map(gap => gap.approach), at)
+  gaps = document.findings.gaps.filter(gap => not gap.is_for_want_of_room())
+  aimed_sign(document.current, gaps.map(gap => gap.approach), at)
 }
 
 pub fn add_sign(at: Peg) {

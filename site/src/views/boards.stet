@@ -9,9 +9,14 @@ import ../rules/words { compass, node_name, place_names }
 import ../state/document
 import ../state/editor
 import ../state/files
+import ./limit_field { LimitField }
 import ./shapes { SymbolIcon }
 
 pub view SignList() {
+  <LimitField
+    limit={document.current.line_limit}
+    on.pick={if value is some(limit) { document.change(plan => plan.line_limit = limit) }}
+  />
   if document.current.signs.is_empty() {
     <p class="empty">
       "There are no signs yet. Put one beside a fork, and its wording appears here."
@@ -52,6 +57,10 @@ pub view SignFaces(id: SignId, sign: Sign) {
         <p class="blank-face">"Blank. It has nowhere to point yet."</p>
       } else {
         <Painted board={board}/>
+      }
+      crowded_out = document.findings.signage.crowded_out(board)
+      if not crowded_out.is_empty() {
+        <p class="held">"Left off for want of room: {place_names(@network, crowded_out)}"</p>
       }
       for fork, places in document.findings.signage.held_back(board.face) {
         <p class="held">

@@ -1,5 +1,5 @@
 import test_tabs { BrowserTab, css, open_tab }
-import ../driving { open_plan, wording }
+import ../driving { downloaded_rows, open_plan, wording }
 import ../rules/sites { compass_rose, post }
 
 with test_tabs
@@ -60,11 +60,6 @@ test "the buses appear on the waterfall's sign once the way back is signed" {
   tab.click("Fix all")
   tab.click("Signs (14)")
   expect wording(tab, "#sign-13").has("bear left: Buses 127 m") and tab.count(css(".held")) == 0
-}
-
-fn downloaded_rows(tab: BrowserTab) -> List<Text> {
-  file = tab.downloads().last() else panic("nothing was downloaded")
-  file.body.utf8_lossy().lines().map(line => line.trim().replace(`"`, ""))
 }
 
 test "the gaps and the wording download as spreadsheets" {

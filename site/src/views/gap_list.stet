@@ -33,9 +33,14 @@ fn walk_into(gap: Gap) {
 
 fn fix_all() {
   document.change(plan => close_all_gaps(edit plan))
-  left = document.findings.gaps.size
+  crowded = document.findings.gaps.count(gap => gap.is_for_want_of_room())
+  left = document.findings.gaps.size - crowded
   if left > 0 {
     toasts.show("No sign was found for {left.with_noun("decision", "decisions")}.")
+  }
+
+  if crowded > 0 {
+    toasts.show("{crowded.with_noun("decision is", "decisions are")} left for want of room.")
   }
 }
 
@@ -81,9 +86,15 @@ view GapCard(gap: Gap) {
     <h3>{@title}</h3>
     <p class="fault">{explain(document.current.network, gap.fault)}</p>
     <p class="muted lost">"No arrow for {place_names(document.current.network, gap.places)}"</p>
+    if gap.fault is :no_room(sign) {
+      <p class="muted advice">
+        "You can give sign {sign} or the whole site more lines per face, change which places are Main, or give other places a shorter range."
+      </p>
+    }
     <div class="row">
       <span class="badge danger">{gap.trips.with_noun("trip", "trips")}</span>
       if gap.fault is :unread(sign, _)
+          | :no_room(sign)
           | :no_clear_arrow(sign)
           | :misleading(sign, _)
           | :before_stairs(sign) {

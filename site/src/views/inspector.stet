@@ -12,6 +12,7 @@ import ../state/document
 import ../state/editor
 import ./boards { SignFaces }
 import ./gap_list { GapsAt }
+import ./limit_field { LimitField }
 import ./node_settings { NodeSettings }
 import ./shapes { IconButton, Switch }
 
@@ -84,6 +85,11 @@ view SignSettings(id: SignId, sign: Sign) {
     label="Write on the back too"
     is_on={sign.is_two_sided}
     on.flip={document.change(plan => plan.signs[id].is_two_sided = value)}
+  />
+  <LimitField
+    limit={sign.own_limit}
+    site={document.current.line_limit}
+    on.pick={document.change(plan => plan.signs[id].own_limit = value)}
   />
   <SignFaces id={id} sign={sign}/>
   if fork_served(document.current.network, sign) is some(fork) { <GapsAt fork={fork}/> }
