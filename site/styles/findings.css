@@ -39,7 +39,7 @@
 
 .gaps .row { --gap: 0.4rem; margin-top: 0.4rem }
 .gaps .badge { margin-inline-end: auto }
-.lost, .advice { font-size: 0.85rem }
+.lost, .advice, .near-the-end { font-size: 0.85rem }
 
 .all-clear {
   display: grid;
@@ -54,6 +54,8 @@
 .findings [role="tablist"] { flex: none; margin: 0; padding-inline: 1rem }
 .findings:focus { outline: none }
 .findings-body :is(td, th) { padding-inline: 0.4rem }
+
+.badge.near-end { height: auto; white-space: normal; line-height: 1.2; padding-block: 0.15rem }
 
 .detail-heading, .player { display: flex; align-items: center; gap: 0.5rem }
 .detail-heading h2 { flex: 1; font-size: 1.15rem; overflow-wrap: anywhere }
@@ -72,14 +74,14 @@
 
 .story > .signed { border-color: var(--signed-green) }
 .story > .held-up { border-color: var(--sign-yellow) }
+.story > .out-of-range { border-color: var(--input) }
 .story > .current { background: var(--muted) }
 .story button { justify-self: start; font-weight: 600 }
 
 .slider span { display: flex; justify-content: space-between }
 .slider output { font-weight: 400; color: var(--muted-foreground) }
-.limit { grid-template-columns: 1fr auto; align-items: center }
 .symbols { display: flex; flex-wrap: wrap; gap: 0.15rem }
 :is(.symbols, .zoom) [aria-pressed="true"] { background: var(--sign-yellow); color: var(--ink) }
 
 /* It keeps its height when it's empty, so that the buttons below don't jump from under a click. */
-.name-problem { display: block; min-height: 1lh; margin-block: -0.6rem }
+.field-problem { display: block; min-height: 1lh; margin-block: -0.6rem }

@@ -43,6 +43,8 @@
 .place > rect { fill: var(--ink); stroke: #fff; stroke-width: 2 }
 .has-gap > :is(circle, rect) { stroke: var(--gap-red); stroke-width: 3 }
 .step-free > circle { fill: var(--access-blue); stroke: #fff; stroke-width: 2 }
+.main-place > circle { fill: var(--sign-yellow); stroke: #fff; stroke-width: 2 }
+.main-place svg { color: var(--ink); fill: var(--ink) }
 
 .place > text {
   font-size: 13px;

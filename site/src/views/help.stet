@@ -35,6 +35,9 @@ pub view Help() {
       <p>
         "Where forks are close, a sign may be read before one that it doesn't serve. An arrow that could send people astray there is left off. Moving the sign, or making its letters smaller, can bring it back."
       </p>
+      <p>
+        "A face has only so many lines. Main places get them first, then the nearest, then the first in the alphabet. Set the site's limit under Signs, and a sign's own in its settings. A place that has a range is signed only at forks that near to it, and the others aren't judged."
+      </p>
       <h3>"Keys"</h3>
       <p>
         "Tab to the map for a crosshair. The arrow keys move it by 1 m, or 10 m with Shift. Enter clicks there, and Space starts and ends a drag."

@@ -91,13 +91,14 @@ test "undoing a slide doesn't also undo the name that was typed before it" {
 }
 
 // Every field and slider that changes the plan as it's used, and where to click to get at it.
-table Control | label: Str      | spot: (Int, Int) {
-  title       | "Site name"     | (40, 0)
-  cafe_name   | "Name"          | (40, 0)
-  bus_name    | "Name"          | (0, 40)
-  facing      | "Facing"        | (-4, 0)
-  letters     | "Letter height" | (-4, 0)
-  width       | "Width"         | (20, 20)
+table Control | label: Str       | spot: (Int, Int) {
+  title       | "Site name"      | (40, 0)
+  cafe_name   | "Name"           | (40, 0)
+  bus_name    | "Name"           | (0, 40)
+  cafe_range  | "Sign it within" | (40, 0)
+  facing      | "Facing"         | (-4, 0)
+  letters     | "Letter height"  | (-4, 0)
+  width       | "Width"          | (20, 20)
 }
 
 test "whichever control follows another, each is a step of its own for Undo" {

@@ -35,6 +35,12 @@ view PlaceMarker(at: Spot, place: Place, has_gap: Bool) {
     <rect x="-13" y="-13" width="26" height="26" rx="7"/>
     <g transform="scale(0.7) translate(-12 -12)"><SymbolIcon symbol={place.symbol}/></g>
     <text y="-23">{place.name}</text>
+    if place.is_main {
+      <g class="main-place" transform="translate(-14 11) scale(0.7)">
+        <circle r="11"/>
+        <g transform="scale(0.6) translate(-12 -12)"><Icon name={icons.star}/></g>
+      </g>
+    }
     if place.is_step_free {
       <g class="step-free" transform="translate(14 11) scale(0.7)">
         <circle r="11"/>

@@ -2,7 +2,7 @@
 import unicode
 import ../rules/junctions { sweep }
 import ../rules/network { NodeId }
-import ../rules/place { Name, Place, Symbol, max_name_length }
+import ../rules/place { Name, Place, SigningRange, Symbol, max_name_length, max_range, min_range }
 import ../state/document
 import ../state/editor
 import ./gap_list { GapsAt }
@@ -42,6 +42,14 @@ pub view NodeSettings(node: NodeId) {
       is_on={place.is_step_free}
       on.flip={store(node, Place { ..place, is_step_free: value })}
     />
+    <Switch
+      label="Main: give it a line before other places"
+      is_on={place.is_main}
+      on.flip={store(node, Place { ..place, is_main: value })}
+    />
+    <RangeField node={node} place={place}/>
+    faces = document.findings.signage.boards.count(board => board.names(node))
+    <p class="muted">"It's named on {faces.with_noun("face", "faces")}."</p>
     <button on.click={unmark(node)}>"Remove the place, and keep its paths"</button>
   } else {
     <button on.click={editor.add_place(document.current.network.nodes[node])}>
@@ -89,5 +97,47 @@ view NameField(node: NodeId, place: Place) {
       on.blur={(@typed, @problem) = (none, "")}
     />
   </label>
-  <small class="danger name-problem" role="alert">{@problem}</small>
+  <small class="danger field-problem" role="alert">{@problem}</small>
+}
+
+// As with a name, each usable range is saved as it's typed, and any other text puts the old one
+// back.
+view RangeField(node: NodeId, place: Place) {
+  var typed: Text? = none
+  var original = place.range
+  var is_refused = false
+
+  fn set_range(text: Str) {
+    if @typed is none {
+      @original = place.range
+      document.finish_adjusting()
+    }
+
+    @typed = text
+    entered = if text.trim().to_int() is some(meters) { SigningRange.of(meters) } else { none }
+    @is_refused = entered is none and not text.is_blank()
+    range = if @is_refused { @original } else { entered }
+    document.adjust(:range(node), plan => _ =
+      plan.network.set_place(node, Place { ..place, range }))
+  }
+
+  <label>
+    "Sign it within"
+    <span class="input">
+      <input
+        aria-label="Sign it within"
+        inputmode="numeric"
+        placeholder="any distance"
+        value={@typed else (place.range.map(meters => "{meters}") else "")}
+        on.input={set_range(value)}
+        on.blur={(@typed, @is_refused) = (none, false)}
+      />
+      <span>"m"</span>
+    </span>
+  </label>
+  <small class="danger field-problem" role="alert">
+    if @is_refused {
+      "Give whole meters from {min_range} to {max_range.with_commas()}, or leave it blank."
+    }
+  </small>
 }

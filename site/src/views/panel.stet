@@ -60,6 +60,7 @@ view Topics() {
 view Score() {
   live total = document.findings.trips.size
   live signed = document.findings.trips.count(trip => trip.is_signed())
+  live near_the_end = document.findings.trips.count(trip => trip.is_signed_only_near_the_end())
 
   <div class="score">
     if document.is_unreadable {
@@ -70,6 +71,11 @@ view Score() {
     } else {
       <p role="status"><strong>"{@signed} of {@total}"</strong>" trips need no guessing"</p>
       <div class="score-bar"><div style.width="{@signed * 100 / @total}%"></div></div>
+      if @near_the_end > 0 {
+        <p class="muted near-the-end">
+          "{@near_the_end.with_noun("of them is", "of them are")} signed only near the end."
+        </p>
+      }
     }
   </div>
 }

@@ -7,7 +7,7 @@ import ../rules/words { node_name }
 import ../state/document
 import ../state/tour
 
-data TripRow { start: NodeId, end: NodeId, from: Text, to: Text, meters: Int?, guesses: Int? }
+data TripRow { start: NodeId, end: NodeId, from: Text, to: Text, meters: Int?, guesses: Int?, is_signed_only_near_the_end: Bool }
 TripRow is fields.Fields
 
 fn row_for(network: Network, trip: Trip) -> TripRow {
@@ -19,6 +19,7 @@ fn row_for(network: Network, trip: Trip) -> TripRow {
     to: node_name(network, trip.to),
     meters: if has_path { trip.meters.round().to_int() } else { none },
     guesses: if has_path { trip.guesses() } else { none },
+    is_signed_only_near_the_end: trip.is_signed_only_near_the_end(),
   }
 }
 
@@ -63,6 +64,7 @@ pub view TripTable() {
           {row.from}
         </button>
         ("guesses", none) => <span class="badge warning">"No path"</span>
+        ("guesses", _) if row.is_signed_only_near_the_end => <span class="badge near-end">"Signed only near the end"</span>
         ("guesses", some(0)) => <span class="badge success">"None"</span>
         ("guesses", some(count)) => <span class="badge danger">"{count}"</span>
         else => "{@table.cell_text(row, field)}"

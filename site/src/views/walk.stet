@@ -51,6 +51,7 @@ view Stop(trip: Trip, decision: Decision) {
   <li
     class.signed={decision.verdict is :signed(_, _)}
     class.held-up={decision.verdict is :held(_)}
+    class.out-of-range={decision.verdict == :out_of_range}
     class.current={@is_current}
   >
     <button class="link" on.click={tour.go_to(@meters)}>

@@ -1,0 +1,100 @@
+import test_tabs { BrowserTab, css }
+import ../driving { click_map, open_plan, saved_plan, score }
+import ../rules/plan { Plan }
+import ../rules/sites { cafe, signed_example, three_ways, with_signs }
+
+with test_tabs
+
+const main_switch = "Main: give it a line before other places"
+
+fn click_buses(tab: BrowserTab) { click_map(tab, 18, 104) }
+
+fn click_toilets(tab: BrowserTab) { click_map(tab, 88, 94) }
+
+test "a main place is marked on the map, and another then waits for the fork where it lost out" {
+  var plan = signed_example()
+  plan.signs[3].own_limit = :at_most(1)
+  plan.signs[8].own_limit = :at_most(2)
+  tab = open_plan(plan)
+  expect tab.count(css(".main-place")) == 0
+  click_buses(tab)
+  tab.press_in(main_switch, "space")
+  expect tab.texts(css(".place:has(.main-place) text")) == ["Buses"]
+  tab.click("Close")
+  tab.click("Signs (14)")
+  expect tab.texts(css("#sign-8 .board b")) == ["Buses", "Waterfall"]
+  expect tab.texts(css("#sign-8 .held"))
+    == ["Left off until Fork B is signed: Café, Toilets, Car park"]
+  tab.click("Undo")
+  expect saved_plan(tab) == plan and tab.count(css(".main-place")) == 0
+}
+
+test "trips that are signed only near the end are counted, marked and told as such" {
+  tab = open_plan(signed_example())
+  click_toilets(tab)
+  expect tab.is_visible("It's named on 11 faces.") and tab.count(css(".near-the-end")) == 0
+  tab.type("Sign it within", "64")
+  expect tab.is_visible("It's named on 8 faces.") and score(tab) == "42 of 42"
+  expect tab.is_visible("3 of them are signed only near the end.")
+  tab.click("Close")
+  tab.click("Trips (42)")
+  expect tab.texts(css("tr:has(.near-end) button")) == ["Waterfall", "Clifftop", "Campsite"]
+  expect not tab.overflows_horizontally(css(".findings-body"))
+  tab.click("Walk from Campsite to Toilets")
+  expect tab.texts(css(".story .out-of-range p"))
+    == ["Toilets is signed only near the end. This fork is out of its range."]
+  expect tab.count(css(".story .signed")) == 2
+}
+
+test "a range outside its bounds is refused, a blank one is none, and typing is one step" {
+  tab = open_plan(with_signs(three_ways(), []))
+  click_map(tab, 40, 0)
+  for text in ["2", "20", "200", "2000"] { tab.type("Sign it within", text) }
+  click_map(tab, 0, 40)
+  expect tab.value("Sign it within") == ""
+  click_map(tab, 40, 0)
+  for text in ["9", "2001", "12.5", "far"] {
+    tab.type("Sign it within", "10")
+    tab.type("Sign it within", text)
+    expect tab.is_visible("Give whole meters from 10 to 2,000, or leave it blank.")
+    expect saved_plan(tab).network.places[cafe].range == 2000
+  }
+
+  tab.type("Sign it within", "")
+  expect saved_plan(tab).network.places[cafe].range is none
+  tab.click("Undo")
+  expect tab.value("Sign it within") == "2000"
+  tab.click("Undo")
+  expect tab.value("Sign it within") == "" and tab.is_disabled("Undo")
+}
+
+test "a limit, a main place and a range are kept in a saved copy" {
+  tab = open_plan(Plan { ..signed_example(), line_limit: :unlimited })
+  tab.click("Signs (14)")
+  tab.type("Lines per face", "4")
+  click_buses(tab)
+  tab.click(main_switch)
+  tab.type("Sign it within", "150")
+  tab.click("Save a copy")
+  [file] = tab.downloads() else panic("one download")
+  tab.click("New")
+  tab.click("Empty site")
+  tab.add_file("copy.json", "application/json", file.body)
+  tab.type(css("input[type=file]"), "copy.json")
+  expect tab.value("Lines per face") == "4"
+  click_buses(tab)
+  expect tab.is_checked(main_switch) and tab.value("Sign it within") == "150"
+}
+
+test "the settings fit a phone" {
+  tab = open_plan(signed_example())
+  tab.resize(360, 740)
+  tab.reload()
+  for (x, y, label) in [(88, 94, "Sign it within"), (99, 57, "Lines per face")] {
+    click_map(tab, x, y)
+    tab.type(label, "12")
+    expect not tab.overflows_horizontally(css("html"))
+  }
+
+  expect saved_plan(tab).signs[8].own_limit == :at_most(12)
+}
