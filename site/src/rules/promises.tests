@@ -6,7 +6,7 @@ import ./place { Place }
 import ./plan { Plan }
 import ./remedy { close_all_gaps }
 import ./sites {
-  Sketch, bend, close_forks, crowded_site, post, two_forks, winding_site, with_signs,
+  Sketch, bend, close_forks, crowded_site, post, shortened, two_forks, winding_site, with_signs,
 }
 import ./trip { Decision }
 import ./visitor { Visitor }
@@ -38,6 +38,11 @@ test "whoever follows an arrow arrives, where paths bend near the fork" (seed: u
   set_time_limit(120s)
   results = arrivals(winding_site(seed), 0)
   expect not results.has(false)
+}
+
+test "whoever follows an arrow arrives, whatever the limits and ranges" (seed: u32, settings: u32) {
+  set_time_limit(120s)
+  expect not arrivals(shortened(crowded_site(seed), settings), 0).has(false)
 }
 
 test "nobody takes the stairs at one fork for an arrow that was meant for the next" {

@@ -1,8 +1,8 @@
 import ./area { Area }
 import ./example { huldufoss }
 import ./sites {
-  Sketch, buses, crowded_site, falls, give_range, middle, post, signed_example, three_ways,
-  two_forks, with_signs,
+  Sketch, buses, crowded_site, falls, give_range, middle, post, shortened, signed_example,
+  three_ways, two_forks, with_signs,
 }
 
 fn remedy_from(from: Int, signs: [Sign]) -> Remedy? {
@@ -79,4 +79,20 @@ test "nothing is added for a fork that's out of range" {
   for name in ["Buses", "Falls", "Café"] { give_range(edit plan, name, 39) }
   close_all_gaps(edit plan)
   expect plan.signs.size == 0 and Survey(plan).gaps.is_empty()
+}
+
+test "Fix all changes no setting, and does just what it would without limits" (
+  seed: u32,
+  settings: u32,
+) {
+  set_time_limit(120s)
+  before = shortened(crowded_site(seed), settings)
+  var limited = copy before, unlimited = Plan { ..before, line_limit: :unlimited }
+  for id in unlimited.signs.keys() { unlimited.signs[id].own_limit = none }
+  close_all_gaps(edit limited)
+  close_all_gaps(edit unlimited)
+  expect limited.line_limit == before.line_limit and limited.network == before.network
+  expect limited.signs.all((id, sign) => sign.own_limit == before.signs.get(id)?.own_limit)
+  expect limited.signs.values().map(sign => Sign { ..sign, own_limit: none })
+    == unlimited.signs.values()
 }

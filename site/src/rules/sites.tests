@@ -4,6 +4,7 @@ import ./area { Area, Ground }
 import ./drawing { draw_path }
 import ./example { huldufoss }
 import ./geometry { Bearing, Peg, turned }
+import ./line_limit { LineCount, LineLimit }
 import ./network { Link, Network, NodeId, Surface }
 import ./place { Place, SigningRange }
 import ./plan { Plan }
@@ -145,6 +146,26 @@ pub fn crowded_site(seed: u32) -> Plan {
   }
 
   plan
+}
+
+// Gives a site and some of its signs tight limits, and makes some places main or short in range.
+pub fn shortened(take plan: Plan, seed: u32) -> Plan {
+  var rng = random.new(seed)
+  plan.line_limit = some_limit(edit rng)
+  for id in plan.signs.keys() {
+    if rng.chance(0.3) { plan.signs[id].own_limit = some_limit(edit rng) }
+  }
+
+  for node, place in copy plan.network.places {
+    range = if rng.chance(0.3) { SigningRange.of(10 + rng.below(40)) } else { none }
+    _ = plan.network.set_place(node, Place { ..place, is_main: rng.chance(0.25), range })
+  }
+
+  plan
+}
+
+fn some_limit(edit rng: random.Rng) -> LineLimit {
+  if rng.chance(0.15) { :unlimited } else { :at_most(LineCount(1 + rng.below(3))) }
 }
 
 // A fork whose five paths each bend a little way from it, and lead to a place.
