@@ -1,8 +1,9 @@
 // What a visitor can count on. The visitor here knows nothing of routes, or of which fork a sign
 // was meant for. They obey any face that they can read, and otherwise keep going where there's only
 // one way on.
+import extra/text_order
 import ./arrow { Arrow, follow, may_take, sends_readers }
-import ./board { Line, is_named_on, is_unbroken, wanted_arrow }
+import ./board { Line, has_no_room, is_named_on, is_unbroken, rank_at, wanted_arrow }
 import ./face { Approach, Face, is_face_of, is_listed, is_true_reading }
 import ./geometry { Bearing }
 import ./legibility { can_read, could_be_for, heading_on, is_way_in, may_head }
@@ -184,4 +185,48 @@ pub spec fn is_guided(
 // No face names a place twice.
 pub proof fn named_once(signage: Signage, place: NodeId) {
   claim every board in signage.boards { board.lines.count(line => line.place == place) <= 1 }
+}
+
+// At a fork, main places come first, then the nearest, then the first name in the alphabet.
+pub spec fn comes_before(signage: Signage, fork: NodeId, first: NodeId, second: NodeId) -> Bool {
+  (a, b) = (signage.network.places[first], signage.network.places[second])
+  (to_a, to_b) = (signage.routes[first].meters_from(fork), signage.routes[second].meters_from(fork))
+  if a.is_main != b.is_main { return a.is_main }
+  if to_a != to_b { return to_a < to_b }
+  text_order.sort_key(a.name) < text_order.sort_key(b.name)
+}
+
+// No face has more lines than its limit. A place is left off for want of room only if the face has
+// no free line, and names no place that comes after it.
+pub proof fn faces_are_short(plan: Plan, signage: Signage, position: Int) {
+  require is_signage_of(plan, signage) and 0 <= position < signage.boards.size
+
+  spec board = signage.boards[position]
+  spec limit = plan.signs[board.face.sign].own_limit else plan.line_limit
+
+  claim if limit is :at_most(count) { board.lines.size <= count }
+  claim every place in signage.crowded_out(board) {
+    limit is :at_most(count) and board.lines.size == count and every line in board.lines {
+      not comes_before(signage, board.face.fork, place, line.place)
+    }
+  }
+
+  prove every place in signage.crowded_out(board) {
+    every line in board.lines {
+      not comes_before(signage, board.face.fork, place, line.place)
+    }
+  } by {
+    prove has_no_room(signage.network, signage.routes, board, place)
+    ranks_are_in_order(signage, board.face.fork, line.place, place)
+  }
+}
+
+// No line shows more meters than its place's range.
+pub proof fn named_within_range(signage: Signage, position: Int) {
+  require 0 <= position < signage.boards.size
+  claim every line in signage.boards[position].lines {
+    if signage.network.places[line.place].range is some(range) {
+      signage.meters(signage.boards[position], line) <= range
+    }
+  }
 }

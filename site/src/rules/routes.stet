@@ -11,6 +11,12 @@ pub type Routes { pub readonly goal: NodeId, pub readonly hops: Map<NodeId, Hop>
   claim every _, hop in @hops {
     hop.steps >= 1 and steps_left(@goal, @hops, hop.to) == hop.steps - 1
   }
+  // The distance that a sign shows never grows on the way.
+  claim every _, hop in @hops { is_no_further(@hops, hop) }
+
+spec fn is_no_further(hops: Map<NodeId, Hop>, hop: Hop) -> Bool {
+  hop.meters >= 0.0 and if hops.get(hop.to) is some(next) { next.meters <= hop.meters }
+}
 
 fn steps_left(goal: NodeId, hops: Map<NodeId, Hop>, node: NodeId) -> Int? {
   if node == goal { 0 } else { hops.get(node)?.steps }
@@ -30,7 +36,13 @@ pub fn Routes.passes(self, from: NodeId, node: NodeId) -> Bool {
 }
 
 // The distance to the nearest meter, from a node that has a hop.
-pub fn Routes.meters_from(self, node: NodeId) -> Int { @hops[node].meters.round().to_int_clamped() }
+pub fn Routes.meters_from(self, node: NodeId) -> Int { (@hops[node].meters + 0.5).to_int_clamped() }
+
+pub proof fn is_nearer_at_next(routes: Routes, from: NodeId) {
+  claim if routes.next(from) is some(next) and next != routes.goal {
+    routes.hops.has(next) and routes.meters_from(next) <= routes.meters_from(from)
+  }
+}
 
 pub fn can_walk(network: Network, from: NodeId, to: NodeId, avoids_stairs: Bool) -> Bool {
   surface = network.surface(from, to) else return false
@@ -107,9 +119,11 @@ fn offers_toward(
   meters: F64,
   avoids_stairs: Bool,
 ) -> List<Offer> {
+  proved require meters >= 0.0
   claim every offer in result {
     offer.hop.to == to
       and offer.hop.steps == steps + 1
+      and offer.hop.meters >= meters
       and can_walk(network, offer.from, to, avoids_stairs)
   }
 
@@ -136,4 +150,5 @@ spec fn leads_on(
   can_walk(network, from, hop.to, avoids_stairs)
     and hop.steps >= 1
     and steps_left(goal, hops, hop.to) == hop.steps - 1
+    and is_no_further(hops, hop)
 }

@@ -3,7 +3,7 @@
 import ./arrow { Arrow, arrow_toward, follow, points_to_a_path, sends_readers }
 import ./face { Approach, Face, Reading }
 import ./network { Network, NodeId }
-import ./routes { Routes }
+import ./routes { Routes, is_nearer_at_next }
 
 // Whether the goal is to be signed at a fork. With a range, that takes a route that's short enough.
 pub fn is_in_range(network: Network, routes: Routes, fork: NodeId) -> Bool {
@@ -34,10 +34,18 @@ pub fn is_barred_by_stairs(network: Network, routes: Routes, face: Face) -> Bool
 
 // Where someone who leaves `from` for the goal next has to choose, or else arrives.
 pub fn next_stop(network: Network, routes: Routes, from: NodeId) -> Approach? {
+  claim (result is none) == (routes.next(from) is none)
+  claim if result is some(stop) and stop.at != routes.goal {
+    routes.hops.has(stop.at)
+      and routes.hops[stop.at].steps < routes.hops[from].steps
+      and routes.meters_from(stop.at) <= routes.meters_from(from)
+  }
+
   claim terminates
   decreases routes.hops.get(from)?.steps else 0
 
   at = try routes.next(from)
+  proof is_nearer_at_next(routes, from)
   if at == routes.goal or network.only_way_on(from, at) is none { return Approach { from, at } }
   next_stop(network, routes, at)
 }

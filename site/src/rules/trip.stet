@@ -4,7 +4,7 @@ import ./board { Line, is_named_on, is_unbroken }
 import ./face { Approach }
 import ./network { Network, NodeId }
 import ./plan { SignId }
-import ./routes { Routes, has_route, is_walk, misses_no_way, routes_to }
+import ./routes { Routes, has_route, is_nearer_at_next, is_walk, misses_no_way, routes_to }
 import ./sign { Walker }
 import ./signage { Signage }
 import ./trail { draft_arrow, has_draft, is_barred_by_stairs, is_in_range, misled_fork }
@@ -213,6 +213,7 @@ fn walk(signage: Signage, any_way: Routes, from: NodeId) -> Trip {
       trip.decisions.push(Decision { step: trip.nodes.size - 1, approach, verdict })
     }
 
+    proof is_nearer_at_next(signed_way, approach.from else approach.at)
     next = signed_way.next(approach.at) else (any_way.next(approach.at) else panic("it leads on"))
     trip.meters += network.segment(approach.at, next).length()
     trip.nodes.push(next)
@@ -259,6 +260,11 @@ fn judge(signage: Signage, approach: Approach, place: NodeId) -> Verdict {
 
 fn why_unsigned(signage: Signage, approach: Approach, routes: Routes) -> Verdict {
   claim result is not :signed(_, _)
+  claim if result is :held(_) {
+    any face in signage.faces {
+      face.is_read_on(approach) and draft_arrow(signage.network, routes, face) is not none
+    }
+  }
 
   if not is_in_range(signage.network, routes, approach.at) { return :out_of_range }
   if routes.next(approach.at) is none { return :only_by_stairs }

@@ -100,7 +100,6 @@ pub fn narrate(signage: Signage, place: NodeId, verdict: Verdict) -> Text {
     :misleading(sign, fork) => explain(signage.network, :misleading(sign, fork))
     :before_stairs(sign) => explain(signage.network, :before_stairs(sign))
     :only_by_stairs => explain(signage.network, :only_by_stairs)
-    :out_of_range =>
-      "{node_name(signage.network, place)} is signed only near the end. This fork is out of its range."
+    :out_of_range => "{node_name(signage.network, place)} is signed only near the end. This fork is out of its range."
   }
 }

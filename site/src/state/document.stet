@@ -13,7 +13,13 @@ var history = History<Plan>.new(max_steps: 200)
 var draft: Plan? = none
 
 // What a field or a slider changes.
-pub type Setting = title | name(NodeId) | range(NodeId) | facing(SignId) | letters(SignId) | width(Size)
+pub type Setting =
+  | title
+  | name(NodeId)
+  | range(NodeId)
+  | facing(SignId)
+  | letters(SignId)
+  | width(Size)
 
 // The setting that the latest step came from, while it's still being changed.
 var adjusting: Setting? = none

@@ -7,7 +7,16 @@ import ../rules/words { node_name }
 import ../state/document
 import ../state/tour
 
-data TripRow { start: NodeId, end: NodeId, from: Text, to: Text, meters: Int?, guesses: Int?, is_signed_only_near_the_end: Bool }
+data TripRow {
+  start: NodeId,
+  end: NodeId,
+  from: Text,
+  to: Text,
+  meters: Int?,
+  guesses: Int?,
+  is_signed_only_near_the_end: Bool,
+}
+
 TripRow is fields.Fields
 
 fn row_for(network: Network, trip: Trip) -> TripRow {
@@ -64,7 +73,9 @@ pub view TripTable() {
           {row.from}
         </button>
         ("guesses", none) => <span class="badge warning">"No path"</span>
-        ("guesses", _) if row.is_signed_only_near_the_end => <span class="badge near-end">"Signed only near the end"</span>
+        ("guesses", _) if row.is_signed_only_near_the_end => <span class="badge near-end">
+          "Signed only near the end"
+        </span>
         ("guesses", some(0)) => <span class="badge success">"None"</span>
         ("guesses", some(count)) => <span class="badge danger">"{count}"</span>
         else => "{@table.cell_text(row, field)}"
