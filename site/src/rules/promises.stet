@@ -217,7 +217,6 @@ pub proof fn faces_are_short(plan: Plan, signage: Signage, position: Int) {
     }
   } by {
     prove has_no_room(signage.network, signage.routes, board, place)
-    ranks_are_in_order(signage, board.face.fork, line.place, place)
   }
 }
 

@@ -166,10 +166,6 @@ proof fn granting_breaks_no_trail(
   require is_granted(network, routes, before, after, bid)
   require is_unbroken(network, toward, before, from)
   claim is_unbroken(network, toward, after, from)
-
-  if next_stop(network, toward, from) is some(stop) {
-    granting_names_one_place(network, routes, before, after, bid, toward.goal, stop)
-  }
 }
 
 proof fn added_line_is_named_once(before: Board, after: Board, line: Line) {
@@ -213,25 +209,6 @@ proof fn granting_adds_a_wanted_line(
   }
 }
 
-proof fn later_fork_bids_first(
-  network: Network,
-  routes: Map<NodeId, Routes>,
-  toward: Routes,
-  fork: NodeId,
-  later: NodeId,
-  here: Rank,
-  there: Rank,
-) {
-  require routes.get(toward.goal) is some(same) and identical(same, toward) and later != toward.goal
-  require next_stop(network, toward, fork) is some(stop) and stop.at == later
-  require rank_at(network, routes, fork, toward.goal) == here
-  require rank_at(network, routes, later, toward.goal) == there
-  claim (there, toward.hops[later].steps) < (here, toward.hops[fork].steps)
-
-  prove there.0 == here.0 and there.2 == here.2 and there.3 == here.3
-  prove there.1 <= here.1
-}
-
 // A trail that the bid completes starts further from the place, so that bid comes later.
 proof fn granting_reopens_no_bid(
   network: Network,
@@ -251,11 +228,6 @@ proof fn granting_reopens_no_bid(
   (toward, fork) = (routes[earlier.line.place], before[earlier.board].face.fork)
   if next_stop(network, toward, fork) is some(stop) {
     granting_names_one_place(network, routes, before, after, bid, toward.goal, stop)
-    if stop.at != toward.goal
-        and toward.goal == bid.line.place
-        and stop.at == before[bid.board].face.fork {
-      later_fork_bids_first(network, routes, toward, fork, stop.at, earlier.rank, bid.rank)
-    }
   }
 
   prove is_unbroken(network, toward, after, fork) == is_unbroken(network, toward, before, fork)
@@ -312,9 +284,6 @@ proof fn refusing_settles(
     or not is_unbroken(network, routes[bids[done].line.place], boards, board.face.fork)
 
   claim is_settled(network, routes, boards, bids, done + 1)
-
-  prove is_still_to_come(network, routes, board, bids[done])
-  prove is_answered(network, routes, boards, bids[done])
 }
 
 proof fn settled_board_is_worded(

@@ -232,10 +232,3 @@ proof fn signed_trip_is_guided(plan: Plan, signage: Signage, trip: Trip, way: [N
     signed_step_is_pointed(plan, signage, trip, step)
   }
 }
-
-proof fn ranks_are_in_order(signage: Signage, fork: NodeId, first: NodeId, second: NodeId) {
-  require rank_at(signage.network, signage.routes, fork, first) is some(better)
-    and rank_at(signage.network, signage.routes, fork, second) is some(worse)
-    and better <= worse
-  claim not comes_before(signage, fork, second, first)
-}
