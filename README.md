@@ -11,9 +11,9 @@ A site plan that works out where each sign can be read, writes its arrows, and f
 It opens on Huldufoss, a made-up waterfall whose signs fail on the way back to the buses. **New** gives an empty site, and lists the last ten plans that it or **Open** has replaced.
 
 1. **Draw** paths, stairs and places, and the buildings, trees and rock that hide signs. Paths that cross are joined, and so is an end, or a point that you move, when it touches a path.
-2. **Place signs,** and set each one's facing and letter height. A yellow fan shows where a face can be read, and green dots show where a walker reads it.
+2. **Place signs,** and set each one's facing, letter height and lines per face. A yellow fan shows where a face can be read, and green dots show where a walker reads it.
 3. **Unsigned** lists each way into a fork where someone has to guess, and why. **Fix** looks for a sign that works there.
-4. **Signs** has the wording of each face, to print or download. **Trips** walks any trip on the map.
+4. **Signs** has the site's lines per face, and the wording of each face, to print or download. **Trips** walks any trip on the map.
 
 Without a mouse, Tab to the map. The arrow keys move a crosshair, Enter clicks, and Space starts and ends a drag.
 
@@ -43,14 +43,16 @@ These hold for every plan, in any run that finishes. The files are in site/src/r
 
 | Rule | Where |
 |-|-|
-| Someone who obeys an arrow for a place, at its own fork or another that it's checked at, always has a next arrow or only one way on until they arrive. They never pass the same point twice. | `arrows_lead_there`, in promises.stet |
+| Someone who obeys an arrow for a place, at its own fork or another that it's checked at, always has a next arrow or only one way on until they arrive. They never pass the same point twice. That holds whatever the limits, main places and ranges. | `arrows_lead_there`, in promises.stet |
 | From the first fork on, following the arrows to a step-free place never takes a path with stairs. | The same |
 | At its own fork, each arrow means just one path, and the same one to everyone who can read it. | `arrows_are_clear` |
 | No face names a place twice, and no two places share a name. | `named_once`, and the claims on `Network` |
+| No face has more lines than its limit. A place is left off for want of room only if the face is full, and names no place that comes after it. | `faces_are_short`, and `write_lines` in board.stet |
+| No line shows more meters than its place's range. | `named_within_range` |
 | A face lists everyone who can read it by the rule above, with their own headings, and nobody else. So nobody reads it from behind, and the back of a one-sided sign isn't a face. | `Signage.new` and `chances_to_look`. The rule is in legibility.stet |
-| There's a trip between every two places that paths join, and every fork on it is judged. It's signed just when one of that fork's faces is read on the way in and names the place. | `all_trips`, in trip.stet |
+| There's a trip between every two places that paths join, and every fork on it is judged, unless it's out of range. It's signed just when one of that fork's faces is read on the way in and names the place. | `all_trips`, in trip.stet |
 | The list of unsigned decisions has every fork that's at fault on a trip, and it's empty just when no trip has a guess. | `all_gaps` and `Survey.new` |
-| When that list is empty, each choice on each of those trips has an arrow that the walker can read, pointing the trip's way. | `nobody_guesses`, in promises.stet |
+| When that list is empty, each choice that's in range on each of those trips has an arrow that the walker can read, pointing the trip's way. | `nobody_guesses`, in promises.stet |
 | A route is found from wherever there's a way, and a step-free one from wherever there's a step-free way. | `routes_to` and `has_route` |
 
 In these proofs, someone who obeys an arrow may take any path that's within 45° of where it points from any of those headings, unless another is at least 15° nearer.
@@ -63,13 +65,14 @@ The proofs start from bearings, distances, where a jog ends and whether an area 
 - **What the sign maker gets.** The glyph, the word and the picture of all eight arrows are checked against answers worked out by hand. A simulated visitor also follows the downloaded spreadsheet on generated sites, some with forks a few meters apart (visitor.tests). They ask the program who can read a face only when a case is right on a limit.
 - **That a sign with stairs between it and its fork names no step-free place.** The same visitor checks this.
 - **That faces get their arrows at all,** and that a harmless arrow isn't left off, since blank signs would keep the first four rules.
+- **Short faces, against a slow model** (short_faces.tests). The proofs take the alphabet, and which forks are in range, as the code works them out. The model checks those, the order in which lines are painted, and which decisions are for want of room.
 - That the routes are the shortest, against a slow search.
-- The cause and the count of trips for each unsigned decision, the trips that have no step-free way, the distances and the fixes.
+- The cause and the count of trips for each unsigned decision, the trips that have no step-free way, the trips that are signed only near the end, the distances and the fixes.
 - Drawing, joining paths, saving, Undo, the keyboard, the downloads and everything that the page shows. The proofs know only of the forks that joining has made.
 
 ### What's checked as it runs
 
-A plan that's opened or loaded is refused if a path or a place lacks its point, two places share a name or a spot, or a number is out of range. Otherwise its paths are joined as if they had just been drawn. Indexes and sums that aren't proved safe are checked too.
+A plan that's opened or loaded is refused if a path or a place lacks its point, two places share a name or a spot, or a number is outside its bounds. Otherwise its paths are joined as if they had just been drawn. Indexes and sums that aren't proved safe are checked too.
 
 ## Limits
 
@@ -85,4 +88,4 @@ A plan that's opened or loaded is refused if a path or a place lacks its point, 
 
 site/src/rules has the plain functions and their claims, with the longer proofs in its proofs folder, site/src/state has the vars, and site/src/views draws them.
 
-The page uses Stet's look, icons, tabs, menus, dialog, toasts, tooltips, shortcuts, uploads, data table, gestures and undo. It leaves out extra/zoomable, which is for a picture with edges and takes every drag as a pan, and extra/panes, since the panel has one useful width and goes under the map on a phone.
+The page uses Stet's look, icons, tabs, menus, dialog, toasts, tooltips, shortcuts, uploads, data table, gestures and undo. It leaves out extra/zoomable, which is for a picture with edges and takes every drag as a pan, and extra/panes, since the panel has one useful width and goes under the map on a phone. Lines per face is a plain select, since its few choices need no search.
