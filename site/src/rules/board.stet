@@ -23,6 +23,10 @@ fn Board.is_full(self) -> Bool { @limit is :at_most(count) and @lines.size >= co
 
 // A face that is read on an approach to its own fork names the place.
 pub fn is_named_on(boards: [Board], place: NodeId, approach: Approach) -> Bool {
+  claim result == any board in boards {
+    board.face.is_read_on(approach) and any line in board.lines { line.place == place }
+  }
+
   boards.any(board => board.face.is_read_on(approach) and board.names(place))
 }
 
