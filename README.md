@@ -10,7 +10,7 @@ A site plan that works out where each sign can be read, writes its arrows, and f
 
 It opens on Huldufoss, a made-up waterfall whose signs fail on the way back to the buses. **New** gives an empty site, and lists the last ten plans that it or **Open** has replaced.
 
-1. **Draw** paths, stairs and places, and the buildings, trees and rock that hide signs. Paths that cross are joined, and so is an end, or a point that you move, when it touches a path.
+1. **Draw** paths, stairs and places, and the buildings, trees and rock that hide signs. Paths that cross are joined, and so is an end, or a point that you move, when it touches a path. Pick a path to give it stairs, or to keep visitors off it.
 2. **Place signs,** and set each one's facing, letter height and lines per face. A yellow fan shows where a face can be read, and green dots show where a walker reads it.
 3. **Unsigned** lists each way into a fork where someone has to guess, and why. **Fix** looks for a sign that works there.
 4. **Signs** has the site's lines per face, and the wording of each face, to print or download. **Trips** walks any trip on the map.
@@ -19,7 +19,7 @@ Without a mouse, Tab to the map. The arrow keys move a crosshair, Enter clicks, 
 
 ## The rules
 
-A visitor is walked from every place to every other, by the shortest way. A sign serves the nearest fork within 12 m. A face counts if, for 3 m of the path before that fork, it's within 45° of square on, within 45° of the walker's heading, no further off than 300 times its letter height, and not hidden. That's checked at each whole meter, back to the last fork or bend of over 45°, and up to 72 m. Any three of those spots will do. A bend less than 3 m from a fork is too slight to notice, so the path is taken to run straight to its next point. Someone who sets out from a fork turns to the sign, and reads from where they stand.
+A visitor is walked from every place to every other, by the shortest way that keeps off marked paths where it can. A sign serves the nearest fork within 12 m. A face counts if, for 3 m of the path before that fork, it's within 45° of square on, within 45° of the walker's heading, no further off than 300 times its letter height, and not hidden. That's checked at each whole meter, back to the last fork or bend of over 45°, and up to 72 m. Any three of those spots will do. A bend less than 3 m from a fork is too slight to notice, so the path is taken to run straight to its next point. Someone who sets out from a fork turns to the sign, and reads from where they stand.
 
 Where a path bends, a walker may take "straight on" to be the way that they're going as they read, or the way that they're going at the fork. An arrow has to mean the same path both ways.
 
@@ -36,6 +36,18 @@ When more places could go on a face than it has lines, those marked **Main** com
 A place that finds no room at a fork is unsigned there, so it's left off the earlier faces that would send people that way, and takes up no room on them. Routes don't change to find room. The decision is listed where a face that's read would name the place but for its limit, and no other face names it to those walkers. It has no **Fix**. Fix and Fix all never change a limit, a main place or a range, and new posts follow the site's limit.
 
 A place can have a range, **Sign it within**, of 10 to 2,000 whole meters. It's then named only at forks where its line would show that many meters or fewer, and if it's step-free, only where there's a step-free way. Other forks aren't judged on trips to it. A good trip that passes one is counted and marked as signed only near the end, even if all of its forks are out of range.
+
+### Marked paths
+
+**Keep visitors off it** marks a path, such as a service road. No path is marked at first, or in an older plan. Of the ways by which a place may be signed, the one with the fewest meters of marked path is taken, however far round it goes, and then the shortest. Those meters aren't rounded, so 40 m beats 40.2 m. A marked path is still used where it can't be avoided, and a step-free place is signed along one sooner than by stairs. It doesn't matter where signs stand.
+
+Lines show the real meters of that way, ranges and lines per face go by those, and trips take it. Someone with no step-free way chooses among all the ways by the same rule, and follows the signs from where a step-free way begins.
+
+A marked path's forks are still choices, and people who come along it read signs as on any other. Every path's settings say how many trips go along it, in either direction.
+
+The mark stays when a path is moved or drawn over, or its stairs are switched on or off. As with stairs, its two ends never merge into one point. Both parts of a split path keep the mark, and two paths that become one have it if either did. Fix and Fix all never change a mark.
+
+Two rules must hold. No arrow sends visitors by a way with a marked path, if its place may be signed by a way with none. A plan with no marked path has the wording, unsigned decisions and fixes that it had before there were marks.
 
 ### What's proved
 
