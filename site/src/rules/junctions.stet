@@ -106,15 +106,17 @@ fn node_on(network: Network, link: Link) -> NodeId? {
 }
 
 fn split(edit network: Network, link: Link, node: NodeId) {
-  surface = network.paths[link]
+  (surface, is_marked) = (network.paths[link], network.marked.has(link))
   network.remove_path(link)
-  overlay(edit network, link.low, node, surface)
-  overlay(edit network, node, link.high, surface)
+  overlay(edit network, link.low, node, surface, is_marked)
+  overlay(edit network, node, link.high, surface, is_marked)
 }
 
 // Where two paths become one, it keeps any stairs, so that it's never wrongly taken as step-free.
-fn overlay(edit network: Network, a: NodeId, b: NodeId, surface: Surface) {
+// It keeps any mark too.
+fn overlay(edit network: Network, a: NodeId, b: NodeId, surface: Surface, is_marked: Bool) {
   if network.surface(a, b) != :stairs { network.join(a, b, surface) }
+  if is_marked { network.set_marked(Link(a, b), true) }
 }
 
 // Gives a node's paths and its place to another node. Two places are never merged, and nor are
@@ -122,8 +124,12 @@ fn overlay(edit network: Network, a: NodeId, b: NodeId, surface: Surface) {
 pub fn merge(edit network: Network, node: NodeId, into: NodeId) -> Bool {
   if network.places.has(node) and network.places.has(into) { return false }
   if network.surface(node, into) == :stairs { return false }
+
+  // A bend that's merged into its neighbor makes one path of its two.
+  absorbs_mark = network.neighbors(node).size == 2 and network.is_marked(node, into)
   for other in network.neighbors(node) {
-    overlay(edit network, into, other, network.paths[Link(node, other)])
+    is_marked = absorbs_mark or network.is_marked(node, other)
+    overlay(edit network, into, other, network.paths[Link(node, other)], is_marked)
   }
 
   place = copy network.places.get(node)

@@ -24,11 +24,15 @@ pub type Network {
   pub readonly nodes: Map<NodeId, Peg> = Map(),
   pub readonly paths: Map<Link, Surface> = Map(),
   pub readonly places: Map<NodeId, Place> = Map(),
+  // The paths that visitors are kept off.
+  pub readonly marked: Set<Link> = Set(),
 }
   claim every link, _ in @paths {
     link.low < link.high and @nodes.has(link.low) and @nodes.has(link.high)
   }
   claim every node, _ in @places { @nodes.has(node) }
+  // A mark that outlived its path would fall on the next one between nodes with those numbers.
+  claim every link in @marked { @paths.has(link) }
   // Two places with one name would read as one destination that's on a sign twice.
   // allow(slow-guard): a site has a few dozen places at most.
   claim every a, first in @places {
@@ -74,6 +78,8 @@ pub fn Network.surface(self, a: NodeId, b: NodeId) -> Surface? {
 
   @paths.get(Link(a, b))
 }
+
+pub fn Network.is_marked(self, a: NodeId, b: NodeId) -> Bool { @marked.has(Link(a, b)) }
 
 pub fn Network.neighbors(self, node: NodeId) -> List<NodeId> {
   claim every other: NodeId { result.has(other) == (@surface(node, other) is not none) }
@@ -145,17 +151,25 @@ pub fn Network.move_node(edit self, node: NodeId, peg: Peg) {
 }
 
 pub fn Network.remove_node(edit self, node: NodeId) {
+  @marked.retain(link => not link.touches(node))
   @paths.retain((link, _) => not link.touches(node))
   @places.retain((other, _) => other != node)
   @nodes.retain((other, _) => other != node)
 }
 
-// Adds a path, or changes the surface of the one that's there.
+// Adds a path, or changes the surface of the one that's there, which keeps any mark.
 pub fn Network.join(edit self, a: NodeId, b: NodeId, surface: Surface) {
   if a != b and @nodes.has(a) and @nodes.has(b) { @paths[Link(a, b)] = surface }
 }
 
-pub fn Network.remove_path(edit self, link: Link) { @paths.retain((other, _) => other != link) }
+pub fn Network.set_marked(edit self, link: Link, is_marked: Bool) {
+  if is_marked and @paths.has(link) { @marked.add(link) } else { @marked.swap_remove(link) }
+}
+
+pub fn Network.remove_path(edit self, link: Link) {
+  @marked.swap_remove(link)
+  @paths.retain((other, _) => other != link)
+}
 
 pub fn Network.place_named(self, name: Str) -> NodeId? {
   @places.keys().first_where(node => is_same_name(@places[node].name, name))

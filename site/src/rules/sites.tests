@@ -264,6 +264,56 @@ pub fn gate_and_two_ways() -> Plan {
   with_signs(network, [post(0, -4, 180)])
 }
 
+//   Falls -- +      The direct path is 40 m, and the second way is 30, 40 and 30 m. The sign stands
+//     |      |      beyond the fork, and faces the gate.
+//   fork --- +
+//     |
+//   Gate
+pub fn two_ways_to_falls() -> Plan {
+  var network = Network()
+  for (from, to) in [gate_path, direct_path, east_leg, north_leg, west_leg] {
+    draw_path(edit network, from, to, :level)
+  }
+
+  for (name, peg) in [("Gate", gate_path.0), ("Falls", direct_path.1)] {
+    node = network.add_node(peg)
+    _ = network.set_place(node, Place { name })
+  }
+
+  with_signs(network, [post(-2, -4, 180)])
+}
+
+// The pegs at the two ends of a path.
+pub type Ends = (Peg, Peg)
+
+pub const gate_path: Ends = (Peg { x: 0, y: 40 }, Peg { x: 0, y: 0 })
+pub const direct_path: Ends = (Peg { x: 0, y: 0 }, Peg { x: 0, y: -40 })
+pub const east_leg: Ends = (Peg { x: 0, y: 0 }, Peg { x: 30, y: 0 })
+pub const north_leg: Ends = (Peg { x: 30, y: 0 }, Peg { x: 30, y: -40 })
+pub const west_leg: Ends = (Peg { x: 30, y: -40 }, Peg { x: 0, y: -40 })
+
+pub fn link_at(network: Network, ends: Ends) -> Link {
+  [a, b] = [ends.0, ends.1].filter_map(peg => network.node_at(peg)) else panic("they're nodes")
+  if network.surface(a, b) is none { panic("they're joined") }
+  Link(a, b)
+}
+
+pub fn with_marks(take plan: Plan, paths: [Ends]) -> Plan {
+  for ends in paths {
+    link = link_at(plan.network, ends)
+    plan.network.set_marked(link, true)
+  }
+
+  plan
+}
+
+// Marks about a third of the paths.
+pub fn partly_marked(take plan: Plan, seed: u32) -> Plan {
+  var rng = random.new(seed)
+  for link in plan.network.paths.keys() { plan.network.set_marked(link, rng.chance(0.35)) }
+  plan
+}
+
 // The example after Fix all.
 pub fn signed_example() -> Plan {
   var plan = huldufoss()
