@@ -21,6 +21,22 @@ pub fn Peg.shifted(self, east: Int, south: Int) -> Peg {
   Spot { x: F64(@x + east), y: F64(@y + south) }.peg()
 }
 
+// A distance in whole nanometers, rounded up. A root such as √18 is taken as 3 × √2, so ways that
+// are equally long add up to just the same number, however they're split. Floats wouldn't.
+pub fn Peg.nanometers_to(self, other: Peg) -> Int {
+  (east, south) = (other.x - @x, other.y - @y)
+  var square = east * east + south * south, multiple = 1, factor = 2
+  while factor * factor <= square {
+    if square % (factor * factor) == 0 {
+      (square, multiple) = (square / (factor * factor), multiple * factor)
+    } else {
+      factor += 1
+    }
+  }
+
+  multiple * ((F64(square).sqrt() * 1e9).to_int_clamped(0, Int.max_value() - 1) + 1)
+}
+
 // The nearest peg that's on the site.
 pub fn Spot.peg(self) -> Peg {
   Peg {

@@ -36,3 +36,15 @@ test "distances are measured to the nearest part of a segment" {
   expect road.gap_to(segment(4.0, 3.0, 4.0, 9.0)) == 3.0
   expect road.gap_to(segment(4.0, -3.0, 4.0, 9.0)) == 0.0
 }
+
+test "nanometers measure the real distance" (a: Peg, b: Peg) {
+  expect (F64(a.nanometers_to(b)) / 1e9).is_near(a.spot().distance_to(b.spot()), 0.00001)
+}
+
+type Stride = Int where 1 <= it <= 40
+
+test "the parts of a straight path add up to it exactly" (east: Stride, south: Stride, k: Stride) {
+  (start, cut, end) =
+    (Peg { x: 0, y: 0 }, Peg { x: east * k, y: south * k }, Peg { x: east * 41, y: south * 41 })
+  expect start.nanometers_to(cut) + end.nanometers_to(cut) == start.nanometers_to(end)
+}

@@ -1,9 +1,11 @@
-// The shortest way to one goal, from everywhere. Each node has a single next step, and every sign
-// takes its arrows from those, so two signs can't disagree.
+// The way to one goal from everywhere: the one with the least marked path, and then the shortest.
+// Each node has a single next step, and every sign takes its arrows from those, so two signs can't
+// disagree.
 import ./network { Network, NodeId }
 
 // A node's next step. `steps` counts the paths that are left to the goal, including this one.
-pub data Hop { to: NodeId, steps: Int, meters: F64 }
+// `marked` is the length of the marked ones among them, in nanometers.
+pub data Hop { to: NodeId, steps: Int, meters: F64, marked: Int = 0 }
 
 pub type Routes { pub readonly goal: NodeId, pub readonly hops: Map<NodeId, Hop> }
   claim not @hops.has(@goal)
@@ -75,6 +77,11 @@ pub proof fn has_route(network: Network, routes: Routes, avoids_stairs: Bool, wa
   if walk.size > 1 { has_route(network, routes, avoids_stairs, walk[1..]) }
 }
 
+// How many nanometers of marked path a step takes.
+fn marked_length(network: Network, from: NodeId, to: NodeId) -> Int {
+  if network.is_marked(from, to) { network.nodes[from].nanometers_to(network.nodes[to]) } else { 0 }
+}
+
 data Offer { from: NodeId, hop: Hop }
 
 // This is Dijkstra's search, outward from the goal.
@@ -84,8 +91,8 @@ pub fn routes_to(network: Network, goal: NodeId, avoids_stairs: Bool) -> Routes 
   claim misses_no_way(network, result, avoids_stairs)
 
   var hops = Map<NodeId, Hop>()
-  var offers = offers_toward(network, goal, 0, 0.0, avoids_stairs)
-  while offers.min_by(offer => offer.hop.meters) is some(shortest) {
+  var offers = offers_toward(network, goal, 0, 0.0, 0, avoids_stairs)
+  while offers.min_by(offer => (offer.hop.marked, offer.hop.meters)) is some(best) {
     invariant not hops.has(goal)
     invariant every from, hop in hops { leads_on(network, goal, hops, from, hop, avoids_stairs) }
     invariant every offer in offers {
@@ -102,21 +109,22 @@ pub fn routes_to(network: Network, goal: NodeId, avoids_stairs: Bool) -> Routes 
       }
     }
 
-    Offer { from, hop } = shortest
+    Offer { from, hop } = best
     hops[from] = hop
-    offers += offers_toward(network, from, hop.steps, hop.meters, avoids_stairs)
+    offers += offers_toward(network, from, hop.steps, hop.meters, hop.marked, avoids_stairs)
     offers.retain(offer => offer.from != goal and not hops.has(offer.from))
   }
 
   Routes { goal, hops }
 }
 
-// The ways into a node that's `steps` and `meters` from the goal.
+// The ways into a node that's `steps` and `meters` from the goal, with `marked` still to cross.
 fn offers_toward(
   network: Network,
   to: NodeId,
   steps: Int,
   meters: F64,
+  marked: Int,
   avoids_stairs: Bool,
 ) -> List<Offer> {
   proved require meters >= 0.0
@@ -134,7 +142,13 @@ fn offers_toward(
   }
 
   network.neighbors(to).filter(from => can_walk(network, from, to, avoids_stairs)).map(from => {
-    hop = Hop { to, steps: steps + 1, meters: meters + network.segment(from, to).length() }
+    hop = Hop {
+      to,
+      steps: steps + 1,
+      meters: meters + network.segment(from, to).length(),
+      marked: marked + marked_length(network, from, to),
+    }
+
     Offer { from, hop }
   })
 }

@@ -1,5 +1,6 @@
 // All that's worked out from a plan.
 import ./gap { Gap, all_gaps }
+import ./network { Link }
 import ./plan { Plan, SignId }
 import ./signage { Signage, is_signage_of }
 import ./trip { Trip, all_trips, has_trip, is_true_trip }
@@ -29,3 +30,5 @@ pub fn Survey.new(plan: Plan) -> Survey {
 pub fn Survey.is_read(self, sign: SignId) -> Bool {
   @signage.faces.any(face => face.sign == sign and not face.readings.is_empty())
 }
+
+pub fn Survey.trips_along(self, link: Link) -> Int { @trips.count(trip => trip.goes_along(link)) }

@@ -2,7 +2,7 @@
 import ./arrow { Arrow }
 import ./board { Line, is_named_on, is_unbroken }
 import ./face { Approach }
-import ./network { Network, NodeId }
+import ./network { Link, Network, NodeId }
 import ./plan { SignId }
 import ./routes { Routes, has_route, is_nearer_at_next, is_walk, misses_no_way, routes_to }
 import ./sign { Walker }
@@ -55,6 +55,15 @@ pub fn Trip.is_signed(self) -> Bool { not @nodes.is_empty() and @guesses() == 0 
 
 pub fn Trip.is_signed_only_near_the_end(self) -> Bool {
   @is_signed() and @decisions.any(decision => decision.verdict == :out_of_range)
+}
+
+// Whether it takes a path, in either direction.
+pub fn Trip.goes_along(self, link: Link) -> Bool {
+  for i in 1..@nodes.size {
+    if Link(@nodes[i - 1], @nodes[i]) == link { return true }
+  }
+
+  false
 }
 
 // How a walker comes to the node at position `step`.
@@ -167,8 +176,8 @@ fn trips_to(signage: Signage, to: NodeId) -> List<Trip> {
   trips
 }
 
-// Someone with no step-free way takes the shortest one, until they come to where a step-free way
-// begins. So the forks on the rest of their trip are still checked.
+// Someone with no step-free way takes the best one with stairs, until they come to where a
+// step-free way begins. So the forks on the rest of their trip are still checked.
 fn walk(signage: Signage, any_way: Routes, from: NodeId) -> Trip {
   proved require from != any_way.goal and signage.routes.has(any_way.goal)
   proved require misses_no_way(signage.network, any_way, false)
