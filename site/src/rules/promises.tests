@@ -6,7 +6,8 @@ import ./place { Place }
 import ./plan { Plan }
 import ./remedy { close_all_gaps }
 import ./sites {
-  Sketch, bend, close_forks, crowded_site, post, shortened, two_forks, winding_site, with_signs,
+  Sketch, bend, close_forks, crowded_site, partly_marked, post, shortened, two_forks, winding_site,
+  with_signs,
 }
 import ./trip { Decision }
 import ./visitor { Visitor }
@@ -43,6 +44,48 @@ test "whoever follows an arrow arrives, where paths bend near the fork" (seed: u
 test "whoever follows an arrow arrives, whatever the limits and ranges" (seed: u32, settings: u32) {
   set_time_limit(120s)
   expect not arrivals(shortened(crowded_site(seed), settings), 0).has(false)
+}
+
+// The nodes from which a place may be signed by a way with no marked path.
+fn clear_of_marks(network: Network, place: NodeId) -> Set<NodeId> {
+  var reached = Set.of([place])
+  for _ in 0..network.nodes.size {
+    for link, surface in network.paths {
+      is_barred = surface == :stairs and network.places[place].is_step_free
+      if is_barred or network.marked.has(link) { continue }
+      if reached.has(link.low) or reached.has(link.high) { reached.extend([link.low, link.high]) }
+    }
+  }
+
+  reached
+}
+
+// Returns how many arrows lead along a marked path.
+fn check_marks(seed: u32, marks: u32) -> Int {
+  var plan = partly_marked(crowded_site(seed), marks), unavoidable = 0
+  close_all_gaps(edit plan)
+  visitor = Visitor(plan)
+  for sighting in visitor.sightings {
+    (place, at) = (sighting.place, sighting.at)
+    expect visitor.arrives_after(sighting)
+    meets_a_mark = sighting.exits.any(exit => visitor.meets_a_mark(place, at, exit))
+    expect meets_a_mark == not clear_of_marks(plan.network, place).has(at)
+    if meets_a_mark { unavoidable += 1 }
+  }
+
+  unavoidable
+}
+
+test "whoever follows an arrow arrives, and by a marked path only if they must" (
+  seed: u32,
+  marks: u32,
+) {
+  set_time_limit(120s)
+  _ = check_marks(seed, marks)
+}
+
+test "the crowded sites have arrows along marked paths" {
+  expect [1, 2, 3, 4, 5].sum(seed => check_marks(u32(seed), 1)) >= 10
 }
 
 test "nobody takes the stairs at one fork for an arrow that was meant for the next" {

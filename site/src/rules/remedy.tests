@@ -1,8 +1,8 @@
 import ./area { Area }
 import ./example { huldufoss }
 import ./sites {
-  Sketch, buses, crowded_site, falls, give_range, middle, post, shortened, signed_example,
-  three_ways, two_forks, with_signs,
+  Sketch, buses, crowded_site, falls, give_range, middle, partly_marked, post, shortened,
+  signed_example, three_ways, two_forks, with_signs,
 }
 
 fn remedy_from(from: Int, signs: [Sign]) -> Remedy? {
@@ -95,4 +95,13 @@ test "Fix all changes no setting, and does just what it would without limits" (
   expect limited.signs.all((id, sign) => sign.own_limit == before.signs.get(id)?.own_limit)
   expect limited.signs.values().map(sign => Sign { ..sign, own_limit: none })
     == unlimited.signs.values()
+}
+
+test "Fix helps where paths are marked, and Fix all changes no mark" (seed: u32, marks: u32) {
+  set_time_limit(120s)
+  before = partly_marked(crowded_site(seed), marks)
+  check_remedies(before)
+  var after = copy before
+  close_all_gaps(edit after)
+  expect after.network == before.network
 }

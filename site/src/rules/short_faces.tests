@@ -8,7 +8,7 @@ import ./place { Place }
 import ./plan { Plan }
 import ./remedy { close_all_gaps }
 import ./signage { Signage }
-import ./sites { crowded_site, large_park, shortened, with_signs }
+import ./sites { crowded_site, large_park, partly_marked, shortened, with_signs }
 import ./survey { Survey }
 import ./trip { Verdict }
 
@@ -106,6 +106,13 @@ fn check(plan: Plan) -> List<Verdict> {
 test "short faces and their verdicts match the model on crowded sites" (seed: u32, settings: u32) {
   set_time_limit(120s)
   var plan = crowded_site(seed)
+  close_all_gaps(edit plan)
+  _ = check(shortened(plan, settings))
+}
+
+test "they match where paths are marked" (seed: u32, marks: u32, settings: u32) {
+  set_time_limit(120s)
+  var plan = partly_marked(crowded_site(seed), marks)
   close_all_gaps(edit plan)
   _ = check(shortened(plan, settings))
 }

@@ -114,3 +114,9 @@ pub fn Visitor.arrives_after(self, sighting: Sighting) -> Bool {
   not sighting.exits.is_empty()
     and sighting.exits.all(exit => @arrives(sighting.place, [sighting.at, exit]))
 }
+
+// Whether the arrows for a place could take them along a marked path, from this step on.
+pub fn Visitor.meets_a_mark(self, place: NodeId, from: NodeId, at: NodeId) -> Bool {
+  @plan.network.is_marked(from, at)
+    or (at != place and @ways_on(place, from, at).any(next => @meets_a_mark(place, at, next)))
+}
