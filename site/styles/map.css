@@ -25,6 +25,7 @@
 .falls circle { fill: #fff; opacity: 0.75 }
 .verge { stroke: light-dark(#a59673, #1b211a) }
 .gravel { stroke: light-dark(#fbf4e0, #a39b84) }
+#map .kept-off line { stroke: light-dark(#cfaee0, #ab8bc2); stroke-linecap: butt }
 #map .treads line { stroke: #5f5033; stroke-dasharray: 0.4 0.7; stroke-linecap: butt }
 #map :is(.shadow, .roof, .roof-shade) { stroke-linecap: butt }
 .shadow { stroke: #0003 }
@@ -37,6 +38,8 @@
 .crown-2 { fill: light-dark(#5f8e4d, #35562e) }
 
 .bend circle { fill: light-dark(#a59673, #4d4839) }
+.keep-off circle { fill: #63307f; stroke: #fff; stroke-width: 1.5 }
+.keep-off path { stroke: #fff; stroke-width: 2; stroke-linecap: round }
 .fork circle { fill: #fff; stroke: var(--signed-green); stroke-width: 2.5 }
 .fork text { fill: var(--ink); font-size: 11px }
 .place { color: #fff }

@@ -19,6 +19,9 @@ pub view Help() {
       <p>
         "A visitor is walked from every place to every other, by the shortest way. Before each fork, they need to read a sign that names where they're going."
       </p>
+      <p>
+        "To keep visitors off a path, pick it and turn on its switch. The map then shows it in purple, with a cross. They're sent by the way with the fewest meters of such paths, however far round that is."
+      </p>
       <h3>"When a sign counts"</h3>
       <ul>
         <li>"It serves the nearest fork within {max_setback.to_fixed(0)} m."</li>

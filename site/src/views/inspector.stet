@@ -104,6 +104,15 @@ view PathSettings(link: Link) {
     )}
   />
   <p class="muted">"A step-free place is never signed along a path that has stairs."</p>
+  <Switch
+    label="Keep visitors off it"
+    is_on={document.current.network.marked.has(link)}
+    on.flip={document.change(plan => plan.network.set_marked(link, value))}
+  />
+  <p class="muted">"Visitors are then sent the other way round, unless it can't be avoided."</p>
+  <p class="trips-along" role="status">
+    "{document.findings.trips_along(link).with_noun("trip goes", "trips go")} along it."
+  </p>
 }
 
 view AreaSettings(position: Size, area: Area) {

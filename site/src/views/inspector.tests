@@ -1,8 +1,10 @@
 import test_tabs { BrowserTab, css }
-import ../driving { click_map, drag_map, faults, open_plan, saved_plan, score, wording }
+import ../driving { click_map, drag_map, faults, on_screen, open_plan, saved_plan, score, wording }
 import ../rules/drawing { dragged_area }
 import ../rules/geometry { Peg }
-import ../rules/sites { cafe, post, three_ways, with_signs }
+import ../rules/sites {
+  cafe, direct_path, post, signed_example, three_ways, two_ways_to_falls, with_marks, with_signs,
+}
 
 with test_tabs
 
@@ -121,4 +123,86 @@ test "whichever control follows another, each is a step of its own for Undo" {
       }
     }
   }
+}
+
+const keep_off = "Keep visitors off it"
+
+fn trips_along(tab: BrowserTab) -> Text { tab.texts(css(".trips-along")).join("") }
+
+// How many paths are tinted, and how many have a cross.
+fn shown_marks(tab: BrowserTab) -> (Int, Int) {
+  (tab.count(css(".kept-off line")), tab.count(css(".keep-off")))
+}
+
+test "marking the stairs sends their trip round, and Undo brings it back" {
+  tab = open_plan(signed_example())
+  click_map(tab, 65, 39)
+  expect not tab.is_checked(keep_off) and shown_marks(tab) == (0, 0)
+  expect trips_along(tab) == "1 trip goes along it."
+  tab.click(keep_off)
+  expect trips_along(tab) == "0 trips go along it." and score(tab) == "42 of 42"
+  expect shown_marks(tab) == (1, 1) and tab.count(css(".treads line")) == 2
+  click_map(tab, 97, 39)
+  expect wording(tab, ".inspector").has("bear left: Café 96 m")
+  tab.click("Undo")
+  expect wording(tab, ".inspector").has("bear right: Café 87 m")
+  expect shown_marks(tab) == (0, 0) and tab.is_disabled("Undo")
+}
+
+test "a marked path that can't be avoided keeps its trips, and its mark outlasts stairs and a reload" {
+  tab = open_plan(signed_example())
+  click_map(tab, 58, 90)
+  tab.click(keep_off)
+  expect trips_along(tab) == "20 trips go along it." and score(tab) == "42 of 42"
+  for _ in 0..2 {
+    tab.click("Has stairs")
+    expect tab.is_checked(keep_off)
+  }
+
+  tab.reload()
+  click_map(tab, 58, 90)
+  expect tab.is_checked(keep_off)
+  tab.click(keep_off)
+  expect saved_plan(tab) == signed_example()
+}
+
+test "the table of trips and the walk go round a marked path" {
+  tab = open_plan(two_ways_to_falls())
+  click_map(tab, 0, -20)
+  tab.click(keep_off)
+  tab.click("Close")
+  tab.click("Trips (2)")
+  expect tab.texts(css(`tr:has([aria-label="Walk from Gate to Falls"]) td`))
+    == ["Gate", "Falls", "140", "None"]
+  tab.click("Walk from Gate to Falls")
+  expect tab.count(css(".route line")) == 4 and tab.texts(css(".story p")) == ["Sign 1 says right."]
+}
+
+test "both halves of a split path are still marked when a saved copy is opened" {
+  tab = open_plan(with_marks(two_ways_to_falls(), [direct_path]))
+  tab.click("Path")
+  drag_map(tab, (0, -20), (-10, -20))
+  tab.click("Save a copy")
+  [file] = tab.downloads() else panic("one download")
+  tab.click("New")
+  tab.click("Empty site")
+  expect shown_marks(tab) == (0, 0)
+  tab.add_file("copy.json", "application/json", file.body)
+  tab.type(css("input[type=file]"), "copy.json")
+  expect shown_marks(tab) == (2, 2)
+  for (x, y, is_marked) in [(0, -30, true), (0, -12, true), (-5, -20, false)] {
+    click_map(tab, x, y)
+    expect tab.is_checked(keep_off) == is_marked
+  }
+}
+
+test "a path can be marked by touch on a phone" {
+  tab = open_plan(signed_example())
+  tab.resize(360, 740)
+  tab.reload()
+  (x, y) = on_screen(tab, 136.0, 67.0)
+  tab.finger_down(css("#map"), x, y)
+  tab.finger_up()
+  tab.tap(keep_off)
+  expect shown_marks(tab) == (1, 1) and not tab.overflows_horizontally(css("html"))
 }

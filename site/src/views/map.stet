@@ -8,7 +8,7 @@ import ../state/editor
 import ../state/pointer
 import ../state/tour
 import ./highlights { Crosshair, Handles, NextClick, Selection, Sightlines }
-import ./markers { GapMarker, Nodes, Signpost }
+import ./markers { GapMarker, KeepOffBadges, Nodes, Signpost }
 import ./terrain { BuildingsAndTrees, Paths, Patterns, RockAndWater }
 import ./walk { WalkRoute, WalkerMarker }
 
@@ -72,6 +72,7 @@ view Layers() {
     if tour.shows(gap) { <GapMarker approach={gap.approach}/> }
   }
   <Selection/>
+  <KeepOffBadges network={document.current.network}/>
   <Nodes/>
   for id, sign in document.current.signs {
     <Signpost id={id} sign={sign} is_idle={not document.findings.is_read(id)}/>

@@ -5,8 +5,9 @@ import ../driving {
 }
 import ../rules/drawing { dragged_area }
 import ../rules/geometry { Peg }
+import ../rules/network { Link }
 import ../rules/plan { Plan }
-import ../rules/sites { large_park, post, three_ways, with_signs }
+import ../rules/sites { cafe, large_park, middle, post, three_ways, with_signs }
 import ../state/editor { Tool }
 
 with test_tabs
@@ -153,6 +154,20 @@ test "a place can be picked and renamed with only a keyboard" {
   tab.press("enter")
   tab.type("Name", "Kaffihús")
   expect tab.texts(css(".place text")).has("Kaffihús")
+}
+
+test "a path can be picked and marked with only a keyboard" {
+  tab = open_small_site()
+  tab_to_map(tab)
+  tab.press("enter")
+  for _ in 0..30 {
+    if not tab.is_focused("Keep visitors off it") { tab.press("tab") }
+  }
+
+  tab.press("space")
+  expect saved_plan(tab).network.marked.keys() == [Link(middle, cafe)]
+  tab.press("ctrl+z")
+  expect not tab.is_checked("Keep visitors off it")
 }
 
 // A click on one spot, or a drag from it to another.

@@ -2,6 +2,7 @@
 import icons { Icon }
 import ../rules/face { Approach }
 import ../rules/geometry { Segment, Spot }
+import ../rules/network { Network }
 import ../rules/place { Place }
 import ../rules/plan { SignId }
 import ../rules/sign { Sign }
@@ -12,6 +13,15 @@ import ./shapes { Pin, Stroke, SymbolIcon }
 
 // How much of the path before a fork is colored to show a gap, in meters.
 const gap_length = 14.0
+
+// A marked path has a badge at its middle, which shows at any zoom and over trees.
+pub view KeepOffBadges(network: Network) {
+  for link in network.marked.keys() key link {
+    <Pin at={network.segment(link.low, link.high).at(0.5)} class="keep-off">
+      <circle r="8"/><path d="M-3.5 -3.5L3.5 3.5M-3.5 3.5L3.5 -3.5"/>
+    </Pin>
+  }
+}
 
 pub view Nodes() {
   live letters = fork_letters(document.current.network)

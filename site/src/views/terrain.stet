@@ -57,6 +57,11 @@ pub view Paths(network: Network) {
       <Stroke along={network.segment(link.low, link.high)} width={path_width}/>
     }
   </g>
+  <g class="kept-off">
+    for link in network.marked.keys() key link {
+      <Stroke along={network.segment(link.low, link.high)} width={path_width}/>
+    }
+  </g>
   <g class="treads">
     for link, surface in network.paths {
       if surface == :stairs {
