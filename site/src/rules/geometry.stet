@@ -3,6 +3,9 @@ import json { Json }
 
 pub const max_coordinate = 2000
 
+// No two pegs are this many meters apart.
+const max_distance = 3 * max_coordinate
+
 pub type Coordinate = Int where -max_coordinate <= it <= max_coordinate
 
 // Whole degrees, clockwise from north.
@@ -24,17 +27,21 @@ pub fn Peg.shifted(self, east: Int, south: Int) -> Peg {
 // A distance in whole nanometers, rounded up. A root such as √18 is taken as 3 × √2, so ways that
 // are equally long add up to just the same number, however they're split. Floats wouldn't.
 pub fn Peg.nanometers_to(self, other: Peg) -> Int {
+  claim result >= 1
+  claim never panics
+  claim terminates
+
   (east, south) = (other.x - @x, other.y - @y)
-  var square = east * east + south * south, multiple = 1, factor = 2
-  while factor * factor <= square {
-    if square % (factor * factor) == 0 {
-      (square, multiple) = (square / (factor * factor), multiple * factor)
-    } else {
-      factor += 1
-    }
+  square = east * east + south * south
+  var multiple = 1
+  for factor in 2..=F64(square).sqrt().to_int_clamped(0, max_distance) {
+    invariant 1 <= multiple <= max_distance
+
+    if square % (factor * factor) == 0 { multiple = factor }
   }
 
-  multiple * ((F64(square).sqrt() * 1e9).to_int_clamped(0, Int.max_value() - 1) + 1)
+  root = F64(square / (multiple * multiple)).sqrt()
+  multiple * ((root * 1e9).to_int_clamped(0, max_distance * 1_000_000_000) + 1)
 }
 
 // The nearest peg that's on the site.

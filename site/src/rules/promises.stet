@@ -9,7 +9,7 @@ import ./geometry { Bearing }
 import ./legibility { can_read, could_be_for, heading_on, is_way_in, may_head }
 import ./network { Network, NodeId }
 import ./plan { Plan }
-import ./routes { Routes, is_walk }
+import ./routes { Routes, is_unmarked, is_walk, marked_along, no_walk_has_less, route_has_no_more }
 import ./signage { Signage, is_signage_of }
 import ./survey { Survey, is_survey_of }
 import ./trip { Trip, approach_at, is_decision, is_judged, is_true_trip, is_walked, keeps_to_route }
@@ -118,6 +118,35 @@ pub proof fn arrows_lead_there(
   }
 
   trail_goes_on(plan, signage, place, walk[walk.size - 2], walk[walk.size - 1])
+}
+
+// `way` is any way by which the place may be signed, from where the visitor first obeyed an arrow.
+pub proof fn arrows_keep_off_marked_paths(
+  plan: Plan,
+  signage: Signage,
+  place: NodeId,
+  from: NodeId?,
+  walk: [NodeId],
+  way: [NodeId],
+) {
+  require is_signage_of(plan, signage) and follows_arrows(plan, signage, place, from, walk)
+  require plan.network.places.get(place) is some(goal)
+    and is_walk(plan.network, way, goal.is_step_free)
+  require way[0] == walk[0] and way[way.size - 1] == place
+
+  // The arrows take them along no more marked path than that way would.
+  claim marked_along(plan.network, walk) <= marked_along(plan.network, way)
+
+  // They never set foot on a marked path if that way has none.
+  claim if is_unmarked(plan.network, way) { is_unmarked(plan.network, walk) }
+
+  prove every i in 1..walk.size { is_on_trail(signage, place, walk[i - 1], walk[i]) } by {
+    stays_on_trail(plan, signage, place, from, walk, i)
+  }
+
+  (routes, is_step_free) = (signage.routes[place], plan.network.places[place].is_step_free)
+  route_has_no_more(plan.network, routes, is_step_free, walk)
+  no_walk_has_less(plan.network, routes, is_step_free, way)
 }
 
 // At a face's own fork, each arrow means just one path, and it's the same for every reader.

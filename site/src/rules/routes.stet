@@ -78,8 +78,78 @@ pub proof fn has_route(network: Network, routes: Routes, avoids_stairs: Bool, wa
 }
 
 // How many nanometers of marked path a step takes.
-fn marked_length(network: Network, from: NodeId, to: NodeId) -> Int {
+pub fn marked_length(network: Network, from: NodeId, to: NodeId) -> Int {
+  claim result >= 0 and (result > 0) == network.is_marked(from, to)
+
   if network.is_marked(from, to) { network.nodes[from].nanometers_to(network.nodes[to]) } else { 0 }
+}
+
+// How much marked path is on the route from a node.
+pub spec fn marked_left(hops: Map<NodeId, Hop>, node: NodeId) -> Int {
+  hops.get(node)?.marked else 0
+}
+
+pub spec fn is_unmarked(network: Network, walk: [NodeId]) -> Bool {
+  every i in 1..walk.size { not network.is_marked(walk[i - 1], walk[i]) }
+}
+
+// How much marked path is on a walk.
+pub spec fn marked_along(network: Network, walk: [NodeId]) -> Int {
+  claim result >= 0 and (result == 0) == is_unmarked(network, walk)
+
+  if walk.size < 2 { return 0 }
+  marked_length(network, walk[0], walk[1]) + marked_along(network, walk[1..])
+}
+
+spec fn counts_marks(network: Network, hops: Map<NodeId, Hop>, from: NodeId, hop: Hop) -> Bool {
+  hop.marked >= 0 and hop.marked == marked_left(hops, hop.to) + marked_length(network, from, hop.to)
+}
+
+// Each hop has the marked path that's really left, and no other step would leave less.
+pub spec fn spares_marked_paths(network: Network, routes: Routes, avoids_stairs: Bool) -> Bool {
+  opaque
+
+  (every from, hop in routes.hops { counts_marks(network, routes.hops, from, hop) })
+    and every from, hop in routes.hops {
+      every to: NodeId {
+        if can_walk(network, from, to, avoids_stairs)
+            and (to == routes.goal or routes.hops.has(to)) {
+          hop.marked <= marked_left(routes.hops, to) + marked_length(network, from, to)
+        }
+      }
+    }
+}
+
+// So no walk to the goal has less marked path than the route from its start.
+pub proof fn no_walk_has_less(
+  network: Network,
+  routes: Routes,
+  avoids_stairs: Bool,
+  walk: [NodeId],
+) {
+  require misses_no_way(network, routes, avoids_stairs)
+  require spares_marked_paths(network, routes, avoids_stairs)
+  require is_walk(network, walk, avoids_stairs) and walk[walk.size - 1] == routes.goal
+  claim marked_left(routes.hops, walk[0]) <= marked_along(network, walk)
+
+  if walk.size > 1 {
+    has_route(network, routes, avoids_stairs, walk[1..])
+    no_walk_has_less(network, routes, avoids_stairs, walk[1..])
+  }
+}
+
+// And a walk that keeps to the route has no more.
+pub proof fn route_has_no_more(
+  network: Network,
+  routes: Routes,
+  avoids_stairs: Bool,
+  walk: [NodeId],
+) {
+  require spares_marked_paths(network, routes, avoids_stairs)
+  require walk.size >= 1 and every i in 1..walk.size { routes.next(walk[i - 1]) == walk[i] }
+  claim marked_along(network, walk) <= marked_left(routes.hops, walk[0])
+
+  if walk.size > 1 { route_has_no_more(network, routes, avoids_stairs, walk[1..]) }
 }
 
 data Offer { from: NodeId, hop: Hop }
@@ -89,6 +159,7 @@ pub fn routes_to(network: Network, goal: NodeId, avoids_stairs: Bool) -> Routes 
   claim result.goal == goal
   claim every from, hop in result.hops { can_walk(network, from, hop.to, avoids_stairs) }
   claim misses_no_way(network, result, avoids_stairs)
+  claim spares_marked_paths(network, result, avoids_stairs)
 
   var hops = Map<NodeId, Hop>()
   var offers = offers_toward(network, goal, 0, 0.0, 0, avoids_stairs)
@@ -101,17 +172,42 @@ pub fn routes_to(network: Network, goal: NodeId, avoids_stairs: Bool) -> Routes 
         and leads_on(network, goal, hops, offer.from, offer.hop, avoids_stairs)
     }
 
+    invariant every from, hop in hops { counts_marks(network, hops, from, hop) }
+    invariant every offer in offers { counts_marks(network, hops, offer.from, offer.hop) }
+    invariant every _, hop in hops {
+      every offer in offers { hop.marked <= offer.hop.marked }
+    }
+
+    invariant every start, hop in hops {
+      every end: NodeId {
+        if can_walk(network, start, end, avoids_stairs) and (end == goal or hops.has(end)) {
+          hop.marked <= marked_left(hops, end) + marked_length(network, start, end)
+        }
+      }
+    }
+
     invariant every start: NodeId {
       every end: NodeId {
         if can_walk(network, start, end, avoids_stairs) and (end == goal or hops.has(end)) {
-          start == goal or hops.has(start) or any offer in offers { offer.from == start }
+          start == goal
+            or hops.has(start)
+            or any offer in offers { offer.from == start and offer.hop.to == end }
         }
       }
     }
 
     Offer { from, hop } = best
     hops[from] = hop
+    prove every offer in offers {
+      leads_on(network, goal, hops, offer.from, offer.hop, avoids_stairs)
+        and counts_marks(network, hops, offer.from, offer.hop)
+    }
+
     offers += offers_toward(network, from, hop.steps, hop.meters, hop.marked, avoids_stairs)
+    prove every offer in offers {
+      leads_on(network, goal, hops, offer.from, offer.hop, avoids_stairs)
+    }
+
     offers.retain(offer => offer.from != goal and not hops.has(offer.from))
   }
 
@@ -132,6 +228,7 @@ fn offers_toward(
     offer.hop.to == to
       and offer.hop.steps == steps + 1
       and offer.hop.meters >= meters
+      and offer.hop.marked == marked + marked_length(network, offer.from, to)
       and can_walk(network, offer.from, to, avoids_stairs)
   }
 
@@ -145,12 +242,19 @@ fn offers_toward(
     hop = Hop {
       to,
       steps: steps + 1,
-      meters: meters + network.segment(from, to).length(),
+      meters: meters_with_step(network, from, to, meters),
       marked: marked + marked_length(network, from, to),
     }
 
     Offer { from, hop }
   })
+}
+
+fn meters_with_step(network: Network, from: NodeId, to: NodeId, meters: F64) -> F64 {
+  proved require meters >= 0.0
+  claim result >= meters
+
+  meters + network.segment(from, to).length()
 }
 
 spec fn leads_on(

@@ -3,7 +3,7 @@ import ./board { Board, Line, is_unbroken, is_wording, wanted_arrow, write_lines
 import ./face { Face, all_faces, has_every_side, is_face_of, is_never_read_from_behind }
 import ./network { Network, NodeId }
 import ./plan { Plan }
-import ./routes { Routes, can_walk, misses_no_way, routes_to }
+import ./routes { Routes, can_walk, misses_no_way, routes_to, spares_marked_paths }
 import ./trail { draft_arrow, has_draft, is_barred_by_stairs, misled_fork, next_stop }
 
 pub type Signage {
@@ -23,6 +23,7 @@ pub spec fn is_route_to(network: Network, place: NodeId, routes: Routes) -> Bool
   routes.goal == place
     and network.places.has(place)
     and misses_no_way(network, routes, network.places[place].is_step_free)
+    and spares_marked_paths(network, routes, network.places[place].is_step_free)
     and every from, hop in routes.hops {
       can_walk(network, from, hop.to, network.places[place].is_step_free)
     }
