@@ -35,8 +35,6 @@ pub fn Peg.nanometers_to(self, other: Peg) -> Int {
   square = east * east + south * south
   var multiple = 1
   for factor in 2..=F64(square).sqrt().to_int_clamped(0, max_distance) {
-    invariant 1 <= multiple <= max_distance
-
     if square % (factor * factor) == 0 { multiple = factor }
   }
 

@@ -198,6 +198,10 @@ pub fn routes_to(network: Network, goal: NodeId, avoids_stairs: Bool) -> Routes 
 
     Offer { from, hop } = best
     hops[from] = hop
+
+    // The routes are settled in order of their marked path, so no later offer can have less.
+    prove every _, settled in hops { settled.marked <= hop.marked }
+    prove every offer in offers { hop.marked <= offer.hop.marked }
     prove every offer in offers {
       leads_on(network, goal, hops, offer.from, offer.hop, avoids_stairs)
         and counts_marks(network, hops, offer.from, offer.hop)
@@ -208,6 +212,8 @@ pub fn routes_to(network: Network, goal: NodeId, avoids_stairs: Bool) -> Routes 
       leads_on(network, goal, hops, offer.from, offer.hop, avoids_stairs)
     }
 
+    // The new offers have at least as much as the hop that they lead to.
+    prove every offer in offers { hop.marked <= offer.hop.marked }
     offers.retain(offer => offer.from != goal and not hops.has(offer.from))
   }
 
