@@ -57,6 +57,7 @@ These hold for every plan, in any run that finishes. The files are in site/src/r
 |-|-|
 | Someone who obeys an arrow for a place, at its own fork or another that it's checked at, always has a next arrow or only one way on until they arrive. They never pass the same point twice. That holds whatever the limits, main places and ranges. | `arrows_lead_there`, in promises.stet |
 | From the first fork on, following the arrows to a step-free place never takes a path with stairs. | The same |
+| From the fork where they first obey an arrow, the arrows take them along no more marked path than any other way by which the place may be signed. So they never set foot on one if such a way has none. | `arrows_keep_off_marked_paths` |
 | At its own fork, each arrow means just one path, and the same one to everyone who can read it. | `arrows_are_clear` |
 | No face names a place twice, and no two places share a name. | `named_once`, and the claims on `Network` |
 | No face has more lines than its limit. A place is left off for want of room only if the face is full, and names no place that comes after it. | `faces_are_short`, and `write_lines` in board.stet |
@@ -69,22 +70,24 @@ These hold for every plan, in any run that finishes. The files are in site/src/r
 
 In these proofs, someone who obeys an arrow may take any path that's within 45° of where it points from any of those headings, unless another is at least 15° nearer.
 
-The proofs start from bearings, distances, where a jog ends and whether an area blocks a line of sight, and take those as the code works them out. They end at a list of places and arrows, in which an arrow is an angle.
+The proofs start from bearings, distances, the length of a marked path, where a jog ends and whether an area blocks a line of sight, and take those as the code works them out. They end at a list of places and arrows, in which an arrow is an angle.
 
 ### What's only tested
 
 - **The geometry under the proofs.** On generated sites, each face's readers are compared with those that a model finds with vectors of its own (eyes.tests).
 - **What the sign maker gets.** The glyph, the word and the picture of all eight arrows are checked against answers worked out by hand. A simulated visitor also follows the downloaded spreadsheet on generated sites, some with forks a few meters apart (visitor.tests). They ask the program who can read a face only when a case is right on a limit.
 - **That a sign with stairs between it and its fork names no step-free place.** The same visitor checks this.
-- **That faces get their arrows at all,** and that a harmless arrow isn't left off, since blank signs would keep the first four rules.
+- **That faces get their arrows at all,** and that a harmless arrow isn't left off, since blank signs would keep the first five rules.
 - **Short faces, against a slow model** (short_faces.tests). The proofs take the alphabet, and which forks are in range, as the code works them out. The model checks those, the order in which lines are painted, and which decisions are for want of room.
-- That the routes are the shortest, against a slow search.
+- That a route is the shortest of those with the fewest marked meters, against a list of every way, and that equal marked meters tie however the paths are split (routes.tests).
+- **That a plan with no marks is signed as before.** Its routes are compared with the old search's, ties and all. The wording, the decisions and the fixes depend on marks only through the routes.
+- What becomes of a mark as paths are edited and saved (marks.tests), the way that's taken by someone with no step-free way, and the count of trips along a path.
 - The cause and the count of trips for each unsigned decision, the trips that have no step-free way, the trips that are signed only near the end, the distances and the fixes.
 - Drawing, joining paths, saving, Undo, the keyboard, the downloads and everything that the page shows. The proofs know only of the forks that joining has made.
 
 ### What's checked as it runs
 
-A plan that's opened or loaded is refused if a path or a place lacks its point, two places share a name or a spot, or a number is outside its bounds. Otherwise its paths are joined as if they had just been drawn. Indexes and sums that aren't proved safe are checked too.
+A plan that's opened or loaded is refused if a path or a place lacks its point, a mark lacks its path, two places share a name or a spot, or a number is outside its bounds. Otherwise its paths are joined as if they had just been drawn. Indexes and sums that aren't proved safe are checked too.
 
 ## Limits
 
@@ -93,6 +96,7 @@ A plan that's opened or loaded is refused if a path or a place lacks its point, 
 - So a sign isn't checked at a fork beyond its letters' reach. Someone who turns in from the side and reads "left: Buses" could turn left at a fork 16 m past the sign, even onto stairs.
 - The three spots needn't be in a row. Separate glimpses between trees count as reading a sign.
 - A bend doesn't join a path that's drawn 1 to 2 m past it. They overlap on the map, but no fork is checked there until the bend is moved.
+- A mark only changes the routes. No sign says to keep off, and a visitor with no arrow to follow may still take a marked path.
 - The angles and the letter rule are rules of thumb, and not a standard.
 - If every way from a fork to a step-free place has stairs, that place isn't signed there. The page lists those trips.
 
