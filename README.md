@@ -45,7 +45,7 @@ Lines show the real meters of that way, ranges and lines per face go by those, a
 
 A marked path's forks are still choices, and people who come along it read signs as on any other. Every path's settings say how many trips go along it, in either direction.
 
-The mark stays when a path is moved or drawn over, or its stairs are switched on or off. Both parts of a split path keep the mark. Two paths that become one have it if either did, whether one is laid on the other or the bend between them is dragged onto its neighbor. Otherwise, a path whose ends are merged is gone, and so is its mark. Fix and Fix all never change a mark.
+The mark stays when a path is moved or drawn over, or its stairs are switched on or off. Both parts of a split path keep the mark. Two paths that become one have it if either did, whether one is laid on the other or the bend between them is merged with its neighbor. A path that's merged away between two forks, or by pulling back its dead end, is gone, and so is its mark. Fix and Fix all never change a mark.
 
 Two rules must hold. No arrow sends visitors by a way with a marked path, if its place may be signed by a way with none. A plan with no marked path has the wording, unsigned decisions and fixes that it had before there were marks.
 

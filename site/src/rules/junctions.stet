@@ -124,11 +124,9 @@ fn overlay(edit network: Network, a: NodeId, b: NodeId, surface: Surface, is_mar
 pub fn merge(edit network: Network, node: NodeId, into: NodeId) -> Bool {
   if network.places.has(node) and network.places.has(into) { return false }
   if network.surface(node, into) == :stairs { return false }
-
-  // A bend that's merged into its neighbor makes one path of its two.
-  absorbs_mark = network.neighbors(node).size == 2 and network.is_marked(node, into)
+  if network.is_marked(node, into) { pass_mark_on(edit network, node, into) }
   for other in network.neighbors(node) {
-    is_marked = absorbs_mark or network.is_marked(node, other)
+    is_marked = network.is_marked(node, other)
     overlay(edit network, into, other, network.paths[Link(node, other)], is_marked)
   }
 
@@ -136,6 +134,14 @@ pub fn merge(edit network: Network, node: NodeId, into: NodeId) -> Bool {
   network.remove_node(node)
   if place is some(kept) { _ = network.set_place(into, kept) }
   true
+}
+
+// Merging the ends of a path makes it one with the path beyond a bend, so that takes its mark. A
+// dead end that's pulled back only gets shorter.
+fn pass_mark_on(edit network: Network, node: NodeId, into: NodeId) {
+  bend = if network.neighbors(node).size <= 2 { node } else { into }
+  [a, b] = network.neighbors(bend) else return
+  for end in [a, b] { network.set_marked(Link(bend, end), true) }
 }
 
 // Removes the nodes that have neither a path nor a place.

@@ -58,10 +58,25 @@ test "two paths that become one are marked if either was" {
   }
 }
 
-test "a fork that's merged into its neighbor doesn't spread the mark to its other paths" {
+test "a fork that's merged with a bend keeps that way marked, and no other" {
   var plan = marked_site([east_leg])
   drag(edit plan, east_leg.0, east_leg.1)
-  expect plan.network.paths.size == 4 and marks(plan).is_empty()
+  expect plan.network.paths.size == 4 and marks(plan) == ["30,-40 30,0"]
+}
+
+test "a path that's merged away between two forks, or at a dead end, takes its mark with it" {
+  spur = (east_leg.1, Peg { x: 50, y: 0 })
+  var plan = two_ways_to_falls()
+  draw_path(edit plan.network, spur.0, spur.1, :level)
+  var between_forks = with_marks(plan, [east_leg])
+  drag(edit between_forks, east_leg.0, east_leg.1)
+  expect between_forks.network.paths.size == 5 and marks(between_forks).is_empty()
+
+  tip = (spur.1, Peg { x: 70, y: 0 })
+  draw_path(edit plan.network, tip.0, tip.1, :level)
+  var dead_end = with_marks(plan, [tip])
+  drag(edit dead_end, tip.1, tip.0)
+  expect dead_end.network.paths.size == 6 and marks(dead_end).is_empty()
 }
 
 test "a path that's deleted and drawn again isn't marked" {
