@@ -51,39 +51,39 @@ Two rules must hold. No arrow sends visitors by a way with a marked path, if its
 
 ### What's proved
 
-These hold for every plan, in any run that finishes. The files are in site/src/rules.
+These hold for every plan, in any run that finishes, within the three bounds under the table. The files are in site/src/rules.
 
 | Rule | Where |
 |-|-|
-| Someone who obeys an arrow for a place, at its own fork or another that it's checked at, always has a next arrow or only one way on until they arrive. They never pass the same point twice. That holds whatever the limits, main places and ranges. | `arrows_lead_there`, in promises.stet |
-| From the first fork on, following the arrows to a step-free place never takes a path with stairs. | The same |
-| From the fork where they first obey an arrow, the arrows take them along no more marked path than any other way by which the place may be signed. So they never set foot on one if such a way has none. | `arrows_keep_off_marked_paths` |
-| At its own fork, each arrow means just one path, and the same one to everyone who can read it. | `arrows_are_clear` |
+| Someone who obeys an arrow for a place always has a next arrow, or only one way on, until they arrive. They never pass the same point twice. That holds whatever the limits, main places and ranges. | `arrows_lead_there`, in promises.stet |
+| From the fork where they first obey an arrow, the arrows to a step-free place never take them by stairs. Stairs before that fork aren't covered. | The same |
+| From that fork, the arrows take them along as little marked path as any way to the place, or any step-free way if it's step-free. So they never set foot on one if such a way has none. | `arrows_keep_off_marked_paths` |
+| At its own fork, each arrow means just one path, and the same one to everyone who reads it on the way in. | `arrows_are_clear` |
 | No face names a place twice, and no two places share a name. | `named_once`, and the claims on `Network` |
-| No face has more lines than its limit. A place is left off for want of room only if the face is full, and names no place that comes after it. | `faces_are_short`, and `write_lines` in board.stet |
+| No face has more lines than its limit. A place is left off for want of room only if the face is full, and every place on it has at least as good a right to a line. | `faces_are_short`, and `write_lines` in board.stet |
 | No line shows more meters than its place's range. | `named_within_range` |
-| A face lists everyone who can read it by the rule above, with their own headings, and nobody else. So nobody reads it from behind, and the back of a one-sided sign isn't a face. | `Signage.new` and `chances_to_look`. The rule is in legibility.stet |
-| There's a trip between every two places that paths join, and every fork on it is judged, unless it's out of range. It's signed just when one of that fork's faces is read on the way in and names the place. | `all_trips`, in trip.stet |
-| The list of unsigned decisions has every fork that's at fault on a trip, and it's empty just when no trip has a guess. | `all_gaps` and `Survey.new` |
-| When that list is empty, each choice that's in range on each of those trips has an arrow that the walker can read, pointing the trip's way. | `nobody_guesses`, in promises.stet |
+| A face counts for just those walkers who can read it by the rule above. So it never counts from behind, and nor does the back of a one-sided sign. | `Signage.new` and `chances_to_look`. The rule is in legibility.stet |
+| There's a trip between every two places that paths join, and each choice on it is judged, unless it's out of range. A choice counts as signed just when one of that fork's faces is read on the way in and names the place. | `all_trips`, in trip.stet |
+| Every guess on a trip is in the list of unsigned decisions, unless its arrow is only waiting for a later fork. The list is empty just when no trip has a guess. | `all_gaps` and `Survey.new` |
+| When that list is empty, every trip has a readable arrow that points its way at each choice that's in range. | `nobody_guesses`, in promises.stet |
 | A route is found from wherever there's a way, and a step-free one from wherever there's a step-free way. | `routes_to` and `has_route` |
 
-In these proofs, someone who obeys an arrow may take any path that's within 45° of where it points from any of those headings, unless another is at least 15° nearer.
-
-The proofs start from bearings, distances, the length of a marked path, where a jog ends and whether an area blocks a line of sight, and take those as the code works them out. They end at a list of places and arrows, in which an arrow is an angle.
+- **They're about the paths as the plan records them, which may not be what the map shows.** Turning a drawing into forks, stairs and marks is only tested, and has bugs that REVIEWS.md lists. Stairs that are drawn along a path can leave a level way under them, and paths that touch can be left with no fork.
+- **The visitor obeys a sign only where it's checked.** That's at a fork within 12 m of it or within its letters' reach, and only if they read it since the last fork or sharp bend. They may take any path within 45° of the arrow, unless another is at least 15° nearer, and they ignore an arrow that has no such path. A real visitor may also obey a sign that they read earlier.
+- **The measuring and the painting are only tested.** The proofs take bearings, distances, marked lengths, slight bends, what hides a sign, which forks are in range and the order of the alphabet as the code works them out. They cover which way an arrow points, but not its word or its picture.
 
 ### What's only tested
 
 - **The geometry under the proofs.** On generated sites, each face's readers are compared with those that a model finds with vectors of its own (eyes.tests).
 - **What the sign maker gets.** The glyph, the word and the picture of all eight arrows are checked against answers worked out by hand. A simulated visitor also follows the downloaded spreadsheet on generated sites, some with forks a few meters apart (visitor.tests). They ask the program who can read a face only when a case is right on a limit.
 - **That a sign with stairs between it and its fork names no step-free place.** The same visitor checks this.
-- **That faces get their arrows at all,** and that a harmless arrow isn't left off, since blank signs would keep the first five rules.
-- **Short faces, against a slow model** (short_faces.tests). The proofs take the alphabet, and which forks are in range, as the code works them out. The model checks those, the order in which lines are painted, and which decisions are for want of room.
+- **That faces get their arrows at all,** and that a harmless arrow isn't left off, since blank signs would keep the first seven rules.
+- **Short faces, against a slow model** (short_faces.tests). It checks the alphabet, which forks are in range, the order in which lines are painted, and which decisions are for want of room.
 - That a route is the shortest of those with the fewest marked meters, against a list of every way, and that equal marked meters tie however the paths are split (routes.tests).
 - **That a plan with no marks is signed as before.** Its routes are compared with the old search's, ties and all. The wording, the decisions and the fixes depend on marks only through the routes.
 - What becomes of a mark as paths are edited and saved (marks.tests), the way that's taken by someone with no step-free way, and the count of trips along a path.
 - The cause and the count of trips for each unsigned decision, the trips that have no step-free way, the trips that are signed only near the end, the distances and the fixes.
-- Drawing, joining paths, saving, Undo, the keyboard, the downloads and everything that the page shows. The proofs know only of the forks that joining has made.
+- Drawing, joining paths, saving, Undo, the keyboard, the downloads and everything that the page shows.
 
 ### What's checked as it runs
 
