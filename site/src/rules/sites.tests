@@ -1,12 +1,12 @@
 // Small sites that the tests share.
 import random
 import ./area { Area, Ground }
-import ./drawing { draw_path }
+import ./drawing { draw_path, mark_place }
 import ./example { huldufoss }
 import ./geometry { Bearing, Peg, turned }
 import ./line_limit { LineCount, LineLimit }
 import ./network { Link, Network, NodeId, Surface }
-import ./place { Place, SigningRange }
+import ./place { Name, Place, SigningRange }
 import ./plan { Plan }
 import ./remedy { close_all_gaps }
 import ./sign { Sign }
@@ -329,4 +329,25 @@ pub fn make_main(edit plan: Plan, name: Str) {
 pub fn give_range(edit plan: Plan, name: Str, range: SigningRange) {
   node = plan.network.place_named(name) else panic("it's a place")
   _ = plan.network.set_place(node, Place { ..plan.network.places[node], range })
+}
+
+pub fn add_place(edit network: Network, name: Name, x: Int, y: Int, is_step_free: Bool = false) {
+  node = mark_place(edit network, Peg { x, y })
+  _ = network.set_place(node, Place { name, is_step_free })
+}
+
+//   Cliff
+//    ||
+//   fork -- Café      Each arm is 40 m long. The way to the cliff is stairs, and the café is
+//     |               step-free.
+//   Gate
+pub fn stairs_straight_on() -> Network {
+  var network = Network()
+  draw_path(edit network, gate_path.0, gate_path.1, :level)
+  draw_path(edit network, gate_path.1, Peg { x: 40, y: 0 }, :level)
+  draw_path(edit network, gate_path.1, Peg { x: 0, y: -40 }, :stairs)
+  add_place(edit network, "Gate", 0, 40)
+  add_place(edit network, "Café", 40, 0, is_step_free: true)
+  add_place(edit network, "Cliff", 0, -40)
+  network
 }

@@ -1,0 +1,44 @@
+// A place with two paths is a fork for those who set out from it, but not for those who pass it.
+import ./eyes
+import ./geometry { Peg }
+import ./plan { Plan }
+import ./remedy { close_all_gaps }
+import ./signage { Signage }
+import ./sites { add_place, post, signed_example, stairs_straight_on, with_signs }
+import ./survey { Survey }
+
+// The lines that are read on the way into a fork, by someone who passes the place before it.
+fn read_by_passers(plan: Plan, place: Peg, fork: Peg) -> List<Text> {
+  [from, at] = [place, fork].filter_map(peg => plan.network.node_at(peg)) else panic("two nodes")
+  var bare = copy plan
+  bare.network.remove_place(from)
+  signage = Signage(plan)
+  signage.boards
+    .filter(board => {
+      sign = plan.signs[board.face.sign]
+      not eyes.read_from(bare, sign, board.face.side, from, at, :perhaps).is_empty()
+    })
+    .flat_map(board => board.lines.map(line => {
+      "{line.arrow.label}: {plan.network.places[line.place].name} {signage.meters(board, line)} m"
+    }))
+}
+
+test "a bench before a fork doesn't make a sign point the café up the stairs" {
+  var plan = with_signs(stairs_straight_on(), [post(-3, 4, 180)])
+  add_place(edit plan.network, "Bench", 0, 6)
+  close_all_gaps(edit plan)
+  expect Survey(plan).trips.count(trip => trip.is_signed()) == 12
+  lines = read_by_passers(plan, Peg { x: 0, y: 6 }, Peg { x: 0, y: 0 })
+  expect lines.filter(line => line.contains("Café")) == ["right: Café 40 m"]
+}
+
+test "a place before the example's first fork doesn't send people from the buses to the car park" {
+  var plan = signed_example()
+  add_place(edit plan.network, "Bench", 45, 104)
+  close_all_gaps(edit plan)
+  lines = read_by_passers(plan, Peg { x: 45, y: 104 }, Peg { x: 52, y: 104 })
+  expect lines.has("bear left: Waterfall 93 m")
+  for name in ["Waterfall", "Café", "Toilets", "Campsite", "Clifftop"] {
+    expect not lines.any(line => line.starts_with("straight on: {name}"))
+  }
+}
