@@ -91,9 +91,10 @@ pub fn read_from(
   from: NodeId?,
   at: NodeId,
   certainty: Certainty,
+  sets_out: Bool = false,
 ) -> List<Spot> {
   stances = match from {
-    some(node) => paces(plan, node, at, certainty)
+    some(node) => paces(plan, node, at, certainty, sets_out: sets_out)
     none => [(place_of(plan.network.nodes[at]), heading(plan, sign, none, at))]
   }
 
@@ -102,14 +103,22 @@ pub fn read_from(
   seen.map(((spot, _)) => Spot { x: spot.x, y: spot.y })
 }
 
-// Where a walker is, and which way they're going, at each whole meter before a fork.
-fn paces(plan: Plan, from: NodeId, at: NodeId, certainty: Certainty) -> List<(Vector, Vector)> {
+// Where a walker is, and which way they're going, at each whole meter since their last choice. One
+// who `sets_out` does so from the last place on the way.
+fn paces(
+  plan: Plan,
+  from: NodeId,
+  at: NodeId,
+  certainty: Certainty,
+  sets_out: Bool = false,
+) -> List<(Vector, Vector)> {
   var found = List<(Vector, Vector)>()
   for meters in 1..=72 {
     var start = from, end = at, left = F64(meters)
     while left > along(plan, start, end).length() {
       left -= along(plan, start, end).length()
-      if is_fork(plan, start) { return found }
+      if exits(plan, start).size > 2 { return found }
+      if sets_out and plan.network.places.has(start) { return found }
       earlier = exits(plan, start).first_where(node => node != end) else return found
       (start, end) = (earlier, start)
       bend = along(plan, start, end).degrees_from(along(plan, from, at))

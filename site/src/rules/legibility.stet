@@ -55,8 +55,8 @@ pub spec fn may_head(
 pub data Leg { start: NodeId, end: NodeId, passed: F64 }
 
 // The walker who's `pace` meters before a fork, if they're on this leg or an earlier one. An
-// approach goes back to the last fork, or to where it's more than 45° off its final heading, apart
-// from a jog in its last 3 m.
+// approach goes back to their last choice, or to where it's more than 45° off its final heading,
+// apart from a jog in its last 3 m.
 pub spec fn walker_on(
   network: Network,
   final_heading: Bearing,
@@ -78,7 +78,6 @@ pub spec fn walker_on(
     }
   }
 
-  if network.is_fork(leg.start) { return none }
   start = try network.only_way_on(leg.end, leg.start)
   walker_on(network, final_heading, Leg { start, end: leg.start, passed }, pace, legs_left - 1)
 }

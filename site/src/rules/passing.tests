@@ -1,10 +1,15 @@
 // A place with two paths is a fork for those who set out from it, but not for those who pass it.
 import ./eyes
-import ./geometry { Peg }
+import ./face { Approach, all_faces }
+import ./geometry { Bearing, Peg }
+import ./network { Link }
 import ./plan { Plan }
 import ./remedy { close_all_gaps }
 import ./signage { Signage }
-import ./sites { add_place, post, signed_example, stairs_straight_on, with_signs }
+import ./sites {
+  add_place, bend, buses, middle, post, signed_example, stairs_straight_on, three_ways,
+  with_benches, with_signs,
+}
 import ./survey { Survey }
 
 // The lines that are read on the way into a fork, by someone who passes the place before it.
@@ -41,4 +46,38 @@ test "a place before the example's first fork doesn't send people from the buses
   for name in ["Waterfall", "Café", "Toilets", "Campsite", "Clifftop"] {
     expect not lines.any(line => line.starts_with("straight on: {name}"))
   }
+}
+
+// How each face is read on the way into the middle fork, whichever fork it serves.
+fn readings_at_middle(plan: Plan) -> List<Text> {
+  all_faces(plan).flat_map(face => {
+    (face.readings + face.stray_readings).filter(each => each.approach.at == middle).map(each => {
+      headings = each.headings.map(heading => "{heading}").join(" ")
+      "Sign {face.sign} from {each.approach.from else 0}: {each.spots.size} m, {headings}, {each.has_stairs_past_sign}"
+    })
+  })
+}
+
+type Across = Int where -3 <= it <= 3
+type Stride = Int where 1 <= it <= 6
+type Offset = Int where -8 <= it <= 8
+
+// The way from the buses wanders, and may jog in its last meters.
+test "a face is read on the way into a fork just as if the places that are passed weren't there" (
+  legs: [(Across, Stride, Bool); 3],
+  posts: [(Offset, Offset, Bearing); 6],
+  benches: u32,
+) {
+  var network = three_ways(), last = middle, y = 0
+  for (x, stride, has_stairs) in legs {
+    y += stride
+    bend(edit network, last, buses, Peg { x, y })
+    next = network.node_at(Peg { x, y }) else panic("it's the bend")
+    if has_stairs { network.join(last, next, :stairs) }
+    last = next
+  }
+
+  bare =
+    with_signs(network, posts.map(((east, south, facing)) => post(east, south, 135 + facing / 4)))
+  expect readings_at_middle(with_benches(bare, benches)) == readings_at_middle(bare)
 }

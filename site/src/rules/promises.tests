@@ -7,7 +7,7 @@ import ./plan { Plan }
 import ./remedy { close_all_gaps }
 import ./sites {
   Sketch, bend, close_forks, crowded_site, partly_marked, post, shortened, two_forks, winding_site,
-  with_signs,
+  with_benches, with_signs,
 }
 import ./trip { Decision }
 import ./visitor { Visitor }
@@ -39,6 +39,14 @@ test "whoever follows an arrow arrives, where paths bend near the fork" (seed: u
   set_time_limit(120s)
   results = arrivals(winding_site(seed), 0)
   expect not results.has(false)
+}
+
+test "whoever follows an arrow arrives, where places are passed near the fork" (
+  seed: u32,
+  benches: u32,
+) {
+  set_time_limit(120s)
+  expect not arrivals(with_benches(winding_site(seed), benches), 0).has(false)
 }
 
 test "whoever follows an arrow arrives, whatever the limits and ranges" (seed: u32, settings: u32) {

@@ -184,6 +184,19 @@ pub fn winding_site(seed: u32) -> Plan {
   Plan { network }
 }
 
+// Makes about half of the bends into places, which some walkers set out from and others only pass.
+pub fn with_benches(take plan: Plan, seed: u32) -> Plan {
+  var rng = random.new(seed)
+  for node in plan.network.nodes.keys() {
+    is_bend = plan.network.neighbors(node).size == 2 and not plan.network.places.has(node)
+    if is_bend and rng.chance(0.5) {
+      _ = plan.network.set_place(node, Place { name: "Bench {node}" })
+    }
+  }
+
+  plan
+}
+
 fn crooked_grid(edit rng: random.Rng) -> Network {
   spacing = [7, 12, 24][rng.below(3)]
   var network = Network()

@@ -18,6 +18,8 @@ pub data Sighting {
   at: NodeId,
   exits: List<NodeId>,
   is_for_this_fork: Bool,
+  // Someone who sets out from the last place on the way in reads it too.
+  is_read_by_all: Bool,
   meets_stairs_first: Bool,
 }
 
@@ -43,6 +45,15 @@ pub fn Visitor.new(plan: Plan) -> Visitor {
       for from in eyes.ways_in(plan, at) {
         if not reads(plan, signage, id, side, Approach { from, at }) { continue }
         meets_stairs_first = eyes.meets_stairs_after(plan, plan.signs[id], from, at)
+        is_read_by_all = not eyes.read_from(
+          plan,
+          plan.signs[id],
+          side,
+          from,
+          at,
+          :perhaps,
+          sets_out: true,
+        ).is_empty()
         for heading in eyes.headings(plan, plan.signs[id], side, from, at, :surely) {
           aim = heading.turned_right(degrees_right(row[5]))
           ways = exits_toward(plan, at, aim, if is_for_this_fork { :perhaps } else { :surely })
@@ -53,6 +64,7 @@ pub fn Visitor.new(plan: Plan) -> Visitor {
             at,
             exits: ways,
             is_for_this_fork,
+            is_read_by_all,
             meets_stairs_first,
           })
         }
@@ -87,6 +99,7 @@ fn Visitor.ways_on(self, place: NodeId, from: NodeId?, at: NodeId) -> List<NodeI
   seen = @sightings.filter(each => each.place == place and each.from == from and each.at == at)
   pointed = seen.flat_map(each => each.exits)
   others = exits(@plan, at).filter(exit => exit != from)
+  if others.size > 1 and not seen.any(each => each.is_read_by_all) { return [] }
   exits(@plan, at).filter(exit => pointed.has(exit) or others == [exit])
 }
 
