@@ -19,7 +19,9 @@ Without a mouse, Tab to the map. The arrow keys move a crosshair, Enter clicks, 
 
 ## The rules
 
-A visitor is walked from every place to every other, by the shortest way that keeps off marked paths where it can. A sign serves the nearest fork within 12 m. A face counts if, for 3 m of the path before that fork, it's within 45° of square on, within 45° of the walker's heading, no further off than 300 times its letter height, and not hidden. That's checked at each whole meter, back to the last fork or bend of over 45°, and up to 72 m. Any three of those spots will do. A bend less than 3 m from a fork is too slight to notice, so the path is taken to run straight to its next point. Someone who sets out from a fork turns to the sign, and reads from where they stand.
+A visitor is walked from every place to every other, by the shortest way that keeps off marked paths where it can. A sign serves the nearest fork within 12 m. A face counts if, for 3 m of the path before that fork, it's within 45° of square on, within 45° of the walker's heading, no further off than 300 times its letter height, and not hidden. That's checked at each whole meter, back to the walker's last choice or bend of over 45°, and up to 72 m. Any three of those spots will do. A bend less than 3 m from a fork is too slight to notice, so the path is taken to run straight to its next point. Someone who sets out from a fork turns to the sign, and reads from where they stand.
+
+A place with two paths is a fork for those who set out from it. Someone who only passes it has no choice there, so an arrow that they read before it is checked at the next fork as if the place weren't there. Those who set out have read nothing before it, so a face counts as signing a way into a fork only if it's read after the last place on that way.
 
 Where a path bends, a walker may take "straight on" to be the way that they're going as they read, or the way that they're going at the fork. An arrow has to mean the same path both ways.
 
@@ -69,7 +71,7 @@ These hold for every plan, in any run that finishes, within the three bounds und
 | A route is found from wherever there's a way, and a step-free one from wherever there's a step-free way. | `routes_to` and `has_route` |
 
 - **They're about the paths as the plan records them, which may not be what the map shows.** Turning a drawing into forks, stairs and marks is only tested, and has bugs that REVIEWS.md lists. Stairs that are drawn along a path can leave a level way under them, and paths that touch can be left with no fork.
-- **The visitor obeys a sign only where it's checked.** That's at a fork within 12 m of it or within its letters' reach, and only if they read it since the last fork or sharp bend. They may take any path within 45° of the arrow, unless another is at least 15° nearer, and they ignore an arrow that has no such path. A real visitor may also obey a sign that they read earlier.
+- **The visitor obeys a sign only where it's checked.** That's at a fork within 12 m of it or within its letters' reach, and only if they read it since their last choice or sharp bend. They may take any path within 45° of the arrow, unless another is at least 15° nearer, and they ignore an arrow that has no such path. A real visitor may also obey a sign that they read earlier.
 - **The measuring and the painting are only tested.** The proofs take bearings, distances, marked lengths, slight bends, what hides a sign, which forks are in range and the order of the alphabet as the code works them out. They cover which way an arrow points, but not its word or its picture.
 
 ### What's only tested

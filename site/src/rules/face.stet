@@ -23,12 +23,18 @@ const max_bend = 45
 // Coming to the node `at` along the path from `from`, which is none for a trip that starts there.
 pub data Approach { from: NodeId?, at: NodeId }
 
+// How far back an approach goes. Someone who passes a place with two paths has no choice there, and
+// keeps in mind what they've read. Someone who sets out from it has read nothing.
+pub type Since = last_choice | last_place
+
 // The walkers on one approach can read a face from `spots`, and may take "ahead" to mean any of
-// `headings`. There are several if the path bends between there and the fork.
+// `headings`. There are several if the path bends between there and the fork. It's read by all if
+// that includes those who set out from the last place on the way.
 pub data Reading {
   approach: Approach,
   headings: List<Bearing>,
   spots: List<Spot>,
+  is_read_by_all: Bool = true,
   has_stairs_past_sign: Bool = false,
 }
 
@@ -42,10 +48,14 @@ pub data Face {
   stray_readings: List<Reading> = [],
 }
 
+// Whether it counts as signing a way into its fork, which takes everyone who comes that way.
 pub fn Face.is_read_on(self, approach: Approach) -> Bool {
-  claim result == (@fork == approach.at and is_listed(@readings, approach))
+  claim result
+    == (@fork == approach.at
+      and any reading in @readings { reading.approach == approach and reading.is_read_by_all })
 
-  @fork == approach.at and @readings.any(reading => reading.approach == approach)
+  @fork == approach.at
+    and @readings.any(reading => reading.approach == approach and reading.is_read_by_all)
 }
 
 fn forks_within(network: Network, sign: Sign, meters: F64) -> List<NodeId> {
@@ -72,15 +82,15 @@ pub fn fork_served(network: Network, sign: Sign) -> NodeId? {
   forks_within(network, sign, max_setback).min_by(node => network.spot(node).distance_to(post))
 }
 
-// A walker at each pace before the node `to`, nearest first, back to the last fork or sharp bend.
-fn paces_before(network: Network, from: NodeId, to: NodeId) -> List<Walker> {
+// A walker at each pace before the node `to`, nearest first. They stop at any sharp bend.
+fn paces_before(network: Network, from: NodeId, to: NodeId, since: Since) -> List<Walker> {
   require network.surface(to, from) is not none
   claim result.size <= 72
   claim every i, walker in result {
-    identical(walker_before(network, from, to, i + 1), some(walker))
+    identical(walker_before(network, since, from, to, i + 1), some(walker))
   }
 
-  claim every pace in result.size + 1..=72 { walker_before(network, from, to, pace) is none }
+  claim every pace in result.size + 1..=72 { walker_before(network, since, from, to, pace) is none }
 
   final_heading = network.heading_in(from, to)
   var paces = List<Walker>(), start = from, end = to, passed = 0.0
@@ -89,13 +99,13 @@ fn paces_before(network: Network, from: NodeId, to: NodeId) -> List<Walker> {
   for legs in 0..max_paces {
     invariant paces.size <= 72 and network.surface(end, start) is not none
     invariant every i, walker in paces {
-      identical(walker_before(network, from, to, i + 1), some(walker))
+      identical(walker_before(network, since, from, to, i + 1), some(walker))
     }
 
     invariant every pace in paces.size + 1..=72 {
       identical(
-        walker_before(network, from, to, pace),
-        walker_on(network, final_heading, Leg { start, end, passed }, pace, 72 - legs),
+        walker_before(network, since, from, to, pace),
+        walker_on(network, since, final_heading, Leg { start, end, passed }, pace, 72 - legs),
       )
     }
 
@@ -109,7 +119,10 @@ fn paces_before(network: Network, from: NodeId, to: NodeId) -> List<Walker> {
       paces.push(Walker { at: leg.at(1.0 - (F64(paces.size + 1) - passed) / length), heading })
     }
 
-    if paces.size == max_paces or network.is_fork(start) { return paces }
+    if paces.size == max_paces or (since == :last_place and network.places.has(start)) {
+      return paces
+    }
+
     (start, end, passed) =
       (network.only_way_on(end, start) else return paces, start, passed + length)
   }
@@ -118,10 +131,15 @@ fn paces_before(network: Network, from: NodeId, to: NodeId) -> List<Walker> {
 }
 
 // Each chance to look at a sign on an approach. Someone who's setting out turns to look at it.
-pub fn chances_to_look(network: Network, approach: Approach, sign: Sign) -> List<Walker> {
-  claim if is_way_in(network, approach) { are_walkers_on(network, approach, sign, result) }
+pub fn chances_to_look(
+  network: Network,
+  approach: Approach,
+  sign: Sign,
+  since: Since,
+) -> List<Walker> {
+  claim if is_way_in(network, approach) { are_walkers_on(network, approach, sign, since, result) }
 
-  if approach.from is some(from) { return paces_before(network, from, approach.at) }
+  if approach.from is some(from) { return paces_before(network, from, approach.at, since) }
   if network.nodes[approach.at] == sign.at { return [] }
   at = network.spot(approach.at)
   [Walker { at, heading: at.bearing_to(sign.at.spot()) }]
@@ -131,7 +149,7 @@ pub fn chances_to_look(network: Network, approach: Approach, sign: Sign) -> List
 // them behind it.
 fn has_stairs_past(network: Network, approach: Approach, sign: Sign) -> Bool {
   from = approach.from else return false
-  spots = paces_before(network, from, approach.at).map(walker => walker.at)
+  spots = paces_before(network, from, approach.at, :last_choice).map(walker => walker.at)
   beside_post = spots.min_by(spot => spot.distance_to(sign.at.spot())) else return false
   paces_past_post = spots.find(beside_post) else panic("it's one of them")
   var start = from, end = approach.at, passed = 0.0
@@ -152,8 +170,9 @@ pub spec fn is_from_the_front(reading: Reading, sign: Sign, side: Side) -> Bool 
 pub spec fn is_true_reading(plan: Plan, sign: Sign, side: Side, reading: Reading) -> Bool {
   opaque
 
-  walkers = chances_to_look(plan.network, reading.approach, sign)
-  can_read(plan, sign, side, reading.approach)
+  walkers = chances_to_look(plan.network, reading.approach, sign, :last_choice)
+  can_read(plan, sign, side, reading.approach, :last_choice)
+    and reading.is_read_by_all == can_read(plan, sign, side, reading.approach, :last_place)
     and reading.headings.has(heading_on(plan.network, reading.approach, sign))
     and (every heading: Bearing {
       reading.headings.has(heading) == may_head(plan, sign, side, reading.approach, heading)
@@ -180,12 +199,12 @@ fn headings_of(readers: [Walker], at_the_fork: Bearing) -> List<Bearing> {
 
 fn reading_on(plan: Plan, approach: Approach, sign: Sign, side: Side) -> Reading? {
   proved require is_way_in(plan.network, approach)
-  claim (result is not none) == can_read(plan, sign, side, approach)
+  claim (result is not none) == can_read(plan, sign, side, approach, :last_choice)
   claim if result is some(reading) {
     reading.approach == approach and is_true_reading(plan, sign, side, reading)
   }
 
-  walkers = chances_to_look(plan.network, approach, sign)
+  walkers = chances_to_look(plan.network, approach, sign, :last_choice)
   readers = walkers.filter(walker => sign.sight(side, walker, plan.areas) == :readable)
   needed = if approach.from is none { 1 } else { paces_to_read }
   if readers.size < needed { return none }
@@ -199,10 +218,14 @@ fn reading_on(plan: Plan, approach: Approach, sign: Sign, side: Side) -> Reading
     headings.has(heading) == may_head(plan, sign, side, approach, heading)
   }
 
+  past_the_places = chances_to_look(plan.network, approach, sign, :last_place)
   Reading {
     approach,
     headings,
     spots: readers.map(reader => reader.at),
+    is_read_by_all: past_the_places.count(
+      walker => sign.sight(side, walker, plan.areas) == :readable
+    ) >= needed,
     has_stairs_past_sign: has_stairs_past(plan.network, approach, sign),
   }
 }
@@ -227,14 +250,16 @@ fn readings_into(plan: Plan, fork: NodeId, sign: Sign, side: Side) -> List<Readi
   }
 
   claim every approach: Approach {
-    if approach.at == fork and can_read(plan, sign, side, approach) { is_listed(result, approach) }
+    if approach.at == fork and can_read(plan, sign, side, approach, :last_choice) {
+      is_listed(result, approach)
+    }
   }
 
   approaches = approaches_to(plan.network, fork)
   var readings = List<Reading>()
   for i, approach in approaches {
     invariant every done in approaches[..i] {
-      if can_read(plan, sign, side, done) { is_listed(readings, done) }
+      if can_read(plan, sign, side, done, :last_choice) { is_listed(readings, done) }
     }
 
     if reading_on(plan, approach, sign, side) is some(reading) { readings.push(reading) }
@@ -249,7 +274,7 @@ fn readings_at(plan: Plan, forks: [NodeId], sign: Sign, side: Side) -> List<Read
   }
 
   claim every approach: Approach {
-    if forks.has(approach.at) and can_read(plan, sign, side, approach) {
+    if forks.has(approach.at) and can_read(plan, sign, side, approach, :last_choice) {
       is_listed(result, approach)
     }
   }
@@ -274,7 +299,7 @@ pub spec fn lists_its_readers(plan: Plan, sign: Sign, face: Face) -> Bool {
   })
     and (every stray in face.stray_readings { is_true_reading(plan, sign, face.side, stray) })
     and (every approach: Approach {
-      if can_read(plan, sign, face.side, approach)
+      if can_read(plan, sign, face.side, approach, :last_choice)
           and could_be_for(plan.network, sign, approach.at) {
         is_listed(
           if approach.at == face.fork { face.readings } else { face.stray_readings },

@@ -1,5 +1,5 @@
 import ./area { Area }
-import ./eyes { Vector, ways_in }
+import ./eyes { Certainty, Vector, ways_in }
 import ./geometry { Peg }
 import ./place { Place }
 import ./sites { buses, crowded_site, falls, middle, post, three_ways, with_signs }
@@ -55,7 +55,7 @@ test "an approach goes back round a gentle bend, but not a sharp one" {
     end = network.add_node(Peg { x, y: 7 })
     network.remove_place(buses)
     network.join(end, buses, :level)
-    expect paces_before(network, buses, middle).size == expected
+    expect paces_before(network, buses, middle, :last_choice).size == expected
   }
 }
 
@@ -82,6 +82,10 @@ fn check_readers(plan: Plan, face: Face, fork: NodeId, readings: [Reading]) {
     expect surely.all(spot => spots.any(other => spot.distance_to(other) < 0.001))
     expect spots.all(spot => perhaps.any(other => spot.distance_to(other) < 0.001))
     for reading in listed {
+      certainty: Certainty = if reading.is_read_by_all { :perhaps } else { :surely }
+      after_setting_out =
+        eyes.read_from(plan, sign, face.side, from, fork, certainty, sets_out: true)
+      expect after_setting_out.is_empty() != reading.is_read_by_all
       headings = reading.headings.map(heading => eyes.pointing(F64(heading)))
       expect are_among(eyes.headings(plan, sign, face.side, from, fork, :surely), headings)
       expect are_among(headings, eyes.headings(plan, sign, face.side, from, fork, :perhaps))

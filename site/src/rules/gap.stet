@@ -98,7 +98,7 @@ fn nearest_miss(plan: Plan, signage: Signage, approach: Approach) -> Fault {
   for face in signage.faces {
     if face.fork != approach.at { continue }
     sign = plan.signs[face.sign]
-    for walker in chances_to_look(plan.network, approach, sign) {
+    for walker in chances_to_look(plan.network, approach, sign, :last_place) {
       is_ahead = walker.has_ahead(sign.at.spot())
       sights.push((face.sign, is_ahead, sign.sight(face.side, walker, plan.areas)))
     }

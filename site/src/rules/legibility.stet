@@ -1,6 +1,6 @@
 // README.md's rule for who can read a face, with its own numbers. The code is proved to follow it.
 import ./area { Area }
-import ./face { Approach, chances_to_look }
+import ./face { Approach, Since, chances_to_look }
 import ./geometry { Bearing, Segment, angle_between }
 import ./network { Network, NodeId }
 import ./plan { Plan }
@@ -46,7 +46,7 @@ pub spec fn may_head(
   opaque
 
   heading == heading_on(plan.network, approach, sign)
-    or any walker in chances_to_look(plan.network, approach, sign) {
+    or any walker in chances_to_look(plan.network, approach, sign, :last_choice) {
       walker.heading == heading and is_legible(sign, side, walker, plan.areas)
     }
 }
@@ -55,10 +55,11 @@ pub spec fn may_head(
 pub data Leg { start: NodeId, end: NodeId, passed: F64 }
 
 // The walker who's `pace` meters before a fork, if they're on this leg or an earlier one. An
-// approach goes back to their last choice, or to where it's more than 45° off its final heading,
-// apart from a jog in its last 3 m.
+// approach goes back to their last choice, or the place that they set out from, or to where it's
+// more than 45° off its final heading, apart from a jog in its last 3 m.
 pub spec fn walker_on(
   network: Network,
+  since: Since,
   final_heading: Bearing,
   leg: Leg,
   pace: Int,
@@ -78,13 +79,28 @@ pub spec fn walker_on(
     }
   }
 
+  if since == :last_place and network.places.has(leg.start) { return none }
   start = try network.only_way_on(leg.end, leg.start)
-  walker_on(network, final_heading, Leg { start, end: leg.start, passed }, pace, legs_left - 1)
-}
-
-pub spec fn walker_before(network: Network, from: NodeId, fork: NodeId, pace: Int) -> Walker? {
   walker_on(
     network,
+    since,
+    final_heading,
+    Leg { start, end: leg.start, passed },
+    pace,
+    legs_left - 1,
+  )
+}
+
+pub spec fn walker_before(
+  network: Network,
+  since: Since,
+  from: NodeId,
+  fork: NodeId,
+  pace: Int,
+) -> Walker? {
+  walker_on(
+    network,
+    since,
     network.heading_in(from, fork),
     Leg { start: from, end: fork, passed: 0.0 },
     pace,
@@ -97,11 +113,12 @@ pub spec fn are_walkers_on(
   network: Network,
   approach: Approach,
   sign: Sign,
+  since: Since,
   walkers: [Walker],
 ) -> Bool {
   match approach.from {
     some(from) => walkers.size <= 72 and every pace in 1..=72 {
-      identical(walkers.get(pace - 1), walker_before(network, from, approach.at, pace))
+      identical(walkers.get(pace - 1), walker_before(network, since, from, approach.at, pace))
     }
     none => if network.nodes[approach.at] == sign.at {
       walkers.is_empty()
@@ -115,11 +132,11 @@ pub spec fn are_walkers_on(
 }
 
 // It takes three paces to read a face, or one look for someone who's standing still.
-pub spec fn can_read(plan: Plan, sign: Sign, side: Side, approach: Approach) -> Bool {
+pub spec fn can_read(plan: Plan, sign: Sign, side: Side, approach: Approach, since: Since) -> Bool {
   opaque
 
   if not is_way_in(plan.network, approach) { return false }
-  walkers = chances_to_look(plan.network, approach, sign)
+  walkers = chances_to_look(plan.network, approach, sign, since)
   needed = if approach.from is none { 1 } else { 3 }
   walkers.count(walker => is_legible(sign, side, walker, plan.areas)) >= needed
 }

@@ -63,7 +63,7 @@ fn Network.beyond_jog(self, from: NodeId, at: NodeId, passed: F64, legs_left: Si
   decreases legs_left
 
   meters = passed + @segment(from, at).length()
-  if meters >= jog_length or legs_left == 0 or @is_fork(at) { return at }
+  if meters >= jog_length or legs_left == 0 { return at }
   @beyond_jog(at, @only_way_on(from, at) else return at, meters, legs_left - 1)
 }
 

@@ -1,10 +1,12 @@
 // A place with two paths is a fork for those who set out from it, but not for those who pass it.
+import ./area { Area }
 import ./eyes
 import ./face { Approach, all_faces }
 import ./geometry { Bearing, Peg }
 import ./network { Link }
 import ./plan { Plan }
 import ./remedy { close_all_gaps }
+import ./sign { Sign }
 import ./signage { Signage }
 import ./sites {
   add_place, bend, buses, middle, post, signed_example, stairs_straight_on, three_ways,
@@ -80,4 +82,21 @@ test "a face is read on the way into a fork just as if the places that are passe
   bare =
     with_signs(network, posts.map(((east, south, facing)) => post(east, south, 135 + facing / 4)))
   expect readings_at_middle(with_benches(bare, benches)) == readings_at_middle(bare)
+}
+
+// The sign serves the fork, but a hut hides it from the last 6 m of the path.
+test "a face that's read only before a place has the right arrows, but doesn't sign the fork" {
+  var plan = with_signs(stairs_straight_on(), [Sign { ..post(-4, 0, 180), letter_mm: 100 }])
+  plan.areas.push(Area {
+    ground: :building,
+    from: Peg { x: -2, y: 0 },
+    to: Peg { x: -2, y: 2 },
+    width: 2,
+  })
+
+  add_place(edit plan.network, "Bench", 0, 6)
+  expect read_by_passers(plan, Peg { x: 0, y: 6 }, Peg { x: 0, y: 0 }).has("right: Café 40 m")
+  bench = plan.network.place_named("Bench")
+  from_bench = Survey(plan).trips.filter(trip => trip.from == bench and trip.decisions.size == 2)
+  expect from_bench.map(trip => trip.decisions[1].verdict) == [:nothing_to_read, :nothing_to_read]
 }

@@ -22,7 +22,7 @@ pub spec fn reads(plan: Plan, face: Face, approach: Approach) -> Bool {
   plan.signs.get(face.sign) is some(sign)
     and is_way_in(plan.network, approach)
     and could_be_for(plan.network, sign, approach.at)
-    and can_read(plan, sign, face.side, approach)
+    and can_read(plan, sign, face.side, approach, :last_choice)
 }
 
 // They read the face, and this arrow on it may send them to `to`.
@@ -48,6 +48,36 @@ pub spec fn is_pointed(
       line.place == place and obeys(plan, board.face, line.arrow, approach, to)
     }
   }
+}
+
+// The same, on a face that's read even by someone who set out from the last place on the way in.
+pub spec fn is_pointed_for_all(
+  plan: Plan,
+  signage: Signage,
+  place: NodeId,
+  approach: Approach,
+  to: NodeId,
+) -> Bool {
+  approach.at != place and any board in signage.boards {
+    any line in board.lines {
+      line.place == place
+        and obeys(plan, board.face, line.arrow, approach, to)
+        and can_read(plan, plan.signs[board.face.sign], board.face.side, approach, :last_place)
+    }
+  }
+}
+
+// There's only one way on, or an arrow that everyone reads.
+pub spec fn is_sure_of(
+  plan: Plan,
+  signage: Signage,
+  place: NodeId,
+  from: NodeId,
+  at: NodeId,
+  to: NodeId,
+) -> Bool {
+  is_pointed_for_all(plan, signage, place, Approach { from, at }, to)
+    or plan.network.only_way_on(from, at) == to
 }
 
 pub spec fn goes_on(
@@ -100,7 +130,7 @@ pub proof fn arrows_lead_there(
 
   // Until they've arrived, they always know which way to go next.
   claim walk[walk.size - 1] == place or any next: NodeId {
-    goes_on(plan, signage, place, walk[walk.size - 2], walk[walk.size - 1], next)
+    is_sure_of(plan, signage, place, walk[walk.size - 2], walk[walk.size - 1], next)
   }
 
   // They keep to the paths, and meet no stairs on the way to a step-free place.
@@ -206,7 +236,7 @@ pub spec fn is_guided(
     and every step in 0..nodes.size - 1 {
       if plan.network.has_choice(approach_at(nodes, step).from, nodes[step])
           and is_in_range(plan.network, signage.routes[to], nodes[step]) {
-        is_pointed(plan, signage, to, approach_at(nodes, step), nodes[step + 1])
+        is_pointed_for_all(plan, signage, to, approach_at(nodes, step), nodes[step + 1])
       }
     }
 }

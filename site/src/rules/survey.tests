@@ -3,17 +3,19 @@ import ./eyes { exits }
 import ./face { Approach }
 import ./network { NodeId }
 import ./remedy { close_all_gaps }
-import ./sites { crowded_site }
+import ./sites { crowded_site, winding_site, with_benches }
 import ./visitor { Visitor }
 
-// Each way into a fork on a trip, and whether the visitor reads an arrow that was meant for it.
+// Each way into a fork on a trip, and whether everyone reads an arrow that was meant for it.
 fn choices(visitor: Visitor, trip: Trip) -> List<(Approach, Bool)> {
   var found = List<(Approach, Bool)>()
   for step, at in trip.nodes {
     from = trip.nodes[..step].last()
     if at == trip.to or exits(visitor.plan, at).count(exit => exit != from) < 2 { continue }
     has_arrow = visitor.sightings.any(each => {
-      each.is_for_this_fork and (each.place, each.from, each.at) == (trip.to, from, at)
+      each.is_for_this_fork
+        and each.is_read_by_all
+        and (each.place, each.from, each.at) == (trip.to, from, at)
     })
 
     found.push((Approach { from, at }, has_arrow))
@@ -54,6 +56,13 @@ test "a trip is signed where the visitor finds arrows, and otherwise meets a gap
   set_time_limit(120s)
   var plan = crowded_site(seed)
   check_trips(plan)
+  close_all_gaps(edit plan)
+  check_trips(plan)
+}
+
+test "the same holds where some set out from a place that others pass" (seed: u32, benches: u32) {
+  set_time_limit(120s)
+  var plan = with_benches(winding_site(seed), benches)
   close_all_gaps(edit plan)
   check_trips(plan)
 }

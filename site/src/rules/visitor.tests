@@ -45,15 +45,7 @@ pub fn Visitor.new(plan: Plan) -> Visitor {
       for from in eyes.ways_in(plan, at) {
         if not reads(plan, signage, id, side, Approach { from, at }) { continue }
         meets_stairs_first = eyes.meets_stairs_after(plan, plan.signs[id], from, at)
-        is_read_by_all = not eyes.read_from(
-          plan,
-          plan.signs[id],
-          side,
-          from,
-          at,
-          :perhaps,
-          sets_out: true,
-        ).is_empty()
+        is_read_by_all = reads(plan, signage, id, side, Approach { from, at }, sets_out: true)
         for heading in eyes.headings(plan, plan.signs[id], side, from, at, :surely) {
           aim = heading.turned_right(degrees_right(row[5]))
           ways = exits_toward(plan, at, aim, if is_for_this_fork { :perhaps } else { :surely })
@@ -76,14 +68,26 @@ pub fn Visitor.new(plan: Plan) -> Visitor {
 }
 
 // The program is asked only about a case that's too close to call.
-fn reads(plan: Plan, signage: Signage, id: SignId, side: Side, approach: Approach) -> Bool {
+fn reads(
+  plan: Plan,
+  signage: Signage,
+  id: SignId,
+  side: Side,
+  approach: Approach,
+  sets_out: Bool = false,
+) -> Bool {
   (sign, from, at) = (plan.signs[id], approach.from, approach.at)
-  if eyes.read_from(plan, sign, side, from, at, :perhaps).is_empty() { return false }
-  not eyes.read_from(plan, sign, side, from, at, :surely).is_empty()
+  if eyes.read_from(plan, sign, side, from, at, :perhaps, sets_out: sets_out).is_empty() {
+    return false
+  }
+
+  not eyes.read_from(plan, sign, side, from, at, :surely, sets_out: sets_out).is_empty()
     or signage.faces.any(
       face => face.sign == id
         and face.side == side
-        and (face.readings + face.stray_readings).any(each => each.approach == approach)
+        and (face.readings + face.stray_readings).any(
+          each => each.approach == approach and (each.is_read_by_all or not sets_out)
+        )
     )
 }
 

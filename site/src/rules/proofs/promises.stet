@@ -173,7 +173,7 @@ proof fn stays_on_trail(
 proof fn named_place_is_pointed(plan: Plan, signage: Signage, place: NodeId, approach: Approach) {
   require is_signage_of(plan, signage) and is_named_on(signage.boards, place, approach)
   claim signage.routes.get(place)?.next(approach.at) is some(next)
-    and is_pointed(plan, signage, place, approach, next)
+    and is_pointed_for_all(plan, signage, place, approach, next)
 
   if signage.boards.find_where(
     board => board.face.is_read_on(approach) and board.lines.any(line => line.place == place)
@@ -182,6 +182,7 @@ proof fn named_place_is_pointed(plan: Plan, signage: Signage, place: NodeId, app
     prove wanted_arrow(signage.network, routes, signage.boards, face) == line.arrow
     prove is_face_of(plan, plan.signs[face.sign], face)
     prove reads(plan, face, approach)
+    prove can_read(plan, plan.signs[face.sign], face.side, approach, :last_place)
     own_fork_is_clear(plan, routes, face, line.arrow, approach)
     prove routes.next(approach.at) is some(next)
       and obeys(plan, signage.boards[i].face, line.arrow, approach, next)
@@ -192,7 +193,7 @@ proof fn trail_goes_on(plan: Plan, signage: Signage, place: NodeId, from: NodeId
   require is_signage_of(plan, signage) and is_on_trail(signage, place, from, at)
   claim at == place
     or (signage.routes[place].next(at) is some(next)
-      and goes_on(plan, signage, place, from, at, next))
+      and is_sure_of(plan, signage, place, from, at, next))
 
   if at != place and signage.network.only_way_on(from, at) is none {
     named_place_is_pointed(plan, signage, place, Approach { from, at })
@@ -213,7 +214,7 @@ proof fn signed_step_is_pointed(plan: Plan, signage: Signage, trip: Trip, step: 
   require plan.network.has_choice(approach.from, approach.at)
   require is_in_range(plan.network, signage.routes[trip.to], approach.at)
 
-  claim is_pointed(plan, signage, trip.to, approach, trip.nodes[step + 1])
+  claim is_pointed_for_all(plan, signage, trip.to, approach, trip.nodes[step + 1])
 
   named_place_is_pointed(plan, signage, trip.to, approach)
 }
@@ -226,7 +227,13 @@ proof fn signed_trip_is_guided(plan: Plan, signage: Signage, trip: Trip, way: [N
   prove every step in 0..trip.nodes.size - 1 {
     if plan.network.has_choice(approach_at(trip.nodes, step).from, trip.nodes[step])
         and is_in_range(plan.network, signage.routes[trip.to], trip.nodes[step]) {
-      is_pointed(plan, signage, trip.to, approach_at(trip.nodes, step), trip.nodes[step + 1])
+      is_pointed_for_all(
+        plan,
+        signage,
+        trip.to,
+        approach_at(trip.nodes, step),
+        trip.nodes[step + 1],
+      )
     }
   } by {
     signed_step_is_pointed(plan, signage, trip, step)
