@@ -104,7 +104,8 @@ pub fn read_from(
 }
 
 // Where a walker is, and which way they're going, at each whole meter since their last choice. One
-// who `sets_out` does so from the last place on the way.
+// who `sets_out` does so from the last place on the way, and that's also as far back as it goes
+// for one who's only coming to another place.
 fn paces(
   plan: Plan,
   from: NodeId,
@@ -118,7 +119,7 @@ fn paces(
     while left > along(plan, start, end).length() {
       left -= along(plan, start, end).length()
       if exits(plan, start).size > 2 { return found }
-      if sets_out and plan.network.places.has(start) { return found }
+      if (sets_out or exits(plan, at).size == 2) and plan.network.places.has(start) { return found }
       earlier = exits(plan, start).first_where(node => node != end) else return found
       (start, end) = (earlier, start)
       bend = along(plan, start, end).degrees_from(along(plan, from, at))

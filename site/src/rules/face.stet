@@ -139,7 +139,12 @@ pub fn chances_to_look(
 ) -> List<Walker> {
   claim if is_way_in(network, approach) { are_walkers_on(network, approach, sign, since, result) }
 
-  if approach.from is some(from) { return paces_before(network, from, approach.at, since) }
+  if approach.from is some(from) {
+    // What's read before a place is kept for a choice, and not for the next place that's passed.
+    is_passing = network.only_way_on(from, approach.at) is not none
+    return paces_before(network, from, approach.at, if is_passing { :last_place } else { since })
+  }
+
   if network.nodes[approach.at] == sign.at { return [] }
   at = network.spot(approach.at)
   [Walker { at, heading: at.bearing_to(sign.at.spot()) }]
@@ -149,7 +154,7 @@ pub fn chances_to_look(
 // them behind it.
 fn has_stairs_past(network: Network, approach: Approach, sign: Sign) -> Bool {
   from = approach.from else return false
-  spots = paces_before(network, from, approach.at, :last_choice).map(walker => walker.at)
+  spots = chances_to_look(network, approach, sign, :last_choice).map(walker => walker.at)
   beside_post = spots.min_by(spot => spot.distance_to(sign.at.spot())) else return false
   paces_past_post = spots.find(beside_post) else panic("it's one of them")
   var start = from, end = approach.at, passed = 0.0
@@ -218,14 +223,13 @@ fn reading_on(plan: Plan, approach: Approach, sign: Sign, side: Side) -> Reading
     headings.has(heading) == may_head(plan, sign, side, approach, heading)
   }
 
-  past_the_places = chances_to_look(plan.network, approach, sign, :last_place)
+  from_last_place = chances_to_look(plan.network, approach, sign, :last_place)
+  late_looks = from_last_place.count(walker => sign.sight(side, walker, plan.areas) == :readable)
   Reading {
     approach,
     headings,
     spots: readers.map(reader => reader.at),
-    is_read_by_all: past_the_places.count(
-      walker => sign.sight(side, walker, plan.areas) == :readable
-    ) >= needed,
+    is_read_by_all: late_looks >= needed,
     has_stairs_past_sign: has_stairs_past(plan.network, approach, sign),
   }
 }

@@ -109,6 +109,7 @@ pub spec fn walker_before(
 }
 
 // There's a walker at each whole meter of an approach, up to 72 m, or one who stands at the fork.
+// It goes back past a place only if they're coming to a choice.
 pub spec fn are_walkers_on(
   network: Network,
   approach: Approach,
@@ -117,8 +118,11 @@ pub spec fn are_walkers_on(
   walkers: [Walker],
 ) -> Bool {
   match approach.from {
-    some(from) => walkers.size <= 72 and every pace in 1..=72 {
-      identical(walkers.get(pace - 1), walker_before(network, since, from, approach.at, pace))
+    some(from) => {
+      back_to = if network.only_way_on(from, approach.at) is none { since } else { :last_place }
+      walkers.size <= 72 and every pace in 1..=72 {
+        identical(walkers.get(pace - 1), walker_before(network, back_to, from, approach.at, pace))
+      }
     }
     none => if network.nodes[approach.at] == sign.at {
       walkers.is_empty()

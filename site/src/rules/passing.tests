@@ -100,3 +100,10 @@ test "a face that's read only before a place has the right arrows, but doesn't s
   from_bench = Survey(plan).trips.filter(trip => trip.from == bench and trip.decisions.size == 2)
   expect from_bench.map(trip => trip.decisions[1].verdict) == [:nothing_to_read, :nothing_to_read]
 }
+
+test "a place that's 7 m from another doesn't keep Fix all from signing either" {
+  var plan = Plan { ..signed_example(), line_limit: :unlimited }
+  add_place(edit plan.network, "Bench", 39, 70)
+  close_all_gaps(edit plan)
+  expect Survey(plan).trips.count(trip => trip.is_signed()) == 8 * 7
+}

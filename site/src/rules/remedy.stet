@@ -1,4 +1,4 @@
-// Finds a sign that closes a gap. A face that someone can already read is never moved or turned, so
+// Finds a sign that closes a gap. A face that already signs a way in is never moved or turned, so
 // closing one gap opens another only where the places that it lets through compete for room.
 import ./face { Approach, faces_of }
 import ./gap { Gap }
@@ -84,7 +84,7 @@ fn candidates(plan: Plan, signage: Signage, approach: Approach) -> List<Remedy> 
   posts = new_posts(plan, approach).filter(sign => is_clear(plan, sign.at))
   var remedies = List<Remedy>()
   for id in here {
-    if faces.any(face => face.sign == id and not face.readings.is_empty()) {
+    if faces.any(face => face.sign == id and face.readings.any(each => each.is_read_by_all)) {
       if not plan.signs[id].is_two_sided { remedies.push(:write_on_back(id)) }
     } else {
       for sign in refitted(plan, plan.signs[id], approach) + copy posts {
