@@ -1,3 +1,4 @@
+import ./drawing { draw_path }
 import ./geometry { Peg }
 import ./network { Link }
 import ./place { Place }
@@ -127,4 +128,16 @@ test "a sign names a step-free place only once the stairs before its fork are be
   expect words(stairs_at_the_fork(), [post(-3, 4, 180)]) == ["↑ Falls"]
   expect words(stairs_at_the_fork(), [post(-3, 2, 180)]) == ["↑ Falls, → Café"]
   expect words(stairs_at_the_fork(), [post(-3, -3, 180)]) == ["↑ Falls, → Café"]
+}
+
+test "a sign at the foot of a flight of 1 m leaves a step-free place off" {
+  var network = three_ways()
+  network.remove_place(falls)
+  _ = network.set_place(cafe, Place { name: "Café", is_step_free: true })
+  draw_path(edit network, Peg { x: 0, y: 6 }, Peg { x: 0, y: 5 }, :stairs)
+  expect words(network, [post(-2, 6, 180)]) == [""]
+  expect words(network, [post(-2, 5, 180)]) == ["→ Café"]
+  top = network.node_at(Peg { x: 0, y: 5 }) else panic("it was drawn")
+  network.move_node(top, Peg { x: 0, y: 4 })
+  expect words(network, [post(-2, 5, 180)]) == [""]
 }
