@@ -133,22 +133,25 @@ fn paces(
   found
 }
 
-// Whether a walker is on stairs at any pace after the one at which they pass a post.
+// Whether a walker is on stairs at any time after they pass a post. This goes back from the fork a
+// fiftieth of a meter at a time, as far as the paces go.
 pub fn meets_stairs_after(plan: Plan, sign: Sign, from: NodeId?, at: NodeId) -> Bool {
-  stances = paces(plan, from else return false, at, :surely)
-  distances = stances.map(((spot, _)) => spot.to(place_of(sign.at)).length())
-  passing = distances.find_where(meters => distances.all(other => meters < other + 0.001)) else 0
-  stances[..passing].any(
-    ((spot, toward)) => is_on_stairs(plan, spot.plus(toward, 0.01 / toward.length()))
-  )
-}
+  var start = from else return false, end = at, steps = List<(F64, Bool)>()
+  count = paces(plan, start, at, :surely).size * 50
+  while steps.size < count {
+    (leg, is_flight) = (along(plan, end, start), plan.network.surface(start, end) == :stairs)
+    parts = (leg.length() * 50.0).ceil().to_int_clamped(1, 100_000)
+    for part in 0..=parts {
+      spot = place_of(plan.network.nodes[end]).plus(leg, F64(part) / F64(parts))
+      steps.push((spot.to(place_of(sign.at)).length(), is_flight and part > 0))
+    }
 
-fn is_on_stairs(plan: Plan, spot: Vector) -> Bool {
-  plan.network.paths.any((link, surface) => {
-    (low, high) = (place_of(plan.network.nodes[link.low]), place_of(plan.network.nodes[link.high]))
-    detour = low.to(spot).length() + spot.to(high).length() - low.to(high).length()
-    surface == :stairs and detour < 0.000001
-  })
+    (start, end) = (exits(plan, start).first_where(node => node != end) else break, start)
+  }
+
+  nearest = steps.map(step => step.0).min() else return false
+  passing = steps.find_where(step => step.0 < nearest + 0.000001) else panic("one is the nearest")
+  steps[..=passing].any(step => step.1)
 }
 
 pub fn is_within_45(degrees: F64, certainty: Certainty) -> Bool {

@@ -1,5 +1,5 @@
 import ./drawing { draw_path }
-import ./geometry { Peg }
+import ./geometry { Peg, turned }
 import ./network { Link }
 import ./place { Place }
 import ./sign { Sign }
@@ -140,4 +140,35 @@ test "a sign at the foot of a flight of 1 m leaves a step-free place off" {
   top = network.node_at(Peg { x: 0, y: 5 }) else panic("it was drawn")
   network.move_node(top, Peg { x: 0, y: 4 })
   expect words(network, [post(-2, 5, 180)]) == [""]
+}
+
+type Stride = Int where -3 <= it <= 3
+type Strides = Int where 0 <= it <= 4
+type Offset = Int where -8 <= it <= 8
+
+// The way in is straight, at any slant, and has a flight of any length. The post is anywhere near.
+test "a step-free place is left off just when some of a flight is between the sign and its fork" (
+  east: Stride,
+  south: Stride,
+  landing: Strides,
+  flight: Strides,
+  posts: [(Offset, Offset); 12],
+) {
+  if (east, south) == (0, 0) { return }
+  var network = three_ways()
+  _ = network.set_place(cafe, Place { name: "Café", is_step_free: true })
+  network.move_node(buses, Peg { x: east * 50, y: south * 50 })
+  way_in = network.segment(middle, buses).bearing()
+  network.move_node(cafe, network.spot(middle).moved(turned(way_in, 270), 35.0).peg())
+  network.move_node(falls, network.spot(middle).moved(turned(way_in, 180), 30.0).peg())
+  top = Peg { x: east * landing, y: south * landing }
+  foot = top.shifted(east * (flight + 1), south * (flight + 1))
+  draw_path(edit network, foot, top, :stairs)
+  for (x, y) in posts {
+    plan = with_signs(network, [post(x, y, way_in)])
+    [board] = Signage(plan).boards else panic("it's within 12 m of the fork")
+    if board.face.readings.is_empty() { continue }
+    is_before_the_top = (x - top.x) * east + (y - top.y) * south > 0
+    expect board.names(falls) and board.names(cafe) == not is_before_the_top
+  }
 }
