@@ -27,7 +27,7 @@ Where a path bends, a walker may take "straight on" to be the way that they're g
 
 A walker can't tell which fork a sign was meant for. So a face is checked in the same way before every other fork that's within 12 m of it or within its letters' reach. If a path there lies the way that an arrow points, the arrow stays only if that path is the right one too, and is known to leave no guess later. Such a sign never counts as signing the other fork.
 
-A face also leaves a place off until every later fork on the way is signed, and leaves a step-free place off if there are stairs between the sign and its fork. In each case the page says why.
+A face also leaves a place off until every later fork on the way is signed, and leaves a step-free place off if there are stairs between the sign and its fork, however short. A sign that's level with the end nearest the fork has them behind it. In each case the page says why.
 
 ### Short faces
 

@@ -150,21 +150,24 @@ pub fn chances_to_look(
   [Walker { at, heading: at.bearing_to(sign.at.spot()) }]
 }
 
-// Whether there are stairs between a sign and a fork. A post that's within a meter of their end has
-// them behind it.
+// Whether there are stairs between a fork and the spot on the way in that's nearest to a sign. A
+// post that's level with their end has them behind it.
 fn has_stairs_past(network: Network, approach: Approach, sign: Sign) -> Bool {
-  from = approach.from else return false
-  spots = chances_to_look(network, approach, sign, :last_choice).map(walker => walker.at)
-  beside_post = spots.min_by(spot => spot.distance_to(sign.at.spot())) else return false
-  paces_past_post = spots.find(beside_post) else panic("it's one of them")
-  var start = from, end = approach.at, passed = 0.0
-  while passed < F64(paces_past_post) {
-    if network.surface(start, end) == :stairs { return true }
-    passed += network.segment(start, end).length()
-    (start, end) = (network.only_way_on(end, start) else return false, start)
+  var start = approach.from else return false, end = approach.at, passed = 0.0
+  (post, meters) = (sign.at.spot(), chances_to_look(network, approach, sign, :last_choice).size)
+  var nearest = network.spot(end).distance_to(post), has_met_stairs = false, has_stairs = false
+  while passed < F64(meters) {
+    leg = network.segment(end, start)
+    if network.surface(start, end) == :stairs { has_met_stairs = true }
+    if leg.distance_to(post) < nearest {
+      (nearest, has_stairs) = (leg.distance_to(post), has_met_stairs)
+    }
+
+    passed += leg.length()
+    (start, end) = (network.only_way_on(end, start) else break, start)
   }
 
-  false
+  has_stairs
 }
 
 pub spec fn is_from_the_front(reading: Reading, sign: Sign, side: Side) -> Bool {
