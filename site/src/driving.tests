@@ -61,3 +61,6 @@ pub fn downloaded_rows(tab: BrowserTab) -> List<Text> {
   file = tab.downloads().last() else panic("nothing was downloaded")
   file.body.utf8_lossy().lines().map(line => line.trim().replace(`"`, ""))
 }
+
+// The trips that no sign could help.
+pub fn warnings(tab: BrowserTab) -> List<Text> { tab.texts(css(".alert.warning")) }

@@ -1,13 +1,13 @@
 import json
 import test_tabs { BrowserTab, css }
 import ../driving {
-  begin_drag, click_map, drag_map, faults, on_screen, open_plan, point, saved_plan, score,
+  begin_drag, click_map, drag_map, faults, on_screen, open_plan, point, saved_plan, score, warnings,
 }
-import ../rules/drawing { dragged_area }
+import ../rules/drawing { dragged_area, draw_path }
 import ../rules/geometry { Peg }
-import ../rules/network { Link }
+import ../rules/network { Link, Network }
 import ../rules/plan { Plan }
-import ../rules/sites { cafe, large_park, middle, post, three_ways, with_signs }
+import ../rules/sites { add_place, cafe, large_park, middle, post, three_ways, with_signs }
 import ../state/editor { Tool }
 
 with test_tabs
@@ -129,6 +129,28 @@ test "a large park can be signed, and a fork dragged away from its signs" {
   for step in 4..14 { point(tab, 120 + step, 80 + step) }
   tab.pointer_up()
   expect faults(tab).has("There's no sign here.")
+}
+
+fn fork_pegs(tab: BrowserTab) -> List<Peg> {
+  network = saved_plan(tab).network
+  network.forks().map(fork => network.nodes[fork])
+}
+
+test "an end that's dropped on the top or the foot of a short flight joins it there" {
+  (y, stranded) = each((0, "Gate"), (2, "Falls"))
+  var network = Network()
+  draw_path(edit network, Peg { x: 0, y: 20 }, Peg { x: 0, y: -20 }, :level)
+  draw_path(edit network, Peg { x: 0, y: 2 }, Peg { x: 0, y: 0 }, :stairs)
+  draw_path(edit network, Peg { x: 30, y: 0 }, Peg { x: 15, y: 0 }, :level)
+  add_place(edit network, "Gate", 0, 20)
+  add_place(edit network, "Falls", 0, -20)
+  add_place(edit network, "Toilets", 30, 0, is_step_free: true)
+  tab = open_plan(with_signs(network, []))
+  for _ in 0..2 { tab.click("Zoom in") }
+  drag_map(tab, (15, 0), (0, y))
+  tab.press("escape")
+  expect fork_pegs(tab) == [Peg { x: 0, y }]
+  expect warnings(tab) == ["No step-free way to Toilets from {stranded}."]
 }
 
 // Goes to the map by Tab. Its crosshair starts in the middle of the view, which is at (20, 0).
