@@ -53,6 +53,29 @@ test "moving points never does away with stairs" (meters: Flight, moves: List<(u
   }
 }
 
+// Flights are drawn in any order along one path, and a side path's end is dropped among them.
+test "an end that's dropped within 2 m of a point joins the nearest" (
+  flights: [(Nudge, Nudge); 2],
+  x: Nudge,
+  y: Nudge,
+) {
+  var plan = Plan { network: Network() }
+  draw_path(edit plan.network, Peg { x: 0, y: 20 }, Peg { x: 0, y: -20 }, :level)
+  for (foot, top) in flights {
+    draw_path(edit plan.network, Peg { x: 0, y: foot }, Peg { x: 0, y: top }, :stairs)
+  }
+
+  square = plan.network.nodes.values().map(peg => (peg.x - x).pow(2) + (peg.y - y).pow(2)).min()
+  if (square else 0) > 4 { return }
+  draw_path(edit plan.network, Peg { x: 30, y: 0 }, Peg { x: 15, y: 0 }, :level)
+  [far, end] = [30, 15].filter_map(east => plan.network.node_at(Peg { x: east, y: 0 }))
+    else panic("they were drawn")
+  Item.node(end).shift(edit plan, x - 15, y)
+  [joined] =
+    plan.network.neighbors(far).map(node => plan.network.nodes[node]) else panic("one path")
+  expect joined.x == 0 and x.pow(2) + (joined.y - y).pow(2) == square
+}
+
 test "an end or a bend that's dropped on the edge of a path joins it" {
   for is_bend in [false, true] {
     var plan = with_signs(three_ways(), [])

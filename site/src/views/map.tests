@@ -153,6 +153,18 @@ test "an end that's dropped on the top or the foot of a short flight joins it th
   expect warnings(tab) == ["No step-free way to Toilets from {stranded}."]
 }
 
+test "a press that's near both handles of some scenery takes the nearer" {
+  grabs_start = each(true, false)
+  (start, end, target) = (Peg { x: 20, y: 20 }, Peg { x: 21, y: 20 }, Peg { x: 30, y: 30 })
+  var plan = with_signs(three_ways(), [])
+  plan.areas.push(dragged_area(:trees, start, end))
+  tab = open_plan(plan)
+  click_map(tab, 20, 20)
+  drag_map(tab, (if grabs_start { 20 } else { 21 }, 20), (30, 30))
+  area = saved_plan(tab).areas[0]
+  expect (area.from, area.to) == if grabs_start { (target, end) } else { (start, target) }
+}
+
 // Goes to the map by Tab. Its crosshair starts in the middle of the view, which is at (20, 0).
 fn tab_to_map(tab: BrowserTab) {
   tab.focus("How it works")
