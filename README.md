@@ -10,7 +10,7 @@ A site plan that works out where each sign can be read, writes its arrows, and f
 
 It opens on Huldufoss, a made-up waterfall whose signs fail on the way back to the buses. **New** gives an empty site, and lists the last ten plans that it or **Open** has replaced.
 
-1. **Draw** paths, stairs and places, and the buildings, trees and rock that hide signs. Paths that cross are joined, and so is an end, or a point that you move, when it touches a path. Pick a path to give it stairs, or to keep visitors off it.
+1. **Draw** paths, stairs and places, and the buildings, trees and rock that hide signs. Paths that cross are joined, and so is an end, or a point that you move, when it touches a path. A point that you drop within 2 m of others joins the nearest. Pick a path to give it stairs, or to keep visitors off it.
 2. **Place signs,** and set each one's facing, letter height and lines per face. A yellow fan shows where a face can be read, and green dots show where a walker reads it.
 3. **Unsigned** lists each way into a fork where someone has to guess, and why. **Fix** looks for a sign that works there.
 4. **Signs** has the site's lines per face, and the wording of each face, to print or download. **Trips** walks any trip on the map.

@@ -65,11 +65,11 @@ const merging_distance = 2.0
 
 fn shift_node(edit network: Network, node: NodeId, east: Int, south: Int) {
   peg = network.nodes[node].shifted(east, south)
-  target = network.nodes.keys().first_where(other => {
-    other != node and network.spot(other).distance_to(peg.spot()) <= merging_distance
-  })
-
-  has_merged = target is some(into) and merge(edit network, node, into)
+  others = network.nodes.keys().filter(other => other != node)
+  nearest = others.min_by(other => network.spot(other).distance_to(peg.spot()))
+  has_merged = nearest is some(into)
+    and network.spot(into).distance_to(peg.spot()) <= merging_distance
+    and merge(edit network, node, into)
   if not has_merged {
     network.move_node(node, peg)
     _ = attach(edit network, node)

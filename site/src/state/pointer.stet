@@ -45,7 +45,7 @@ fn grip_at(spot: Spot) -> Grip? {
   if editor.tool.ground is some(ground) { return :new_area(ground) }
   if editor.tool == :sign { return :new_sign }
   if editor.tool != :select { return none }
-  if @handles.first_where(handle => handle.1.distance_to(spot) <= @slack) is some((grip, _)) {
+  if @handles.min_by(handle => handle.1.distance_to(spot)) is some((grip, at)) and at.distance_to(spot) <= @slack {
     return grip
   }
 
