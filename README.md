@@ -8,7 +8,7 @@ A site plan that works out where each sign can be read, writes its arrows, and f
 
 ## Using it
 
-It opens on Huldufoss, a made-up waterfall whose signs fail on the way back to the buses. **New** gives an empty site, and lists the last ten plans that it or **Open** has replaced.
+It opens on Huldufoss, a made-up waterfall whose signs fail on the way back to the buses. **New** gives an empty site, and lists the last ten plans that it or **Open** has replaced. Going back to one never pushes another off that list, and Undo and Redo bring back any plan that a step took off it.
 
 1. **Draw** paths, stairs and places, and the buildings, trees and rock that hide signs. Paths that cross are joined, and so is an end, or a point that you move, when it touches a path. A point that you drop within 2 m of others joins the nearest. Pick a path to give it stairs, or to keep visitors off it.
 2. **Place signs,** and set each one's facing, letter height and lines per face. A yellow fan shows where a face can be read, and green dots show where a walker reads it.

@@ -45,7 +45,8 @@ fn grip_at(spot: Spot) -> Grip? {
   if editor.tool.ground is some(ground) { return :new_area(ground) }
   if editor.tool == :sign { return :new_sign }
   if editor.tool != :select { return none }
-  if @handles.min_by(handle => handle.1.distance_to(spot)) is some((grip, at)) and at.distance_to(spot) <= @slack {
+  if @handles.min_by(handle => handle.1.distance_to(spot)) is some((grip, at))
+      and at.distance_to(spot) <= @slack {
     return grip
   }
 
