@@ -7,7 +7,9 @@ import ../rules/drawing { dragged_area, draw_path }
 import ../rules/geometry { Peg }
 import ../rules/network { Link, Network }
 import ../rules/plan { Plan }
-import ../rules/sites { add_place, cafe, large_park, middle, post, three_ways, with_signs }
+import ../rules/sites {
+  add_place, cafe, large_park, middle, post, signed_example, three_ways, with_signs,
+}
 import ../state/editor { Tool }
 
 with test_tabs
@@ -134,6 +136,37 @@ test "a large park can be signed, and a fork dragged away from its signs" {
 fn fork_pegs(tab: BrowserTab) -> List<Peg> {
   network = saved_plan(tab).network
   network.forks().map(fork => network.nodes[fork])
+}
+
+test "stairs that are dragged along a slanting path are part of it" {
+  (from, to) = each(((7, 2), (13, 5)), ((13, 5), (7, 2)))
+  var network = Network()
+  draw_path(edit network, Peg { x: 0, y: 0 }, Peg { x: 40, y: 14 }, :level)
+  add_place(edit network, "Gate", 0, 0)
+  add_place(edit network, "Falls", 40, 14, is_step_free: true)
+  tab = open_plan(with_signs(network, []))
+  tab.click("Stairs")
+  drag_map(tab, from, to)
+  tab.press("escape")
+  for _ in 0..2 {
+    expect fork_pegs(tab).is_empty() and faults(tab).is_empty()
+    expect tab.count(css(".gravel line")) == 3 and tab.count(css(".treads line")) == 1
+    expect warnings(tab) == ["No step-free way to Falls from Gate."]
+    tab.reload()
+  }
+}
+
+test "stairs along the example's path to the toilets take them off every sign" {
+  tab = open_plan(signed_example())
+  tab.click("Stairs")
+  drag_map(tab, (85, 91), (71, 82))
+  tab.press("escape")
+  expect tab.texts(css(".fork text")) == ["A", "B", "C", "D"]
+  expect warnings(tab)
+    == ["No step-free way to Toilets from Buses, Waterfall, Café, Car park, Clifftop, Campsite."]
+  tab.click("Signs (14)")
+  names = tab.texts(css(".board b"))
+  expect names.has("Buses") and not names.has("Toilets")
 }
 
 test "an end that's dropped on the top or the foot of a short flight joins it there" {
