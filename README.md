@@ -29,6 +29,10 @@ A walker can't tell which fork a sign was meant for. So a face is checked in the
 
 A face also leaves a place off until every later fork on the way is signed, and leaves a step-free place off if there are stairs between the sign and its fork, however short. A sign that's level with the end nearest the fork has them behind it. In each case the page says why.
 
+### Drawing along a path
+
+Stairs that are drawn along a path become part of it, at any slant, and make no new fork. They follow it round any bend that's less than 2.4 m from the line that was drawn, and may run on past its end. Where an end would land on a second path too, as it can just beside a fork, it's moved along to the nearest spot that's clear. A level path that's drawn along another follows it in the same way. It replaces stairs only if it's drawn from one end of a single flight to the other.
+
 ### Short faces
 
 **Lines per face** is 1 to 12, or no limit. The site's is under **Signs**, and a sign follows it unless it's given its own, which applies to each of its faces. An empty site and the example start at 6. A plan that was saved before there were limits opens with none.

@@ -8,6 +8,7 @@ import ./network { Network, NodeId, Surface, path_width }
 import ./place { Place }
 import ./plan { Plan }
 import ./sign { Sign }
+import ./tracing { stops_on, trace_way }
 
 // The peg that a press means: a nearby node's, or one on a nearby path, or else the nearest.
 pub fn snap(network: Network, spot: Spot, slack: F64) -> Peg {
@@ -18,10 +19,22 @@ pub fn snap(network: Network, spot: Spot, slack: F64) -> Peg {
 
 pub fn draw_path(edit network: Network, from: Peg, to: Peg, surface: Surface) {
   if from == to { return }
-  start = network.add_node(from)
-  end = network.add_node(to)
-  network.join(start, end, surface)
-  knit(edit network)
+
+  // Drawing over just one whole path is the only way that a level one replaces stairs.
+  if network.node_at(from) is some(a)
+      and network.node_at(to) is some(b)
+      and network.surface(a, b) is not none {
+    return network.join(a, b, surface)
+  }
+
+  stops = stops_on(network, from, to)
+  for i in 1..stops.size {
+    if trace_way(edit network, stops[i - 1], stops[i], surface) { continue }
+    start = network.add_node(stops[i - 1])
+    end = network.add_node(stops[i])
+    network.join(start, end, surface)
+    knit(edit network)
+  }
 }
 
 // A place that's already on the peg is left as it is.

@@ -3,7 +3,7 @@ import ./geometry { Peg, Segment }
 import ./network { Link, Network, NodeId, Surface, path_width }
 
 // A node that's this near a path is on it. That's just over what rounding to a peg can move one by.
-const rounding = 0.75
+pub const rounding = 0.75
 
 // Joins the paths that cross, and each loose end to any path that it touches.
 pub fn knit(edit network: Network) {
@@ -105,7 +105,7 @@ fn node_on(network: Network, link: Link) -> NodeId? {
   none
 }
 
-fn split(edit network: Network, link: Link, node: NodeId) {
+pub fn split(edit network: Network, link: Link, node: NodeId) {
   (surface, is_marked) = (network.paths[link], network.marked.has(link))
   network.remove_path(link)
   overlay(edit network, link.low, node, surface, is_marked)
@@ -114,7 +114,7 @@ fn split(edit network: Network, link: Link, node: NodeId) {
 
 // Where two paths become one, it keeps any stairs, so that it's never wrongly taken as step-free.
 // It keeps any mark too.
-fn overlay(edit network: Network, a: NodeId, b: NodeId, surface: Surface, is_marked: Bool) {
+pub fn overlay(edit network: Network, a: NodeId, b: NodeId, surface: Surface, is_marked: Bool) {
   if network.surface(a, b) != :stairs { network.join(a, b, surface) }
   if is_marked { network.set_marked(Link(a, b), true) }
 }

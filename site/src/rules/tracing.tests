@@ -128,3 +128,26 @@ test "no flight along the example's paths makes a fork" (
   flight = drag(edit network, spot_on(path, from), spot_on(path, to), :stairs, zoom)
   expect junctions(network) == before and is_all_stairs(network, flight)
 }
+
+test "a level path replaces a flight only if it's drawn over just that" {
+  var network = Network()
+  (foot, top) = (Peg { x: 7, y: 2 }, Peg { x: 13, y: 5 })
+  draw_path(edit network, Peg { x: 0, y: 0 }, Peg { x: 40, y: 14 }, :level)
+  draw_path(edit network, foot, top, :stairs)
+  with_flight = copy network
+  draw_path(edit network, Peg { x: 0, y: 0 }, Peg { x: 40, y: 14 }, :level)
+  expect network == with_flight and network.nodes.values()[2..] == [foot, top]
+  draw_path(edit network, top, foot, :level)
+  expect network.paths.values() == [:level, :level, :level]
+}
+
+test "stairs follow a slight bend, and cut across a wide one" {
+  for (bulge, forks) in [(2, 0), (3, 2)] {
+    var network = Network()
+    pegs = [(-20, 0), (-10, 0), (0, bulge), (10, 0), (20, 0)].map(((x, y)) => Peg { x, y })
+    for i in 1..pegs.size { draw_path(edit network, pegs[i - 1], pegs[i], :level) }
+    draw_path(edit network, pegs[1], pegs[3], :stairs)
+    expect junctions(network).size == forks
+    expect network.paths.values().count(surface => surface == :level) == 2 + forks
+  }
+}

@@ -162,8 +162,10 @@ test "stairs along the example's path to the toilets take them off every sign" {
   drag_map(tab, (85, 91), (71, 82))
   tab.press("escape")
   expect tab.texts(css(".fork text")) == ["A", "B", "C", "D"]
-  expect warnings(tab)
-    == ["No step-free way to Toilets from Buses, Waterfall, Café, Car park, Clifftop, Campsite."]
+  expect warnings(tab) == [
+    "No step-free way to Waterfall from Toilets, Clifftop.",
+    "No step-free way to Toilets from Buses, Waterfall, Café, Car park, Clifftop, Campsite.",
+  ]
   tab.click("Signs (14)")
   names = tab.texts(css(".board b"))
   expect names.has("Buses") and not names.has("Toilets")
