@@ -10,7 +10,7 @@ A site plan that works out where each sign can be read, writes its arrows, and f
 
 It opens on Huldufoss, a made-up waterfall whose signs fail on the way back to the buses. **New** gives an empty site, and lists the last ten plans that it or **Open** has replaced. Going back to one never pushes another off that list, and Undo and Redo bring back any plan that a step took off it.
 
-1. **Draw** paths, stairs and places, and the buildings, trees and rock that hide signs. Paths that cross are joined, and so is an end, or a point that you move, when it touches a path. A point that you drop within 2 m of others joins the nearest. Pick a path to give it stairs, or to keep visitors off it.
+1. **Draw** paths, stairs and places, and the buildings, trees and rock that hide signs. Paths that cross are joined, and so is an end, or a point that you move, when it touches a path, apart from the cases under Limits. A point that you drop within 2 m of others joins the nearest. Pick a path to give it stairs, or to keep visitors off it.
 2. **Place signs,** and set each one's facing, letter height and lines per face. A yellow fan shows where a face can be read, and green dots show where a walker reads it.
 3. **Unsigned** lists each way into a fork where someone has to guess, and why. **Fix** looks for a sign that works there.
 4. **Signs** has the site's lines per face, and the wording of each face, to print or download. **Trips** walks any trip on the map.
@@ -21,7 +21,7 @@ Without a mouse, Tab to the map. The arrow keys move a crosshair, Enter clicks, 
 
 A visitor is walked from every place to every other, by the shortest way that keeps off marked paths where it can. A sign serves the nearest fork within 12 m. A face counts if, for 3 m of the path before that fork, it's within 45° of square on, within 45° of the walker's heading, no further off than 300 times its letter height, and not hidden. That's checked at each whole meter, back to the walker's last choice or bend of over 45°, and up to 72 m. Any three of those spots will do. A bend less than 3 m from a fork is too slight to notice, so the path is taken to run straight to its next point. Someone who sets out from a fork turns to the sign, and reads from where they stand.
 
-A place with two paths is a fork for those who set out from it. Someone who only passes it has no choice there, so an arrow that they read before it is checked at the next fork as if the place weren't there. Those who set out have read nothing before it, so a face counts as signing a way into a fork only if it's read after the last place on that way.
+A place with two paths is a fork for those who set out from it. Someone who only passes it has no choice there, so an arrow that they read before it is checked at the next fork as if the place weren't there, which is whenever that fork is near enough by the rule below. Those who set out have read nothing before it, so a face counts as signing a way into a fork only if it's read after the last place on that way.
 
 Where a path bends, a walker may take "straight on" to be the way that they're going as they read, or the way that they're going at the fork. An arrow has to mean the same path both ways.
 
@@ -53,7 +53,7 @@ A marked path's forks are still choices, and people who come along it read signs
 
 The mark stays when a path is moved or drawn over, or its stairs are switched on or off. Both parts of a split path keep the mark. Two paths that become one have it if either did, whether one is laid on the other or the bend between them is merged with its neighbor. A path that's merged away between two forks, or by pulling back its dead end, is gone, and so is its mark. Fix and Fix all never change a mark.
 
-Two rules must hold. No arrow sends visitors by a way with a marked path, if its place may be signed by a way with none. A plan with no marked path has the wording, unsigned decisions and fixes that it had before there were marks.
+Two rules must hold. No arrow sends visitors by a way with a marked path, if its place may be signed by a way with none. A plan with no marked path has the wording, unsigned decisions and fixes that it would have if there were no such thing as a mark.
 
 ### What's proved
 
@@ -61,32 +61,35 @@ These hold for every plan, in any run that finishes, within the three bounds und
 
 | Rule | Where |
 |-|-|
-| Someone who obeys an arrow for a place always has a next arrow, or only one way on, until they arrive. They never pass the same point twice. That holds whatever the limits, main places and ranges. | `arrows_lead_there`, in promises.stet |
+| Someone who obeys an arrow for a place always has a next arrow, or only one way on, until they arrive. That arrow is read after the last place before its fork. They never pass the same point twice. That holds whatever the limits, main places and ranges. | `arrows_lead_there`, in promises.stet |
 | From the fork where they first obey an arrow, the arrows to a step-free place never take them by stairs. Stairs before that fork aren't covered. | The same |
 | From that fork, the arrows take them along as little marked path as any way to the place, or any step-free way if it's step-free. So they never set foot on one if such a way has none. | `arrows_keep_off_marked_paths` |
 | At its own fork, each arrow means just one path, and the same one to everyone who reads it on the way in. | `arrows_are_clear` |
 | No face names a place twice, and no two places share a name. | `named_once`, and the claims on `Network` |
 | No face has more lines than its limit. A place is left off for want of room only if the face is full, and every place on it has at least as good a right to a line. | `faces_are_short`, and `write_lines` in board.stet |
 | No line shows more meters than its place's range. | `named_within_range` |
-| A face counts for just those walkers who can read it by the rule above. So it never counts from behind, and nor does the back of a one-sided sign. | `Signage.new` and `chances_to_look`. The rule is in legibility.stet |
-| There's a trip between every two places that paths join, and each choice on it is judged, unless it's out of range. A choice counts as signed just when one of that fork's faces is read on the way in and names the place. | `all_trips`, in trip.stet |
+| A face is checked for just those walkers who can read it by the rule above, and signs a way in only if it's read after the last place there. So it never counts from behind, and nor does the back of a one-sided sign. | `Signage.new` and `chances_to_look`. The rule is in legibility.stet |
+| There's a trip between every two places that paths join, and each choice on it is judged, unless it's out of range. A choice counts as signed just when one of that fork's faces signs the way in and names the place. | `all_trips`, in trip.stet |
 | Every guess on a trip is in the list of unsigned decisions, unless its arrow is only waiting for a later fork. The list is empty just when no trip has a guess. | `all_gaps` and `Survey.new` |
 | When that list is empty, every trip has a readable arrow that points its way at each choice that's in range. | `nobody_guesses`, in promises.stet |
 | A route is found from wherever there's a way, and a step-free one from wherever there's a step-free way. | `routes_to` and `has_route` |
+| Going back to a plan keeps the one that's left, unless New can make it again, and takes no other off a list of up to ten. That the page, Undo and Redo use the list rightly is only tested. | `Shelf.keep` |
 
-- **They're about the paths as the plan records them, which may not be what the map shows.** Turning a drawing into forks, stairs and marks is only tested, and has bugs that REVIEWS.md lists. Stairs that are drawn along a path can leave a level way under them, and paths that touch can be left with no fork.
-- **The visitor obeys a sign only where it's checked.** That's at a fork within 12 m of it or within its letters' reach, and only if they read it since their last choice or sharp bend. They may take any path within 45° of the arrow, unless another is at least 15° nearer, and they ignore an arrow that has no such path. A real visitor may also obey a sign that they read earlier.
+- **They're about the paths as the plan records them, which may not be what the map shows.** Turning a drawing into forks, stairs and marks is only tested, and has the gaps under Limits.
+- **The visitor obeys a sign only where it's checked.** That's at a fork within 12 m of it or within its letters' reach, and only if they read it since their last choice or sharp bend. At a place that they're only passing, it's what they've read since the place before. They may take any path within 45° of the arrow, unless another is at least 15° nearer, and they ignore an arrow that has no such path. A real visitor may also obey a sign that they read earlier.
 - **The measuring and the painting are only tested.** The proofs take bearings, distances, marked lengths, slight bends, what hides a sign, which forks are in range and the order of the alphabet as the code works them out. They cover which way an arrow points, but not its word or its picture.
 
 ### What's only tested
 
 - **The geometry under the proofs.** On generated sites, each face's readers are compared with those that a model finds with vectors of its own (eyes.tests).
 - **What the sign maker gets.** The glyph, the word and the picture of all eight arrows are checked against answers worked out by hand. A simulated visitor also follows the downloaded spreadsheet on generated sites, some with forks a few meters apart (visitor.tests). They ask the program who can read a face only when a case is right on a limit.
-- **That a sign with stairs between it and its fork names no step-free place.** The same visitor checks this.
+- **That a sign with stairs between it and its fork names no step-free place.** The same visitor checks this, and so does a test of flights of every length and slant (signage.tests).
+- That a fork's signs are read just as if the places that are passed weren't there, jogs and all (passing.tests).
+- That stairs along a path leave no level way and no new fork, at every slant (tracing.tests), and that a dropped point joins the nearest.
 - **That faces get their arrows at all,** and that a harmless arrow isn't left off, since blank signs would keep the first seven rules.
 - **Short faces, against a slow model** (short_faces.tests). It checks the alphabet, which forks are in range, the order in which lines are painted, and which decisions are for want of room.
 - That a route is the shortest of those with the fewest marked meters, against a list of every way, and that equal marked meters tie however the paths are split (routes.tests).
-- **That a plan with no marks is signed as before.** Its routes are compared with the old search's, ties and all. The wording, the decisions and the fixes depend on marks only through the routes.
+- **That marks change nothing in a plan that has none.** Its routes are compared with the old search's, ties and all. The wording, the decisions and the fixes depend on marks only through the routes.
 - What becomes of a mark as paths are edited and saved (marks.tests), the way that's taken by someone with no step-free way, and the count of trips along a path.
 - The cause and the count of trips for each unsigned decision, the trips that have no step-free way, the trips that are signed only near the end, the distances and the fixes.
 - Drawing, joining paths, saving, Undo, the keyboard, the downloads and everything that the page shows.
@@ -97,14 +100,38 @@ A plan that's opened or loaded is refused if a path or a place lacks its point, 
 
 ## Limits
 
-- The site is flat, so any building, tree or rock hides what's behind it. There are no bridges: a path that's drawn over another always makes a crossroads, so a route could turn where nobody can.
+"Nobody is left guessing at a fork" means only that the checks above pass. REVIEWS.md has an example of most of these.
+
+**A visitor can still be misled.**
+
 - A walker applies a sign only at a fork that they read it on the way into, and that's within 12 m of it or within its letters' reach. They ignore an arrow at a fork that has no path within 45° of it.
-- So a sign isn't checked at a fork beyond its letters' reach. Someone who turns in from the side and reads "left: Buses" could turn left at a fork 16 m past the sign, even onto stairs.
+- So a sign isn't checked at a fork beyond its letters' reach. Someone who turns in from the side and reads "left: Buses" could turn left at a fork 16 m past the sign, even onto stairs. In the same way, a sign at a place that far before a fork can say "straight on" where the way then turns.
+- A face that's read before a bend of over 45° isn't checked at the fork beyond it, where its arrows may mean other paths.
+- A sign at the top of stairs can name a step-free place to people who read it from the bottom. The page says that they have no step-free way, but counts their trip as good.
 - The three spots needn't be in a row. Separate glimpses between trees count as reading a sign.
-- A bend doesn't join a path that's drawn 1 to 2 m past it. They overlap on the map, but no fork is checked there until the bend is moved.
+- A step-free place with a range and no step-free way is named on no face, yet its trips count as good and as signed only near the end. Only the warning shows it.
+- If every way from a fork to a step-free place has stairs, that place isn't signed there. The page lists those trips.
+- Two names that differ only by a doubled space are two places, and look like one on a sign.
 - A mark only changes the routes. No sign says to keep off, and a visitor with no arrow to follow may still take a marked path.
 - The angles and the letter rule are rules of thumb, and not a standard.
-- If every way from a fork to a step-free place has stairs, that place isn't signed there. The page lists those trips.
+
+**The paths that are checked can differ from the map.** See that each fork has a letter, and that there's none at the ends of a plain flight.
+
+- The site is flat, so any building, tree or rock hides what's behind it. There are no bridges: a path that's drawn over another always makes a crossroads, so a route could turn where nobody can.
+- A bend doesn't join a path that's drawn 1 to 2 m past it. They overlap on the map, but no fork is checked there until the bend is moved.
+- A point that's dragged to 1 or 2 m from a path isn't joined to it if the point already leads straight to one of that path's ends. So a fork can go unchecked, and a flight that's moved onto a path, and not drawn along it, can leave a level way under it.
+- An older plan isn't repaired. Where its stairs were drawn along a slanting path, it may have a level way under them, with a fork at each end. Delete that way.
+- Deleting a flight of 2 m or less joins its two ends by a level way.
+
+**Some ways in can't be signed.**
+
+- That's so of any that's under 3 m long, from another fork or from a place, even for those who only pass that place. The page blames a sign, though none would help.
+- A bend that's clicked just beside a path, or a path that's drawn just past a fork, can make two forks that close.
+
+**Work can be lost.**
+
+- New lists ten plans, and New or Open drops the oldest with no warning. A plan that you go back to and change is listed in both versions while there's room. Undo doesn't outlast the page, so use **Save a copy** for a plan that matters.
+- Undo can move the selection to other scenery, and Backspace in the open New menu deletes what's selected. Undo brings back what was deleted.
 
 ## The code
 

@@ -1,5 +1,7 @@
 # Reviews
 
+Bugs 1, 3, 4, 6 and 7 have since been fixed, and switching between two sites no longer pushes a third off the New menu. Of the rest, README.md's Limits give those that could mislead a visitor or lose work.
+
 ## 2027-01-09, at 6580c6e
 
 Positions are (east, south) in meters, as in a saved plan and in `drag_map` in site/src/driving.tests. Each bug was seen in Chromium.
