@@ -141,7 +141,8 @@ pub fn chances_to_look(
 
   if approach.from is some(from) {
     // What's read before a place is kept for a choice, and not for the next place that's passed.
-    is_passing = network.only_way_on(from, approach.at) is not none
+    is_passing =
+      network.places.has(approach.at) and network.only_way_on(from, approach.at) is not none
     return paces_before(network, from, approach.at, if is_passing { :last_place } else { since })
   }
 
@@ -150,13 +151,13 @@ pub fn chances_to_look(
   [Walker { at, heading: at.bearing_to(sign.at.spot()) }]
 }
 
-// Whether there are stairs between a fork and the spot on the way in that's nearest to a sign. A
-// post that's level with their end has them behind it.
-fn has_stairs_past(network: Network, approach: Approach, sign: Sign) -> Bool {
+// Whether there are stairs between a fork and the spot that's nearest to a sign, on the last
+// `meters` of the way in. A post that's level with their end has them behind it.
+fn has_stairs_past(network: Network, approach: Approach, sign: Sign, meters: Size) -> Bool {
   var start = approach.from else return false, end = approach.at, passed = 0.0
-  (post, meters) = (sign.at.spot(), chances_to_look(network, approach, sign, :last_choice).size)
+  post = sign.at.spot()
   var nearest = network.spot(end).distance_to(post), has_met_stairs = false, has_stairs = false
-  while passed < F64(meters) {
+  loop {
     leg = network.segment(end, start)
     if network.surface(start, end) == :stairs { has_met_stairs = true }
     if leg.distance_to(post) < nearest {
@@ -164,10 +165,9 @@ fn has_stairs_past(network: Network, approach: Approach, sign: Sign) -> Bool {
     }
 
     passed += leg.length()
-    (start, end) = (network.only_way_on(end, start) else break, start)
+    if passed >= F64(meters) { return has_stairs }
+    (start, end) = (network.only_way_on(end, start) else return has_stairs, start)
   }
-
-  has_stairs
 }
 
 pub spec fn is_from_the_front(reading: Reading, sign: Sign, side: Side) -> Bool {
@@ -233,7 +233,7 @@ fn reading_on(plan: Plan, approach: Approach, sign: Sign, side: Side) -> Reading
     headings,
     spots: readers.map(reader => reader.at),
     is_read_by_all: late_looks >= needed,
-    has_stairs_past_sign: has_stairs_past(plan.network, approach, sign),
+    has_stairs_past_sign: has_stairs_past(plan.network, approach, sign, walkers.size),
   }
 }
 

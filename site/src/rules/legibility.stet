@@ -109,7 +109,7 @@ pub spec fn walker_before(
 }
 
 // There's a walker at each whole meter of an approach, up to 72 m, or one who stands at the fork.
-// It goes back past a place only if they're coming to a choice.
+// It doesn't go back past one place if they're only coming to pass another.
 pub spec fn are_walkers_on(
   network: Network,
   approach: Approach,
@@ -119,7 +119,9 @@ pub spec fn are_walkers_on(
 ) -> Bool {
   match approach.from {
     some(from) => {
-      back_to = if network.only_way_on(from, approach.at) is none { since } else { :last_place }
+      is_passing =
+        network.places.has(approach.at) and network.only_way_on(from, approach.at) is not none
+      back_to: Since = if is_passing { :last_place } else { since }
       walkers.size <= 72 and every pace in 1..=72 {
         identical(walkers.get(pace - 1), walker_before(network, back_to, from, approach.at, pace))
       }
