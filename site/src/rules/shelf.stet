@@ -23,7 +23,10 @@ pub fn Shelf.keep(edit self, plan: Plan, opened: Plan) {
   if plan == huldufoss() or plan == empty_site() { return }
   @plans.retain(other => other != plan)
   @plans.insert(0, plan)
+  spec with_it = @plans
+  prove every other in old @plans { with_it.has(other) }
   if @plans.size > shelf_size { @plans.retain(other => other != opened) }
+  prove if with_it.has(opened) and with_it.size <= shelf_size + 1 { @plans.size <= shelf_size }
   @plans.truncate(shelf_size)
 }
 
