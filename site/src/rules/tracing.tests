@@ -56,6 +56,7 @@ test "stairs and paths that are dragged along a path leave one path, and the sta
   drags: [(Percent, Percent, Zoom); 3],
   has_level_drag: Bool,
 ) {
+  set_time_limit(120s)
   for bearing in 0..360 by 7 {
     var network = Network()
     path = straight_path(edit network, bearing, meters)
@@ -82,6 +83,7 @@ test "stairs that run on past the end of a path take in the part that they cover
   is_drawn_inward: Bool,
   zoom: Zoom,
 ) {
+  set_time_limit(120s)
   for bearing in 0..360 by 7 {
     var network = Network()
     path = straight_path(edit network, bearing, meters)

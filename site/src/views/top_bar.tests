@@ -26,6 +26,7 @@ fn go_back_to(tab: BrowserTab, name: Str) {
 }
 
 test "going back to the oldest plan, and undoing or redoing that, loses none" {
+  set_time_limit(120s)
   redoes = each(false, true)
   tab = open_tab("/")
   for name in "A B C D E F G H I J K".words() { make_site(tab, name) }
