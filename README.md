@@ -10,7 +10,7 @@ A site plan that works out where each sign can be read, writes its arrows, and f
 
 It opens on Huldufoss, a made-up waterfall whose signs fail on the way back to the buses. **New** gives an empty site, and lists the last ten plans that it or **Open** has replaced. Going back to one never pushes another off that list, and Undo and Redo bring back any plan that a step took off it.
 
-1. **Draw** paths, stairs and places, and the buildings, trees and rock that hide signs. Paths that cross are joined, and so is an end, or a point that you move, when it touches a path, apart from the cases under Limits. A point that you drop within 2 m of others joins the nearest. Pick a path to give it stairs, or to keep visitors off it.
+1. **Draw** paths, stairs and places, and the buildings, trees and rock that hide signs. Paths that cross are joined, and so is an end, or a point that you move, when it touches a path, apart from the cases under Limits. A point that you drop within 2 m of others joins the nearest, unless both are places or a flight runs between them. Pick a path to give it stairs, or to keep visitors off it.
 2. **Place signs,** and set each one's facing, letter height and lines per face. A yellow fan shows where a face can be read, and green dots show where a walker reads it.
 3. **Unsigned** lists each way into a fork where someone has to guess, and why. **Fix** looks for a sign that works there.
 4. **Signs** has the site's lines per face, and the wording of each face, to print or download. **Trips** walks any trip on the map.
@@ -21,7 +21,7 @@ Without a mouse, Tab to the map. The arrow keys move a crosshair, Enter clicks, 
 
 A visitor is walked from every place to every other, by the shortest way that keeps off marked paths where it can. A sign serves the nearest fork within 12 m. A face counts if, for 3 m of the path before that fork, it's within 45° of square on, within 45° of the walker's heading, no further off than 300 times its letter height, and not hidden. That's checked at each whole meter, back to the walker's last choice or bend of over 45°, and up to 72 m. Any three of those spots will do. A bend less than 3 m from a fork is too slight to notice, so the path is taken to run straight to its next point. Someone who sets out from a fork turns to the sign, and reads from where they stand.
 
-A place with two paths is a fork for those who set out from it. Someone who only passes it has no choice there, so an arrow that they read before it is checked at the next fork as if the place weren't there, which is whenever that fork is near enough by the rule below. Those who set out have read nothing before it, so a face counts as signing a way into a fork only if it's read after the last place on that way.
+A place with two paths is a fork for those who set out from it. Someone who only passes it has no choice there, so an arrow that they read before it is checked at the next fork as if the place weren't there, which is whenever that fork is near enough by the rule below. That goes for an arrow to the place itself too. Those who set out have read nothing before it, so a face counts as signing a way into a fork only if it's read after the last place on that way.
 
 Where a path bends, a walker may take "straight on" to be the way that they're going as they read, or the way that they're going at the fork. An arrow has to mean the same path both ways.
 
