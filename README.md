@@ -100,7 +100,7 @@ A plan that's opened or loaded is refused if a path or a place lacks its point, 
 
 ## Limits
 
-"Nobody is left guessing at a fork" means only that the checks above pass. REVIEWS.md has an example of most of these.
+"Nobody is left guessing at a fork" means only that the checks above pass.
 
 **A visitor can still be misled.**
 
@@ -120,6 +120,7 @@ A plan that's opened or loaded is refused if a path or a place lacks its point, 
 - The site is flat, so any building, tree or rock hides what's behind it. There are no bridges: a path that's drawn over another always makes a crossroads, so a route could turn where nobody can.
 - A bend doesn't join a path that's drawn 1 to 2 m past it. They overlap on the map, but no fork is checked there until the bend is moved.
 - A point that's dragged to 1 or 2 m from a path isn't joined to it if the point already leads straight to one of that path's ends. So a fork can go unchecked, and a flight that's moved onto a path, and not drawn along it, can leave a level way under it.
+- Just beside a narrow fork, where two paths overlap, a flight can start on the other path. It then makes new forks, and leaves a level way. With paths from (0, 0) to (10, 33) and to (3, 49), stairs from (0, 3) to (7, 23) do that.
 - An older plan isn't repaired. Where its stairs were drawn along a slanting path, it may have a level way under them, with a fork at each end. Delete that way.
 - Deleting a flight of 2 m or less joins its two ends by a level way.
 
@@ -132,6 +133,12 @@ A plan that's opened or loaded is refused if a path or a place lacks its point, 
 
 - New lists ten plans, and New or Open drops the oldest with no warning. A plan that you go back to and change is listed in both versions while there's room. Undo doesn't outlast the page, so use **Save a copy** for a plan that matters.
 - Undo can move the selection to other scenery, and Backspace in the open New menu deletes what's selected. Undo brings back what was deleted.
+
+**The page has rough edges.**
+
+- A walk can show more meters than its trip has, if the route changes during it.
+- A range is typed with no comma.
+- Each edit is slow on a site with hundreds of paths.
 
 ## The code
 
