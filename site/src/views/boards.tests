@@ -72,3 +72,15 @@ test "the gaps and the wording download as spreadsheets" {
   expect downloaded_rows(tab).has("3,front,Fork B,200,50,→,right,Toilets,30,yes")
   expect downloaded_rows(tab).size == tab.count(css(".board li")) + 1
 }
+
+test "a face lists what it has no room for, and then what's waiting for each later fork" {
+  tab = open_tab("/")
+  tab.click("Signs (13)")
+  tab.type("Lines per face", "2")
+  expect wording(tab, "#sign-1") == ["bear left: Toilets 60 m", "bear right: Car park 27 m"]
+  expect tab.texts(css("#sign-1 .held")) == [
+    "Left off for want of room: Café",
+    "Left off until Fork B is signed: Waterfall, Campsite",
+    "Left off until Fork C is signed: Clifftop",
+  ]
+}

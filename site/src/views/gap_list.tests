@@ -1,6 +1,9 @@
 import test_tabs { css, open_tab }
 import ../driving { faults, open_plan, score, wording }
-import ../rules/sites { close_forks, post, stairs_at_the_fork, with_signs }
+import ../rules/drawing { draw_path }
+import ../rules/geometry { Peg }
+import ../rules/network { Network }
+import ../rules/sites { add_place, close_forks, post, stairs_at_the_fork, with_signs }
 
 with test_tabs
 
@@ -61,4 +64,29 @@ test "a sign before stairs says why it leaves a step-free place off, and Fix sig
   expect tab.texts(css("#sign-1 .held"))
     == ["Left off because there are stairs before the fork: Café"]
   expect wording(tab, "#sign-2") == ["straight on: Falls 40 m", "right: Café 40 m"]
+}
+
+test "Fix says when it writes on the back of a sign" {
+  tab = open_tab("/")
+  tab.click("Fix Fork C, from the north")
+  expect tab.is_visible("Sign 6 now has writing on both sides.") and score(tab) == "27 of 42"
+  tab.click("Fix Fork B, from the northeast")
+  expect tab.is_visible("Sign 3 now has writing on both sides.") and score(tab) == "32 of 42"
+}
+
+test "a sign is blank where three paths are too close for arrows, and the list and the walk say so" {
+  why = "No arrow on sign 1 would mean the same path to everyone."
+  var network = Network()
+  for (name, x, y) in [("Gate", 0, 40), ("West", -7, -40), ("Falls", 0, -40), ("East", 7, -40)] {
+    draw_path(edit network, Peg { x: 0, y: 0 }, Peg { x, y }, :level)
+    add_place(edit network, name, x, y)
+  }
+
+  tab = open_plan(with_signs(network, [post(-3, 2, 180)]))
+  expect tab.texts(css(`li:has([aria-label="Walk into Fork A, from the south"]) .fault`)) == [why]
+  tab.click("Signs (1)")
+  expect tab.texts(css("#sign-1 p")) == ["Blank. It has nowhere to point yet."]
+  tab.click("Trips (12)")
+  tab.click("Walk from Gate to Falls")
+  expect tab.texts(css(".story p")) == [why]
 }

@@ -1,5 +1,7 @@
 import test_tabs { BrowserTab, css }
-import ../driving { click_map, drag_map, faults, on_screen, open_plan, saved_plan, score, wording }
+import ../driving {
+  click_map, drag_map, faults, on_screen, open_plan, saved_plan, score, warnings, wording,
+}
 import ../rules/drawing { dragged_area }
 import ../rules/geometry { Peg }
 import ../rules/sites {
@@ -205,4 +207,13 @@ test "a path can be marked by touch on a phone" {
   tab.finger_up()
   tab.tap(keep_off)
   expect shown_marks(tab) == (1, 1) and not tab.overflows_horizontally(css("html"))
+}
+
+test "deleting the only path to a place takes its fork away, and warns of the trips that are lost" {
+  tab = open_plan(signed_example())
+  click_map(tab, 62, 113)
+  tab.click("Delete")
+  expect tab.count(css(".fork")) == 3 and score(tab) == "30 of 42"
+  expect warnings(tab)
+    .has("No path to Car park from Buses, Waterfall, Café, Toilets, Clifftop, Campsite.")
 }

@@ -98,3 +98,41 @@ test "the settings fit a phone" {
 
   expect saved_plan(tab).signs[8].own_limit == :at_most(12)
 }
+
+test "a place that's removed leaves its paths, and comes off every face" {
+  tab = open_plan(signed_example())
+  click_map(tab, 72, 122)
+  tab.click("Remove the place, and keep its paths")
+  expect tab.count(css(".fork")) == 4 and tab.count(css(".gravel line")) == 20
+  expect score(tab) == "30 of 30"
+  tab.click("Close")
+  tab.click("Signs (14)")
+  names = tab.texts(css(".board b"))
+  expect names.has("Buses") and not names.has("Car park")
+}
+
+test "a fork that's made a place gets a name, and gives up its letter" {
+  tab = open_plan(signed_example())
+  click_map(tab, 52, 104)
+  expect tab.texts(css(".inspector h2")) == ["Fork A"]
+  tab.click("Make this a place")
+  expect tab.value("Name") == "Place 8" and tab.texts(css(".fork text")) == ["A", "B", "C"]
+  expect score(tab) == "44 of 56"
+}
+
+// What's said under the name, and under the range.
+fn problems(tab: BrowserTab) -> List<Text> { tab.texts(css(".field-problem")) }
+
+test "leaving a name or a range that's refused puts the old one back, and clears its message" {
+  tab = open_plan(signed_example())
+  click_toilets(tab)
+  tab.type("Name", "buses")
+  expect problems(tab) == ["Another place has that name.", ""]
+  tab.focus("Sign it within")
+  expect tab.value("Name") == "Toilets" and problems(tab) == ["", ""]
+  tab.type("Sign it within", "9")
+  expect problems(tab) == ["", "Give whole meters from 10 to 2,000, or leave it blank."]
+  tab.focus("Name")
+  expect tab.value("Sign it within") == "" and problems(tab) == ["", ""]
+  expect saved_plan(tab) == signed_example()
+}

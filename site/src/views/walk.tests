@@ -1,4 +1,9 @@
 import test_tabs { css, open_tab, wait }
+import ../driving { open_plan, warnings }
+import ../rules/drawing { draw_path }
+import ../rules/geometry { Peg }
+import ../rules/network { Network }
+import ../rules/sites { add_place, post, with_signs }
 
 with test_tabs
 
@@ -51,4 +56,20 @@ test "a walk can start from a sign's settings" {
   tab.click("Sign 7")
   tab.click("Walk into Fork C, from the north")
   expect tab.is_visible("Waterfall to Buses")
+}
+
+test "a walk with no step-free way says so, and why the sign before the stairs is no help" {
+  var network = Network()
+  draw_path(edit network, Peg { x: 0, y: 40 }, Peg { x: 0, y: -40 }, :level)
+  draw_path(edit network, Peg { x: 0, y: 6 }, Peg { x: 0, y: 2 }, :stairs)
+  draw_path(edit network, Peg { x: 0, y: 0 }, Peg { x: 40, y: 0 }, :level)
+  add_place(edit network, "Gate", 0, 40)
+  add_place(edit network, "Falls", 0, -40)
+  add_place(edit network, "Café", 40, 0, is_step_free: true)
+  tab = open_plan(with_signs(network, [post(-3, 10, 180)]))
+  tab.click("Trips (6)")
+  tab.click("Walk from Gate to Café")
+  expect warnings(tab) == ["There's no step-free way, so this walk takes the stairs."]
+  expect tab.texts(css(".story p"))
+    == ["Sign 1 stands before stairs, so it can't name a step-free place."]
 }
