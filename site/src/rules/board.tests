@@ -1,4 +1,5 @@
 // What's left on the faces once they have limits, and places have ranges.
+import ./cause { left_off }
 import ./geometry { Peg }
 import ./line_limit { LineCount }
 import ./place { Name, Place }
@@ -14,10 +15,12 @@ fn names(plan: Plan, sign: SignId) -> List<Text> {
   boards.map(board => place_names(plan.network, board.lines.map(line => line.place)))
 }
 
-fn left_off(plan: Plan, sign: SignId) -> List<Text> {
+fn no_room_for(plan: Plan, sign: SignId) -> List<Text> {
   signage = Signage(plan)
   boards = signage.boards.filter(board => board.face.sign == sign)
-  boards.map(board => place_names(plan.network, signage.crowded_out(board)))
+  boards.map(
+    board => place_names(plan.network, left_off(signage, board).get(:no_room(sign)) else [])
+  )
 }
 
 fn signs_naming(plan: Plan, name: Str) -> List<SignId> {
@@ -46,8 +49,9 @@ test "six lines are enough for the example" {
 test "a place that finds no room at a fork is left off the signs before it" {
   plan = example_at(4)
   gaps = Survey(plan).gaps
-  expect good_trips(plan) == 28 and gaps.size == 9 and gaps.all(gap => gap.is_for_want_of_room())
-  expect names(plan, 8) == ["Toilets, Café, Car park, Waterfall"] and left_off(plan, 8) == ["Buses"]
+  expect good_trips(plan) == 28 and gaps.size == 9 and gaps.all(gap => gap.has_no_room())
+  expect names(plan, 8) == ["Toilets, Café, Car park, Waterfall"]
+    and no_room_for(plan, 8) == ["Buses"]
   expect not signs_naming(plan, "Buses").any(sign => sign is 10 | 11)
   expect gaps_for(plan, "Buses")
     == ["Fork C, from the east (2): Sign 8 has no room for more lines."]
@@ -56,7 +60,8 @@ test "a place that finds no room at a fork is left off the signs before it" {
 test "a main place gets its line before nearer ones" {
   var plan = example_at(4)
   make_main(edit plan, "Buses")
-  expect names(plan, 8) == ["Toilets, Café, Buses, Waterfall"] and left_off(plan, 8) == ["Car park"]
+  expect names(plan, 8) == ["Toilets, Café, Buses, Waterfall"]
+    and no_room_for(plan, 8) == ["Car park"]
   expect names(plan, 10) == ["Campsite, Waterfall, Toilets, Buses"]
   expect gaps_for(plan, "Buses").is_empty() and good_trips(plan) == 28
 }
@@ -86,7 +91,7 @@ test "a place that's waiting for a later fork takes up no room" {
   expect names(plan, 3) == ["Toilets", "Toilets"] and names(plan, 8) == ["Toilets, Waterfall"]
   make_main(edit plan, "Buses")
   expect names(plan, 3)[1] == "Buses" and names(plan, 8) == ["Buses, Waterfall"]
-  expect not left_off(plan, 8)[0].contains("Toilets")
+  expect not no_room_for(plan, 8)[0].contains("Toilets")
 }
 
 fn with_names(east: Name, west: Name) -> Plan {
@@ -146,5 +151,5 @@ test "a place with a range is named only where its line shows that many meters o
 test "a place that's out of range leaves its line to the next" {
   var plan = with_names("East", "West")
   give_range(edit plan, "East", 29)
-  expect names(plan, 1) == ["West"] and left_off(plan, 1) == [""]
+  expect names(plan, 1) == ["West"] and no_room_for(plan, 1) == [""]
 }

@@ -1,4 +1,5 @@
 // The unsigned decisions: each way into a fork at which someone would be left guessing, and why.
+import ./cause { Cause }
 import ./face { Approach, chances_to_look }
 import ./network { NodeId }
 import ./plan { Plan, SignId }
@@ -10,15 +11,20 @@ pub type Fault =
   | no_sign
   // The best sight that anyone gets of any sign here. If that's `readable`, it was too brief.
   | unread(SignId, Sight)
-  | no_room(SignId)
-  | no_clear_arrow(SignId)
-  | misleading(sign: SignId, fork: NodeId)
-  | before_stairs(SignId)
-  | only_by_stairs
+  | left_off(Cause)
+
+// The sign that's to blame, if one is.
+pub fn Fault.sign(self) -> SignId? {
+  match self {
+    :no_sign => none
+    :unread(id, _) => id
+    :left_off(cause) => cause.sign()
+  }
+}
 
 pub data Gap { approach: Approach, fault: Fault, places: List<NodeId> = [], trips: Int = 0 }
 
-pub fn Gap.is_for_want_of_room(self) -> Bool { @fault is :no_room(_) }
+pub fn Gap.has_no_room(self) -> Bool { @fault is :left_off(:no_room(_)) }
 
 pub fn Gap.is_met_on(self, trip: Trip) -> Bool {
   @places.has(trip.to) and trip.decisions.any(decision => decision.approach == @approach)
@@ -82,13 +88,9 @@ fn fault_of(plan: Plan, signage: Signage, approach: Approach, verdict: Verdict) 
   claim (result is not none) == verdict.is_fault()
 
   match verdict {
-    :signed(_, _) | :held(_) | :out_of_range => none
+    :signed(_, _) | :left_off(:held(_)) | :out_of_range => none
+    :left_off(cause) => :left_off(cause)
     :nothing_to_read => nearest_miss(plan, signage, approach)
-    :no_room(sign) => :no_room(sign)
-    :no_clear_arrow(sign) => :no_clear_arrow(sign)
-    :misleading(sign, fork) => :misleading(sign, fork)
-    :before_stairs(sign) => :before_stairs(sign)
-    :only_by_stairs => :only_by_stairs
   }
 }
 

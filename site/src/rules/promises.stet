@@ -4,6 +4,7 @@
 import extra/text_order
 import ./arrow { Arrow, follow, may_take, sends_readers }
 import ./board { Line, has_no_room, is_named_on, is_unbroken, rank_at, wanted_arrow }
+import ./cause { left_off }
 import ./face { Approach, Face, is_face_of, is_listed, is_true_reading }
 import ./geometry { Bearing }
 import ./legibility { can_read, could_be_for, heading_on, is_way_in, may_head }
@@ -262,15 +263,16 @@ pub proof fn faces_are_short(plan: Plan, signage: Signage, position: Int) {
 
   spec board = signage.boards[position]
   spec limit = plan.signs[board.face.sign].own_limit else plan.line_limit
+  spec unplaced = left_off(signage, board).get(:no_room(board.face.sign)) else []
 
   claim if limit is :at_most(count) { board.lines.size <= count }
-  claim every place in signage.crowded_out(board) {
+  claim every place in unplaced {
     limit is :at_most(count) and board.lines.size == count and every line in board.lines {
       not comes_before(signage, board.face.fork, place, line.place)
     }
   }
 
-  prove every place in signage.crowded_out(board) {
+  prove every place in unplaced {
     every line in board.lines {
       not comes_before(signage, board.face.fork, place, line.place)
     }

@@ -41,7 +41,7 @@ pub fn Remedy.apply(self, edit plan: Plan) -> SignId {
 
 // No sign helps where every way has stairs, and what to leave off a full face is up to the officer.
 pub fn has_fix(gap: Gap) -> Bool {
-  gap.fault != :only_by_stairs and not gap.is_for_want_of_room()
+  gap.fault != :left_off(:only_by_stairs) and not gap.has_no_room()
 }
 
 // The cheapest of the remedies that give arrows to the most of the gap's places.

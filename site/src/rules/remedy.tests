@@ -59,7 +59,7 @@ test "short faces don't change what Fix all does to the example" {
   close_all_gaps(edit plan)
   expect plan == Plan { ..signed_example(), line_limit: :at_most(2) }
   gaps = Survey(plan).gaps
-  expect not gaps.is_empty() and gaps.all(gap => gap.is_for_want_of_room())
+  expect not gaps.is_empty() and gaps.all(gap => gap.has_no_room())
 }
 
 test "a sign that Fix turns or moves keeps its own limit" {

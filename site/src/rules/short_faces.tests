@@ -1,6 +1,7 @@
 // A slow model of README.md's rules for short faces. It starts from the wording that a site has
 // with no limits or ranges, and has every face choose again and again until none changes.
 import ./board { Board, Line }
+import ./cause { left_off }
 import ./eyes { exits }
 import ./face { Approach }
 import ./network { NodeId }
@@ -78,7 +79,7 @@ fn check(plan: Plan) -> List<Verdict> {
   for i, board in model.full.boards {
     short = survey.signage.boards[i]
     expect short.lines == board.lines.filter(line => model.chosen[i].has(line.place))
-    expect survey.signage.crowded_out(short).sorted()
+    expect (left_off(survey.signage, short).get(:no_room(short.face.sign)) else []).sorted()
       == model.candidates(board).filter(place => not model.chosen[i].has(place)).sorted()
   }
 
@@ -91,11 +92,16 @@ fn check(plan: Plan) -> List<Verdict> {
 
       expect (verdict == :out_of_range) == not model.is_in_range(trip.to, approach.at)
       expect (verdict is :signed(_, _)) == model.is_named(trip.to, approach)
-      expect (verdict is :no_room(_)) == (wanting.size > 0 and verdict is not :signed(_, _))
-      if verdict is :no_room(sign) { expect wanting.any(board => board.face.sign == sign) }
-      if verdict is :held(until) {
+      expect (verdict is :left_off(:no_room(_)))
+        == (wanting.size > 0 and verdict is not :signed(_, _))
+      if verdict is :left_off(:no_room(sign)) {
+        expect wanting.any(board => board.face.sign == sign)
+      }
+
+      if verdict is :left_off(:held(until)) {
         later = trip.decisions.filter(each => each.step > decision.step)
-        expect later.first_where(each => each.verdict is not :held(_))?.approach.at == until
+        expect later.first_where(each => each.verdict is not :left_off(:held(_)))?.approach.at
+          == until
       }
     }
   }
@@ -123,6 +129,6 @@ test "they match on a large park, which has each new kind of verdict" {
   var plan = with_signs(large_park(), [])
   close_all_gaps(edit plan)
   verdicts = [1, 2, 3].flat_map(settings => check(shortened(plan, u32(settings))))
-  expect verdicts.has(:out_of_range) and verdicts.any(verdict => verdict is :no_room(_))
-  expect verdicts.any(verdict => verdict is :held(_))
+  expect verdicts.has(:out_of_range) and verdicts.any(verdict => verdict is :left_off(:no_room(_)))
+  expect verdicts.any(verdict => verdict is :left_off(:held(_)))
 }

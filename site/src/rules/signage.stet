@@ -1,10 +1,10 @@
 // The wording of every face in a plan.
-import ./board { Board, Line, is_unbroken, is_wording, wanted_arrow, write_lines }
+import ./board { Board, Line, is_unbroken, is_wording, write_lines }
 import ./face { Face, all_faces, has_every_side, is_face_of, is_never_read_from_behind }
 import ./network { Network, NodeId }
 import ./plan { Plan }
 import ./routes { Routes, can_walk, misses_no_way, routes_to, spares_marked_paths }
-import ./trail { draft_arrow, has_draft, is_barred_by_stairs, misled_fork, next_stop }
+import ./trail { has_draft, next_stop }
 
 pub type Signage {
   pub readonly network: Network,
@@ -74,42 +74,6 @@ pub fn Signage.trail_end(self, routes: Routes, from: NodeId) -> NodeId? {
   is_held = has_draft(@network, routes, @faces, stop)
     and not is_unbroken(@network, routes, @boards, stop.at)
   if is_held { @trail_end(routes, stop.at) } else { stop.at }
-}
-
-// The places that a face would name but for its limit.
-pub fn Signage.crowded_out(self, board: Board) -> List<NodeId> {
-  @routes.keys().filter(place => {
-    not board.names(place)
-      and wanted_arrow(@network, @routes[place], @boards, board.face) is not none
-  })
-}
-
-// The places that are being held back from a face, under the fork that each is waiting for.
-pub fn Signage.held_back(self, face: Face) -> Map<NodeId, List<NodeId>> {
-  var held = Map<NodeId, List<NodeId>>()
-  for place, toward in @routes {
-    if draft_arrow(@network, toward, face) is none { continue }
-    end = @trail_end(toward, face.fork) else continue
-    if end != place { held.get_or_insert(end, []).push(place) }
-  }
-
-  held
-}
-
-// The places that are left off a face, under the other fork at which their arrows could mislead.
-pub fn Signage.misleading(self, face: Face) -> Map<NodeId, List<NodeId>> {
-  var left_off = Map<NodeId, List<NodeId>>()
-  for place, toward in @routes {
-    fork = misled_fork(@network, toward, face) else continue
-    left_off.get_or_insert(fork, []).push(place)
-  }
-
-  left_off
-}
-
-// The step-free places that are left off a face because stairs lie between it and its fork.
-pub fn Signage.barred_by_stairs(self, face: Face) -> List<NodeId> {
-  @routes.keys().filter(place => is_barred_by_stairs(@network, @routes[place], face))
 }
 
 pub fn Signage.meters(self, board: Board, line: Line) -> Int {

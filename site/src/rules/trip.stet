@@ -1,35 +1,25 @@
 // Walks a visitor from each place to every other, and notes what they find at each fork.
 import ./arrow { Arrow }
 import ./board { Line, is_named_on, is_unbroken }
+import ./cause { Cause, cause_at }
 import ./face { Approach }
 import ./network { Link, Network, NodeId }
-import ./plan { SignId }
 import ./routes { Routes, has_route, is_nearer_at_next, is_walk, misses_no_way, routes_to }
 import ./sign { Walker }
 import ./signage { Signage }
-import ./trail { draft_arrow, has_draft, is_barred_by_stairs, is_in_range, misled_fork }
+import ./trail { has_draft, is_in_range }
 
 pub type Verdict =
   | signed(board: Size, arrow: Arrow)
-  // There's a face for the arrow, which is held back until a later fork is signed.
-  | held(until: NodeId)
+  | left_off(Cause)
   | nothing_to_read
-  // The sign would name the place, but for its limit.
-  | no_room(SignId)
-  | no_clear_arrow(SignId)
-  // The sign is also read before another fork, where the arrow could send people astray.
-  | misleading(sign: SignId, fork: NodeId)
-  // The place is step-free, and there are stairs between the sign and this fork.
-  | before_stairs(SignId)
-  // The place is step-free, and every way from here has stairs, so it mustn't be signed.
-  | only_by_stairs
   // The place is signed only nearer to it, so this fork isn't judged.
   | out_of_range
 
 pub fn Verdict.is_guess(self) -> Bool { self is not :signed(_, _) and self != :out_of_range }
 
 // Something is wrong at this very fork, and it isn't just waiting for a later one.
-pub spec fn Verdict.is_fault(self) -> Bool { @is_guess() and self is not :held(_) }
+pub spec fn Verdict.is_fault(self) -> Bool { @is_guess() and self is not :left_off(:held(_)) }
 
 // `step` is the fork's position among the trip's nodes.
 pub data Decision { step: Size, approach: Approach, verdict: Verdict }
@@ -244,7 +234,7 @@ fn judge(signage: Signage, approach: Approach, place: NodeId) -> Verdict {
   claim (result == :out_of_range)
     == not is_in_range(signage.network, signage.routes[place], approach.at)
 
-  claim if result is :held(until) {
+  claim if result is :left_off(:held(until)) {
     until != place and signage.trail_end(signage.routes[place], approach.at) == until
   }
 
@@ -264,30 +254,9 @@ fn judge(signage: Signage, approach: Approach, place: NodeId) -> Verdict {
     }
   }
 
-  why_unsigned(signage, approach, signage.routes[place])
-}
-
-fn why_unsigned(signage: Signage, approach: Approach, routes: Routes) -> Verdict {
-  claim result is not :signed(_, _)
-  claim if result is :held(_) {
-    any face in signage.faces {
-      face.is_read_on(approach) and draft_arrow(signage.network, routes, face) is not none
-    }
-  }
-
+  routes = signage.routes[place]
   if not is_in_range(signage.network, routes, approach.at) { return :out_of_range }
-  if routes.next(approach.at) is none { return :only_by_stairs }
-  faces = signage.faces.filter(face => face.is_read_on(approach))
-  if faces.first_where(face => draft_arrow(signage.network, routes, face) is not none)
-      is some(face) {
-    end = signage.trail_end(routes, approach.at) else panic("it has a route")
-    return if end == routes.goal { :no_room(face.sign) } else { :held(end) }
-  }
-
-  face = faces.first() else return :nothing_to_read
-  if is_barred_by_stairs(signage.network, routes, face) { return :before_stairs(face.sign) }
-  fork = misled_fork(signage.network, routes, face) else return :no_clear_arrow(face.sign)
-  :misleading(face.sign, fork)
+  :left_off(cause_at(signage, routes, approach) else return :nothing_to_read)
 }
 
 // How far along a trip its node at position `step` is.

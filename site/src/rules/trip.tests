@@ -14,7 +14,8 @@ fn verdicts(trip: Trip) -> List<Verdict> { trip.decisions.map(decision => decisi
 test "a trip is signed once each of its forks is" {
   unfinished = trip_on(two_forks(), [post(-3, 0, 180)], buses, top)
   expect unfinished.nodes == [buses, middle, upper_fork, top] and unfinished.meters == 110.0
-  expect verdicts(unfinished) == [:held(upper_fork), :nothing_to_read] and unfinished.guesses() == 2
+  expect verdicts(unfinished) == [:left_off(:held(upper_fork)), :nothing_to_read]
+    and unfinished.guesses() == 2
   finished = trip_on(two_forks(), [post(-3, 0, 180), post(0, -43, 180)], buses, top)
   expect verdicts(finished) == [:signed(0, :ahead), :signed(1, :left)] and finished.is_signed()
 }
@@ -31,7 +32,8 @@ test "forks below the only stairs are still checked on the way to a step-free pl
   network.join(middle, upper_fork, :stairs)
   _ = network.set_place(buses, Place { name: "Buses", is_step_free: true })
   trip = trip_on(network, [post(3, -40, 270), post(-3, 0, 0)], top, buses)
-  expect trip.lacks_step_free_way and verdicts(trip) == [:only_by_stairs, :signed(1, :ahead)]
+  expect trip.lacks_step_free_way
+    and verdicts(trip) == [:left_off(:only_by_stairs), :signed(1, :ahead)]
 }
 
 // The top is 70 m from the first fork, and 30 m from the second.

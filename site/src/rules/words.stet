@@ -1,4 +1,6 @@
 // How the page talks about forks, signs and gaps.
+import ./board { Board }
+import ./cause { Cause, left_off }
 import ./face { Approach }
 import ./gap { Fault }
 import ./geometry { Bearing }
@@ -64,13 +66,41 @@ pub fn explain(network: Network, fault: Fault) -> Text {
   match fault {
     :no_sign => "There's no sign here."
     :unread(sign, sight) => "Sign {sign} {complaint(sight)}."
+    :left_off(cause) => explain_cause(network, cause)
+  }
+}
+
+fn explain_cause(network: Network, cause: Cause) -> Text {
+  match cause {
     :no_room(sign) => "Sign {sign} has no room for more lines."
-    :no_clear_arrow(sign) => "No arrow on sign {sign} would mean the same path to everyone."
+    :held(fork) => "The arrow is left off until {node_name(network, fork)} is signed."
     :misleading(sign, fork) =>
       "Sign {sign} is also read at {node_name(network, fork)}, where its arrow could mislead."
     :before_stairs(sign) => "Sign {sign} stands before stairs, so it can't name a step-free place."
+    :no_clear_arrow(sign) => "No arrow on sign {sign} would mean the same path to everyone."
     :only_by_stairs => "Every way on has stairs, so a step-free place can't be signed."
   }
+}
+
+// Where a cause comes among the notes under a face, and how it's put there.
+fn heading_of(network: Network, cause: Cause) -> (Int, Text) {
+  match cause {
+    :no_room(_) => (1, "for want of room")
+    :held(fork) => (2, "until {node_name(network, fork)} is signed")
+    :misleading(_, fork) => (3, "because it could mislead at {node_name(network, fork)}")
+    :before_stairs(_) => (4, "because there are stairs before the fork")
+    :no_clear_arrow(_) | :only_by_stairs => panic("only a walker is given these")
+  }
+}
+
+// What a face leaves off, and why.
+pub fn notes_under(signage: Signage, board: Board) -> List<Text> {
+  notes = left_off(signage, board).map((cause, places) => {
+    (position, heading) = heading_of(signage.network, cause)
+    (position, "Left off {heading}: {place_names(signage.network, places)}")
+  })
+
+  notes.sorted_by(note => note.0).map(note => note.1)
 }
 
 expect [0, 25, 26, 27].map(position => letters(position)) == ["A", "Z", "AA", "AB"]
@@ -93,13 +123,8 @@ pub fn report(plan: Plan, remedy: Remedy) -> Text {
 pub fn narrate(signage: Signage, place: NodeId, verdict: Verdict) -> Text {
   match verdict {
     :signed(board, arrow) => "Sign {signage.boards[board].face.sign} says {arrow.label}."
-    :held(fork) => "The arrow is left off until {node_name(signage.network, fork)} is signed."
+    :left_off(cause) => explain_cause(signage.network, cause)
     :nothing_to_read => "No sign can be read, so they have to guess."
-    :no_room(sign) => explain(signage.network, :no_room(sign))
-    :no_clear_arrow(sign) => explain(signage.network, :no_clear_arrow(sign))
-    :misleading(sign, fork) => explain(signage.network, :misleading(sign, fork))
-    :before_stairs(sign) => explain(signage.network, :before_stairs(sign))
-    :only_by_stairs => explain(signage.network, :only_by_stairs)
     :out_of_range => "{node_name(signage.network, place)} is signed only near the end. This fork is out of its range."
   }
 }

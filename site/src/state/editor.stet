@@ -76,7 +76,7 @@ pub fn add_place(at: Peg) {
 
 // It isn't aimed at a gap that's for want of room, where it would only repeat the full face.
 pub fn sign_for(at: Peg) -> Sign {
-  gaps = document.findings.gaps.filter(gap => not gap.is_for_want_of_room())
+  gaps = document.findings.gaps.filter(gap => not gap.has_no_room())
   aimed_sign(document.current, gaps.map(gap => gap.approach), at)
 }
 

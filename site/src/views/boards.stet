@@ -5,7 +5,7 @@ import ../rules/board { Board }
 import ../rules/face { max_setback }
 import ../rules/plan { SignId }
 import ../rules/sign { Sign }
-import ../rules/words { compass, node_name, place_names }
+import ../rules/words { compass, node_name, notes_under }
 import ../state/document
 import ../state/editor
 import ../state/files
@@ -58,25 +58,8 @@ pub view SignFaces(id: SignId, sign: Sign) {
       } else {
         <Painted board={board}/>
       }
-      crowded_out = document.findings.signage.crowded_out(board)
-      if not crowded_out.is_empty() {
-        <p class="held">"Left off for want of room: {place_names(@network, crowded_out)}"</p>
-      }
-      for fork, places in document.findings.signage.held_back(board.face) {
-        <p class="held">
-          "Left off until {node_name(@network, fork)} is signed: {place_names(@network, places)}"
-        </p>
-      }
-      for fork, places in document.findings.signage.misleading(board.face) {
-        <p class="held">
-          "Left off because it could mislead at {node_name(@network, fork)}: {place_names(@network, places)}"
-        </p>
-      }
-      barred = document.findings.signage.barred_by_stairs(board.face)
-      if not barred.is_empty() {
-        <p class="held">
-          "Left off because there are stairs before the fork: {place_names(@network, barred)}"
-        </p>
+      for i, note in notes_under(document.findings.signage, board) key i {
+        <p class="held">{note}</p>
       }
     </figure>
   }

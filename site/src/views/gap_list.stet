@@ -33,14 +33,14 @@ fn walk_into(gap: Gap) {
 
 fn fix_all() {
   document.change(plan => close_all_gaps(edit plan))
-  crowded = document.findings.gaps.count(gap => gap.is_for_want_of_room())
-  left = document.findings.gaps.size - crowded
+  no_room = document.findings.gaps.count(gap => gap.has_no_room())
+  left = document.findings.gaps.size - no_room
   if left > 0 {
     toasts.show("No sign was found for {left.with_noun("decision", "decisions")}.")
   }
 
-  if crowded > 0 {
-    toasts.show("{crowded.with_noun("decision is", "decisions are")} left for want of room.")
+  if no_room > 0 {
+    toasts.show("{no_room.with_noun("decision is", "decisions are")} left for want of room.")
   }
 }
 
@@ -86,18 +86,14 @@ view GapCard(gap: Gap) {
     <h3>{@title}</h3>
     <p class="fault">{explain(document.current.network, gap.fault)}</p>
     <p class="muted lost">"No arrow for {place_names(document.current.network, gap.places)}"</p>
-    if gap.fault is :no_room(sign) {
+    if gap.fault is :left_off(:no_room(sign)) {
       <p class="muted advice">
         "You can give sign {sign} or the whole site more lines per face, change which places are Main, or give other places a shorter range."
       </p>
     }
     <div class="row">
       <span class="badge danger">{gap.trips.with_noun("trip", "trips")}</span>
-      if gap.fault is :unread(sign, _)
-          | :no_room(sign)
-          | :no_clear_arrow(sign)
-          | :misleading(sign, _)
-          | :before_stairs(sign) {
+      if gap.fault.sign() is some(sign) {
         <button class="ghost small" on.click={editor.show_sign(sign)}>
           <Icon name={icons.signpost}/>"Sign {sign}"
         </button>

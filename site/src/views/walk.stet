@@ -50,7 +50,7 @@ view Stop(trip: Trip, decision: Decision) {
 
   <li
     class.signed={decision.verdict is :signed(_, _)}
-    class.held-up={decision.verdict is :held(_)}
+    class.held-up={decision.verdict is :left_off(:held(_))}
     class.out-of-range={decision.verdict == :out_of_range}
     class.current={@is_current}
   >
