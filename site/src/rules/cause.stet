@@ -6,7 +6,7 @@ import ./network { Network, NodeId }
 import ./plan { SignId }
 import ./routes { Routes }
 import ./signage { Signage }
-import ./trail { draft_arrow, has_draft, is_barred_by_stairs, misled_fork }
+import ./trail { draft_arrow, is_barred_by_stairs, is_drafted_on, misled_fork }
 
 pub type Cause =
   // The sign would name the place, but for its limit.
@@ -75,15 +75,15 @@ pub fn left_off(signage: Signage, board: Board) -> Map<Cause, List<NodeId>> {
 
 // The one cause to give walkers who find no arrow for the goal, or none if they can read no face.
 pub fn cause_at(signage: Signage, routes: Routes, approach: Approach) -> Cause? {
-  claim if result is some(:held(_)) { has_draft(signage.network, routes, signage.faces, approach) }
+  claim if result is some(:held(_)) { signage.has_draft(routes, approach) }
 
   if routes.next(approach.at) is none { return :only_by_stairs }
-  faces = signage.faces.filter(face => face.is_read_on(approach))
-  if faces.first_where(face => draft_arrow(signage.network, routes, face) is not none)
-      is some(face) {
-    return why_not_painted(signage, routes, face)
+  (network, boards) = (signage.network, signage.boards)
+  if boards.first_where(board => is_drafted_on(network, routes, board.face, approach))
+      is some(drafted) {
+    return why_not_painted(signage, routes, drafted.face)
   }
 
-  face = try faces.first()
-  why_not_drafted(signage.network, routes, face).first() else :no_clear_arrow(face.sign)
+  first = try boards.first_where(board => board.face.is_read_on(approach))
+  why_not_drafted(network, routes, first.face).first() else :no_clear_arrow(first.face.sign)
 }

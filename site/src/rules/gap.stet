@@ -97,7 +97,8 @@ fn fault_of(plan: Plan, signage: Signage, approach: Approach, verdict: Verdict) 
 // What someone sees as they come up to a sign says more than what they would see by looking back.
 fn nearest_miss(plan: Plan, signage: Signage, approach: Approach) -> Fault {
   var sights = List<(SignId, Bool, Sight)>()
-  for face in signage.faces {
+  for board in signage.boards {
+    face = board.face
     if face.fork != approach.at { continue }
     sign = plan.signs[face.sign]
     for walker in chances_to_look(plan.network, approach, sign, :last_place) {

@@ -8,7 +8,7 @@ import ./plan { Plan, SignId }
 import ./sign { LetterHeight, Sign }
 import ./signage { Signage }
 import ./survey { Survey }
-import ./trail { has_draft }
+import ./trail { is_drafted_on }
 
 const stock_letters: List<LetterHeight> = [50, 75, 100]
 
@@ -52,8 +52,10 @@ pub fn remedy_for(plan: Plan, signage: Signage, gap: Gap) -> Remedy? {
     var mended = copy plan
     id = remedy.apply(edit mended)
     faces = faces_of(mended, id, mended.signs[id])
-    count =
-      gap.places.count(place => has_draft(plan.network, signage.routes[place], faces, gap.approach))
+    count = gap.places.count(place => {
+      faces.any(face => is_drafted_on(plan.network, signage.routes[place], face, gap.approach))
+    })
+
     if count == gap.places.size { return remedy }
     if count > most { (best, most) = (remedy, count) }
   }
@@ -79,7 +81,12 @@ pub fn close_all_gaps(edit plan: Plan) {
 }
 
 fn candidates(plan: Plan, signage: Signage, approach: Approach) -> List<Remedy> {
-  faces = signage.faces.filter(face => face.fork == approach.at)
+  faces = signage.boards.filter_map(board => if board.face.fork == approach.at {
+    board.face
+  } else {
+    none
+  })
+
   here = faces.filter(face => face.side == :front).map(face => face.sign)
   posts = new_posts(plan, approach).filter(sign => is_clear(plan, sign.at))
   var remedies = List<Remedy>()

@@ -28,7 +28,7 @@ pub fn Survey.new(plan: Plan) -> Survey {
 
 // Whether anyone can read either side of a sign before its fork.
 pub fn Survey.is_read(self, sign: SignId) -> Bool {
-  @signage.faces.any(face => face.sign == sign and not face.readings.is_empty())
+  @signage.boards.any(board => board.face.sign == sign and not board.face.readings.is_empty())
 }
 
 pub fn Survey.trips_along(self, link: Link) -> Int { @trips.count(trip => trip.goes_along(link)) }

@@ -98,6 +98,7 @@ pub fn draft_arrow(network: Network, routes: Routes, face: Face) -> Arrow? {
   arrow
 }
 
-pub fn has_draft(network: Network, routes: Routes, faces: [Face], approach: Approach) -> Bool {
-  faces.any(face => face.is_read_on(approach) and draft_arrow(network, routes, face) is not none)
+// Whether a face signs a way in, and has a draft of the goal's arrow.
+pub fn is_drafted_on(network: Network, routes: Routes, face: Face, approach: Approach) -> Bool {
+  face.is_read_on(approach) and draft_arrow(network, routes, face) is not none
 }

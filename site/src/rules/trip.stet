@@ -7,7 +7,7 @@ import ./network { Link, Network, NodeId }
 import ./routes { Routes, has_route, is_nearer_at_next, is_walk, misses_no_way, routes_to }
 import ./sign { Walker }
 import ./signage { Signage }
-import ./trail { has_draft, is_in_range }
+import ./trail { is_in_range }
 
 pub type Verdict =
   | signed(board: Size, arrow: Arrow)
@@ -238,12 +238,7 @@ fn judge(signage: Signage, approach: Approach, place: NodeId) -> Verdict {
     until != place and signage.trail_end(signage.routes[place], approach.at) == until
   }
 
-  claim if has_draft(
-    signage.network,
-    signage.routes[place],
-    signage.faces,
-    approach,
-  ) returns false {
+  claim if signage.has_draft(signage.routes[place], approach) returns false {
     result.is_fault() or result == :out_of_range
   }
 

@@ -82,10 +82,10 @@ fn reads(
   }
 
   not eyes.read_from(plan, sign, side, from, at, :surely, sets_out: sets_out).is_empty()
-    or signage.faces.any(
-      face => face.sign == id
-        and face.side == side
-        and (face.readings + face.stray_readings).any(
+    or signage.boards.any(
+      board => board.face.sign == id
+        and board.face.side == side
+        and (board.face.readings + board.face.stray_readings).any(
           each => each.approach == approach and (each.is_read_by_all or not sets_out)
         )
     )

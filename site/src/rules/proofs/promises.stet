@@ -94,7 +94,8 @@ proof fn line_joins_trail(
     and obeys(plan, signage.boards[board].face, line.arrow, approach, to)
   claim is_on_trail(signage, line.place, approach.at, to)
 
-  (network, routes, face) = (signage.network, signage.routes[line.place], signage.faces[board])
+  (network, routes, face) =
+    (signage.network, signage.routes[line.place], signage.boards[board].face)
   prove wanted_arrow(network, routes, signage.boards, face) == line.arrow
   if approach.at == face.fork {
     own_fork_is_clear(plan, routes, face, line.arrow, approach)
