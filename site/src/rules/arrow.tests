@@ -1,4 +1,5 @@
-import ./face { Approach, Reading }
+import ./approach { Approach }
+import ./face { Reading }
 import ./geometry { Peg }
 
 const hub = 1

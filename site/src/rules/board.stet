@@ -1,8 +1,9 @@
 // Which places get a line on each face. A place can have one only if its trail goes on unbroken
 // from there, and that depends on the room on later faces, so all the faces are filled together.
 import extra/text_order
+import ./approach { Approach }
 import ./arrow { Arrow }
-import ./face { Approach, Face }
+import ./face { Face }
 import ./line_limit { LineLimit }
 import ./network { Network, NodeId }
 import ./place { Place }

@@ -1,7 +1,8 @@
 // Why a place is left off. The notes under a face, the walks and the unsigned decisions all get
 // their causes from here, and words.stet puts them into words.
+import ./approach { Approach }
 import ./board { Board }
-import ./face { Approach, Face }
+import ./face { Face }
 import ./network { Network, NodeId }
 import ./plan { SignId }
 import ./routes { Routes }

@@ -1,9 +1,11 @@
 // What each drawing tool adds to a plan.
+import ./approach { Approach }
 import ./area { Area, Ground, max_width, min_width }
-import ./face { Approach, faces_of, fork_served }
+import ./face { faces_of }
 import ./geometry { Peg, Spot }
 import ./item { node_near, path_near }
 import ./junctions { knit }
+import ./nearby_forks { fork_served }
 import ./network { Network, NodeId, Surface, path_width }
 import ./place { Place }
 import ./plan { Plan }

@@ -1,6 +1,6 @@
 // The unsigned decisions: each way into a fork at which someone would be left guessing, and why.
+import ./approach { Approach, chances_to_look }
 import ./cause { Cause }
-import ./face { Approach, chances_to_look }
 import ./network { NodeId }
 import ./plan { Plan, SignId }
 import ./sign { Sight }

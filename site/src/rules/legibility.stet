@@ -1,6 +1,6 @@
 // README.md's rule for who can read a face, with its own numbers. The code is proved to follow it.
+import ./approach { Approach, Since, chances_to_look }
 import ./area { Area }
-import ./face { Approach, Since, chances_to_look }
 import ./geometry { Bearing, Segment, angle_between }
 import ./network { Network, NodeId }
 import ./plan { Plan }

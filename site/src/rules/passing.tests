@@ -1,7 +1,8 @@
 // A place with two paths is a fork for those who set out from it, but not for those who pass it.
+import ./approach { Approach }
 import ./area { Area }
 import ./eyes
-import ./face { Approach, all_faces }
+import ./face { all_faces }
 import ./geometry { Bearing, Peg }
 import ./network { Link }
 import ./plan { Plan }

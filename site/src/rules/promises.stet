@@ -2,10 +2,11 @@
 // was meant for. They obey any face that they can read, and otherwise keep going where there's only
 // one way on.
 import extra/text_order
+import ./approach { Approach }
 import ./arrow { Arrow, follow, may_take, sends_readers }
 import ./board { Line, has_no_room, is_named_on, is_unbroken, rank_at, wanted_arrow }
 import ./cause { left_off }
-import ./face { Approach, Face, is_face_of, is_listed, is_true_reading }
+import ./face { Face, is_face_of, is_listed, is_true_reading }
 import ./geometry { Bearing }
 import ./legibility { can_read, could_be_for, heading_on, is_way_in, may_head }
 import ./network { Network, NodeId }

@@ -1,6 +1,7 @@
 // Finds a sign that closes a gap. A face that already signs a way in is never moved or turned, so
 // closing one gap opens another only where the places that it lets through compete for room.
-import ./face { Approach, faces_of }
+import ./approach { Approach }
+import ./face { faces_of }
 import ./gap { Gap }
 import ./geometry { Peg, turned }
 import ./network { NodeId }

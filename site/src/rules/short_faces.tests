@@ -1,9 +1,9 @@
 // A slow model of README.md's rules for short faces. It starts from the wording that a site has
 // with no limits or ranges, and has every face choose again and again until none changes.
+import ./approach { Approach }
 import ./board { Board, Line }
 import ./cause { left_off }
 import ./eyes { exits }
-import ./face { Approach }
 import ./network { NodeId }
 import ./place { Place }
 import ./plan { Plan }

@@ -1,6 +1,7 @@
 // The wording of every face in a plan.
+import ./approach { Approach }
 import ./board { Board, Line, is_unbroken, is_wording, write_lines }
-import ./face { Approach, all_faces, has_every_side, is_face_of, is_never_read_from_behind }
+import ./face { all_faces, has_every_side, is_face_of, is_never_read_from_behind }
 import ./network { Network, NodeId }
 import ./plan { Plan }
 import ./routes { Routes, can_walk, misses_no_way, routes_to, spares_marked_paths }

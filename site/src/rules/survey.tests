@@ -1,6 +1,6 @@
 // The trips and the gaps, against a visitor who finds their own way.
+import ./approach { Approach }
 import ./eyes { exits }
-import ./face { Approach }
 import ./network { NodeId }
 import ./remedy { close_all_gaps }
 import ./sites { crowded_site, winding_site, with_benches }

@@ -1,7 +1,8 @@
 // The trail of arrows to one destination: where it has choices, and the arrow that each face would
 // have for it. board.stet decides which of those are painted.
+import ./approach { Approach }
 import ./arrow { Arrow, arrow_toward, follow, points_to_a_path, sends_readers }
-import ./face { Approach, Face, Reading }
+import ./face { Face, Reading }
 import ./network { Network, NodeId }
 import ./routes { Routes, is_nearer_at_next }
 

@@ -1,8 +1,8 @@
 // Walks a visitor from each place to every other, and notes what they find at each fork.
+import ./approach { Approach }
 import ./arrow { Arrow }
 import ./board { Line, is_named_on, is_unbroken }
 import ./cause { Cause, cause_at }
-import ./face { Approach }
 import ./network { Link, Network, NodeId }
 import ./routes { Routes, has_route, is_nearer_at_next, is_walk, misses_no_way, routes_to }
 import ./sign { Walker }

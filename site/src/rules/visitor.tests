@@ -2,8 +2,8 @@
 // routes, and work out for themselves what they can read and where an arrow points. They can't tell
 // which fork a sign was meant for, so they obey it at any fork near it that has a path that way.
 import csv
+import ./approach { Approach }
 import ./eyes { Certainty, Vector, along, exits, is_within_45 }
-import ./face { Approach }
 import ./network { NodeId }
 import ./plan { Plan, SignId }
 import ./schedule { wording_csv }

@@ -1,7 +1,7 @@
 // How the page talks about forks, signs and gaps.
+import ./approach { Approach }
 import ./board { Board }
 import ./cause { Cause, left_off }
-import ./face { Approach }
 import ./gap { Fault }
 import ./geometry { Bearing }
 import ./network { Network, NodeId }

@@ -2,7 +2,7 @@
 import icons { Icon }
 import ../rules/arrow { Arrow }
 import ../rules/board { Board }
-import ../rules/face { max_setback }
+import ../rules/nearby_forks { max_setback }
 import ../rules/plan { SignId }
 import ../rules/sign { Sign }
 import ../rules/words { compass, node_name, notes_under }

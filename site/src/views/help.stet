@@ -1,7 +1,8 @@
 import icons
 import widgets/dialog
 import widgets/shortcuts
-import ../rules/face { max_setback, paces_to_read }
+import ../rules/face { paces_to_read }
+import ../rules/nearby_forks { max_setback }
 import ../rules/sign { max_glance, max_slant }
 import ../state/commands
 import ./shapes { IconButton }

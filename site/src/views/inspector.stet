@@ -1,8 +1,8 @@
 // The settings of whatever is selected.
 import icons { Icon }
 import ../rules/area { Area, max_width, min_width }
-import ../rules/face { fork_served }
 import ../rules/item { Item }
+import ../rules/nearby_forks { fork_served }
 import ../rules/network { Link }
 import ../rules/plan { Plan, SignId }
 import ../rules/sign { Sign, max_letter_mm, min_letter_mm }

@@ -1,6 +1,6 @@
 // What's marked on the ground: places, forks, signposts and the gaps between them.
 import icons { Icon }
-import ../rules/face { Approach }
+import ../rules/approach { Approach }
 import ../rules/geometry { Segment, Spot }
 import ../rules/network { Network }
 import ../rules/place { Place }
