@@ -1,6 +1,6 @@
 // The ways into a fork, paced out a meter at a time.
 import ./geometry { angle_between }
-import ./legibility { Leg, are_walkers_on, is_way_in, walker_before, walker_on }
+import ./legibility { Leg, are_walkers_on, is_way_in, remembered_since, walker_before, walker_on }
 import ./network { Network, NodeId, jog_length }
 import ./sign { Sign, Walker }
 
@@ -16,6 +16,17 @@ pub data Approach { from: NodeId?, at: NodeId }
 // How far back an approach goes. Someone who passes a place with two paths has no choice there, and
 // keeps in mind what they've read. Someone who sets out from it has read nothing.
 pub type Since = last_choice | last_place
+
+// The furthest back that anyone on an approach has read. What's read before a place is kept for a
+// choice, and not for the next place that's only passed.
+pub fn furthest_back(network: Network, approach: Approach) -> Since {
+  claim result == remembered_since(network, approach)
+
+  from = approach.from else return :last_choice
+  is_passing =
+    network.places.has(approach.at) and network.only_way_on(from, approach.at) is not none
+  if is_passing { :last_place } else { :last_choice }
+}
 
 pub fn approaches_to(network: Network, fork: NodeId) -> List<Approach> {
   claim every approach: Approach {
@@ -84,13 +95,7 @@ pub fn chances_to_look(
 ) -> List<Walker> {
   claim if is_way_in(network, approach) { are_walkers_on(network, approach, sign, since, result) }
 
-  if approach.from is some(from) {
-    // What's read before a place is kept for a choice, and not for the next place that's passed.
-    is_passing =
-      network.places.has(approach.at) and network.only_way_on(from, approach.at) is not none
-    return paces_before(network, from, approach.at, if is_passing { :last_place } else { since })
-  }
-
+  if approach.from is some(from) { return paces_before(network, from, approach.at, since) }
   if network.nodes[approach.at] == sign.at { return [] }
   at = network.spot(approach.at)
   [Walker { at, heading: at.bearing_to(sign.at.spot()) }]

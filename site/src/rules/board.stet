@@ -22,13 +22,13 @@ pub fn Board.names(self, place: NodeId) -> Bool { @lines.any(line => line.place 
 
 fn Board.is_full(self) -> Bool { @limit is :at_most(count) and @lines.size >= count }
 
-// A face that is read on an approach to its own fork names the place.
+// A face that signs the way in names the place.
 pub fn is_named_on(boards: [Board], place: NodeId, approach: Approach) -> Bool {
   claim result == any board in boards {
-    board.face.is_read_on(approach) and any line in board.lines { line.place == place }
+    board.face.signs_way_in(approach) and any line in board.lines { line.place == place }
   }
 
-  boards.any(board => board.face.is_read_on(approach) and board.names(place))
+  boards.any(board => board.face.signs_way_in(approach) and board.names(place))
 }
 
 // Whether someone who leaves `from` for the goal arrives, or finds an arrow at their next choice.

@@ -74,7 +74,8 @@ pub fn left_off(signage: Signage, board: Board) -> Map<Cause, List<NodeId>> {
   found
 }
 
-// The one cause to give walkers who find no arrow for the goal, or none if they can read no face.
+// The one cause to give walkers who find no arrow for the goal, or none if no face signs their way
+// in.
 pub fn cause_at(signage: Signage, routes: Routes, approach: Approach) -> Cause? {
   claim if result is some(:held(_)) { signage.has_draft(routes, approach) }
 
@@ -85,6 +86,6 @@ pub fn cause_at(signage: Signage, routes: Routes, approach: Approach) -> Cause? 
     return why_not_painted(signage, routes, drafted.face)
   }
 
-  first = try boards.first_where(board => board.face.is_read_on(approach))
+  first = try boards.first_where(board => board.face.signs_way_in(approach))
   why_not_drafted(network, routes, first.face).first() else :no_clear_arrow(first.face.sign)
 }

@@ -66,7 +66,7 @@ pub fn aimed_sign(plan: Plan, unsigned: [Approach], at: Peg) -> Sign {
 fn worth(plan: Plan, unsigned: [Approach], sign: Sign) -> (Int, Int) {
   [face] = faces_of(plan, 0, sign) else return (0, 0)
   (
-    unsigned.count(approach => face.is_read_on(approach)),
+    unsigned.count(approach => face.signs_way_in(approach)),
     face.readings.sum(reading => reading.spots.size),
   )
 }

@@ -1,7 +1,10 @@
 // The faces of the signs, each with the walkers who can read it on the way into a fork.
-import ./approach { Approach, approaches_to, chances_to_look, has_stairs_past }
+import ./approach { Approach, approaches_to, chances_to_look, furthest_back, has_stairs_past }
 import ./geometry { Bearing, Spot }
-import ./legibility { can_read, could_be_for, heading_on, is_legible, is_way_in, may_head }
+import ./legibility {
+  anyone_can_read, could_be_for, everyone_can_read, heading_on, is_legible, is_way_in, may_head,
+  remembered_since,
+}
 import ./nearby_forks { fork_served, forks_in_reach }
 import ./network { Network, NodeId }
 import ./plan { Plan, SignId }
@@ -11,14 +14,18 @@ import ./sign { Side, Sign, Walker, is_in_front }
 pub const paces_to_read = 3
 
 // The walkers on one approach can read a face from `spots`, and may take "ahead" to mean any of
-// `headings`. There are several if the path bends between there and the fork. It's read by all if
-// that includes those who set out from the last place on the way.
+// `headings`. There are several if the path bends between there and the fork. It's read by
+// everyone if that includes those who set out from the last place on the way.
 pub data Reading {
   approach: Approach,
   headings: List<Bearing>,
   spots: List<Spot>,
-  is_read_by_all: Bool = true,
+  is_read_by_everyone: Bool = true,
   has_stairs_past_sign: Bool = false,
+}
+
+pub fn Reading.has_everyone_on(self, approach: Approach) -> Bool {
+  @approach == approach and @is_read_by_everyone
 }
 
 // `readings` are on the way into the fork that the face serves. `stray_readings` are on the way
@@ -31,15 +38,19 @@ pub data Face {
   stray_readings: List<Reading> = [],
 }
 
-// Whether it counts as signing a way into its fork, which takes everyone who comes that way.
-pub fn Face.is_read_on(self, approach: Approach) -> Bool {
+// A face signs a way into its own fork if everyone who comes that way reads it.
+pub fn Face.signs_way_in(self, approach: Approach) -> Bool {
   claim result
     == (@fork == approach.at
-      and any reading in @readings { reading.approach == approach and reading.is_read_by_all })
+      and any reading in @readings { reading.approach == approach and reading.is_read_by_everyone })
 
-  @fork == approach.at
-    and @readings.any(reading => reading.approach == approach and reading.is_read_by_all)
+  @fork == approach.at and @readings.any(reading => reading.has_everyone_on(approach))
 }
+
+pub fn Face.signs_any_way_in(self) -> Bool { @readings.any(reading => reading.is_read_by_everyone) }
+
+// A face that's read only before the last place on a way in has readers, and yet signs nothing.
+pub fn Face.has_readers(self) -> Bool { not @readings.is_empty() }
 
 pub spec fn is_from_the_front(reading: Reading, sign: Sign, side: Side) -> Bool {
   reading.spots.size > 0 and every spot in reading.spots { is_in_front(sign, side, spot) }
@@ -49,9 +60,10 @@ pub spec fn is_from_the_front(reading: Reading, sign: Sign, side: Side) -> Bool 
 pub spec fn is_true_reading(plan: Plan, sign: Sign, side: Side, reading: Reading) -> Bool {
   opaque
 
-  walkers = chances_to_look(plan.network, reading.approach, sign, :last_choice)
-  can_read(plan, sign, side, reading.approach, :last_choice)
-    and reading.is_read_by_all == can_read(plan, sign, side, reading.approach, :last_place)
+  since = remembered_since(plan.network, reading.approach)
+  walkers = chances_to_look(plan.network, reading.approach, sign, since)
+  anyone_can_read(plan, sign, side, reading.approach)
+    and reading.is_read_by_everyone == everyone_can_read(plan, sign, side, reading.approach)
     and reading.headings.has(heading_on(plan.network, reading.approach, sign))
     and (every heading: Bearing {
       reading.headings.has(heading) == may_head(plan, sign, side, reading.approach, heading)
@@ -78,12 +90,12 @@ fn headings_of(readers: [Walker], at_the_fork: Bearing) -> List<Bearing> {
 
 fn reading_on(plan: Plan, approach: Approach, sign: Sign, side: Side) -> Reading? {
   proved require is_way_in(plan.network, approach)
-  claim (result is not none) == can_read(plan, sign, side, approach, :last_choice)
+  claim (result is not none) == anyone_can_read(plan, sign, side, approach)
   claim if result is some(reading) {
     reading.approach == approach and is_true_reading(plan, sign, side, reading)
   }
 
-  walkers = chances_to_look(plan.network, approach, sign, :last_choice)
+  walkers = chances_to_look(plan.network, approach, sign, furthest_back(plan.network, approach))
   readers = walkers.filter(walker => sign.sight(side, walker, plan.areas) == :readable)
   needed = if approach.from is none { 1 } else { paces_to_read }
   if readers.size < needed { return none }
@@ -103,7 +115,7 @@ fn reading_on(plan: Plan, approach: Approach, sign: Sign, side: Side) -> Reading
     approach,
     headings,
     spots: readers.map(reader => reader.at),
-    is_read_by_all: late_looks >= needed,
+    is_read_by_everyone: late_looks >= needed,
     has_stairs_past_sign: has_stairs_past(plan.network, approach, sign, walkers.size),
   }
 }
@@ -118,7 +130,7 @@ fn readings_into(plan: Plan, fork: NodeId, sign: Sign, side: Side) -> List<Readi
   }
 
   claim every approach: Approach {
-    if approach.at == fork and can_read(plan, sign, side, approach, :last_choice) {
+    if approach.at == fork and anyone_can_read(plan, sign, side, approach) {
       is_listed(result, approach)
     }
   }
@@ -127,7 +139,7 @@ fn readings_into(plan: Plan, fork: NodeId, sign: Sign, side: Side) -> List<Readi
   var readings = List<Reading>()
   for i, approach in approaches {
     invariant every done in approaches[..i] {
-      if can_read(plan, sign, side, done, :last_choice) { is_listed(readings, done) }
+      if anyone_can_read(plan, sign, side, done) { is_listed(readings, done) }
     }
 
     if reading_on(plan, approach, sign, side) is some(reading) { readings.push(reading) }
@@ -142,7 +154,7 @@ fn readings_at(plan: Plan, forks: [NodeId], sign: Sign, side: Side) -> List<Read
   }
 
   claim every approach: Approach {
-    if forks.has(approach.at) and can_read(plan, sign, side, approach, :last_choice) {
+    if forks.has(approach.at) and anyone_can_read(plan, sign, side, approach) {
       is_listed(result, approach)
     }
   }
@@ -167,7 +179,7 @@ pub spec fn lists_its_readers(plan: Plan, sign: Sign, face: Face) -> Bool {
   })
     and (every stray in face.stray_readings { is_true_reading(plan, sign, face.side, stray) })
     and (every approach: Approach {
-      if can_read(plan, sign, face.side, approach, :last_choice)
+      if anyone_can_read(plan, sign, face.side, approach)
           and could_be_for(plan.network, sign, approach.at) {
         is_listed(
           if approach.at == face.fork { face.readings } else { face.stray_readings },

@@ -71,10 +71,10 @@ fn check_readers(plan: Plan, face: Face, fork: NodeId, readings: [Reading]) {
     expect surely.all(spot => spots.any(other => spot.distance_to(other) < 0.001))
     expect spots.all(spot => perhaps.any(other => spot.distance_to(other) < 0.001))
     for reading in listed {
-      certainty: Certainty = if reading.is_read_by_all { :perhaps } else { :surely }
+      certainty: Certainty = if reading.is_read_by_everyone { :perhaps } else { :surely }
       after_setting_out =
         eyes.read_from(plan, sign, face.side, from, fork, certainty, sets_out: true)
-      expect after_setting_out.is_empty() != reading.is_read_by_all
+      expect after_setting_out.is_empty() != reading.is_read_by_everyone
       headings = reading.headings.map(heading => eyes.pointing(F64(heading)))
       expect are_among(eyes.headings(plan, sign, face.side, from, fork, :surely), headings)
       expect are_among(headings, eyes.headings(plan, sign, face.side, from, fork, :perhaps))

@@ -35,6 +35,15 @@ pub spec fn heading_on(network: Network, approach: Approach, sign: Sign) -> Bear
   }
 }
 
+// A walker keeps in mind what they've read since their last choice. If they're only coming to pass
+// a place, that doesn't go back past the place before.
+pub spec fn remembered_since(network: Network, approach: Approach) -> Since {
+  only_passes = approach.from is some(from)
+    and network.places.has(approach.at)
+    and network.only_way_on(from, approach.at) is not none
+  if only_passes { :last_place } else { :last_choice }
+}
+
 // A reader may take "straight on" to be that way, or the way that they're going as they read.
 pub spec fn may_head(
   plan: Plan,
@@ -45,8 +54,9 @@ pub spec fn may_head(
 ) -> Bool {
   opaque
 
+  since = remembered_since(plan.network, approach)
   heading == heading_on(plan.network, approach, sign)
-    or any walker in chances_to_look(plan.network, approach, sign, :last_choice) {
+    or any walker in chances_to_look(plan.network, approach, sign, since) {
       walker.heading == heading and is_legible(sign, side, walker, plan.areas)
     }
 }
@@ -109,7 +119,6 @@ pub spec fn walker_before(
 }
 
 // There's a walker at each whole meter of an approach, up to 72 m, or one who stands at the fork.
-// It doesn't go back past one place if they're only coming to pass another.
 pub spec fn are_walkers_on(
   network: Network,
   approach: Approach,
@@ -118,13 +127,8 @@ pub spec fn are_walkers_on(
   walkers: [Walker],
 ) -> Bool {
   match approach.from {
-    some(from) => {
-      is_passing =
-        network.places.has(approach.at) and network.only_way_on(from, approach.at) is not none
-      back_to: Since = if is_passing { :last_place } else { since }
-      walkers.size <= 72 and every pace in 1..=72 {
-        identical(walkers.get(pace - 1), walker_before(network, back_to, from, approach.at, pace))
-      }
+    some(from) => walkers.size <= 72 and every pace in 1..=72 {
+      identical(walkers.get(pace - 1), walker_before(network, since, from, approach.at, pace))
     }
     none => if network.nodes[approach.at] == sign.at {
       walkers.is_empty()
@@ -138,13 +142,23 @@ pub spec fn are_walkers_on(
 }
 
 // It takes three paces to read a face, or one look for someone who's standing still.
-pub spec fn can_read(plan: Plan, sign: Sign, side: Side, approach: Approach, since: Since) -> Bool {
+spec fn can_read(plan: Plan, sign: Sign, side: Side, approach: Approach, since: Since) -> Bool {
   opaque
 
   if not is_way_in(plan.network, approach) { return false }
   walkers = chances_to_look(plan.network, approach, sign, since)
   needed = if approach.from is none { 1 } else { 3 }
   walkers.count(walker => is_legible(sign, side, walker, plan.areas)) >= needed
+}
+
+// Someone who comes this way can read the face, if only before a place that they pass.
+pub spec fn anyone_can_read(plan: Plan, sign: Sign, side: Side, approach: Approach) -> Bool {
+  can_read(plan, sign, side, approach, remembered_since(plan.network, approach))
+}
+
+// Even someone who sets out from the last place on the way can read it.
+pub spec fn everyone_can_read(plan: Plan, sign: Sign, side: Side, approach: Approach) -> Bool {
+  can_read(plan, sign, side, approach, :last_place)
 }
 
 pub spec fn is_fork_within(network: Network, sign: Sign, node: NodeId, meters: F64) -> Bool {

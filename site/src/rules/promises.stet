@@ -8,7 +8,9 @@ import ./board { Line, has_no_room, is_named_on, is_unbroken, rank_at, wanted_ar
 import ./cause { left_off }
 import ./face { Face, is_face_of, is_listed, is_true_reading }
 import ./geometry { Bearing }
-import ./legibility { can_read, could_be_for, heading_on, is_way_in, may_head }
+import ./legibility {
+  anyone_can_read, could_be_for, everyone_can_read, heading_on, is_way_in, may_head,
+}
 import ./network { Network, NodeId }
 import ./plan { Plan }
 import ./routes { Routes, is_unmarked, is_walk, marked_along, no_walk_has_less, route_has_no_more }
@@ -24,7 +26,7 @@ pub spec fn reads(plan: Plan, face: Face, approach: Approach) -> Bool {
   plan.signs.get(face.sign) is some(sign)
     and is_way_in(plan.network, approach)
     and could_be_for(plan.network, sign, approach.at)
-    and can_read(plan, sign, face.side, approach, :last_choice)
+    and anyone_can_read(plan, sign, face.side, approach)
 }
 
 // They read the face, and this arrow on it may send them to `to`.
@@ -53,7 +55,7 @@ pub spec fn is_pointed(
 }
 
 // The same, on a face that's read even by someone who set out from the last place on the way in.
-pub spec fn is_pointed_for_all(
+pub spec fn is_pointed_for_everyone(
   plan: Plan,
   signage: Signage,
   place: NodeId,
@@ -64,13 +66,13 @@ pub spec fn is_pointed_for_all(
     any line in board.lines {
       line.place == place
         and obeys(plan, board.face, line.arrow, approach, to)
-        and can_read(plan, plan.signs[board.face.sign], board.face.side, approach, :last_place)
+        and everyone_can_read(plan, plan.signs[board.face.sign], board.face.side, approach)
     }
   }
 }
 
-// There's only one way on, or an arrow that everyone reads.
-pub spec fn is_sure_of(
+// Everyone who comes this way has `to` as their only way on, or reads an arrow to it.
+pub spec fn everyone_is_led_to(
   plan: Plan,
   signage: Signage,
   place: NodeId,
@@ -78,11 +80,12 @@ pub spec fn is_sure_of(
   at: NodeId,
   to: NodeId,
 ) -> Bool {
-  is_pointed_for_all(plan, signage, place, Approach { from, at }, to)
+  is_pointed_for_everyone(plan, signage, place, Approach { from, at }, to)
     or plan.network.only_way_on(from, at) == to
 }
 
-pub spec fn goes_on(
+// Someone who hasn't yet arrived may go on to `to`, if only by an arrow that others don't read.
+pub spec fn anyone_may_go_to(
   plan: Plan,
   signage: Signage,
   place: NodeId,
@@ -106,7 +109,7 @@ pub spec fn follows_arrows(
   walk.size >= 2
     and is_pointed(plan, signage, place, Approach { from, at: walk[0] }, walk[1])
     and every i in 2..walk.size {
-      goes_on(plan, signage, place, walk[i - 2], walk[i - 1], walk[i])
+      anyone_may_go_to(plan, signage, place, walk[i - 2], walk[i - 1], walk[i])
     }
 }
 
@@ -132,7 +135,7 @@ pub proof fn arrows_lead_there(
 
   // Until they've arrived, they always know which way to go next.
   claim walk[walk.size - 1] == place or any next: NodeId {
-    is_sure_of(plan, signage, place, walk[walk.size - 2], walk[walk.size - 1], next)
+    everyone_is_led_to(plan, signage, place, walk[walk.size - 2], walk[walk.size - 1], next)
   }
 
   // They keep to the paths, and meet no stairs on the way to a step-free place.
@@ -238,7 +241,7 @@ pub spec fn is_guided(
     and every step in 0..nodes.size - 1 {
       if plan.network.has_choice(approach_at(nodes, step).from, nodes[step])
           and is_in_range(plan.network, signage.routes[to], nodes[step]) {
-        is_pointed_for_all(plan, signage, to, approach_at(nodes, step), nodes[step + 1])
+        is_pointed_for_everyone(plan, signage, to, approach_at(nodes, step), nodes[step + 1])
       }
     }
 }

@@ -92,7 +92,7 @@ fn candidates(plan: Plan, signage: Signage, approach: Approach) -> List<Remedy> 
   posts = new_posts(plan, approach).filter(sign => is_clear(plan, sign.at))
   var remedies = List<Remedy>()
   for id in here {
-    if faces.any(face => face.sign == id and face.readings.any(each => each.is_read_by_all)) {
+    if faces.any(face => face.sign == id and face.signs_any_way_in()) {
       if not plan.signs[id].is_two_sided { remedies.push(:write_on_back(id)) }
     } else {
       for sign in refitted(plan, plan.signs[id], approach) + copy posts {

@@ -43,7 +43,7 @@ fn Model.is_in_range(self, place: NodeId, fork: NodeId) -> Bool {
 
 fn Model.is_named(self, place: NodeId, approach: Approach) -> Bool {
   for i, board in @full.boards {
-    if board.face.is_read_on(approach) and @chosen[i].has(place) { return true }
+    if board.face.signs_way_in(approach) and @chosen[i].has(place) { return true }
   }
 
   false
@@ -87,7 +87,7 @@ fn check(plan: Plan) -> List<Verdict> {
     for decision in trip.decisions {
       (approach, verdict) = (decision.approach, decision.verdict)
       wanting = model.full.boards.filter(board => {
-        board.face.is_read_on(approach) and model.candidates(board).has(trip.to)
+        board.face.signs_way_in(approach) and model.candidates(board).has(trip.to)
       })
 
       expect (verdict == :out_of_range) == not model.is_in_range(trip.to, approach.at)

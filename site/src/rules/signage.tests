@@ -167,7 +167,7 @@ test "a step-free place is left off just when some of a flight is between the si
   for (x, y) in posts {
     plan = with_signs(network, [post(x, y, way_in)])
     [board] = Signage(plan).boards else panic("it's within 12 m of the fork")
-    if board.face.readings.is_empty() { continue }
+    if not board.face.has_readers() { continue }
     is_before_the_top = (x - top.x) * east + (y - top.y) * south > 0
     expect board.names(falls) and board.names(cafe) == not is_before_the_top
   }

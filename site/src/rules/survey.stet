@@ -27,8 +27,8 @@ pub fn Survey.new(plan: Plan) -> Survey {
 }
 
 // Whether anyone can read either side of a sign before its fork.
-pub fn Survey.is_read(self, sign: SignId) -> Bool {
-  @signage.boards.any(board => board.face.sign == sign and not board.face.readings.is_empty())
+pub fn Survey.has_readers(self, sign: SignId) -> Bool {
+  @signage.boards.any(board => board.face.sign == sign and board.face.has_readers())
 }
 
 pub fn Survey.trips_along(self, link: Link) -> Int { @trips.count(trip => trip.goes_along(link)) }

@@ -14,7 +14,7 @@ fn choices(visitor: Visitor, trip: Trip) -> List<(Approach, Bool)> {
     if at == trip.to or exits(visitor.plan, at).count(exit => exit != from) < 2 { continue }
     has_arrow = visitor.sightings.any(each => {
       each.is_for_this_fork
-        and each.is_read_by_all
+        and each.is_read_by_everyone
         and (each.place, each.from, each.at) == (trip.to, from, at)
     })
 

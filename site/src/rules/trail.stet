@@ -54,7 +54,7 @@ pub fn next_stop(network: Network, routes: Routes, from: NodeId) -> Approach? {
 // Whether the trail from another fork is sure to be unbroken if the face's own is.
 pub fn shares_trail(network: Network, routes: Routes, face: Face, other: NodeId) -> Bool {
   stop = next_stop(network, routes, other) else return false
-  stop.at == routes.goal or face.is_read_on(stop) or routes.passes(face.fork, other)
+  stop.at == routes.goal or face.signs_way_in(stop) or routes.passes(face.fork, other)
 }
 
 // Whether it would do harm to obey an arrow at a fork that it wasn't meant for.
@@ -101,5 +101,5 @@ pub fn draft_arrow(network: Network, routes: Routes, face: Face) -> Arrow? {
 
 // Whether a face signs a way in, and has a draft of the goal's arrow.
 pub fn is_drafted_on(network: Network, routes: Routes, face: Face, approach: Approach) -> Bool {
-  face.is_read_on(approach) and draft_arrow(network, routes, face) is not none
+  face.signs_way_in(approach) and draft_arrow(network, routes, face) is not none
 }

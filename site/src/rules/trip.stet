@@ -90,7 +90,7 @@ pub spec fn keeps_to_route(signage: Signage, place: NodeId, nodes: [NodeId]) -> 
 }
 
 // There's a decision wherever the walker hasn't just one way on, and nowhere else. It's signed just
-// when a face that's read on the way in names the place, and it's excused just when it's out of the
+// when a face that signs the way in names the place, and it's excused just when it's out of the
 // place's range.
 pub spec fn is_judged(signage: Signage, trip: Trip) -> Bool {
   (every step in 0..trip.nodes.size - 1 {
@@ -223,11 +223,11 @@ fn walk(signage: Signage, any_way: Routes, from: NodeId) -> Trip {
 }
 
 fn judge(signage: Signage, approach: Approach, place: NodeId) -> Verdict {
-  // A decision counts as signed just when a face that can be read on the way in names the place.
+  // A decision counts as signed just when a face that signs the way in names the place.
   claim (result is :signed(_, _)) == is_named_on(signage.boards, place, approach)
   claim if result is :signed(board, arrow) {
     board < signage.boards.size
-      and signage.boards[board].face.is_read_on(approach)
+      and signage.boards[board].face.signs_way_in(approach)
       and signage.boards[board].lines.has(Line { place, arrow })
   }
 
@@ -243,7 +243,7 @@ fn judge(signage: Signage, approach: Approach, place: NodeId) -> Verdict {
   }
 
   for i, board in signage.boards {
-    if not board.face.is_read_on(approach) { continue }
+    if not board.face.signs_way_in(approach) { continue }
     if board.lines.first_where(line => line.place == place) is some(line) {
       return :signed(i, line.arrow)
     }

@@ -19,7 +19,7 @@ pub data Sighting {
   exits: List<NodeId>,
   is_for_this_fork: Bool,
   // Someone who sets out from the last place on the way in reads it too.
-  is_read_by_all: Bool,
+  is_read_by_everyone: Bool,
   meets_stairs_first: Bool,
 }
 
@@ -45,7 +45,7 @@ pub fn Visitor.new(plan: Plan) -> Visitor {
       for from in eyes.ways_in(plan, at) {
         if not reads(plan, signage, id, side, Approach { from, at }) { continue }
         meets_stairs_first = eyes.meets_stairs_after(plan, plan.signs[id], from, at)
-        is_read_by_all = reads(plan, signage, id, side, Approach { from, at }, sets_out: true)
+        is_read_by_everyone = reads(plan, signage, id, side, Approach { from, at }, sets_out: true)
         for heading in eyes.headings(plan, plan.signs[id], side, from, at, :surely) {
           aim = heading.turned_right(degrees_right(row[5]))
           ways = exits_toward(plan, at, aim, if is_for_this_fork { :perhaps } else { :surely })
@@ -56,7 +56,7 @@ pub fn Visitor.new(plan: Plan) -> Visitor {
             at,
             exits: ways,
             is_for_this_fork,
-            is_read_by_all,
+            is_read_by_everyone,
             meets_stairs_first,
           })
         }
@@ -86,7 +86,7 @@ fn reads(
       board => board.face.sign == id
         and board.face.side == side
         and (board.face.readings + board.face.stray_readings).any(
-          each => each.approach == approach and (each.is_read_by_all or not sets_out)
+          each => each.approach == approach and (each.is_read_by_everyone or not sets_out)
         )
     )
 }
@@ -103,7 +103,7 @@ fn Visitor.ways_on(self, place: NodeId, from: NodeId?, at: NodeId) -> List<NodeI
   seen = @sightings.filter(each => each.place == place and each.from == from and each.at == at)
   pointed = seen.flat_map(each => each.exits)
   others = exits(@plan, at).filter(exit => exit != from)
-  if others.size > 1 and not seen.any(each => each.is_read_by_all) { return [] }
+  if others.size > 1 and not seen.any(each => each.is_read_by_everyone) { return [] }
   exits(@plan, at).filter(exit => pointed.has(exit) or others == [exit])
 }
 

@@ -51,7 +51,7 @@ pub view SignFaces(id: SignId, sign: Sign) {
       <figcaption>
         "{node_name(@network, board.face.fork)} · facing {compass(sign.facing_of(board.face.side))} · {sign.letter_mm} mm"
       </figcaption>
-      if board.face.readings.is_empty() {
+      if not board.face.has_readers() {
         <p class="blank-face">"Blank. Nobody can read this face before the fork."</p>
       } else if board.lines.is_empty() {
         <p class="blank-face">"Blank. It has nowhere to point yet."</p>

@@ -75,7 +75,7 @@ view Layers() {
   <KeepOffBadges network={document.current.network}/>
   <Nodes/>
   for id, sign in document.current.signs {
-    <Signpost id={id} sign={sign} is_idle={not document.findings.is_read(id)}/>
+    <Signpost id={id} sign={sign} is_idle={not document.findings.has_readers(id)}/>
   }
   <WalkerMarker/>
   <Handles/>

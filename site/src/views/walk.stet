@@ -59,7 +59,7 @@ view Stop(trip: Trip, decision: Decision) {
     </button>
     <p>{narrate(@signage, trip.to, decision.verdict)}</p>
     for i, board in @signage.boards key i {
-      if @is_current and board.face.is_read_on(decision.approach) {
+      if @is_current and board.face.signs_way_in(decision.approach) {
         <Painted board={board} sought={trip.to}/>
       }
     }

@@ -149,7 +149,7 @@ proof fn granting_names_one_place(
   require is_granted(network, routes, before, after, bid)
   claim is_named_on(after, place, approach)
     == (is_named_on(before, place, approach)
-      or (place == bid.line.place and before[bid.board].face.is_read_on(approach)))
+      or (place == bid.line.place and before[bid.board].face.signs_way_in(approach)))
 
   prove after[bid.board].names(place) == (before[bid.board].names(place) or place == bid.line.place)
 }

@@ -103,7 +103,7 @@ proof fn line_joins_trail(
     other_fork_is_safe(plan, routes, face, line.arrow, approach, to)
     if next_stop(network, routes, approach.at) is some(stop)
         and stop.at != line.place
-        and not face.is_read_on(stop) {
+        and not face.signs_way_in(stop) {
       // The other fork is further along this face's own trail, so it's unbroken from there too.
       trail_from_later_node(signage, line.place, face.fork, approach.at)
     }
@@ -144,7 +144,8 @@ proof fn step_keeps_to_trail(
   to: NodeId,
 ) {
   require is_signage_of(plan, signage)
-  require is_on_trail(signage, place, from, at) and goes_on(plan, signage, place, from, at, to)
+  require is_on_trail(signage, place, from, at)
+    and anyone_may_go_to(plan, signage, place, from, at, to)
   claim is_on_trail(signage, place, at, to)
 
   arrow_joins_trail(plan, signage, place, Approach { from, at }, to)
@@ -174,16 +175,16 @@ proof fn stays_on_trail(
 proof fn named_place_is_pointed(plan: Plan, signage: Signage, place: NodeId, approach: Approach) {
   require is_signage_of(plan, signage) and is_named_on(signage.boards, place, approach)
   claim signage.routes.get(place)?.next(approach.at) is some(next)
-    and is_pointed_for_all(plan, signage, place, approach, next)
+    and is_pointed_for_everyone(plan, signage, place, approach, next)
 
   if signage.boards.find_where(
-    board => board.face.is_read_on(approach) and board.lines.any(line => line.place == place)
+    board => board.face.signs_way_in(approach) and board.lines.any(line => line.place == place)
   ) is some(i) and signage.boards[i].lines.first_where(line => line.place == place) is some(line) {
     (routes, face) = (signage.routes[place], signage.boards[i].face)
     prove wanted_arrow(signage.network, routes, signage.boards, face) == line.arrow
     prove is_face_of(plan, plan.signs[face.sign], face)
     prove reads(plan, face, approach)
-    prove can_read(plan, plan.signs[face.sign], face.side, approach, :last_place)
+    prove everyone_can_read(plan, plan.signs[face.sign], face.side, approach)
     own_fork_is_clear(plan, routes, face, line.arrow, approach)
     prove routes.next(approach.at) is some(next)
       and obeys(plan, signage.boards[i].face, line.arrow, approach, next)
@@ -194,7 +195,7 @@ proof fn trail_goes_on(plan: Plan, signage: Signage, place: NodeId, from: NodeId
   require is_signage_of(plan, signage) and is_on_trail(signage, place, from, at)
   claim at == place
     or (signage.routes[place].next(at) is some(next)
-      and is_sure_of(plan, signage, place, from, at, next))
+      and everyone_is_led_to(plan, signage, place, from, at, next))
 
   if at != place and signage.network.only_way_on(from, at) is none {
     named_place_is_pointed(plan, signage, place, Approach { from, at })
@@ -215,7 +216,7 @@ proof fn signed_step_is_pointed(plan: Plan, signage: Signage, trip: Trip, step: 
   require plan.network.has_choice(approach.from, approach.at)
   require is_in_range(plan.network, signage.routes[trip.to], approach.at)
 
-  claim is_pointed_for_all(plan, signage, trip.to, approach, trip.nodes[step + 1])
+  claim is_pointed_for_everyone(plan, signage, trip.to, approach, trip.nodes[step + 1])
 
   named_place_is_pointed(plan, signage, trip.to, approach)
 }
@@ -228,7 +229,7 @@ proof fn signed_trip_is_guided(plan: Plan, signage: Signage, trip: Trip, way: [N
   prove every step in 0..trip.nodes.size - 1 {
     if plan.network.has_choice(approach_at(trip.nodes, step).from, trip.nodes[step])
         and is_in_range(plan.network, signage.routes[trip.to], trip.nodes[step]) {
-      is_pointed_for_all(
+      is_pointed_for_everyone(
         plan,
         signage,
         trip.to,
