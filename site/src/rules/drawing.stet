@@ -1,7 +1,7 @@
 // What each drawing tool adds to a plan.
 import ./approach { Approach }
 import ./area { Area, Ground, max_width, min_width }
-import ./face { faces_of }
+import ./face { readings_into }
 import ./geometry { Peg, Spot }
 import ./item { node_near, path_near }
 import ./junctions { knit }
@@ -58,16 +58,16 @@ pub fn aimed_sign(plan: Plan, unsigned: [Approach], at: Peg) -> Sign {
   fork = fork_served(plan.network, unaimed) else return unaimed
   var facings = plan.network.neighbors(fork).map(other => plan.network.heading_out(fork, other))
   if plan.network.places.has(fork) { facings.push(at.spot().bearing_to(plan.network.spot(fork))) }
-  facings.map(facing => Sign { at, facing }).max_by(sign => worth(plan, unsigned, sign))
+  facings.map(facing => Sign { at, facing }).max_by(sign => worth(plan, unsigned, fork, sign))
     else unaimed
 }
 
 // How many unsigned approaches can read a sign, and then for how many paces it's read in all.
-fn worth(plan: Plan, unsigned: [Approach], sign: Sign) -> (Int, Int) {
-  [face] = faces_of(plan, 0, sign) else return (0, 0)
+fn worth(plan: Plan, unsigned: [Approach], fork: NodeId, sign: Sign) -> (Int, Int) {
+  readings = readings_into(plan, fork, sign, :front)
   (
-    unsigned.count(approach => face.signs_way_in(approach)),
-    face.readings.sum(reading => reading.spots.size),
+    unsigned.count(approach => readings.any(reading => reading.has_everyone_on(approach))),
+    readings.sum(reading => reading.spots.size),
   )
 }
 

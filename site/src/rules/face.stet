@@ -124,7 +124,8 @@ pub spec fn is_listed(readings: [Reading], approach: Approach) -> Bool {
   any reading in readings { reading.approach == approach }
 }
 
-fn readings_into(plan: Plan, fork: NodeId, sign: Sign, side: Side) -> List<Reading> {
+// Who can read one side of a sign on the ways into a fork. The sign needn't be in the plan yet.
+pub fn readings_into(plan: Plan, fork: NodeId, sign: Sign, side: Side) -> List<Reading> {
   claim every reading in result {
     reading.approach.at == fork and is_true_reading(plan, sign, side, reading)
   }

@@ -1,6 +1,7 @@
 // What the map shows of the selection, and of what the next click would add.
-import ../rules/face { faces_of }
+import ../rules/face { readings_into }
 import ../rules/geometry { Segment }
+import ../rules/nearby_forks { fork_served }
 import ../rules/network { path_width }
 import ../rules/sign { Sign }
 import ../state/camera
@@ -84,8 +85,12 @@ pub view Sightlines(sign: Sign) {
       points={outline.map(spot => "{spot.x.to_fixed(2)},{spot.y.to_fixed(2)}").join(" ")}
     />
   }
-  for face in faces_of(document.current, 0, sign) key face.side {
-    for i, spot in face.readings.flat_map(reading => reading.spots) key i {
+
+  fork = fork_served(document.current.network, sign) else return
+
+  for side in sign.sides() {
+    readings = readings_into(document.current, fork, sign, side)
+    for i, spot in readings.flat_map(reading => reading.spots) key i {
       <circle class="pace" cx={spot.x} cy={spot.y} r="0.4"/>
     }
   }
