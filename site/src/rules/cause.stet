@@ -1,7 +1,7 @@
 // Why a place is left off. The notes under a face, the walks and the unsigned decisions all get
 // their causes from here, and words.stet puts them into words.
 import ./approach { Approach }
-import ./board { Board }
+import ./board { Board, wanted_arrow }
 import ./face { Face }
 import ./network { Network, NodeId }
 import ./plan { SignId }
@@ -47,9 +47,17 @@ fn why_not_drafted(network: Network, routes: Routes, face: Face) -> List<Cause> 
   causes
 }
 
+// The face would name the goal, but for its limit.
+pub spec fn wants_room(signage: Signage, routes: Routes, board: Board) -> Bool {
+  not board.names(routes.goal)
+    and wanted_arrow(signage.network, routes, signage.boards, board.face) is not none
+}
+
 // Every cause that keeps the goal off a face. There's none if it has no arrow that way to begin
 // with.
-pub fn causes_on(signage: Signage, routes: Routes, board: Board) -> List<Cause> {
+fn causes_on(signage: Signage, routes: Routes, board: Board) -> List<Cause> {
+  claim (any cause in result { cause is :no_room(_) }) == wants_room(signage, routes, board)
+
   if board.names(routes.goal) { return [] }
   if draft_arrow(signage.network, routes, board.face) is none {
     return why_not_drafted(signage.network, routes, board.face)
@@ -61,8 +69,10 @@ pub fn causes_on(signage: Signage, routes: Routes, board: Board) -> List<Cause> 
 // The places that are left off a face, under each of their causes.
 pub fn left_off(signage: Signage, board: Board) -> Map<Cause, List<NodeId>> {
   claim every cause, places in result {
-    every place in places {
-      signage.routes.has(place) and causes_on(signage, signage.routes[place], board).has(cause)
+    if cause is :no_room(_) {
+      every place in places {
+        signage.routes.has(place) and wants_room(signage, signage.routes[place], board)
+      }
     }
   }
 
@@ -77,7 +87,9 @@ pub fn left_off(signage: Signage, board: Board) -> Map<Cause, List<NodeId>> {
 // The one cause to give walkers who find no arrow for the goal, or none if no face signs their way
 // in.
 pub fn cause_at(signage: Signage, routes: Routes, approach: Approach) -> Cause? {
-  claim if result is some(:held(_)) { signage.has_draft(routes, approach) }
+  claim if result is some(:held(_)) {
+    any board in signage.boards { is_drafted_on(signage.network, routes, board.face, approach) }
+  }
 
   if routes.next(approach.at) is none { return :only_by_stairs }
   (network, boards) = (signage.network, signage.boards)

@@ -267,21 +267,26 @@ pub proof fn faces_are_short(plan: Plan, signage: Signage, position: Int) {
 
   spec board = signage.boards[position]
   spec limit = plan.signs[board.face.sign].own_limit else plan.line_limit
-  spec unplaced = left_off(signage, board).get(:no_room(board.face.sign)) else []
 
   claim if limit is :at_most(count) { board.lines.size <= count }
-  claim every place in unplaced {
-    limit is :at_most(count) and board.lines.size == count and every line in board.lines {
-      not comes_before(signage, board.face.fork, place, line.place)
+  claim if left_off(signage, board) returns causes {
+    every cause, places in causes {
+      if cause is :no_room(_) {
+        every place in places {
+          limit is :at_most(count) and board.lines.size == count and every line in board.lines {
+            not comes_before(signage, board.face.fork, place, line.place)
+          }
+        }
+      }
     }
   }
 
-  prove every place in unplaced {
-    every line in board.lines {
-      not comes_before(signage, board.face.fork, place, line.place)
+  prove every place, _ in signage.routes {
+    if has_no_room(signage.network, signage.routes, board, place) {
+      every line in board.lines {
+        not comes_before(signage, board.face.fork, place, line.place)
+      }
     }
-  } by {
-    prove has_no_room(signage.network, signage.routes, board, place)
   }
 }
 
