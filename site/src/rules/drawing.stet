@@ -1,12 +1,17 @@
-// What each drawing tool adds to a plan.
+// What each drawing tool does to a plan. A stroke becomes paths in three steps:
+// 1. `snap` turns each of its ends into a peg, on any point or path that's near.
+// 2. tracing.stet lays the parts that run along a path on that path. The others are new paths.
+// 3. junctions.stet joins the new paths to those that they cross or touch.
+// A point that's moved goes through `drop_node`, and then the third step. nearness.stet has the
+// distances for all of them.
 import ./approach { Approach }
 import ./area { Area, Ground, max_width, min_width }
 import ./face { readings_into }
 import ./geometry { Peg, Spot }
-import ./item { node_near, path_near }
-import ./junctions { knit }
+import ./junctions { attach, knit, merge, sweep }
 import ./nearby_forks { fork_served }
-import ./network { Network, NodeId, Surface, path_width }
+import ./nearness { joins_point, node_within, path_width, path_within }
+import ./network { Network, NodeId, Surface }
 import ./place { Place }
 import ./plan { Plan }
 import ./sign { Sign }
@@ -14,9 +19,12 @@ import ./tracing { stops_on, trace_way }
 
 // The peg that a press means: a nearby node's, or one on a nearby path, or else the nearest.
 pub fn snap(network: Network, spot: Spot, slack: F64) -> Peg {
-  if node_near(network, spot, slack) is some(node) { return network.nodes[node] }
-  link = path_near(network, spot, max(slack, path_width)) else return spot.peg()
-  network.segment(link.low, link.high).nearest_to(spot).peg()
+  if node_within(network, network.nodes.keys(), spot, slack) is some(node) {
+    return network.nodes[node]
+  }
+
+  link = path_within(network, spot, max(slack, path_width)) else return spot.peg()
+  network.line_of(link).nearest_to(spot).peg()
 }
 
 pub fn draw_path(edit network: Network, from: Peg, to: Peg, surface: Surface) {
@@ -37,6 +45,20 @@ pub fn draw_path(edit network: Network, from: Peg, to: Peg, surface: Surface) {
     network.join(start, end, surface)
     knit(edit network)
   }
+}
+
+// Moves a point to a peg, where it joins any point that's near, or else any path that it touches.
+pub fn drop_node(edit network: Network, node: NodeId, peg: Peg) {
+  others = network.nodes.keys().filter(other => other != node)
+  has_merged = node_within(network, others, peg.spot(), joins_point) is some(into)
+    and merge(edit network, node, into)
+  if not has_merged {
+    network.move_node(node, peg)
+    _ = attach(edit network, node)
+  }
+
+  knit(edit network)
+  sweep(edit network)
 }
 
 // A place that's already on the peg is left as it is.

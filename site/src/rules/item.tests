@@ -1,6 +1,6 @@
 import ./drawing { draw_path, mark_place }
 import ./geometry { Peg }
-import ./network { Surface }
+import ./network { Network, Surface }
 import ./routes { routes_to }
 import ./sites { buses, cafe, middle, post, three_ways, with_signs }
 
@@ -108,7 +108,7 @@ fn unjoined_ends(network: Network) -> List<NodeId> {
     near = routes_to(patch, end, false).hops.keys() + [next]
     network.paths.any((link, _) => {
       not near.any(node => link.touches(node))
-        and network.segment(link.low, link.high).distance_to(network.spot(end)) < 2.4
+        and network.line_of(link).distance_to(network.spot(end)) < 2.4
     })
   })
 }

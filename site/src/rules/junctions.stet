@@ -1,9 +1,7 @@
 // Paths that meet on the ground have to meet in the network too, or a fork would go unchecked.
 import ./geometry { Peg, Segment }
-import ./network { Link, Network, NodeId, Surface, path_width }
-
-// A node that's this near a path is on it. That's just over what rounding to a peg can move one by.
-pub const rounding = 0.75
+import ./nearness { nearest_path, on_path, path_width }
+import ./network { Link, Network, NodeId, Surface }
 
 // Joins the paths that cross, and each loose end to any path that it touches.
 pub fn knit(edit network: Network) {
@@ -30,9 +28,8 @@ fn attach_an_end(edit network: Network) -> Bool {
 fn path_touched(network: Network, node: NodeId) -> Segment? {
   (spot, joined) = (network.spot(node), network.neighbors(node) + joined_nearby(network, node))
   others = network.paths.keys().filter(link => not joined.any(other => link.touches(other)))
-  paths = others.map(link => network.segment(link.low, link.high))
-  nearest = try paths.min_by(path => path.distance_to(spot))
-  if nearest.distance_to(spot) < path_width { nearest } else { none }
+  (nearest, distance) = try nearest_path(network, others, spot)
+  if distance < path_width { network.line_of(nearest) } else { none }
 }
 
 // The nodes that can be walked to from this one without going a path's width away from it.
@@ -73,7 +70,7 @@ fn add_junctions(edit network: Network) {
 }
 
 fn crossings(network: Network) -> List<Peg> {
-  paths = network.paths.keys().map(link => network.segment(link.low, link.high))
+  paths = network.paths.keys().map(link => network.line_of(link))
   var pegs = List<Peg>()
   for i, path in paths {
     pegs += paths[..i].filter_map(other => path.crossing(other)?.peg())
@@ -95,10 +92,10 @@ fn split_at_nodes(edit network: Network) -> Bool {
 }
 
 fn node_on(network: Network, link: Link) -> NodeId? {
-  path = network.segment(link.low, link.high)
+  path = network.line_of(link)
   for node, peg in network.nodes {
     spot = peg.spot()
-    if path.distance_to(spot) > rounding { continue }
+    if path.distance_to(spot) > on_path { continue }
     if max(spot.distance_to(path.from), spot.distance_to(path.to)) < path.length() { return node }
   }
 

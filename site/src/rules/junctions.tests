@@ -30,6 +30,6 @@ test "no crossing is left without a junction" (sketch: Sketch) {
   set_time_limit(120s)
   var network = sketch.network()
   knit(edit network)
-  paths = network.paths.keys().map(link => network.segment(link.low, link.high))
+  paths = network.paths.keys().map(link => network.line_of(link))
   expect paths.all(path => paths.all(other => path.crossing(other) is none))
 }

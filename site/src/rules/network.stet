@@ -5,9 +5,6 @@ import ./place { Place, is_same_name }
 
 pub type NodeId = Int
 
-// Every path is drawn this many meters wide, so two that come nearer than this touch.
-pub const path_width = 2.4
-
 // A walker doesn't notice a bend that's less than this many meters from a fork.
 pub const jog_length = 3.0
 
@@ -48,6 +45,9 @@ pub fn Network.spot(self, node: NodeId) -> Spot { @nodes[node].spot() }
 pub fn Network.segment(self, from: NodeId, to: NodeId) -> Segment {
   Segment { from: @spot(from), to: @spot(to) }
 }
+
+// The middle of a path, from one end to the other.
+pub fn Network.line_of(self, link: Link) -> Segment { @segment(link.low, link.high) }
 
 // The way that a path looks to go from a fork, which is toward its first point beyond any jog.
 pub fn Network.heading_out(self, fork: NodeId, exit: NodeId) -> Bearing {

@@ -25,7 +25,7 @@ test "paths that meet in a file meet in the plan that's read from it" (sketch: S
   set_time_limit(120s)
   network = (read_plan(as_separate_lines(sketch)) else panic("it's a plan")).network
   expect Set.of(network.nodes.values()).size == network.nodes.size
-  paths = network.paths.keys().map(link => network.segment(link.low, link.high))
+  paths = network.paths.keys().map(link => network.line_of(link))
   expect paths.all(path => paths.all(other => path.crossing(other) is none))
   expect paths.is_empty() == sketch.paths.all(((a, b, _)) => a == b)
 }

@@ -139,7 +139,5 @@ fn is_clear(plan: Plan, peg: Peg) -> Bool {
   (spot, network) = (peg.spot(), plan.network)
   not plan.areas.any(area => area.covers(spot))
     and plan.signs.all((_, sign) => sign.at.spot().distance_to(spot) >= post_clearance)
-    and network.paths.all(
-      (link, _) => network.segment(link.low, link.high).distance_to(spot) >= path_clearance
-    )
+    and network.paths.all((link, _) => network.line_of(link).distance_to(spot) >= path_clearance)
 }

@@ -1,8 +1,9 @@
 // A path that's drawn along another follows it. Its ends are rounded to pegs, so as a straight line
 // of its own it would lie just beside the other, with a fork at each end.
 import ./geometry { Peg, Segment, Spot, angle_between }
-import ./junctions { knit, overlay, rounding, split }
-import ./network { Link, Network, NodeId, Surface, path_width }
+import ./junctions { knit, overlay, split }
+import ./nearness { on_path, on_rounded_line, path_width }
+import ./network { Link, Network, NodeId, Surface }
 
 // A path that's more degrees than this from a line crosses it, and doesn't run along it.
 const max_skew = 30
@@ -13,10 +14,10 @@ pub fn stops_on(network: Network, from: Peg, to: Peg) -> List<Peg> {
   if way_under(network, line) is not none { return [from, to] }
   var stops = List<Peg>()
   for link, _ in network.paths {
-    path = network.segment(link.low, link.high)
+    path = network.line_of(link)
     if max_skew < angle_between(path.bearing(), line.bearing()) < 180 - max_skew { continue }
     passed = [path.from, path.to].filter(spot => passes(line, spot))
-    ends_on_it = [line.from, line.to].count(spot => path.distance_to(spot) <= rounding)
+    ends_on_it = [line.from, line.to].count(spot => path.distance_to(spot) <= on_path)
     if passed.size + ends_on_it < 2 { continue }
     for spot in passed { stops.push_unique(spot.peg()) }
   }
@@ -24,9 +25,9 @@ pub fn stops_on(network: Network, from: Peg, to: Peg) -> List<Peg> {
   [from] + stops.sorted_by(peg => peg.spot().distance_to(line.from)) + [to]
 }
 
-// Both the line and the spot may have been rounded.
+// Whether a spot is on a line, between its ends.
 fn passes(line: Segment, spot: Spot) -> Bool {
-  line.distance_to(spot) <= 2.0 * rounding
+  line.distance_to(spot) <= on_rounded_line
     and max(spot.distance_to(line.from), spot.distance_to(line.to)) < line.length()
 }
 
@@ -45,11 +46,11 @@ pub fn trace_way(edit network: Network, from: Peg, to: Peg, surface: Surface) ->
 fn way_under(network: Network, line: Segment) -> List<NodeId>? {
   var ways = Deque<List<NodeId>>(), passed = Set<NodeId>()
   for link, _ in network.paths {
-    path = network.segment(link.low, link.high)
-    if path.distance_to(line.from) > rounding { continue }
+    path = network.line_of(link)
+    if path.distance_to(line.from) > on_path { continue }
     (forward, backward): (List<NodeId>, List<NodeId>) =
       ([link.low, link.high], [link.high, link.low])
-    if path.distance_to(line.to) <= rounding {
+    if path.distance_to(line.to) <= on_path {
       return if angle_between(path.bearing(), line.bearing()) <= 90 { forward } else { backward }
     }
 
@@ -59,7 +60,7 @@ fn way_under(network: Network, line: Segment) -> List<NodeId>? {
 
   while ways.pop_front() is some(way) {
     (before, at) = (way[way.size - 2], way[way.size - 1])
-    if network.segment(before, at).distance_to(line.to) <= rounding { return way }
+    if network.segment(before, at).distance_to(line.to) <= on_path { return way }
     if line.distance_to(network.spot(at)) >= path_width or not passed.add(at) { continue }
     for next in network.neighbors(at) {
       if not way.has(next) { ways.push_back(way + [next]) }

@@ -29,15 +29,14 @@ fn junctions(network: Network) -> List<Peg> {
 
 fn meters_of(network: Network, surface: Surface) -> F64 {
   links = network.paths.keys().filter(link => network.paths[link] == surface)
-  links.sum(link => network.segment(link.low, link.high).length())
+  links.sum(link => network.line_of(link).length())
 }
 
 // The path that's nearest to each part of a flight is stairs, apart from its very ends.
 fn is_all_stairs(network: Network, flight: Segment) -> Bool {
   if flight.length() > 0.0 and meters_of(network, :stairs) == 0.0 { return false }
   List.filled_by(21, i => flight.at(F64(i) / 20.0)).all(spot => {
-    nearest =
-      network.paths.keys().min_by(link => network.segment(link.low, link.high).distance_to(spot))
+    nearest = network.paths.keys().min_by(link => network.line_of(link).distance_to(spot))
     min(spot.distance_to(flight.from), spot.distance_to(flight.to)) < 1.5
       or (nearest is some(link) and network.paths[link] == :stairs)
   })
@@ -126,7 +125,7 @@ test "no flight along the example's paths makes a fork" (
 ) {
   var network = huldufoss().network
   link = network.paths.keys()[pick % network.paths.size]
-  (path, before) = (network.segment(link.low, link.high), junctions(network))
+  (path, before) = (network.line_of(link), junctions(network))
   flight = drag(edit network, spot_on(path, from), spot_on(path, to), :stairs, zoom)
   expect junctions(network) == before and is_all_stairs(network, flight)
 }

@@ -2,7 +2,7 @@
 import ../rules/face { readings_into }
 import ../rules/geometry { Segment }
 import ../rules/nearby_forks { fork_served }
-import ../rules/network { path_width }
+import ../rules/nearness { path_width }
 import ../rules/sign { Sign }
 import ../state/camera
 import ../state/crosshair
@@ -18,11 +18,7 @@ pub view Selection() {
 
   match item {
     :node(node) => <Pin at={plan.network.spot(node)} class="halo"><circle r="21"/></Pin>
-    :path(link) => <Stroke
-      along={plan.network.segment(link.low, link.high)}
-      width={4.5}
-      class="glow"
-    />
+    :path(link) => <Stroke along={plan.network.line_of(link)} width={4.5} class="glow"/>
     :sign(id) => {
       <Sightlines sign={plan.signs[id]}/>
       <Pin at={plan.signs[id].at.spot()} class="halo"><circle r="17"/></Pin>

@@ -19,7 +19,7 @@ import ./shapes { IconButton, Switch }
 fn title_of(plan: Plan, item: Item) -> Text {
   match item {
     :node(node) => node_name(plan.network, node)
-    :path(link) => "Path, {plan.network.segment(link.low, link.high).length().to_fixed(0)} m"
+    :path(link) => "Path, {plan.network.line_of(link).length().to_fixed(0)} m"
     :sign(id) => "Sign {id}"
     :area(position) => plan.areas[position].ground.label
   }

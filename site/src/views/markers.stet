@@ -17,7 +17,7 @@ const gap_length = 14.0
 // A marked path has a badge at its middle, which shows at any zoom and over trees.
 pub view KeepOffBadges(network: Network) {
   for link in network.marked.keys() key link {
-    <Pin at={network.segment(link.low, link.high).at(0.5)} class="keep-off">
+    <Pin at={network.line_of(link).at(0.5)} class="keep-off">
       <circle r="8"/><path d="M-3.5 -3.5L3.5 3.5M-3.5 3.5L3.5 -3.5"/>
     </Pin>
   }

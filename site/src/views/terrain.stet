@@ -1,7 +1,8 @@
 // The ground: rock, water, paths, buildings and trees.
 import ../rules/area { Area }
 import ../rules/geometry { Segment, Spot, turned }
-import ../rules/network { Network, path_width }
+import ../rules/nearness { path_width }
+import ../rules/network { Network }
 import ./shapes { Stroke }
 
 // Each kind is drawn in layers, so that areas which overlap look like one.
@@ -49,23 +50,23 @@ view Falls(water: Area, at: Spot, drop: F64) {
 pub view Paths(network: Network) {
   <g class="verge">
     for link, _ in network.paths {
-      <Stroke along={network.segment(link.low, link.high)} width={3.1}/>
+      <Stroke along={network.line_of(link)} width={3.1}/>
     }
   </g>
   <g class="gravel">
     for link, _ in network.paths {
-      <Stroke along={network.segment(link.low, link.high)} width={path_width}/>
+      <Stroke along={network.line_of(link)} width={path_width}/>
     }
   </g>
   <g class="kept-off">
     for link in network.marked.keys() key link {
-      <Stroke along={network.segment(link.low, link.high)} width={path_width}/>
+      <Stroke along={network.line_of(link)} width={path_width}/>
     }
   </g>
   <g class="treads">
     for link, surface in network.paths {
       if surface == :stairs {
-        <Stroke along={network.segment(link.low, link.high)} width={3.1}/>
+        <Stroke along={network.line_of(link)} width={3.1}/>
       }
     }
   </g>
