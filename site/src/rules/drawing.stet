@@ -62,7 +62,7 @@ pub fn drop_node(edit network: Network, node: NodeId, peg: Peg) {
 }
 
 // A place that's already on the peg is left as it is.
-pub fn mark_place(edit network: Network, at: Peg) -> NodeId {
+pub fn make_place(edit network: Network, at: Peg) -> NodeId {
   node = network.add_node(at)
   var number = network.places.size + 1
   while not network.places.has(node) {

@@ -10,9 +10,9 @@ test "a path that starts beside another forks from it" {
 test "a new place gets a name that's free, and an old one keeps its own" {
   var network = three_ways()
   _ = network.set_place(falls, Place { name: "Place 4" })
-  node = mark_place(edit network, Peg { x: 20, y: 0 })
+  node = make_place(edit network, Peg { x: 20, y: 0 })
   expect network.places[node].name == "Place 5" and network.neighbors(node).size == 2
-  expect mark_place(edit network, Peg { x: 0, y: 40 }) == buses
+  expect make_place(edit network, Peg { x: 0, y: 40 }) == buses
   expect network.places[buses].name == "Buses"
 }
 

@@ -40,16 +40,22 @@ fn lay(edit network: Network, surface: Surface, pegs: [Peg]) {
 }
 
 fn name_places(edit network: Network) {
-  mark(edit network, peg(18, 104), "Buses", :bus)
-  mark(edit network, peg(105, 34), "Waterfall", :waterfall, is_step_free: true)
-  mark(edit network, peg(32, 68), "Café", :cafe)
-  mark(edit network, peg(88, 94), "Toilets", :toilets, is_step_free: true)
-  mark(edit network, peg(72, 122), "Car park", :car)
-  mark(edit network, peg(140, -3), "Clifftop", :viewpoint)
-  mark(edit network, peg(178, 100), "Campsite", :camp)
+  put_place(edit network, peg(18, 104), "Buses", :bus)
+  put_place(edit network, peg(105, 34), "Waterfall", :waterfall, is_step_free: true)
+  put_place(edit network, peg(32, 68), "Café", :cafe)
+  put_place(edit network, peg(88, 94), "Toilets", :toilets, is_step_free: true)
+  put_place(edit network, peg(72, 122), "Car park", :car)
+  put_place(edit network, peg(140, -3), "Clifftop", :viewpoint)
+  put_place(edit network, peg(178, 100), "Campsite", :camp)
 }
 
-fn mark(edit network: Network, at: Peg, name: Name, symbol: Symbol, is_step_free: Bool = false) {
+fn put_place(
+  edit network: Network,
+  at: Peg,
+  name: Name,
+  symbol: Symbol,
+  is_step_free: Bool = false,
+) {
   node = network.add_node(at)
   _ = network.set_place(node, Place { name, symbol, is_step_free })
 }

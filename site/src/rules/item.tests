@@ -1,4 +1,4 @@
-import ./drawing { draw_path, mark_place }
+import ./drawing { draw_path, make_place }
 import ./geometry { Peg }
 import ./network { Network, Surface }
 import ./routes { routes_to }
@@ -137,6 +137,6 @@ test "a short flight to a place isn't folded into the path that it leaves" {
   var network = three_ways()
   draw_path(edit network, Peg { x: 20, y: 0 }, Peg { x: 20, y: 1 }, :stairs)
   draw_path(edit network, Peg { x: 20, y: 1 }, Peg { x: 20, y: 2 }, :stairs)
-  expect network.neighbors(mark_place(edit network, Peg { x: 20, y: 2 })).size == 1
+  expect network.neighbors(make_place(edit network, Peg { x: 20, y: 2 })).size == 1
   expect network.paths.values().count(surface => surface == :stairs) == 2
 }

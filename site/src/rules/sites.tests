@@ -1,7 +1,7 @@
 // Small sites that the tests share.
 import random
 import ./area { Area, Ground }
-import ./drawing { draw_path, mark_place }
+import ./drawing { draw_path, make_place }
 import ./example { huldufoss }
 import ./geometry { Bearing, Peg, turned }
 import ./line_limit { LineCount, LineLimit }
@@ -345,7 +345,7 @@ pub fn give_range(edit plan: Plan, name: Str, range: SigningRange) {
 }
 
 pub fn add_place(edit network: Network, name: Name, x: Int, y: Int, is_step_free: Bool = false) {
-  node = mark_place(edit network, Peg { x, y })
+  node = make_place(edit network, Peg { x, y })
   _ = network.set_place(node, Place { name, is_step_free })
 }
 

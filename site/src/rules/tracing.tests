@@ -1,5 +1,5 @@
 // Paths that are drawn along others, at any slant.
-import ./drawing { draw_path, mark_place, snap }
+import ./drawing { draw_path, make_place, snap }
 import ./example { huldufoss }
 import ./geometry { Bearing, Peg, Segment, Spot, turned }
 import ./network { Network, Surface }
@@ -60,7 +60,7 @@ test "stairs and paths that are dragged along a path leave one path, and the sta
     var network = Network()
     path = straight_path(edit network, bearing, meters)
     for bench in benches {
-      _ = mark_place(edit network, snap(network, spot_on(path, bench), 2.6))
+      _ = make_place(edit network, snap(network, spot_on(path, bench), 2.6))
     }
 
     for i, (from, to, zoom) in drags {
@@ -86,7 +86,7 @@ test "stairs that run on past the end of a path take in the part that they cover
   for bearing in 0..360 by 7 {
     var network = Network()
     path = straight_path(edit network, bearing, meters)
-    _ = mark_place(edit network, snap(network, spot_on(path, bench), 2.6))
+    _ = make_place(edit network, snap(network, spot_on(path, bench), 2.6))
     (on, off) = (spot_on(path, from), path.at(1.0 + F64(beyond) / path.length()))
     (start, end) = if is_drawn_inward { (off, on) } else { (on, off) }
     flight = drag(edit network, start, end, :stairs, zoom)

@@ -1,6 +1,6 @@
 // The tool in hand and the thing that's selected.
 import ../rules/area { Ground }
-import ../rules/drawing { aimed_sign, draw_path, mark_place }
+import ../rules/drawing { aimed_sign, draw_path, make_place }
 import ../rules/geometry { Peg }
 import ../rules/item { Item }
 import ../rules/network { Surface }
@@ -69,7 +69,7 @@ pub fn extend_path(to: Peg, surface: Surface) {
 
 pub fn add_place(at: Peg) {
   var plan = copy document.current
-  node = mark_place(edit plan.network, at)
+  node = make_place(edit plan.network, at)
   document.commit(plan)
   select(:node(node))
 }

@@ -30,7 +30,7 @@ fn decision_ahead(route: Trip, meters: F64) -> Decision? {
   )
 }
 
-// During a walk, the map marks only the gaps that this walker comes to. Otherwise it marks them
+// During a walk, the map shows only the gaps that this walker comes to. Otherwise it shows them
 // all.
 pub fn shows(gap: Gap) -> Bool { @trip.map(each => gap.is_met_on(each)) else true }
 

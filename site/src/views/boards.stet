@@ -71,7 +71,7 @@ pub view Painted(board: Board, sought: Int? = none) {
     for line in board.lines key line.place {
       place = document.findings.signage.network.places.get(line.place) else continue
       <li class.sought={sought == line.place}>
-        <ArrowMark arrow={line.arrow}/>
+        <ArrowIcon arrow={line.arrow}/>
         <SymbolIcon symbol={place.symbol}/>
         <b>{place.name}</b>
         if place.is_step_free {
@@ -85,7 +85,7 @@ pub view Painted(board: Board, sought: Int? = none) {
   </ul>
 }
 
-view ArrowMark(arrow: Arrow) {
+view ArrowIcon(arrow: Arrow) {
   <svg class="arrow" viewBox="-12 -12 24 24" aria-hidden="true">
     if arrow == :back {
       <path d="M6 8V-3a5 5 0 0 0-10 0V7M-9 2L-4 8L1 2"/>

@@ -1,4 +1,4 @@
-// What's marked on the ground: places, forks, signposts and the gaps between them.
+// What's shown on the ground: places, forks, signposts and the gaps between them.
 import icons { Icon }
 import ../rules/approach { Approach }
 import ../rules/geometry { Segment, Spot }

@@ -12,7 +12,7 @@ fn store(node: NodeId, place: Place) {
   document.change(plan => _ = plan.network.set_place(node, place))
 }
 
-fn unmark(node: NodeId) {
+fn remove_place(node: NodeId) {
   document.change(plan => {
     plan.network.remove_place(node)
     sweep(edit plan.network)
@@ -50,7 +50,7 @@ pub view NodeSettings(node: NodeId) {
     <RangeField node={node} place={place}/>
     faces = document.findings.signage.boards.count(board => board.names(node))
     <p class="muted">"It's named on {faces.with_noun("face", "faces")}."</p>
-    <button on.click={unmark(node)}>"Remove the place, and keep its paths"</button>
+    <button on.click={remove_place(node)}>"Remove the place, and keep its paths"</button>
   } else {
     <button on.click={editor.add_place(document.current.network.nodes[node])}>
       "Make this a place"

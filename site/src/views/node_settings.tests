@@ -11,7 +11,7 @@ fn click_buses(tab: BrowserTab) { click_map(tab, 18, 104) }
 
 fn click_toilets(tab: BrowserTab) { click_map(tab, 88, 94) }
 
-test "a main place is marked on the map, and another then waits for the fork where it lost out" {
+test "a main place has a star on the map, and another then waits for the fork where it lost out" {
   var plan = signed_example()
   plan.signs[3].own_limit = :at_most(1)
   plan.signs[8].own_limit = :at_most(2)
@@ -29,7 +29,7 @@ test "a main place is marked on the map, and another then waits for the fork whe
   expect saved_plan(tab) == plan and tab.count(css(".main-place")) == 0
 }
 
-test "trips that are signed only near the end are counted, marked and told as such" {
+test "trips that are signed only near the end are counted, labeled and told as such" {
   tab = open_plan(signed_example())
   click_toilets(tab)
   expect tab.is_visible("It's named on 11 faces.") and tab.count(css(".near-the-end")) == 0
