@@ -59,64 +59,72 @@ pub view NodeSettings(node: NodeId) {
   <GapsAt fork={node}/>
 }
 
-// Each usable name is saved as it's typed. While the field is blank or has another place's name,
-// the place goes back to the name that it had before the typing began.
-view NameField(node: NodeId, place: Place) {
-  var typed: Text? = none
-  var original: Name = place.name
-  var problem = ""
+// What some typed text is good for: a setting's value, or only a message that says why not.
+type Entry<T> = usable(T) | refused(Text)
 
-  fn rename(text: Str) {
+fn name_from(node: NodeId, text: Str) -> Entry<Name> {
+  name = Name.of(unicode.trim(text)) else return :refused("A place needs a name.")
+  is_taken = (document.current.network.place_named(name) else node) != node
+  if is_taken { :refused("Another place has that name.") } else { :usable(name) }
+}
+
+fn range_from(text: Str) -> Entry<SigningRange?> {
+  if text.is_blank() { return :usable(none) }
+  if text.trim().to_int() is some(meters) and SigningRange.of(meters) is some(range) {
+    return :usable(range)
+  }
+
+  :refused("Give whole meters from {min_range} to {max_range.with_commas()}, or leave it blank.")
+}
+
+// A field whose value is saved as it's typed. While its text is refused, the value goes back to
+// what it was before the typing began.
+helper typing<T: Copy + Owned>(saved: T) {
+  var original = saved
+
+  pub var typed: Text? = none
+  pub var problem = ""
+
+  // Returns the value to save.
+  pub fn enter(text: Str, entry: Entry<T>) -> T {
     if @typed is none {
-      @original = place.name
+      @original = saved
       document.finish_adjusting()
     }
 
     @typed = text
-    name = Name.of(unicode.trim(text))
-    is_taken = (document.current.network.place_named(unicode.trim(text)) else node) != node
-    @problem = if name is none {
-      "A place needs a name."
-    } else if is_taken {
-      "Another place has that name."
-    } else {
-      ""
-    }
+    @problem = if entry is :refused(why) { why } else { "" }
+    if entry is :usable(value) { value } else { @original }
+  }
 
-    kept = if is_taken { @original } else { name else @original }
-    document.adjust(:name(node), plan => _ =
-      plan.network.set_place(node, Place { ..place, name: kept }))
+  pub fn leave() { (@typed, @problem) = (none, "") }
+}
+
+view NameField(node: NodeId, place: Place) {
+  live field = typing(place.name)
+
+  fn rename(text: Str) {
+    name = @field.enter(text, name_from(node, text))
+    document.adjust(:name(node), plan => _ = plan.network.set_place(node, Place { ..place, name }))
   }
 
   <label>
     "Name"
     <input
       maxlength={max_name_length}
-      value={@typed else place.name}
+      value={@field.typed else place.name}
       on.input={rename(value)}
-      on.blur={(@typed, @problem) = (none, "")}
+      on.blur={@field.leave()}
     />
   </label>
-  <small class="danger field-problem" role="alert">{@problem}</small>
+  <small class="danger field-problem" role="alert">{@field.problem}</small>
 }
 
-// As with a name, each usable range is saved as it's typed, and any other text puts the old one
-// back.
 view RangeField(node: NodeId, place: Place) {
-  var typed: Text? = none
-  var original = place.range
-  var is_refused = false
+  live field = typing(place.range)
 
   fn set_range(text: Str) {
-    if @typed is none {
-      @original = place.range
-      document.finish_adjusting()
-    }
-
-    @typed = text
-    entered = if text.trim().to_int() is some(meters) { SigningRange.of(meters) } else { none }
-    @is_refused = entered is none and not text.is_blank()
-    range = if @is_refused { @original } else { entered }
+    range = @field.enter(text, range_from(text))
     document.adjust(:range(node), plan => _ =
       plan.network.set_place(node, Place { ..place, range }))
   }
@@ -128,16 +136,12 @@ view RangeField(node: NodeId, place: Place) {
         aria-label="Sign it within"
         inputmode="numeric"
         placeholder="any distance"
-        value={@typed else (place.range.map(meters => "{meters}") else "")}
+        value={@field.typed else (place.range.map(meters => "{meters}") else "")}
         on.input={set_range(value)}
-        on.blur={(@typed, @is_refused) = (none, false)}
+        on.blur={@field.leave()}
       />
       <span>"m"</span>
     </span>
   </label>
-  <small class="danger field-problem" role="alert">
-    if @is_refused {
-      "Give whole meters from {min_range} to {max_range.with_commas()}, or leave it blank."
-    }
-  </small>
+  <small class="danger field-problem" role="alert">{@field.problem}</small>
 }
