@@ -1,9 +1,10 @@
 import json
 import test_tabs { css, open_tab }
 import ./driving { click_map, drag_map, saved_plan, score, wording }
+import ./rules/edits { with_signs }
 import ./rules/geometry { Peg }
 import ./rules/plan { Plan }
-import ./rules/sites { three_ways, with_signs }
+import ./rules/sites { three_ways }
 
 with test_tabs
 

@@ -1,11 +1,12 @@
 // What's left on the faces once they have limits, and places have ranges.
 import ./cause { left_off }
+import ./edits { give_range, make_main }
 import ./geometry { Peg }
 import ./line_limit { LineCount }
 import ./place { Name, Place }
 import ./plan { Plan, SignId }
 import ./signage { Signage }
-import ./sites { gate_and_two_ways, give_range, make_main, signed_example }
+import ./sites { gate_and_two_ways, signed_example }
 import ./survey { Survey }
 import ./words { approach_name, explain, place_names }
 

@@ -1,11 +1,11 @@
 // Where the signs and the trips go once paths are marked.
+import ./edits { Ends, give_range, link_at, with_marks }
 import ./geometry { Peg }
 import ./place { Place }
 import ./plan { Plan }
 import ./signage { Signage }
 import ./sites {
-  Ends, direct_path, east_leg, gate_path, give_range, link_at, north_leg, signed_example,
-  two_ways_to_falls, west_leg, with_marks,
+  direct_path, east_leg, gate_path, north_leg, signed_example, two_ways_to_falls, west_leg,
 }
 import ./survey { Survey }
 import ./trip { Trip }

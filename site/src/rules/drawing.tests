@@ -1,4 +1,5 @@
-import ./sites { buses, cafe, falls, middle, three_ways, with_signs }
+import ./edits { with_signs }
+import ./sites { buses, cafe, falls, middle, three_ways }
 
 test "a path that starts beside another forks from it" {
   var network = three_ways()

@@ -1,8 +1,10 @@
 import ./area { Area }
+import ./edits { post, with_signs }
 import ./eyes { Certainty, Vector, ways_in }
 import ./geometry { Peg }
 import ./place { Place }
-import ./sites { buses, crowded_site, falls, middle, post, three_ways, with_signs }
+import ./random_sites { crowded_site }
+import ./sites { buses, falls, middle, three_ways }
 
 // For each face, where its readers come from.
 fn readers(plan: Plan) -> List<List<NodeId?>> {

@@ -1,7 +1,8 @@
+import ./edits { post, with_signs }
 import ./eyes { Vector, pointing }
 import ./geometry { Bearing }
 import ./sign { Sign }
-import ./sites { buses, cafe, falls, middle, post, three_ways, with_signs }
+import ./sites { buses, cafe, falls, middle, three_ways }
 import ./trip { all_trips }
 
 const from_buses = Approach { from: buses, at: middle }

@@ -1,8 +1,9 @@
 import ./drawing { draw_path, make_place }
+import ./edits { post, with_signs }
 import ./geometry { Peg }
 import ./network { Network, Surface }
 import ./routes { routes_to }
-import ./sites { buses, cafe, middle, post, three_ways, with_signs }
+import ./sites { buses, cafe, middle, three_ways }
 
 test "the nearer of a sign and a node is picked, and either comes before a path" {
   plan = with_signs(three_ways(), [post(-3, 0, 180)])

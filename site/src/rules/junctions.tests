@@ -1,4 +1,5 @@
-import ./sites { Sketch, buses, cafe, middle, three_ways }
+import ./random_sites { Sketch }
+import ./sites { buses, cafe, middle, three_ways }
 
 test "crossing paths get a fork, and each keeps its surface" {
   var network = three_ways()

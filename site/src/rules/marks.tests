@@ -1,14 +1,13 @@
 // What becomes of a path's mark as the plan is edited and saved.
 import json
 import ./drawing { draw_path }
+import ./edits { Ends, link_at, with_marks }
 import ./geometry { Peg }
 import ./item { Item }
 import ./network { Link, Network, NodeId, Surface }
 import ./plan { Plan, read_plan }
-import ./sites {
-  Ends, direct_path, east_leg, gate_path, link_at, north_leg, partly_marked, two_ways_to_falls,
-  west_leg, with_marks,
-}
+import ./random_sites { partly_marked }
+import ./sites { direct_path, east_leg, gate_path, north_leg, two_ways_to_falls, west_leg }
 
 // Each marked path, as in "0,-40 0,0".
 fn marks(plan: Plan) -> List<Text> {

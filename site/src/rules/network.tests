@@ -1,4 +1,5 @@
-import ./sites { Sketch, buses, cafe, falls, middle, three_ways }
+import ./random_sites { Sketch }
+import ./sites { buses, cafe, falls, middle, three_ways }
 
 test "a fork is where three paths meet, or a place with two" {
   var network = three_ways()

@@ -1,18 +1,17 @@
 // A place with two paths is a fork for those who set out from it, but not for those who pass it.
 import ./approach { Approach }
 import ./area { Area }
+import ./edits { add_place, bend, post, with_signs }
 import ./eyes
 import ./face { all_faces }
 import ./geometry { Bearing, Peg }
 import ./network { Link }
 import ./plan { Plan }
+import ./random_sites { with_benches }
 import ./remedy { close_all_gaps }
 import ./sign { Sign }
 import ./signage { Signage }
-import ./sites {
-  add_place, bend, buses, middle, post, signed_example, stairs_straight_on, three_ways,
-  with_benches, with_signs,
-}
+import ./sites { buses, middle, signed_example, stairs_straight_on, three_ways }
 import ./survey { Survey }
 
 // The lines that are read on the way into a fork, by someone who passes the place before it.

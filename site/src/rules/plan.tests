@@ -1,6 +1,8 @@
+import ./edits { post, with_signs }
 import ./geometry { Peg }
 import ./place { Place }
-import ./sites { Sketch, cafe, corner_peg, post, three_ways, with_signs }
+import ./random_sites { Sketch, corner_peg }
+import ./sites { cafe, three_ways }
 import ./example { huldufoss }
 
 test "a plan that the page saved is read back as it was" {

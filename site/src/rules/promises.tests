@@ -1,14 +1,13 @@
 // The promises are proved. This tries them another way, with a visitor who shares none of the
 // angles or the routes, and shows that they aren't kept just by leaving the signs blank.
+import ./edits { bend, post, with_signs }
 import ./eyes { along }
 import ./geometry { Peg, turned }
 import ./place { Place }
 import ./plan { Plan }
+import ./random_sites { Sketch, crowded_site, partly_marked, shortened, winding_site, with_benches }
 import ./remedy { close_all_gaps }
-import ./sites {
-  Sketch, bend, close_forks, crowded_site, partly_marked, post, shortened, two_forks, winding_site,
-  with_benches, with_signs,
-}
+import ./sites { close_forks, two_forks }
 import ./trip { Decision }
 import ./visitor { Visitor }
 

@@ -1,9 +1,8 @@
 import ./area { Area }
+import ./edits { give_range, post, with_signs }
 import ./example { huldufoss }
-import ./sites {
-  Sketch, buses, crowded_site, falls, give_range, middle, partly_marked, post, shortened,
-  signed_example, three_ways, two_forks, with_signs,
-}
+import ./random_sites { Sketch, crowded_site, partly_marked, shortened }
+import ./sites { buses, falls, middle, signed_example, three_ways, two_forks }
 
 fn remedy_from(from: Int, signs: [Sign]) -> Remedy? {
   plan = with_signs(three_ways(), signs)

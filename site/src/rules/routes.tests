@@ -1,9 +1,8 @@
 import ./geometry { Peg }
 import ./junctions { knit }
 import ./network { Link }
-import ./sites {
-  Sketch, buses, cafe, crowded_site, falls, large_park, middle, partly_marked, three_ways,
-}
+import ./random_sites { Sketch, crowded_site, partly_marked }
+import ./sites { buses, cafe, falls, large_park, middle, three_ways }
 
 test "stairs are a shortcut, unless they're being avoided" {
   var network = three_ways()

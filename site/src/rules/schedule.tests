@@ -1,5 +1,6 @@
+import ./edits { post, with_signs }
 import ./sign { Sign }
-import ./sites { compass_rose, post, three_ways, with_signs }
+import ./sites { compass_rose, three_ways }
 
 fn rows(plan: Plan) -> List<List<Text>> {
   sheet = csv.rows(wording_csv(plan, Signage(plan)), ',')

@@ -3,13 +3,15 @@
 import ./approach { Approach }
 import ./board { Board, Line }
 import ./cause { left_off }
+import ./edits { with_signs }
 import ./eyes { exits }
 import ./network { NodeId }
 import ./place { Place }
 import ./plan { Plan }
+import ./random_sites { crowded_site, partly_marked, shortened }
 import ./remedy { close_all_gaps }
 import ./signage { Signage }
-import ./sites { crowded_site, large_park, partly_marked, shortened, with_signs }
+import ./sites { large_park }
 import ./survey { Survey }
 import ./trip { Verdict }
 

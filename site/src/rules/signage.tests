@@ -1,11 +1,12 @@
 import ./drawing { draw_path }
+import ./edits { bend, post, with_signs }
 import ./geometry { Peg, turned }
 import ./network { Link }
 import ./place { Place }
 import ./sign { Sign }
 import ./sites {
-  bend, buses, cafe, cave, close_forks, falls, far_fork, middle, near_fork, post,
-  stairs_at_the_fork, three_ways, two_forks, with_signs,
+  buses, cafe, cave, close_forks, falls, far_fork, middle, near_fork, stairs_at_the_fork,
+  three_ways, two_forks,
 }
 
 fn words(network: Network, signs: [Sign]) -> List<Text> {

@@ -2,8 +2,8 @@
 import ./approach { Approach }
 import ./eyes { exits }
 import ./network { NodeId }
+import ./random_sites { crowded_site, winding_site, with_benches }
 import ./remedy { close_all_gaps }
-import ./sites { crowded_site, winding_site, with_benches }
 import ./visitor { Visitor }
 
 // Each way into a fork on a trip, and whether everyone reads an arrow that was meant for it.

@@ -1,8 +1,9 @@
+import ./edits { post, with_signs }
 import ./geometry { Peg }
 import ./network { Network }
 import ./place { Place }
 import ./sign { Sign }
-import ./sites { buses, cafe, middle, post, top, two_forks, upper_fork, with_signs }
+import ./sites { buses, cafe, middle, top, two_forks, upper_fork }
 
 fn trip_on(network: Network, signs: [Sign], from: NodeId, to: NodeId) -> Trip {
   trips = all_trips(Signage(with_signs(network, signs)))

@@ -1,6 +1,7 @@
 import test_tabs { BrowserTab, css, open_tab }
 import ../driving { downloaded_rows, open_plan, wording }
-import ../rules/sites { compass_rose, post }
+import ../rules/edits { post }
+import ../rules/sites { compass_rose }
 
 with test_tabs
 

@@ -1,9 +1,10 @@
 import test_tabs { css, open_tab }
 import ../driving { faults, open_plan, score, wording }
 import ../rules/drawing { draw_path }
+import ../rules/edits { add_place, post, with_signs }
 import ../rules/geometry { Peg }
 import ../rules/network { Network }
-import ../rules/sites { add_place, close_forks, post, stairs_at_the_fork, with_signs }
+import ../rules/sites { close_forks, stairs_at_the_fork }
 
 with test_tabs
 

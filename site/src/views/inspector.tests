@@ -3,10 +3,9 @@ import ../driving {
   click_map, drag_map, faults, on_screen, open_plan, saved_plan, score, warnings, wording,
 }
 import ../rules/drawing { dragged_area }
+import ../rules/edits { post, with_marks, with_signs }
 import ../rules/geometry { Peg }
-import ../rules/sites {
-  cafe, direct_path, post, signed_example, three_ways, two_ways_to_falls, with_marks, with_signs,
-}
+import ../rules/sites { cafe, direct_path, signed_example, three_ways, two_ways_to_falls }
 
 with test_tabs
 

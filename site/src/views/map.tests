@@ -4,12 +4,11 @@ import ../driving {
   begin_drag, click_map, drag_map, faults, on_screen, open_plan, point, saved_plan, score, warnings,
 }
 import ../rules/drawing { dragged_area, draw_path }
+import ../rules/edits { add_place, post, with_signs }
 import ../rules/geometry { Peg }
 import ../rules/network { Link, Network }
 import ../rules/plan { Plan }
-import ../rules/sites {
-  add_place, cafe, large_park, middle, post, signed_example, three_ways, with_signs,
-}
+import ../rules/sites { cafe, large_park, middle, signed_example, three_ways }
 import ../state/editor { Tool }
 
 with test_tabs

@@ -1,7 +1,8 @@
 import test_tabs { BrowserTab, css }
 import ../driving { click_map, open_plan, saved_plan, score }
+import ../rules/edits { with_signs }
 import ../rules/plan { Plan }
-import ../rules/sites { cafe, signed_example, three_ways, with_signs }
+import ../rules/sites { cafe, signed_example, three_ways }
 
 with test_tabs
 

@@ -1,9 +1,9 @@
 import test_tabs { css, open_tab, wait }
 import ../driving { open_plan, warnings }
 import ../rules/drawing { draw_path }
+import ../rules/edits { add_place, post, with_signs }
 import ../rules/geometry { Peg }
 import ../rules/network { Network }
-import ../rules/sites { add_place, post, with_signs }
 
 with test_tabs
 

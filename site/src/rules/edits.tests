@@ -1,0 +1,56 @@
+// Ways for a test to change a site.
+import ./drawing { make_place }
+import ./geometry { Bearing, Peg }
+import ./network { Link, Network, NodeId }
+import ./place { Name, Place, SigningRange }
+import ./plan { Plan }
+import ./sign { Sign }
+
+// The pegs at the two ends of a path.
+pub type Ends = (Peg, Peg)
+
+pub fn link_at(network: Network, ends: Ends) -> Link {
+  [a, b] = [ends.0, ends.1].filter_map(peg => network.node_at(peg)) else panic("they're nodes")
+  if network.surface(a, b) is none { panic("they're joined") }
+  Link(a, b)
+}
+
+pub fn with_marks(take plan: Plan, paths: [Ends]) -> Plan {
+  for ends in paths {
+    link = link_at(plan.network, ends)
+    plan.network.set_marked(link, true)
+  }
+
+  plan
+}
+
+pub fn post(x: Int, y: Int, facing: Bearing) -> Sign { Sign { at: Peg { x, y }, facing } }
+
+pub fn with_signs(network: Network, signs: [Sign]) -> Plan {
+  var plan = Plan { network }
+  for sign in signs { _ = plan.add_sign(sign) }
+  plan
+}
+
+pub fn make_main(edit plan: Plan, name: Str) {
+  node = plan.network.place_named(name) else panic("it's a place")
+  _ = plan.network.set_place(node, Place { ..plan.network.places[node], is_main: true })
+}
+
+pub fn give_range(edit plan: Plan, name: Str, range: SigningRange) {
+  node = plan.network.place_named(name) else panic("it's a place")
+  _ = plan.network.set_place(node, Place { ..plan.network.places[node], range })
+}
+
+pub fn add_place(edit network: Network, name: Name, x: Int, y: Int, is_step_free: Bool = false) {
+  node = make_place(edit network, Peg { x, y })
+  _ = network.set_place(node, Place { name, is_step_free })
+}
+
+// Makes the path between two nodes go by way of a peg.
+pub fn bend(edit network: Network, a: NodeId, b: NodeId, peg: Peg) {
+  surface = network.surface(a, b) else panic("they're joined")
+  corner = network.add_node(peg)
+  network.remove_path(Link(a, b))
+  for end in [a, b] { network.join(end, corner, surface) }
+}
