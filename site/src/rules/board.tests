@@ -1,6 +1,6 @@
 // What's left on the faces once they have limits, and places have ranges.
 import ./cause { left_off }
-import ./edits { give_range, make_main }
+import ./edits { give_range, make_main, node_named }
 import ./geometry { Peg }
 import ./line_limit { LineCount }
 import ./place { Name, Place }
@@ -25,14 +25,14 @@ fn no_room_for(plan: Plan, sign: SignId) -> List<Text> {
 }
 
 fn signs_naming(plan: Plan, name: Str) -> List<SignId> {
-  place = plan.network.place_named(name) else panic("it's a place")
+  place = node_named(plan.network, name)
   Signage(plan).boards.filter(board => board.names(place)).map(board => board.face.sign)
 }
 
 fn good_trips(plan: Plan) -> Int { Survey(plan).trips.count(trip => trip.is_signed()) }
 
 fn gaps_for(plan: Plan, name: Str) -> List<Text> {
-  place = plan.network.place_named(name) else panic("it's a place")
+  place = node_named(plan.network, name)
   Survey(plan).gaps.filter(gap => gap.places.has(place)).map(gap => {
     "{approach_name(plan.network, gap.approach)} ({gap.trips}): {explain(plan.network, gap.fault)}"
   })
@@ -125,7 +125,7 @@ test "the meters that a line shows decide, and not the exact distance" {
 }
 
 fn sides_naming(plan: Plan, name: Str) -> List<Text> {
-  place = plan.network.place_named(name) else panic("it's a place")
+  place = node_named(plan.network, name)
   boards = Signage(plan).boards.filter(board => board.names(place))
   boards.map(board => "{board.face.sign} {board.face.side.name}")
 }

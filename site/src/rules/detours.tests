@@ -1,5 +1,5 @@
 // Where the signs and the trips go once paths are marked.
-import ./edits { Ends, give_range, link_at, with_marks }
+import ./edits { Ends, give_range, link_at, node_named, with_marks }
 import ./geometry { Peg }
 import ./place { Place }
 import ./plan { Plan }
@@ -27,7 +27,7 @@ fn trips_along(plan: Plan, path: Ends) -> Int {
 }
 
 fn trip_to_falls(plan: Plan) -> Trip {
-  falls = plan.network.place_named("Falls") else panic("it's a place")
+  falls = node_named(plan.network, "Falls")
   Survey(plan).trips.first_where(trip => trip.to == falls) else panic("every trip is walked")
 }
 

@@ -1,4 +1,4 @@
-// Ways for a test to change a site.
+// Ways for a test to find its way about a site, and to change it.
 import ./drawing { make_place }
 import ./geometry { Bearing, Peg }
 import ./network { Link, Network, NodeId }
@@ -6,11 +6,19 @@ import ./place { Name, Place, SigningRange }
 import ./plan { Plan }
 import ./sign { Sign }
 
+pub fn node_named(network: Network, name: Str) -> NodeId {
+  network.place_named(name) else panic("it's a place")
+}
+
+pub fn node_on(network: Network, x: Int, y: Int) -> NodeId {
+  network.node_at(Peg { x, y }) else panic("there's a node on that peg")
+}
+
 // The pegs at the two ends of a path.
 pub type Ends = (Peg, Peg)
 
 pub fn link_at(network: Network, ends: Ends) -> Link {
-  [a, b] = [ends.0, ends.1].filter_map(peg => network.node_at(peg)) else panic("they're nodes")
+  (a, b) = (node_on(network, ends.0.x, ends.0.y), node_on(network, ends.1.x, ends.1.y))
   if network.surface(a, b) is none { panic("they're joined") }
   Link(a, b)
 }
@@ -33,18 +41,27 @@ pub fn with_signs(network: Network, signs: [Sign]) -> Plan {
 }
 
 pub fn make_main(edit plan: Plan, name: Str) {
-  node = plan.network.place_named(name) else panic("it's a place")
+  node = node_named(plan.network, name)
   _ = plan.network.set_place(node, Place { ..plan.network.places[node], is_main: true })
 }
 
 pub fn give_range(edit plan: Plan, name: Str, range: SigningRange) {
-  node = plan.network.place_named(name) else panic("it's a place")
+  node = node_named(plan.network, name)
   _ = plan.network.set_place(node, Place { ..plan.network.places[node], range })
 }
 
 pub fn add_place(edit network: Network, name: Name, x: Int, y: Int, is_step_free: Bool = false) {
   node = make_place(edit network, Peg { x, y })
   _ = network.set_place(node, Place { name, is_step_free })
+}
+
+// Adds a straight path from a node to each of some new places.
+pub fn add_arms(edit network: Network, from: NodeId, arms: [(Name, Int, Int)]) {
+  for (name, x, y) in arms {
+    end = network.add_node(Peg { x, y })
+    network.join(from, end, :level)
+    _ = network.set_place(end, Place { name })
+  }
 }
 
 // Makes the path between two nodes go by way of a peg.

@@ -1,5 +1,5 @@
 import ./drawing { draw_path, make_place }
-import ./edits { post, with_signs }
+import ./edits { node_on, post, with_signs }
 import ./geometry { Peg }
 import ./network { Network, Surface }
 import ./routes { routes_to }
@@ -37,7 +37,7 @@ fn with_flight(meters: Int) -> Plan {
 
 test "a flight of 3 m that's shortened by a meter is still stairs" {
   var plan = with_flight(3)
-  top = plan.network.node_at(Peg { x: 23, y: 0 }) else panic("it was drawn")
+  top = node_on(plan.network, 23, 0)
   Item.node(top).shift(edit plan, -1, 0)
   expect plan.network == with_flight(2).network
 }
@@ -69,8 +69,7 @@ test "an end that's dropped within 2 m of a point joins the nearest" (
   square = plan.network.nodes.values().map(peg => (peg.x - x).pow(2) + (peg.y - y).pow(2)).min()
   if (square else 0) > 4 { return }
   draw_path(edit plan.network, Peg { x: 30, y: 0 }, Peg { x: 15, y: 0 }, :level)
-  [far, end] = [30, 15].filter_map(east => plan.network.node_at(Peg { x: east, y: 0 }))
-    else panic("they were drawn")
+  (far, end) = (node_on(plan.network, 30, 0), node_on(plan.network, 15, 0))
   Item.node(end).shift(edit plan, x - 15, y)
   [joined] =
     plan.network.neighbors(far).map(node => plan.network.nodes[node]) else panic("one path")
@@ -85,7 +84,7 @@ test "an end or a bend that's dropped on the edge of a path joins it" {
       draw_path(edit plan.network, Peg { x: 20, y: 25 }, Peg { x: 40, y: 40 }, :level)
     }
 
-    node = plan.network.node_at(Peg { x: 20, y: 25 }) else panic("it was drawn")
+    node = node_on(plan.network, 20, 25)
     Item.node(node).shift(edit plan, -18, 0)
     expect plan.network.nodes[node] == Peg { x: 0, y: 25 }
     expect plan.network.neighbors(node).has(buses) and plan.network.neighbors(node).has(middle)

@@ -1,7 +1,7 @@
 // A place with two paths is a fork for those who set out from it, but not for those who pass it.
 import ./approach { Approach }
 import ./area { Area }
-import ./edits { add_place, bend, post, with_signs }
+import ./edits { add_place, bend, node_on, post, with_signs }
 import ./eyes
 import ./face { all_faces }
 import ./geometry { Bearing, Peg }
@@ -16,7 +16,7 @@ import ./survey { Survey }
 
 // The lines that are read on the way into a fork, by someone who passes the place before it.
 fn read_by_passers(plan: Plan, place: Peg, fork: Peg) -> List<Text> {
-  [from, at] = [place, fork].filter_map(peg => plan.network.node_at(peg)) else panic("two nodes")
+  (from, at) = (node_on(plan.network, place.x, place.y), node_on(plan.network, fork.x, fork.y))
   var bare = copy plan
   bare.network.remove_place(from)
   signage = Signage(plan)
@@ -74,7 +74,7 @@ test "a face is read on the way into a fork just as if the places that are passe
   for (x, stride, has_stairs) in legs {
     y += stride
     bend(edit network, last, buses, Peg { x, y })
-    next = network.node_at(Peg { x, y }) else panic("it's the bend")
+    next = node_on(network, x, y)
     if has_stairs { network.join(last, next, :stairs) }
     last = next
   }

@@ -4,7 +4,7 @@ import ./area { Area, Ground }
 import ./edits { bend }
 import ./geometry { Peg, turned }
 import ./line_limit { LineCount, LineLimit }
-import ./network { Network, Surface }
+import ./network { Network, NodeId, Surface }
 import ./place { Place, SigningRange }
 import ./plan { Plan }
 import ./sign { Sign }
@@ -118,13 +118,14 @@ pub fn partly_marked(take plan: Plan, seed: u32) -> Plan {
 
 fn crooked_grid(edit rng: random.Rng) -> Network {
   spacing = [7, 12, 24][rng.below(3)]
-  var network = Network()
+  var network = Network(), nodes = List<NodeId>()
   for i in 0..12 {
     on_grid = Peg { x: i % 4 * spacing, y: i / 4 * spacing }
     node = network.add_node(scattered(edit rng, on_grid, spacing / 3))
-    for (other, is_beside) in [(node - 1, i % 4 > 0), (node - 4, i >= 4)] {
+    nodes.push(node)
+    for (other, is_beside) in [(i - 1, i % 4 > 0), (i - 4, i >= 4)] {
       surface: Surface = if rng.chance(0.2) { :stairs } else { :level }
-      if is_beside and rng.chance(0.8) { network.join(node, other, surface) }
+      if is_beside and rng.chance(0.8) { network.join(node, nodes[other], surface) }
     }
 
     place = Place { name: "Place {node}", is_step_free: rng.chance(0.5) }

@@ -1,12 +1,11 @@
 import ./drawing { draw_path }
-import ./edits { bend, post, with_signs }
+import ./edits { add_arms, bend, node_named, node_on, post, with_signs }
 import ./geometry { Peg, turned }
 import ./network { Link }
 import ./place { Place }
 import ./sign { Sign }
 import ./sites {
-  buses, cafe, cave, close_forks, falls, far_fork, middle, near_fork, stairs_at_the_fork,
-  three_ways, two_forks,
+  buses, cafe, close_forks, falls, middle, stairs_at_the_fork, three_ways, two_forks,
 }
 
 fn words(network: Network, signs: [Sign]) -> List<Text> {
@@ -40,6 +39,10 @@ test "a place is left off until every later fork on the way is signed" {
     == ["↑ Pool, ↑ Top, → Café", "← Top, → Pool"]
 }
 
+const near_fork = node_on(close_forks(), 0, 0)
+const far_fork = node_on(close_forks(), 0, -8)
+const cave = node_named(close_forks(), "Cave")
+
 // The sign serves the far fork, but it's read from 9 m before the near one.
 test "an arrow is left off if it would mislead at an earlier fork" {
   expect words(close_forks(), [post(3, -5, 180)]) == ["↑ Falls"]
@@ -62,7 +65,8 @@ test "an arrow that's right at the earlier fork too stays only if it leaves no g
   network.remove_path(Link(near_fork, cave))
   corner = network.add_node(Peg { x: -25, y: 0 })
   network.join(near_fork, corner, :level)
-  network.join(corner, buses, :level)
+  bus_stop = node_named(network, "Buses")
+  network.join(corner, bus_stop, :level)
   expect words(network, [post(3, -5, 180)]) == ["↑ Falls, ← Buses"]
 
   // Now whoever turns left early comes to an unsigned fork.
@@ -86,13 +90,9 @@ test "an arrow stays if the later fork is its place, or it's right there too" {
   expect words(network, [post(0, -4, 180)]) == ["↑ Kiosk"]
 
   // The way to the pool goes straight on at both forks, and then turns at a third.
-  network.remove_place(falls)
-  for (name, x) in [("Top", -30), ("Pool", 20)] {
-    node = network.add_node(Peg { x, y: -50 })
-    network.join(falls, node, :level)
-    _ = network.set_place(node, Place { name })
-  }
-
+  third_fork = node_named(network, "Falls")
+  network.remove_place(third_fork)
+  add_arms(edit network, third_fork, [("Top", -30, -50), ("Pool", 20, -50)])
   signs = [post(0, -4, 180), post(3, -15, 180), post(0, -53, 180)]
   expect words(network, signs)[0] == "↑ Kiosk, ↑ Pool, ↑ Top"
 }
@@ -138,7 +138,7 @@ test "a sign at the foot of a flight of 1 m leaves a step-free place off" {
   draw_path(edit network, Peg { x: 0, y: 6 }, Peg { x: 0, y: 5 }, :stairs)
   expect words(network, [post(-2, 6, 180)]) == [""]
   expect words(network, [post(-2, 5, 180)]) == ["→ Café"]
-  top = network.node_at(Peg { x: 0, y: 5 }) else panic("it was drawn")
+  top = node_on(network, 0, 5)
   network.move_node(top, Peg { x: 0, y: 4 })
   expect words(network, [post(-2, 5, 180)]) == [""]
 }

@@ -1,18 +1,13 @@
 // The hand-drawn sites that the tests share.
 import ./drawing { draw_path }
-import ./edits { Ends, add_place, post, with_signs }
+import ./edits { Ends, add_arms, add_place, node_named, node_on, post, with_signs }
 import ./example { huldufoss }
 import ./geometry { Peg }
-import ./network { Network }
+import ./network { Network, NodeId }
 import ./place { Place }
 import ./plan { Plan }
 import ./remedy { close_all_gaps }
 import ./sign { Sign }
-
-pub const middle = 1
-pub const buses = 2
-pub const falls = 3
-pub const cafe = 4
 
 //   Falls
 //     |
@@ -21,18 +16,19 @@ pub const cafe = 4
 //   Buses
 pub fn three_ways() -> Network {
   var network = Network()
-  _ = network.add_node(Peg { x: 0, y: 0 })
-  for (name, x, y) in [("Buses", 0, 40), ("Falls", 0, -40), ("Café", 40, 0)] {
-    node = network.add_node(Peg { x, y })
-    network.join(middle, node, :level)
-    _ = network.set_place(node, Place { name })
-  }
-
+  fork = network.add_node(Peg { x: 0, y: 0 })
+  add_arms(edit network, fork, [("Buses", 0, 40), ("Falls", 0, -40), ("Café", 40, 0)])
   network
 }
 
-// The café is step-free, and the way from the buses has a flight of stairs from 6 m to 2 m before
-// the fork.
+// These are the nodes of `three_ways` alone. In another site, use `node_named` or `node_on`.
+pub const middle = node_on(three_ways(), 0, 0)
+pub const buses = node_named(three_ways(), "Buses")
+pub const falls = node_named(three_ways(), "Falls")
+pub const cafe = node_named(three_ways(), "Café")
+
+// This is `three_ways`, but the café is step-free, and the way from the buses has a flight of
+// stairs from 6 m to 2 m before the fork.
 pub fn stairs_at_the_fork() -> Network {
   var network = three_ways()
   _ = network.set_place(cafe, Place { name: "Café", is_step_free: true })
@@ -40,24 +36,18 @@ pub fn stairs_at_the_fork() -> Network {
   network
 }
 
-pub const upper_fork = falls
-pub const top = 5
-pub const pool = 6
-
-//   Top -- upper_fork -- Pool
-//              |
-//            middle -- Café
-//              |
-//            Buses
+//   Top -- upper -- Pool
+//            |
+//          lower -- Café      The forks are 40 m apart.
+//            |
+//          Buses
 pub fn two_forks() -> Network {
-  var network = three_ways()
-  network.remove_place(falls)
-  for (name, x) in [("Top", -30), ("Pool", 20)] {
-    node = network.add_node(Peg { x, y: -40 })
-    network.join(upper_fork, node, :level)
-    _ = network.set_place(node, Place { name })
-  }
-
+  var network = Network()
+  lower = network.add_node(Peg { x: 0, y: 0 })
+  upper = network.add_node(Peg { x: 0, y: -40 })
+  network.join(lower, upper, :level)
+  add_arms(edit network, lower, [("Buses", 0, 40), ("Café", 40, 0)])
+  add_arms(edit network, upper, [("Top", -30, -40), ("Pool", 20, -40)])
   network
 }
 
@@ -67,58 +57,45 @@ pub fn compass_rose(sign: Sign) -> Plan {
   var network = Network()
   kiosk = network.add_node(Peg { x: 0, y: 0 })
   _ = network.set_place(kiosk, Place { name: "Kiosk" })
-  for (name, x, y) in [
+  add_arms(edit network, kiosk, [
     ("N", 0, -40), ("NE", 30, -30), ("E", 40, 0), ("SE", 30, 30),
     ("S", 0, 40), ("SW", -30, 30), ("W", -40, 0), ("NW", -30, -30),
-  ] {
-    node = network.add_node(Peg { x, y })
-    network.join(kiosk, node, :level)
-    _ = network.set_place(node, Place { name })
-  }
+  ])
 
   with_signs(network, [Sign { ..sign, letter_mm: 20 }])
 }
 
 // Six paths cross six others, 40 m apart, and twelve of their junctions are places.
 pub fn large_park() -> Network {
-  var network = Network()
+  var network = Network(), nodes = List<NodeId>()
   for i in 0..36 {
     node = network.add_node(Peg { x: i % 6 * 40, y: i / 6 * 40 })
-    if i % 6 > 0 { network.join(node, node - 1, :level) }
-    if i >= 6 { network.join(node, node - 6, :level) }
+    nodes.push(node)
+    if i % 6 > 0 { network.join(node, nodes[i - 1], :level) }
+    if i >= 6 { network.join(node, nodes[i - 6], :level) }
     if i % 3 == 0 { _ = network.set_place(node, Place { name: "Place {node}" }) }
   }
 
   network
 }
 
-pub const near_fork = 1
-pub const gate = 4
-pub const far_fork = 5
-pub const cave = 6
-
 //          Falls
 //            |
-//   Buses -- far_fork      The forks are 8 m apart, and the buses are step-free.
+//   Buses -- far      The forks are 8 m apart, and the buses are step-free.
 //            |
-//    Cave == near_fork     The way to the cave is stairs.
+//    Cave == near     The way to the cave is stairs.
 //            |
 //           Gate
 pub fn close_forks() -> Network {
   var network = Network()
-  for (x, y) in [(0, 0), (-30, -8), (0, -50), (0, 40), (0, -8), (-30, 0)] {
-    _ = network.add_node(Peg { x, y })
-  }
-
-  for (a, b) in [(gate, near_fork), (near_fork, far_fork), (far_fork, falls), (far_fork, buses)] {
-    network.join(a, b, :level)
-  }
-
-  network.join(near_fork, cave, :stairs)
-  for (node, name) in [(buses, "Buses"), (falls, "Falls"), (gate, "Gate"), (cave, "Cave")] {
-    _ = network.set_place(node, Place { name, is_step_free: node == buses })
-  }
-
+  near = network.add_node(Peg { x: 0, y: 0 })
+  far = network.add_node(Peg { x: 0, y: -8 })
+  network.join(near, far, :level)
+  add_arms(edit network, far, [("Buses", -30, -8), ("Falls", 0, -50)])
+  add_arms(edit network, near, [("Gate", 0, 40), ("Cave", -30, 0)])
+  (bus_stop, cave) = (node_named(network, "Buses"), node_named(network, "Cave"))
+  network.join(near, cave, :stairs)
+  _ = network.set_place(bus_stop, Place { name: "Buses", is_step_free: true })
   network
 }
 
@@ -128,12 +105,7 @@ pub fn close_forks() -> Network {
 pub fn gate_and_two_ways() -> Plan {
   var network = Network()
   fork = network.add_node(Peg { x: 0, y: 0 })
-  for (name, x, y) in [("Gate", 0, 40), ("West", -30, 0), ("East", 30, 0)] {
-    node = network.add_node(Peg { x, y })
-    network.join(fork, node, :level)
-    _ = network.set_place(node, Place { name })
-  }
-
+  add_arms(edit network, fork, [("Gate", 0, 40), ("West", -30, 0), ("East", 30, 0)])
   with_signs(network, [post(0, -4, 180)])
 }
 
@@ -148,11 +120,8 @@ pub fn two_ways_to_falls() -> Plan {
     draw_path(edit network, from, to, :level)
   }
 
-  for (name, peg) in [("Gate", gate_path.0), ("Falls", direct_path.1)] {
-    node = network.add_node(peg)
-    _ = network.set_place(node, Place { name })
-  }
-
+  add_place(edit network, "Gate", 0, 40)
+  add_place(edit network, "Falls", 0, -40)
   with_signs(network, [post(-2, -4, 180)])
 }
 

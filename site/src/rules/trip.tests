@@ -1,9 +1,15 @@
-import ./edits { post, with_signs }
+import ./edits { node_named, node_on, post, with_signs }
 import ./geometry { Peg }
 import ./network { Network }
 import ./place { Place }
 import ./sign { Sign }
-import ./sites { buses, cafe, middle, top, two_forks, upper_fork }
+import ./sites { two_forks }
+
+const lower_fork = node_on(two_forks(), 0, 0)
+const upper_fork = node_on(two_forks(), 0, -40)
+const buses = node_named(two_forks(), "Buses")
+const cafe = node_named(two_forks(), "Café")
+const top = node_named(two_forks(), "Top")
 
 fn trip_on(network: Network, signs: [Sign], from: NodeId, to: NodeId) -> Trip {
   trips = all_trips(Signage(with_signs(network, signs)))
@@ -14,7 +20,7 @@ fn verdicts(trip: Trip) -> List<Verdict> { trip.decisions.map(decision => decisi
 
 test "a trip is signed once each of its forks is" {
   unfinished = trip_on(two_forks(), [post(-3, 0, 180)], buses, top)
-  expect unfinished.nodes == [buses, middle, upper_fork, top] and unfinished.meters == 110.0
+  expect unfinished.nodes == [buses, lower_fork, upper_fork, top] and unfinished.meters == 110.0
   expect verdicts(unfinished) == [:left_off(:held(upper_fork)), :nothing_to_read]
     and unfinished.guesses() == 2
   finished = trip_on(two_forks(), [post(-3, 0, 180), post(0, -43, 180)], buses, top)
@@ -30,7 +36,7 @@ test "leaving a place that has two paths is a decision" {
 
 test "forks below the only stairs are still checked on the way to a step-free place" {
   var network = two_forks()
-  network.join(middle, upper_fork, :stairs)
+  network.join(lower_fork, upper_fork, :stairs)
   _ = network.set_place(buses, Place { name: "Buses", is_step_free: true })
   trip = trip_on(network, [post(3, -40, 270), post(-3, 0, 0)], top, buses)
   expect trip.lacks_step_free_way
@@ -51,7 +57,7 @@ test "the forks in range are judged, wherever the trip began" {
 
 test "a fork with no step-free way is out of a step-free place's range, however near" {
   var network = two_forks()
-  network.join(middle, upper_fork, :stairs)
+  network.join(lower_fork, upper_fork, :stairs)
   _ = network.set_place(buses, Place { name: "Buses", is_step_free: true, range: 2000 })
   trip = trip_on(network, [post(3, -40, 270), post(-3, 0, 0)], top, buses)
   expect trip.lacks_step_free_way and verdicts(trip) == [:out_of_range, :signed(1, :ahead)]
