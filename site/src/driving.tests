@@ -1,7 +1,9 @@
 // Steps and questions that the page tests share.
 import json
 import test_tabs { BrowserTab, css, open_blank_tab, wait }
+import ./rules/edits { post, with_signs }
 import ./rules/plan { Plan }
+import ./rules/sites { three_ways }
 
 pub fn score(tab: BrowserTab) -> Text { tab.texts(css(".score strong")).join("") }
 
@@ -23,6 +25,9 @@ pub fn open_plan(plan: Plan) -> BrowserTab {
   wait(100ms)
   tab
 }
+
+// Its one sign serves the two trips from the buses.
+pub fn open_small_site() -> BrowserTab { open_plan(with_signs(three_ways(), [post(-4, 0, 180)])) }
 
 pub fn saved_plan(tab: BrowserTab) -> Plan { json.decode<Plan>(tab.stored(:local, "plan") else "") }
 

@@ -1,4 +1,5 @@
 // What's left on the faces once they have limits, and places have ranges.
+import ./answers { good_trips, lines_on }
 import ./cause { left_off }
 import ./edits { give_range, make_main, node_named }
 import ./geometry { Peg }
@@ -12,8 +13,9 @@ import ./words { approach_name, explain, place_names }
 
 // The places on each face of a sign, as they're painted.
 fn names(plan: Plan, sign: SignId) -> List<Text> {
-  boards = Signage(plan).boards.filter(board => board.face.sign == sign)
-  boards.map(board => place_names(plan.network, board.lines.map(line => line.place)))
+  signage = Signage(plan)
+  boards = signage.boards.filter(board => board.face.sign == sign)
+  boards.map(board => lines_on(signage, board, :name_only).join(", "))
 }
 
 fn no_room_for(plan: Plan, sign: SignId) -> List<Text> {
@@ -28,8 +30,6 @@ fn signs_naming(plan: Plan, name: Str) -> List<SignId> {
   place = node_named(plan.network, name)
   Signage(plan).boards.filter(board => board.names(place)).map(board => board.face.sign)
 }
-
-fn good_trips(plan: Plan) -> Int { Survey(plan).trips.count(trip => trip.is_signed()) }
 
 fn gaps_for(plan: Plan, name: Str) -> List<Text> {
   place = node_named(plan.network, name)

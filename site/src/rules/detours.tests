@@ -1,11 +1,13 @@
 // Where the signs and the trips go once paths are marked.
+import ./answers { good_trips, lines_on }
 import ./edits { Ends, give_range, link_at, node_named, with_marks }
 import ./geometry { Peg }
 import ./place { Place }
 import ./plan { Plan }
 import ./signage { Signage }
 import ./sites {
-  direct_path, east_leg, gate_path, north_leg, signed_example, two_ways_to_falls, west_leg,
+  direct_path, east_leg, gate_path, marked_site, north_leg, signed_example, two_ways_to_falls,
+  west_leg,
 }
 import ./survey { Survey }
 import ./trip { Trip }
@@ -14,13 +16,10 @@ import ./words { approach_name, place_names }
 // Every line on every face, such as "1 right: Falls 100 m".
 fn wording(plan: Plan) -> List<Text> {
   signage = Signage(plan)
-  signage.boards.flat_map(board => board.lines.map(line => {
-    name = plan.network.places[line.place].name
-    "{board.face.sign} {line.arrow.label}: {name} {signage.meters(board, line)} m"
-  }))
+  signage.boards.flat_map(board => {
+    lines_on(signage, board, :in_full).map(line => "{board.face.sign} {line}")
+  })
 }
-
-fn good_trips(plan: Plan) -> Int { Survey(plan).trips.count(trip => trip.is_signed()) }
 
 fn trips_along(plan: Plan, path: Ends) -> Int {
   Survey(plan).trips_along(link_at(plan.network, path))
@@ -36,8 +35,6 @@ fn gaps(plan: Plan) -> List<Text> {
     "{approach_name(plan.network, gap.approach)}: {place_names(plan.network, gap.places)}"
   })
 }
-
-fn marked_site(paths: [Ends]) -> Plan { with_marks(two_ways_to_falls(), paths) }
 
 test "marking the example's stairs sends one trip round, and changes one line" {
   stairs = (Peg { x: 56, y: 42 }, Peg { x: 74, y: 36 })

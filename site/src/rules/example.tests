@@ -1,3 +1,4 @@
+import ./answers { good_trips }
 import ./remedy { close_all_gaps }
 import ./survey { Survey }
 import ./words { approach_name, explain }
@@ -19,5 +20,5 @@ test "the example's gaps are all on the way back to the buses" {
 test "the example can be signed in full" {
   var plan = huldufoss()
   close_all_gaps(edit plan)
-  expect Survey(plan).trips.count(trip => trip.is_signed()) == 7 * 6
+  expect good_trips(plan) == 7 * 6
 }

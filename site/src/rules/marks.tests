@@ -7,7 +7,9 @@ import ./item { Item }
 import ./network { Link, Network, NodeId, Surface }
 import ./plan { Plan, read_plan }
 import ./random_sites { partly_marked }
-import ./sites { direct_path, east_leg, gate_path, north_leg, two_ways_to_falls, west_leg }
+import ./sites {
+  direct_path, east_leg, gate_path, marked_site, north_leg, two_ways_to_falls, west_leg,
+}
 
 // Each marked path, as in "0,-40 0,0".
 fn marks(plan: Plan) -> List<Text> {
@@ -18,8 +20,6 @@ fn marks(plan: Plan) -> List<Text> {
     })
     .sorted()
 }
-
-fn marked_site(paths: [Ends]) -> Plan { with_marks(two_ways_to_falls(), paths) }
 
 fn drag(edit plan: Plan, from: Peg, to: Peg) {
   node = plan.network.node_at(from) else panic("it's a node")

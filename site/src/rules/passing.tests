@@ -1,4 +1,5 @@
 // A place with two paths is a fork for those who set out from it, but not for those who pass it.
+import ./answers { good_trips, lines_on }
 import ./approach { Approach }
 import ./area { Area }
 import ./edits { add_place, bend, node_on, post, with_signs }
@@ -25,16 +26,14 @@ fn read_by_passers(plan: Plan, place: Peg, fork: Peg) -> List<Text> {
       sign = plan.signs[board.face.sign]
       not eyes.read_from(bare, sign, board.face.side, from, at, :perhaps).is_empty()
     })
-    .flat_map(board => board.lines.map(line => {
-      "{line.arrow.label}: {plan.network.places[line.place].name} {signage.meters(board, line)} m"
-    }))
+    .flat_map(board => lines_on(signage, board, :in_full))
 }
 
 test "a bench before a fork doesn't make a sign point the café up the stairs" {
   var plan = with_signs(stairs_straight_on(), [post(-3, 4, 180)])
   add_place(edit plan.network, "Bench", 0, 6)
   close_all_gaps(edit plan)
-  expect Survey(plan).trips.count(trip => trip.is_signed()) == 12
+  expect good_trips(plan) == 12
   lines = read_by_passers(plan, Peg { x: 0, y: 6 }, Peg { x: 0, y: 0 })
   expect lines.filter(line => line.contains("Café")) == ["right: Café 40 m"]
 }
@@ -105,5 +104,5 @@ test "a place that's 7 m from another doesn't keep Fix all from signing either" 
   var plan = Plan { ..signed_example(), line_limit: :unlimited }
   add_place(edit plan.network, "Bench", 39, 70)
   close_all_gaps(edit plan)
-  expect Survey(plan).trips.count(trip => trip.is_signed()) == 8 * 7
+  expect good_trips(plan) == 8 * 7
 }

@@ -1,3 +1,4 @@
+import ./answers { good_trips }
 import ./area { Area }
 import ./edits { give_range, post, with_signs }
 import ./example { huldufoss }
@@ -25,7 +26,7 @@ test "the cheapest remedy is chosen" {
 test "closing every gap signs every trip" {
   var plan = with_signs(two_forks(), [])
   close_all_gaps(edit plan)
-  expect Survey(plan).trips.count(trip => trip.is_signed()) == 12
+  expect good_trips(plan) == 12
 }
 
 fn check_remedies(take plan: Plan) {
@@ -54,7 +55,7 @@ test "nothing is added for want of room" {
 
 test "short faces don't change what Fix all does to the example" {
   var plan = Plan { ..huldufoss(), line_limit: :at_most(2) }
-  expect Survey(plan).trips.count(trip => trip.is_signed()) == 13
+  expect good_trips(plan) == 13
   close_all_gaps(edit plan)
   expect plan == Plan { ..signed_example(), line_limit: :at_most(2) }
   gaps = Survey(plan).gaps

@@ -1,3 +1,4 @@
+import ./answers { lines_on }
 import ./drawing { draw_path }
 import ./edits { add_arms, bend, node_named, node_on, post, with_signs }
 import ./geometry { Peg, turned }
@@ -9,9 +10,8 @@ import ./sites {
 }
 
 fn words(network: Network, signs: [Sign]) -> List<Text> {
-  Signage(with_signs(network, signs)).boards.map(board => {
-    board.lines.map(line => "{line.arrow.glyph} {network.places[line.place].name}").join(", ")
-  })
+  signage = Signage(with_signs(network, signs))
+  signage.boards.map(board => lines_on(signage, board, :with_glyph).join(", "))
 }
 
 test "each side of a sign is worded for those who walk toward it" {

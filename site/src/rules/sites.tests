@@ -1,6 +1,6 @@
 // The hand-drawn sites that the tests share.
 import ./drawing { draw_path }
-import ./edits { Ends, add_arms, add_place, node_named, node_on, post, with_signs }
+import ./edits { Ends, add_arms, add_place, node_named, node_on, post, with_marks, with_signs }
 import ./example { huldufoss }
 import ./geometry { Peg }
 import ./network { Network, NodeId }
@@ -130,6 +130,8 @@ pub const direct_path: Ends = (Peg { x: 0, y: 0 }, Peg { x: 0, y: -40 })
 pub const east_leg: Ends = (Peg { x: 0, y: 0 }, Peg { x: 30, y: 0 })
 pub const north_leg: Ends = (Peg { x: 30, y: 0 }, Peg { x: 30, y: -40 })
 pub const west_leg: Ends = (Peg { x: 30, y: -40 }, Peg { x: 0, y: -40 })
+
+pub fn marked_site(paths: [Ends]) -> Plan { with_marks(two_ways_to_falls(), paths) }
 
 // The example after Fix all.
 pub fn signed_example() -> Plan {

@@ -1,15 +1,16 @@
 import test_tabs { BrowserTab, css }
 import ../driving {
-  click_map, drag_map, faults, on_screen, open_plan, saved_plan, score, warnings, wording,
+  click_map, drag_map, faults, on_screen, open_plan, open_small_site, saved_plan, score, warnings,
+  wording,
 }
 import ../rules/drawing { dragged_area }
-import ../rules/edits { post, with_marks, with_signs }
+import ../rules/edits { post, with_signs }
 import ../rules/geometry { Peg }
-import ../rules/sites { cafe, direct_path, signed_example, three_ways, two_ways_to_falls }
+import ../rules/sites {
+  cafe, direct_path, marked_site, signed_example, three_ways, two_ways_to_falls,
+}
 
 with test_tabs
-
-fn open_small_site() -> BrowserTab { open_plan(with_signs(three_ways(), [post(-4, 0, 180)])) }
 
 test "a sign's wording follows its facing and its sides" {
   tab = open_small_site()
@@ -180,7 +181,7 @@ test "the table of trips and the walk go round a marked path" {
 }
 
 test "both halves of a split path are still marked when a saved copy is opened" {
-  tab = open_plan(with_marks(two_ways_to_falls(), [direct_path]))
+  tab = open_plan(marked_site([direct_path]))
   tab.click("Path")
   drag_map(tab, (0, -20), (-10, -20))
   tab.click("Save a copy")

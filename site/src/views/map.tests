@@ -1,7 +1,8 @@
 import json
 import test_tabs { BrowserTab, css }
 import ../driving {
-  begin_drag, click_map, drag_map, faults, on_screen, open_plan, point, saved_plan, score, warnings,
+  begin_drag, click_map, drag_map, faults, on_screen, open_plan, open_small_site, point, saved_plan,
+  score, warnings,
 }
 import ../rules/drawing { dragged_area, draw_path }
 import ../rules/edits { add_place, post, with_signs }
@@ -12,9 +13,6 @@ import ../rules/sites { cafe, large_park, middle, signed_example, three_ways }
 import ../state/editor { Tool }
 
 with test_tabs
-
-// Its one sign serves the two trips from the buses.
-fn open_small_site() -> BrowserTab { open_plan(with_signs(three_ways(), [post(-4, 0, 180)])) }
 
 test "a path that's drawn across another makes a fork" {
   tab = open_small_site()
