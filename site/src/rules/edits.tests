@@ -1,6 +1,7 @@
 // Ways for a test to find its way about a site, and to change it.
 import ./drawing { make_place }
 import ./geometry { Bearing, Peg }
+import ./item { Item }
 import ./network { Link, Network, NodeId }
 import ./place { Name, Place, SigningRange }
 import ./plan { Plan }
@@ -70,4 +71,9 @@ pub fn bend(edit network: Network, a: NodeId, b: NodeId, peg: Peg) {
   corner = network.add_node(peg)
   network.remove_path(Link(a, b))
   for end in [a, b] { network.join(end, corner, surface) }
+}
+
+pub fn drag_node(edit plan: Plan, from: Peg, to: Peg) {
+  node = node_on(plan.network, from.x, from.y)
+  Item.node(node).shift(edit plan, to.x - from.x, to.y - from.y)
 }

@@ -2,6 +2,7 @@ import ./drawing { draw_path, make_place }
 import ./edits { node_on, post, with_signs }
 import ./geometry { Peg }
 import ./network { Network, Surface }
+import ./random_sites { Step }
 import ./routes { routes_to }
 import ./sites { buses, cafe, middle, three_ways }
 
@@ -91,10 +92,6 @@ test "an end or a bend that's dropped on the edge of a path joins it" {
   }
 }
 
-// These are the steps of someone who's drawing on a patch of ground 30 m across.
-type Meter = Int where 0 <= it <= 30
-type Step = draw(Meter, Meter, Meter, Meter, Surface) | move(u8, Meter, Meter) | remove(u8)
-
 // The ends whose gravel overlaps a path that they don't lead to, either directly or within that
 // overlap. Paths are drawn 2.4 m wide.
 fn unjoined_ends(network: Network) -> List<NodeId> {
@@ -113,22 +110,12 @@ fn unjoined_ends(network: Network) -> List<NodeId> {
   })
 }
 
+// The ground is only 30 m across, so that paths often touch.
 test "no end of a path is left touching another without joining it" (steps: List<Step>) {
   set_time_limit(120s)
   var plan = Plan { network: Network() }
-  for step in steps[..min(steps.size, 8)] {
-    match step {
-      :draw(x, y, to_x, to_y, surface) =>
-        draw_path(edit plan.network, Peg { x, y }, Peg { x: to_x, y: to_y }, surface)
-      :remove(pick) =>
-        Item.path(plan.network.paths.keys().get(pick % 8) else continue).remove_from(edit plan)
-      :move(pick, x, y) => {
-        node = plan.network.nodes.keys().get(pick % 8) else continue
-        from = copy plan.network.nodes[node]
-        Item.node(node).shift(edit plan, x - from.x, y - from.y)
-      }
-    }
-
+  for step in steps[..min(steps.size, 12)] {
+    step.apply(edit plan, 0, 30)
     expect unjoined_ends(plan.network).is_empty()
   }
 }

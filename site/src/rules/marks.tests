@@ -1,12 +1,12 @@
 // What becomes of a path's mark as the plan is edited and saved.
 import json
 import ./drawing { draw_path }
-import ./edits { Ends, link_at, with_marks }
+import ./edits { drag_node, link_at, with_marks }
 import ./geometry { Peg }
 import ./item { Item }
 import ./network { Link, Network, NodeId, Surface }
 import ./plan { Plan, read_plan }
-import ./random_sites { partly_marked }
+import ./random_sites { Step, partly_marked }
 import ./sites {
   direct_path, east_leg, gate_path, marked_site, north_leg, two_ways_to_falls, west_leg,
 }
@@ -19,11 +19,6 @@ fn marks(plan: Plan) -> List<Text> {
       pegs.sorted_by(peg => (peg.x, peg.y)).map(peg => "{peg.x},{peg.y}").join(" ")
     })
     .sorted()
-}
-
-fn drag(edit plan: Plan, from: Peg, to: Peg) {
-  node = plan.network.node_at(from) else panic("it's a node")
-  Item.node(node).shift(edit plan, to.x - from.x, to.y - from.y)
 }
 
 test "both halves of a split path are marked, and the new path isn't, in a saved copy too" {
@@ -41,7 +36,7 @@ test "a mark stays when its path is moved, given stairs or drawn over" {
     expect marks(plan) == ["30,-40 30,0"]
   }
 
-  drag(edit plan, north_leg.0, Peg { x: 30, y: 10 })
+  drag_node(edit plan, north_leg.0, Peg { x: 30, y: 10 })
   expect marks(plan) == ["30,-40 30,10"]
   draw_path(edit plan.network, Peg { x: 30, y: -20 }, Peg { x: 30, y: 30 }, :stairs)
   expect marks(plan) == ["30,-20 30,10", "30,-40 30,-20"]
@@ -51,15 +46,15 @@ test "a mark stays when its path is moved, given stairs or drawn over" {
 test "two paths that become one are marked if either was" {
   for marked in [direct_path, north_leg, east_leg, west_leg] {
     var plan = marked_site([marked])
-    drag(edit plan, north_leg.0, direct_path.0)
-    drag(edit plan, north_leg.1, direct_path.1)
+    drag_node(edit plan, north_leg.0, direct_path.0)
+    drag_node(edit plan, north_leg.1, direct_path.1)
     expect plan.network.paths.size == 2 and marks(plan) == ["0,-40 0,0"]
   }
 }
 
 test "a fork that's merged with a bend keeps that way marked, and no other" {
   var plan = marked_site([east_leg])
-  drag(edit plan, east_leg.0, east_leg.1)
+  drag_node(edit plan, east_leg.0, east_leg.1)
   expect plan.network.paths.size == 4 and marks(plan) == ["30,-40 30,0"]
 }
 
@@ -68,13 +63,13 @@ test "a path that's merged away between two forks, or at a dead end, takes its m
   var plan = two_ways_to_falls()
   draw_path(edit plan.network, spur.0, spur.1, :level)
   var between_forks = with_marks(plan, [east_leg])
-  drag(edit between_forks, east_leg.0, east_leg.1)
+  drag_node(edit between_forks, east_leg.0, east_leg.1)
   expect between_forks.network.paths.size == 5 and marks(between_forks).is_empty()
 
   tip = (spur.1, Peg { x: 70, y: 0 })
   draw_path(edit plan.network, tip.0, tip.1, :level)
   var dead_end = with_marks(plan, [tip])
-  drag(edit dead_end, tip.1, tip.0)
+  drag_node(edit dead_end, tip.1, tip.0)
   expect dead_end.network.paths.size == 6 and marks(dead_end).is_empty()
 }
 
@@ -97,34 +92,14 @@ test "an older plan opens with no marks, and a mark on a missing path is refused
   expect read_plan(text.replace(field, `,"marked":[{"low":1,"high":3}]`)) is none
 }
 
-type Meter = Int where -40 <= it <= 40
-
-type Step =
-  | draw(Meter, Meter, Meter, Meter, Surface)
-  | move(u8, Meter, Meter)
-  | merge(u8, u8)
-  | remove(u8)
-
-fn Step.apply(self, edit plan: Plan) {
-  pegs = plan.network.nodes.values()
-  match self {
-    :draw(x, y, to_x, to_y, surface) =>
-      draw_path(edit plan.network, Peg { x, y }, Peg { x: to_x, y: to_y }, surface)
-    :move(pick, x, y) => drag(edit plan, pegs[pick % pegs.size], Peg { x, y })
-    :merge(from, to) => drag(edit plan, pegs[from % pegs.size], pegs[to % pegs.size])
-    :remove(pick) =>
-      Item.path(plan.network.paths.keys().get(pick % 8) else return).remove_from(edit plan)
-  }
-}
-
 test "marks don't change how paths are joined, and no edit makes one" (
   steps: List<Step>,
   seed: u32,
 ) {
   var plain = two_ways_to_falls(), marked = partly_marked(two_ways_to_falls(), seed)
   for step in steps[..min(steps.size, 6)] {
-    step.apply(edit plain)
-    step.apply(edit marked)
+    step.apply(edit plain, -40, 40)
+    step.apply(edit marked, -40, 40)
     expect marks(plain).is_empty()
     expect marked.network.nodes == plain.network.nodes
       and marked.network.paths == plain.network.paths
@@ -136,7 +111,7 @@ test "where every path is marked, no move, crossing or merge leaves one unmarked
 ) {
   var plan = marked_site([gate_path, direct_path, east_leg, north_leg, west_leg])
   for step in steps[..min(steps.size, 6)] {
-    if step is not :draw(_, _, _, _, _) { step.apply(edit plan) }
+    if step is not :draw(_, _, _, _, _) { step.apply(edit plan, -40, 40) }
     expect plan.network.marked.size == plan.network.paths.size
   }
 }

@@ -1,8 +1,10 @@
-// Sites that are generated, and settings that are scattered over a site at random.
+// Generated sites, settings that are scattered over a site, and random edits.
 import random
 import ./area { Area, Ground }
-import ./edits { bend }
+import ./drawing { draw_path }
+import ./edits { bend, drag_node }
 import ./geometry { Peg, turned }
+import ./item { Item }
 import ./line_limit { LineCount, LineLimit }
 import ./network { Network, NodeId, Surface }
 import ./place { Place, SigningRange }
@@ -137,4 +139,33 @@ fn crooked_grid(edit rng: random.Rng) -> Network {
 
 fn scattered(edit rng: random.Rng, peg: Peg, meters: Int) -> Peg {
   peg.shifted(rng.below(2 * meters + 1) - meters, rng.below(2 * meters + 1) - meters)
+}
+
+pub type Meter = Int where 0 <= it <= 80
+
+// One edit by someone who's drawing. Each u8 picks one of the plan's nodes or paths.
+pub type Step =
+  | draw(Meter, Meter, Meter, Meter, Surface)
+  | move(u8, Meter, Meter)
+  | merge(u8, u8)
+  | remove(u8)
+
+// The step is kept to a square of ground, which runs from `low` to `high` both east and south.
+pub fn Step.apply(self, edit plan: Plan, low: Int, high: Int) {
+  (pegs, links) = (plan.network.nodes.values(), plan.network.paths.keys())
+  match self {
+    :draw(x, y, to_x, to_y, surface) =>
+      draw_path(edit plan.network, peg_in(low, high, x, y), peg_in(low, high, to_x, to_y), surface)
+    :move(pick, x, y) if not pegs.is_empty() =>
+      drag_node(edit plan, pegs[pick % pegs.size], peg_in(low, high, x, y))
+    :merge(from, to) if not pegs.is_empty() =>
+      drag_node(edit plan, pegs[from % pegs.size], pegs[to % pegs.size])
+    :remove(pick) if not links.is_empty() =>
+      Item.path(links[pick % links.size]).remove_from(edit plan)
+    else => {}
+  }
+}
+
+fn peg_in(low: Int, high: Int, x: Meter, y: Meter) -> Peg {
+  Peg { x: low + x % (high - low + 1), y: low + y % (high - low + 1) }
 }
