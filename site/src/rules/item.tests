@@ -1,7 +1,7 @@
 import ./drawing { draw_path, make_place }
 import ./edits { node_on, post, with_signs }
 import ./geometry { Peg }
-import ./network { Network, Surface }
+import ./network { Network }
 import ./random_sites { Step }
 import ./routes { routes_to }
 import ./sites { buses, cafe, middle, three_ways }

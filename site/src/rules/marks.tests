@@ -4,7 +4,7 @@ import ./drawing { draw_path }
 import ./edits { drag_node, link_at, with_marks }
 import ./geometry { Peg }
 import ./item { Item }
-import ./network { Link, Network, NodeId, Surface }
+import ./network { Surface }
 import ./plan { Plan, read_plan }
 import ./random_sites { Step, partly_marked }
 import ./sites {

@@ -1,12 +1,10 @@
 // A place with two paths is a fork for those who set out from it, but not for those who pass it.
 import ./answers { good_trips, lines_on }
-import ./approach { Approach }
 import ./area { Area }
 import ./edits { add_place, bend, node_on, post, with_signs }
 import ./eyes
 import ./face { all_faces }
 import ./geometry { Bearing, Peg }
-import ./network { Link }
 import ./plan { Plan }
 import ./random_sites { with_benches }
 import ./remedy { close_all_gaps }

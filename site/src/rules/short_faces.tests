@@ -1,7 +1,7 @@
 // A slow model of README.md's rules for short faces. It starts from the wording that a site has
 // with no limits or ranges, and has every face choose again and again until none changes.
 import ./approach { Approach }
-import ./board { Board, Line }
+import ./board { Board }
 import ./cause { left_off }
 import ./edits { with_signs }
 import ./eyes { exits }

@@ -40,13 +40,6 @@ test "fixing everything is one step" {
   expect faults(tab).size == 3 and not tab.is_visible("Nobody is left guessing at a fork.")
 }
 
-test "Undo never erases another tab's work" {
-  (first, second) = (open_tab("/"), open_tab("/"))
-  first.click("Fix Fork A, from the northeast")
-  second.click("Fix all")
-  expect score(first) == "42 of 42" and first.is_disabled("Undo")
-}
-
 test "a sign that could mislead at another fork says so, and Fix signs the way without it" {
   tab = open_plan(with_signs(close_forks(), [post(3, -5, 180)]))
   expect faults(tab).has("Sign 1 is also read at Fork A, where its arrow could mislead.")

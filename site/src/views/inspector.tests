@@ -6,9 +6,7 @@ import ../driving {
 import ../rules/drawing { dragged_area }
 import ../rules/edits { post, with_signs }
 import ../rules/geometry { Peg }
-import ../rules/sites {
-  cafe, direct_path, marked_site, signed_example, three_ways, two_ways_to_falls,
-}
+import ../rules/sites { direct_path, marked_site, signed_example, three_ways, two_ways_to_falls }
 
 with test_tabs
 
@@ -31,21 +29,6 @@ test "taller letters are read from further down the path" {
   expect tab.is_visible("100 mm, read from 30.0 m") and tab.count(css(".pace")) == 29 - 3
   tab.press_in("Letter height", "left")
   expect saved_plan(tab).signs[1].at == post(-4, 0, 180).at
-}
-
-test "a blank or a taken name is refused, and typing is one step" {
-  tab = open_small_site()
-  click_map(tab, 40, 0)
-  for text in ["C", ""] { tab.type("Name", text) }
-  expect tab.is_visible("A place needs a name.")
-  for text in ["buse", "buses "] { tab.type("Name", text) }
-  expect tab.is_visible("Another place has that name.")
-  expect saved_plan(tab).network.places[cafe].name == "Café"
-  tab.type("Name", " Kaffihús ")
-  click_map(tab, -4, 0)
-  expect wording(tab, ".inspector").has("right: Kaffihús 40 m")
-  tab.click("Undo")
-  expect wording(tab, ".inspector").has("right: Café 40 m") and tab.is_disabled("Undo")
 }
 
 test "a step-free place comes off the signs when its only path gets stairs" {
@@ -216,4 +199,17 @@ test "deleting the only path to a place takes its fork away, and warns of the tr
   expect tab.count(css(".fork")) == 3 and score(tab) == "30 of 42"
   expect warnings(tab)
     .has("No path to Car park from Buses, Waterfall, Café, Toilets, Clifftop, Campsite.")
+}
+
+test "the settings fit a phone" {
+  tab = open_plan(signed_example())
+  tab.resize(360, 740)
+  tab.reload()
+  for (x, y, label) in [(88, 94, "Sign it within"), (99, 57, "Lines per face")] {
+    click_map(tab, x, y)
+    tab.type(label, "12")
+    expect not tab.overflows_horizontally(css("html"))
+  }
+
+  expect saved_plan(tab).signs[8].own_limit == :at_most(12)
 }

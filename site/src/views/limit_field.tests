@@ -1,4 +1,4 @@
-import test_tabs { BrowserTab, css, open_blank_tab, open_tab }
+import test_tabs { css, open_blank_tab, open_tab }
 import ../driving { click_map, downloaded_rows, faults, open_plan, saved_plan, score, wording }
 import ../rules/plan { Plan }
 import ../rules/sign { Sign }
@@ -75,14 +75,6 @@ test "the arrow keys choose a sign's limit, and don't move the sign" {
   click_map(tab, 0, -4)
   tab.press_in("Lines per face", "down")
   expect saved_plan(tab).signs[1] == Sign { ..gate_and_two_ways().signs[1], own_limit: :at_most(1) }
-}
-
-// From here, a sign could be read for longest by those who come from the gate.
-test "a new sign faces a way in that has no sign, and not one whose sign is full" {
-  tab = open_plan(Plan { ..gate_and_two_ways(), line_limit: :at_most(1) })
-  tab.click("Sign")
-  click_map(tab, 2, 5)
-  expect saved_plan(tab).signs[2].facing == 270
 }
 
 // The page wrote this before it had limits. It's the compass rose, with eight lines on one face.

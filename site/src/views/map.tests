@@ -9,7 +9,7 @@ import ../rules/edits { add_place, post, with_signs }
 import ../rules/geometry { Peg }
 import ../rules/network { Link, Network }
 import ../rules/plan { Plan }
-import ../rules/sites { cafe, large_park, middle, signed_example, three_ways }
+import ../rules/sites { cafe, gate_and_two_ways, large_park, middle, signed_example, three_ways }
 import ../state/editor { Tool }
 
 with test_tabs
@@ -33,6 +33,14 @@ test "a new sign aims itself, or faces the way that it's dragged" {
   tab.click("Sign")
   drag_map(tab, (3, 4), (30, 4))
   expect saved_plan(tab).signs[3] == post(3, 4, 90)
+}
+
+// From here, a sign could be read for longest by those who come from the gate.
+test "a new sign faces a way in that has no sign, and not one whose sign is full" {
+  tab = open_plan(Plan { ..gate_and_two_ways(), line_limit: :at_most(1) })
+  tab.click("Sign")
+  click_map(tab, 2, 5)
+  expect saved_plan(tab).signs[2].facing == 270
 }
 
 test "a sign that's turned round by its handle is seen from behind" {

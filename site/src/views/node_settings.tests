@@ -1,5 +1,5 @@
 import test_tabs { BrowserTab, css }
-import ../driving { click_map, open_plan, saved_plan, score }
+import ../driving { click_map, open_plan, open_small_site, saved_plan, score, wording }
 import ../rules/edits { with_signs }
 import ../rules/plan { Plan }
 import ../rules/sites { cafe, signed_example, three_ways }
@@ -47,6 +47,21 @@ test "trips that are signed only near the end are counted, labeled and told as s
   expect tab.count(css(".story .signed")) == 2
 }
 
+test "a blank or a taken name is refused, and typing is one step" {
+  tab = open_small_site()
+  click_map(tab, 40, 0)
+  for text in ["C", ""] { tab.type("Name", text) }
+  expect tab.is_visible("A place needs a name.")
+  for text in ["buse", "buses "] { tab.type("Name", text) }
+  expect tab.is_visible("Another place has that name.")
+  expect saved_plan(tab).network.places[cafe].name == "Café"
+  tab.type("Name", " Kaffihús ")
+  click_map(tab, -4, 0)
+  expect wording(tab, ".inspector").has("right: Kaffihús 40 m")
+  tab.click("Undo")
+  expect wording(tab, ".inspector").has("right: Café 40 m") and tab.is_disabled("Undo")
+}
+
 test "a range outside its bounds is refused, a blank one is none, and typing is one step" {
   tab = open_plan(with_signs(three_ways(), []))
   click_map(tab, 40, 0)
@@ -85,19 +100,6 @@ test "a limit, a main place and a range are kept in a saved copy" {
   expect tab.value("Lines per face") == "4"
   click_buses(tab)
   expect tab.is_checked(main_switch) and tab.value("Sign it within") == "150"
-}
-
-test "the settings fit a phone" {
-  tab = open_plan(signed_example())
-  tab.resize(360, 740)
-  tab.reload()
-  for (x, y, label) in [(88, 94, "Sign it within"), (99, 57, "Lines per face")] {
-    click_map(tab, x, y)
-    tab.type(label, "12")
-    expect not tab.overflows_horizontally(css("html"))
-  }
-
-  expect saved_plan(tab).signs[8].own_limit == :at_most(12)
 }
 
 test "a place that's removed leaves its paths, and comes off every face" {

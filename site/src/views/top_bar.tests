@@ -1,8 +1,12 @@
 import json
 import random
 import test_tabs { BrowserTab, css, open_tab }
+import ../driving { saved_plan, score }
+import ../rules/edits { with_signs }
+import ../rules/geometry { Peg }
 import ../rules/plan { Plan, empty_site }
 import ../rules/shelf { Shelf }
+import ../rules/sites { three_ways }
 
 with test_tabs
 
@@ -23,6 +27,45 @@ fn make_site(tab: BrowserTab, name: Str) {
 fn go_back_to(tab: BrowserTab, name: Str) {
   tab.click("New")
   tab.click("Back to {name} (0 places, 0 signs)")
+}
+
+test "a plan that New has replaced can be brought back after a reload" {
+  tab = open_tab("/")
+  tab.type("Site name", "Our falls")
+  tab.click("Fix all")
+  tab.click("New")
+  tab.click("Empty site")
+  tab.reload()
+  tab.click("New")
+  tab.click("Back to Our falls (7 places, 14 signs)")
+  expect score(tab) == "42 of 42" and tab.value("Site name") == "Our falls"
+}
+
+type Replacement = empty_site | example | file
+
+test "each way of replacing a plan leaves every earlier one to go back to" {
+  set_time_limit(120s)
+  tab = open_tab("/")
+  tab.add_file("other.json", "application/json", json.encode(with_signs(three_ways(), [])).bytes)
+  var made = List<Plan>()
+  for i, replacement in Replacement.all {
+    tab.type("Site name", "Site {i}")
+    made.push(saved_plan(tab))
+    if replacement == :file {
+      tab.type(css("input[type=file]"), "other.json")
+    } else {
+      tab.click("New")
+      tab.click(if replacement == :example { "Example waterfall" } else { "Empty site" })
+    }
+
+    tab.reload()
+  }
+
+  for plan in made {
+    tab.click("New")
+    tab.click(css(`[role="menuitem"]`, showing: "Back to {plan.title} "))
+    expect saved_plan(tab) == plan
+  }
 }
 
 test "going back to the oldest plan, and undoing or redoing that, loses none" {
@@ -89,4 +132,37 @@ test "going back loses no plan, and Undo and Redo bring back all that there were
 
   tab.reload()
   expect kept(tab) == before
+}
+
+test "a saved copy opens again, and a damaged one changes nothing" {
+  tab = open_tab("/")
+  tab.click("Save a copy")
+  [file] = tab.downloads() else panic("one download")
+  expect file.name == "Huldufoss.json"
+  tab.click("Fix all")
+  tab.add_file("cut.json", "application/json", file.body[..200])
+  tab.type(css("input[type=file]"), "cut.json")
+  expect tab.is_visible("That file isn't a site plan, or it's damaged.")
+    and score(tab) == "42 of 42"
+  tab.add_file("whole.json", "application/json", file.body)
+  tab.type(css("input[type=file]"), "whole.json")
+  expect score(tab) == "25 of 42"
+}
+
+test "paths that cross in a file are joined when it's opened" {
+  var network = three_ways()
+  west = network.add_node(Peg { x: -20, y: 20 })
+  east = network.add_node(Peg { x: 20, y: 20 })
+  network.join(west, east, :level)
+  tab = open_tab("/")
+  tab.add_file("edited.json", "application/json", json.encode(with_signs(network, [])).bytes)
+  tab.type(css("input[type=file]"), "edited.json")
+  expect tab.texts(css(".fork text")) == ["A", "B"]
+}
+
+test "Undo never erases another tab's work" {
+  (first, second) = (open_tab("/"), open_tab("/"))
+  first.click("Fix Fork A, from the northeast")
+  second.click("Fix all")
+  expect score(first) == "42 of 42" and first.is_disabled("Undo")
 }
