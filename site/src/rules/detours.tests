@@ -46,14 +46,14 @@ test "marking the example's stairs sends one trip round, and changes one line" {
   expect good_trips(after) == 42
 }
 
-test "a marked path that can't be avoided is used as before" {
+test "marking a path that can't be avoided changes no line and no trip" {
   a_to_b = (Peg { x: 52, y: 104 }, Peg { x: 64, y: 76 })
   plan = with_marks(signed_example(), [a_to_b])
   expect wording(plan) == wording(signed_example())
   expect good_trips(plan) == 42 and trips_along(plan, a_to_b) == 20
 }
 
-test "the sign, the trips and the unsigned decision all go the other way round" {
+test "the sign, the trips and the unsigned decision all go round a marked path" {
   (before, after) = (two_ways_to_falls(), marked_site([direct_path]))
   expect wording(before) == ["1 straight on: Falls 40 m"]
   expect wording(after) == ["1 right: Falls 100 m"]
@@ -72,7 +72,7 @@ test "when the marked meters tie, the shorter way is taken" {
   expect wording(plan) == ["1 straight on: Falls 40 m"] and trips_along(plan, direct_path) == 2
 }
 
-test "a range goes by the way that's taken" {
+test "a range goes by the meters of the way round a marked path" {
   var plan = two_ways_to_falls()
   give_range(edit plan, "Falls", 60)
   expect wording(plan) == ["1 straight on: Falls 40 m"]
@@ -80,7 +80,7 @@ test "a range goes by the way that's taken" {
   expect wording(plan).is_empty() and trip_to_falls(plan).is_signed_only_near_the_end()
 }
 
-test "so does the choice of which place gets a line" {
+test "which place gets a line goes by the meters of the way round a marked path" {
   var plan = Plan { ..two_ways_to_falls(), line_limit: :at_most(1) }
   corner = plan.network.add_node(west_leg.0)
   _ = plan.network.set_place(corner, Place { name: "Hut" })
@@ -88,7 +88,7 @@ test "so does the choice of which place gets a line" {
   expect wording(with_marks(plan, [direct_path])) == ["1 right: Hut 70 m"]
 }
 
-test "people who come along a marked path read signs as before" {
+test "people who come along a marked path read signs as on any other" {
   expect wording(marked_site([gate_path, direct_path])) == ["1 right: Falls 100 m"]
 }
 

@@ -20,7 +20,7 @@ test "a sign is read on the path that it faces, from as far as its letters carry
   expect reading.spots.map(spot => spot.peg().y) == [1, 2, 3, 4, 5, 6, 7, 8, 9, 10, 11]
 }
 
-test "the back counts only if it's written on" {
+test "the back of a sign counts only if it's written on" {
   sign = post(-3, 0, 180)
   expect readers(with_signs(three_ways(), [sign])) == [[buses]]
   expect readers(with_signs(three_ways(), [Sign { ..sign, is_two_sided: true }]))
@@ -32,7 +32,7 @@ test "a sign that's more than 12 m from a fork serves none" {
   expect readers(with_signs(three_ways(), [post(0, 13, 180)])).is_empty()
 }
 
-test "two paces in reach aren't enough" {
+test "two paces in reach aren't enough to read a sign" {
   expect readers(with_signs(three_ways(), [Sign { ..post(0, -3, 180), letter_mm: 20 }]))
     == [[buses]]
   expect readers(with_signs(three_ways(), [Sign { ..post(0, -4, 180), letter_mm: 20 }])) == [[]]

@@ -84,7 +84,7 @@ test "a path that's deleted and drawn again isn't marked" {
   }
 }
 
-test "an older plan opens with no marks, and a mark on a missing path is refused" {
+test "a saved plan that lists no marks opens, and one that marks a missing path is refused" {
   text = json.encode(marked_site([gate_path]))
   field = `,"marked":[{"low":1,"high":2}]`
   expect text.contains(field)

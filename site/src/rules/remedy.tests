@@ -45,7 +45,7 @@ test "a remedy always helps, and makes no trip worse" (sketch: Sketch, seed: u32
   check_remedies(crowded_site(seed))
 }
 
-test "nothing is added for want of room" {
+test "Fix all adds no sign where a face has no room" {
   var plan = signed_example()
   plan.signs[14].own_limit = :at_most(1)
   before = copy plan
@@ -74,7 +74,7 @@ test "a sign that Fix turns or moves keeps its own limit" {
   expect plan.signs.all((id, sign) => id == 1 or sign.own_limit is none)
 }
 
-test "nothing is added for a fork that's out of range" {
+test "Fix all adds no sign at a fork that's out of range" {
   var plan = with_signs(three_ways(), [])
   for name in ["Buses", "Falls", "Café"] { give_range(edit plan, name, 39) }
   close_all_gaps(edit plan)

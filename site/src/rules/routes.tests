@@ -135,7 +135,7 @@ test "a few centimeters less of marked path are worth a longer way" {
   expect not goes_west(with_two_diagonals(Peg { x: -19, y: -21 }, Peg { x: 20, y: -20 }))
 }
 
-// The search as it was before there were marks, which also settles ties between equal ways.
+// A search that knows nothing of marks. Of two equal ways, it takes the one that it finds first.
 fn hops_by_meters(network: Network, goal: NodeId, avoids_stairs: Bool) -> Map<NodeId, Hop> {
   var hops = Map<NodeId, Hop>(), offers = List<(NodeId, Hop)>(), to = goal
   loop {
@@ -153,14 +153,16 @@ fn hops_by_meters(network: Network, goal: NodeId, avoids_stairs: Bool) -> Map<No
   }
 }
 
-fn has_old_routes(network: Network, avoids_stairs: Bool) -> Bool {
+fn goes_by_meters_alone(network: Network, avoids_stairs: Bool) -> Bool {
   network.nodes.all((goal, _) => {
     routes_to(network, goal, avoids_stairs).hops == hops_by_meters(network, goal, avoids_stairs)
   })
 }
 
-test "with no marks, every route is just what it was" (seed: u32, avoids_stairs: Bool) {
-  expect has_old_routes(crowded_site(seed).network, avoids_stairs)
+test "with no marks, routes go by meters alone on crowded sites" (seed: u32, avoids_stairs: Bool) {
+  expect goes_by_meters_alone(crowded_site(seed).network, avoids_stairs)
 }
 
-test "that holds on a grid, where many ways tie" { expect has_old_routes(large_park(), false) }
+test "with no marks, routes go by meters alone on a grid, where many ways tie" {
+  expect goes_by_meters_alone(large_park(), false)
+}

@@ -118,7 +118,7 @@ test "short faces and their verdicts match the model on crowded sites" (seed: u3
   _ = check(shortened(plan, settings))
 }
 
-test "they match where paths are marked" (seed: u32, marks: u32, settings: u32) {
+test "short faces match the model where paths are marked" (seed: u32, marks: u32, settings: u32) {
   set_time_limit(120s)
   var plan = partly_marked(crowded_site(seed), marks)
   close_all_gaps(edit plan)
@@ -126,7 +126,7 @@ test "they match where paths are marked" (seed: u32, marks: u32, settings: u32) 
 }
 
 // Many of a grid's places are as near as each other.
-test "they match on a large park, which has each new kind of verdict" {
+test "short faces match the model on a large park, with arrows out of range, out of room and held" {
   set_time_limit(120s)
   var plan = with_signs(large_park(), [])
   close_all_gaps(edit plan)

@@ -21,7 +21,7 @@ test "a face has to be turned toward the walker, and the walker toward it" {
   expect post.sight(:front, walker(0.0, 5.0, 46), []) == :aside
 }
 
-test "a hut in the way hides it" {
+test "a hut in the way hides a face" {
   hut = Area { ground: :building, from: Peg { x: -2, y: 5 }, to: Peg { x: 2, y: 5 }, width: 2 }
   expect post.sight(:front, walker(0.0, 10.0, 0), [hut]) == :hidden
   expect post.sight(:front, walker(0.0, 3.0, 0), [hut]) == :readable

@@ -60,7 +60,10 @@ test "a trip is signed where the visitor finds arrows, and otherwise meets a gap
   check_trips(plan)
 }
 
-test "the same holds where some set out from a place that others pass" (seed: u32, benches: u32) {
+test "trips and gaps match the visitor's where some set out from a place that others pass" (
+  seed: u32,
+  benches: u32,
+) {
   set_time_limit(120s)
   var plan = with_benches(winding_site(seed), benches)
   close_all_gaps(edit plan)

@@ -201,7 +201,7 @@ test "deleting the only path to a place takes its fork away, and warns of the tr
     .has("No path to Car park from Buses, Waterfall, Café, Toilets, Clifftop, Campsite.")
 }
 
-test "the settings fit a phone" {
+test "a place's settings and a sign's fit a phone" {
   tab = open_plan(signed_example())
   tab.resize(360, 740)
   tab.reload()

@@ -77,27 +77,29 @@ test "the arrow keys choose a sign's limit, and don't move the sign" {
   expect saved_plan(tab).signs[1] == Sign { ..gate_and_two_ways().signs[1], own_limit: :at_most(1) }
 }
 
-// The page wrote this before it had limits. It's the compass rose, with eight lines on one face.
-const old_file = `{"title":"Rose","network":{"nodes":[[1,{"x":0,"y":0}],[2,{"x":0,"y":-40}],`
-  + `[3,{"x":30,"y":-30}],[4,{"x":40,"y":0}],[5,{"x":30,"y":30}],[6,{"x":0,"y":40}],`
-  + `[7,{"x":-30,"y":30}],[8,{"x":-40,"y":0}],[9,{"x":-30,"y":-30}]],"paths":[`
-  + `[{"low":1,"high":2},"level"],[{"low":1,"high":3},"level"],[{"low":1,"high":4},"level"],`
-  + `[{"low":1,"high":5},"level"],[{"low":1,"high":6},"level"],[{"low":1,"high":7},"level"],`
-  + `[{"low":1,"high":8},"level"],[{"low":1,"high":9},"level"]],"places":[`
-  + `[1,{"name":"Kiosk","symbol":"landmark","is_step_free":false}],`
-  + `[2,{"name":"N","symbol":"landmark","is_step_free":false}],`
-  + `[3,{"name":"NE","symbol":"landmark","is_step_free":false}],`
-  + `[4,{"name":"E","symbol":"landmark","is_step_free":false}],`
-  + `[5,{"name":"SE","symbol":"landmark","is_step_free":false}],`
-  + `[6,{"name":"S","symbol":"landmark","is_step_free":false}],`
-  + `[7,{"name":"SW","symbol":"landmark","is_step_free":false}],`
-  + `[8,{"name":"W","symbol":"landmark","is_step_free":false}],`
-  + `[9,{"name":"NW","symbol":"landmark","is_step_free":false}]]},`
-  + `"signs":[[1,{"at":{"x":0,"y":-6},"facing":180,"letter_mm":20,"is_two_sided":false}]],"areas":[]}`
+// A saved plan with no limits, main places, ranges or marks, which still has to open. It's the
+// compass rose, with eight lines on one face.
+const file_with_no_limit =
+  `{"title":"Rose","network":{"nodes":[[1,{"x":0,"y":0}],[2,{"x":0,"y":-40}],`
+    + `[3,{"x":30,"y":-30}],[4,{"x":40,"y":0}],[5,{"x":30,"y":30}],[6,{"x":0,"y":40}],`
+    + `[7,{"x":-30,"y":30}],[8,{"x":-40,"y":0}],[9,{"x":-30,"y":-30}]],"paths":[`
+    + `[{"low":1,"high":2},"level"],[{"low":1,"high":3},"level"],[{"low":1,"high":4},"level"],`
+    + `[{"low":1,"high":5},"level"],[{"low":1,"high":6},"level"],[{"low":1,"high":7},"level"],`
+    + `[{"low":1,"high":8},"level"],[{"low":1,"high":9},"level"]],"places":[`
+    + `[1,{"name":"Kiosk","symbol":"landmark","is_step_free":false}],`
+    + `[2,{"name":"N","symbol":"landmark","is_step_free":false}],`
+    + `[3,{"name":"NE","symbol":"landmark","is_step_free":false}],`
+    + `[4,{"name":"E","symbol":"landmark","is_step_free":false}],`
+    + `[5,{"name":"SE","symbol":"landmark","is_step_free":false}],`
+    + `[6,{"name":"S","symbol":"landmark","is_step_free":false}],`
+    + `[7,{"name":"SW","symbol":"landmark","is_step_free":false}],`
+    + `[8,{"name":"W","symbol":"landmark","is_step_free":false}],`
+    + `[9,{"name":"NW","symbol":"landmark","is_step_free":false}]]},`
+    + `"signs":[[1,{"at":{"x":0,"y":-6},"facing":180,"letter_mm":20,"is_two_sided":false}]],"areas":[]}`
 
-test "a plan that was saved before there were limits keeps all its lines" {
+test "a saved plan that gives no limit keeps all its lines" {
   tab = open_blank_tab()
-  tab.store(:local, "plan", old_file)
+  tab.store(:local, "plan", file_with_no_limit)
   tab.visit("/")
   tab.click("Signs (1)")
   expect tab.texts(css(".board b")) == ["N", "NW", "W", "SW", "NE", "E", "SE", "S"]
