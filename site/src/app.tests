@@ -1,5 +1,5 @@
 import test_tabs { css, open_tab }
-import ./driving { click_map, drag_map, score, wording }
+import ./driving { click_map, downloaded_rows, drag_map, score, warnings, wording }
 
 with test_tabs
 
@@ -11,6 +11,24 @@ test "the example is drawn, with its three gaps" {
   expect tab.texts(css(".fork.has-gap text")) == ["A", "B", "C"]
   expect tab.texts(css(".signpost.idle text")) == ["4", "7"]
   expect tab.count(css(".gravel line")) == 20 and tab.count(css(".treads line")) == 2
+}
+
+test "README.md's steps lead from the example to its wording, with the numbers that it gives" {
+  tab = open_tab("/")
+  expect score(tab) == "25 of 42" and tab.is_visible("Unsigned (3)")
+  expect tab.is_visible("Sign 1 is seen from behind.")
+  tab.click("Fix Fork A, from the northeast")
+  expect tab.is_visible("Added a sign.") and score(tab) == "29 of 42"
+  tab.click("Fix all")
+  expect score(tab) == "42 of 42" and tab.is_visible("Nobody is left guessing at a fork.")
+  expect warnings(tab) == [
+    "No step-free way to Waterfall from Clifftop.",
+    "No step-free way to Toilets from Clifftop.",
+  ]
+  tab.click("Signs (14)")
+  expect wording(tab, "#sign-14") == ["left: Car park 27 m", "bear right: Buses 34 m"]
+  tab.click("Download CSV")
+  expect tab.downloads()[0].name == "Huldufoss signs.csv" and downloaded_rows(tab).size == 1 + 75
 }
 
 test "a site is drawn from nothing, and signed" {
