@@ -86,7 +86,7 @@ Each plan is checked as it's opened or loaded. It's refused if a path or a place
 | From that fork, the arrows take as little marked path as any way by which the place may be signed, which gives rule 3. | `arrows_keep_off_marked_paths` |
 | Rules 4 and 5 hold. | `arrows_are_clear`, `named_once`, `Network` |
 | A face is checked for just the walkers who can read it, and signs a way in only if it's read after the last place there. That gives rule 6. | `Signage.new`, `chances_to_look`, legibility.stet |
-| Rule 7 holds. A place is left off for want of room only if the face is full of places with at least as good a right to a line. | `faces_are_short`, `write_lines`, `named_within_range` |
+| Rule 7 holds. A place is left off for want of room only if the face is full of places with at least as good a right to a line. | `faces_are_short`, `left_off`, `write_lines`, `named_within_range` |
 | Every two places that paths join have a trip, and each choice in range is judged. It's signed just when a face signs the way in and names the place. | `all_trips` |
 | Rule 8 holds, and the list is empty just when no trip has a guess. Each choice in range then has a readable arrow that points the trip's way. | `all_gaps`, `Survey.new`, `nobody_guesses` |
 | A route is found wherever there's a way, and a step-free one wherever there's a step-free way. | `routes_to`, `has_route` |

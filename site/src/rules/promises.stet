@@ -5,7 +5,7 @@ import extra/text_order
 import ./approach { Approach }
 import ./arrow { Arrow, follow, may_take, sends_readers }
 import ./board { Line, has_no_room, is_named_on, is_unbroken, rank_at, wanted_arrow }
-import ./cause { left_off }
+import ./cause { wants_room }
 import ./face { Face, is_face_of, is_listed, is_true_reading }
 import ./geometry { Bearing }
 import ./legibility {
@@ -269,14 +269,10 @@ pub proof fn faces_are_short(plan: Plan, signage: Signage, position: Int) {
   spec limit = plan.signs[board.face.sign].own_limit else plan.line_limit
 
   claim if limit is :at_most(count) { board.lines.size <= count }
-  claim if left_off(signage, board) returns causes {
-    every cause, places in causes {
-      if cause is :no_room(_) {
-        every place in places {
-          limit is :at_most(count) and board.lines.size == count and every line in board.lines {
-            not comes_before(signage, board.face.fork, place, line.place)
-          }
-        }
+  claim every place, routes in signage.routes {
+    if wants_room(signage, routes, board) {
+      limit is :at_most(count) and board.lines.size == count and every line in board.lines {
+        not comes_before(signage, board.face.fork, place, line.place)
       }
     }
   }
