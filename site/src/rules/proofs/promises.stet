@@ -44,6 +44,12 @@ proof fn own_fork_is_clear(
     prove every heading in reading.headings {
       follow(plan.network, face.fork, heading, arrow) == routes.next(face.fork)
     }
+
+    prove every heading in reading.headings {
+      every to: NodeId {
+        may_take(plan.network, face.fork, heading, arrow, to) == (routes.next(face.fork) == to)
+      }
+    }
   }
 }
 
